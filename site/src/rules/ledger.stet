@@ -1,0 +1,112 @@
+// Who holds each piece. Tills, purses and the satchel keep no totals of their own, and are always
+// counted from here.
+import ./money { Cash, Kind, kind_count }
+import ./people { Party }
+import ./piece { Occasion, Piece }
+
+// A piece's position in the list is its serial number.
+pub type Ledger { pub readonly pieces: List<Piece> }
+
+pub fn Ledger.new(pieces: List<Piece>) -> Ledger { Ledger { pieces } }
+
+// No piece has been added, lost, or turned into another kind.
+pub spec fn Ledger.has_same_pieces(self, earlier: Ledger) -> Bool {
+  @pieces.size == earlier.pieces.size
+    and every serial, piece in @pieces { piece.kind == earlier.pieces[serial].kind }
+}
+
+fn Ledger.count(self, party: Party, kind: Kind) -> Size {
+  @pieces.count(piece => piece.holder == party and piece.kind == kind)
+}
+
+pub fn Ledger.cash_of(self, party: Party) -> Cash {
+  claim every kind: Kind { result.count(kind) == @count(party, kind) }
+
+  var cash = Cash {}
+  for i in 0..kind_count { cash.counts[i] = @count(party, Kind.all[i]) }
+  cash
+}
+
+// What `party` gains when `amount` goes from one party to another.
+pub spec fn gain(party: Party, from: Party, to: Party, amount: Int) -> Int {
+  (if party == to { amount } else { 0 }) - (if party == from { amount } else { 0 })
+}
+
+pub fn Ledger.hand_over(edit self, from: Party, to: Party, cash: Cash, occasion: Occasion) {
+  proved require from != to and @cash_of(from).covers(cash)
+  claim @has_same_pieces(old self)
+  claim every party: Party {
+    every kind: Kind {
+      @count(party, kind) == (old self).count(party, kind) + gain(party, from, to, cash.count(kind))
+    }
+  }
+
+  claim every party: Party {
+    @cash_of(party).value()
+      == (old self).cash_of(party).value() + gain(party, from, to, cash.value())
+  }
+
+  for i in 0..kind_count {
+    invariant @has_same_pieces(old self)
+    invariant every party: Party {
+      every kind: Kind {
+        @count(party, kind)
+          == (old self).count(party, kind)
+            + gain(party, from, to, if Int(kind) < i { cash.count(kind) } else { 0 })
+      }
+    }
+
+    @count_out(from, to, Kind.all[i], cash.counts[i], occasion)
+  }
+}
+
+fn Ledger.count_out(
+  edit self,
+  from: Party,
+  to: Party,
+  kind: Kind,
+  count: Size,
+  occasion: Occasion,
+) {
+  proved require from != to and count <= @count(from, kind)
+  claim @has_same_pieces(old self) and @has_moved(old self, from, to, kind, count)
+
+  for moved in 0..count {
+    invariant @has_same_pieces(old self) and @has_moved(old self, from, to, kind, moved)
+
+    serial = @top_of_pile(from, kind) else panic("the pile was counted first")
+    @pieces[serial].pass_to(to, occasion)
+  }
+}
+
+spec fn Ledger.has_moved(
+  self,
+  earlier: Ledger,
+  from: Party,
+  to: Party,
+  moved: Kind,
+  count: Int,
+) -> Bool {
+  every party: Party {
+    every kind: Kind {
+      @count(party, kind)
+        == earlier.count(party, kind) + gain(party, from, to, if kind == moved { count } else { 0 })
+    }
+  }
+}
+
+// The piece that came in last goes out first, as it does from a real till.
+fn Ledger.top_of_pile(self, party: Party, kind: Kind) -> Int? {
+  claim if result is some(serial) {
+    0 <= serial < @pieces.size and @pieces[serial].holder == party and @pieces[serial].kind == kind
+  }
+
+  var top: Int? = none
+  for serial, piece in @pieces {
+    if piece.holder != party or piece.kind != kind { continue }
+    if top is some(other) and @pieces[other].held_since() >= piece.held_since() { continue }
+    top = serial
+  }
+
+  top
+}

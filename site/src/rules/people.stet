@@ -1,0 +1,18 @@
+// Everyone who can hold money.
+
+// The stalls stand along one street, in this order.
+pub type Stall = fish | baker | florist | cheese | tea | potter
+
+// A shopper is known by a number.
+pub type Party = runner | seller(Stall) | shopper(Int)
+
+// How many steps it takes to walk to the other stall.
+pub fn Stall.distance_to(self, other: Stall) -> Int { (Int(self) - Int(other)).abs() }
+
+pub fn Stall.next_toward(self, goal: Stall) -> Stall {
+  Stall.all[Int(self) + (Int(goal) - Int(self)).clamp(-1, 1)]
+}
+
+expect Stall.tea.distance_to(:baker) == 3
+expect Stall.tea.next_toward(:baker) == :cheese
+expect Stall.potter.next_toward(:potter) == :potter
