@@ -1,4 +1,10 @@
 import ./money { Cash, Kind }
+import ./people { Party }
+import ./slate { Slate }
+
+pub const baker = Party.seller(:baker)
+pub const florist = Party.seller(:florist)
+pub const cheese = Party.seller(:cheese)
 
 // Lets a test write cash by its face values, as in `cash([20, 3, 3])`.
 pub fn cash(values: [Int]) -> Cash {
@@ -8,4 +14,10 @@ pub fn cash(values: [Int]) -> Cash {
         else panic("no piece is worth {value}")
     )
   )
+}
+
+pub fn slate_of(debts: [(Party, Party, Int)]) -> Slate {
+  var slate = Slate()
+  for (debtor, creditor, amount) in debts { slate.chalk_up(debtor, creditor, amount) }
+  slate
 }

@@ -1,6 +1,4 @@
-import ./helpers { cash }
-
-const baker = Party.seller(:baker)
+import ./helpers { baker, cash }
 
 fn at(time: Int) -> Occasion { Occasion { time, stall: :baker, reason: :swap } }
 
