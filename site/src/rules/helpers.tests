@@ -1,5 +1,7 @@
+import ./ledger { Ledger }
 import ./money { Cash, Kind }
 import ./people { Party }
+import ./piece { Piece }
 import ./slate { Slate }
 
 pub const baker = Party.seller(:baker)
@@ -20,4 +22,10 @@ pub fn slate_of(debts: [(Party, Party, Int)]) -> Slate {
   var slate = Slate()
   for (debtor, creditor, amount) in debts { slate.chalk_up(debtor, creditor, amount) }
   slate
+}
+
+pub fn ledger_of(holdings: [(Party, List<Int>)]) -> Ledger {
+  Ledger(
+    holdings.flat_map(((party, values)) => cash(values).pieces().map(kind => Piece(kind, party)))
+  )
 }

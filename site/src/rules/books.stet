@@ -1,0 +1,120 @@
+// The only three ways that money and debts can change: a sale, a swap and a canceled circle.
+import ./change { make_change }
+import ./ledger { Ledger, gain }
+import ./money { Cash, Kind }
+import ./people { Party, Stall }
+import ./piece { Occasion }
+import ./slate { Circle, Slate }
+
+pub data Holdings { ledger: Ledger, slate: Slate }
+
+// Net worth is the cash in hand, plus what one is owed, less what one owes.
+pub fn Holdings.worth(self, party: Party) -> Int {
+  claim result == @exact_worth(party)
+
+  @ledger.cash_of(party).value() + @slate.balance(party)
+}
+
+pub spec fn Holdings.exact_worth(self, party: Party) -> Int {
+  @ledger.cash_of(party).value() + @slate.exact_balance(party)
+}
+
+pub data Sale { shopper: Int, stall: Stall, price: Int }
+
+// What the runner gives a seller, and what the runner takes in return.
+pub data Swap { given: Cash = Cash {}, taken: Cash = Cash {} }
+
+// The IOU that makes the two sides equal. The runner signs it if it's positive, and the seller does
+// if it's negative.
+pub fn Swap.iou(self) -> Int { @taken.value() - @given.value() }
+
+pub type Books {
+  pub readonly dawn: Holdings,
+  pub readonly now: Holdings,
+  pub readonly sales: List<Sale>,
+}
+  // Money is never created or destroyed.
+  claim @now.ledger.has_same_pieces(@dawn.ledger)
+  // Nobody ever gets richer or poorer, except by the price of what they've sold or bought.
+  claim every party: Party {
+    @now.exact_worth(party) == @dawn.exact_worth(party) + earnings(party, @sales)
+  }
+
+spec fn earnings(party: Party, sales: [Sale]) -> Int {
+  sales.sum(sale => gain(party, :shopper(sale.shopper), :seller(sale.stall), sale.price))
+}
+
+pub fn Books.new(dawn: Holdings) -> Books { Books { dawn, now: dawn, sales: [] } }
+
+pub fn Books.cash_of(self, party: Party) -> Cash { @now.ledger.cash_of(party) }
+
+// Returns the change that the seller gave, or none if the till can't make it.
+pub fn Books.sell(edit self, sale: Sale, offered: Cash, time: Int) -> Cash? {
+  require @cash_of(:shopper(sale.shopper)).covers(offered)
+  spec till = (old self).cash_of(:seller(sale.stall))
+  spec due = offered.value() - sale.price
+
+  // The sale goes through whenever any pieces in the till make the change, and no fewer would do.
+  claim every other: Cash {
+    if till.covers(other) and other.value() == due {
+      result is some(change) and change.piece_count() <= other.piece_count()
+    }
+  }
+
+  claim if result is some(change) {
+    till.covers(change)
+      and change.value() == due
+      and @sales == old @sales + [sale]
+      and every kind: Kind {
+        @cash_of(:seller(sale.stall)).count(kind)
+          == till.count(kind) - change.count(kind) + offered.count(kind)
+      }
+  }
+
+  claim if result is none { identical(self, old self) }
+
+  (seller, shopper) = (Party.seller(sale.stall), Party.shopper(sale.shopper))
+  change = try make_change(@cash_of(seller), offered.value() - sale.price)
+  @now.ledger.hand_over(seller, shopper, change, Occasion {
+    time,
+    stall: sale.stall,
+    reason: :change,
+  })
+
+  @now.ledger.hand_over(shopper, seller, offered, Occasion {
+    time,
+    stall: sale.stall,
+    reason: :payment,
+  })
+
+  @sales.push(sale)
+  change
+}
+
+pub fn Books.has_pieces_for(self, stall: Stall, swap: Swap) -> Bool {
+  @cash_of(:runner).covers(swap.given) and @cash_of(:seller(stall)).covers(swap.taken)
+}
+
+pub fn Books.swap(edit self, stall: Stall, swap: Swap, time: Int) {
+  require @has_pieces_for(stall, swap)
+
+  // Every swap is equal in value.
+  claim every party: Party { @now.exact_worth(party) == (old @now).exact_worth(party) }
+  claim every kind: Kind {
+    @cash_of(:runner).count(kind)
+      == (old self).cash_of(:runner).count(kind) - swap.given.count(kind) + swap.taken.count(kind)
+  }
+
+  seller = Party.seller(stall)
+  occasion = Occasion { time, stall, reason: :swap }
+  @now.ledger.hand_over(seller, :runner, swap.taken, occasion)
+  @now.ledger.hand_over(:runner, seller, swap.given, occasion)
+  @now.slate.chalk_up(:runner, seller, swap.iou())
+}
+
+pub fn Books.cancel(edit self, circle: Circle) {
+  claim every party: Party { @now.exact_worth(party) == (old @now).exact_worth(party) }
+  claim identical(@now.ledger, old @now.ledger)
+
+  @now.slate.cancel(circle)
+}
