@@ -1,3 +1,6 @@
+import ./books { Holdings, Sale }
+import ./customer { Visit }
+import ./market { Market, Plan }
 import ./ledger { Ledger }
 import ./money { Cash, Kind }
 import ./people { Party }
@@ -28,4 +31,24 @@ pub fn ledger_of(holdings: [(Party, List<Int>)]) -> Ledger {
   Ledger(
     holdings.flat_map(((party, values)) => cash(values).pieces().map(kind => Piece(kind, party)))
   )
+}
+
+// The runner is at the florist's, where a customer will wait three more steps for 6 in change.
+pub fn stuck_market(satchel: List<Int> = [], debts: [(Party, Party, Int)] = []) -> Market {
+  ledger = ledger_of([
+    (:runner, satchel),
+    (baker, [4, 3, 3, 1]),
+    (florist, [50, 10]),
+    (cheese, [20]),
+    (:shopper(0), [20]),
+  ])
+  sale = Sale { shopper: 0, stall: :florist, price: 14 }
+  var market = Market(Plan {
+    stalls: [:baker, :florist, :cheese],
+    dawn: Holdings { ledger, slate: slate_of(debts) },
+    visits: [Visit { sale, ware: "tulips", arrival: 1, deadline: 4 }],
+  })
+
+  market.step(:florist)
+  market
 }

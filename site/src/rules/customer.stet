@@ -1,0 +1,67 @@
+// A shopper's visit to a stall, from holding out their money until they leave.
+import ./books { Books, Sale }
+import ./change { make_change }
+import ./money { Cash }
+import ./people { Stall }
+
+// The shopper can still be served at `deadline`, and gives up one step later.
+pub data Visit { sale: Sale, ware: Text, arrival: Int, deadline: Int }
+
+pub type Outcome = waiting | served(time: Int, change: Cash) | gave_up
+
+pub data Customer { visit: Visit, offered: Cash, outcome: Outcome = :waiting }
+
+pub fn Customer.stall(self) -> Stall { @visit.sale.stall }
+
+pub fn Customer.change_due(self) -> Int { @offered.value() - @visit.sale.price }
+
+pub fn Customer.is_waiting(self) -> Bool { @outcome is :waiting }
+
+pub fn Customer.is_served(self) -> Bool { @outcome is :served(_, _) }
+
+// A shopper offers the exact price if they can, and otherwise as little over it as they can.
+pub fn offer(purse: Cash, price: Int) -> Cash? {
+  for amount in price..=purse.value() {
+    if make_change(purse, amount) is some(offered) { return offered }
+  }
+
+  none
+}
+
+// Nobody is left waiting at a till in which some combination would make their change.
+pub spec fn all_waiting_are_stuck(customers: [Customer], books: Books) -> Bool {
+  every customer in customers {
+    every cash: Cash {
+      if customer.is_waiting() and books.cash_of(:seller(customer.stall())).covers(cash) {
+        cash.value() != customer.offered.value() - customer.visit.sale.price
+      }
+    }
+  }
+}
+
+// Each sale changes a till, which may help someone who was passed over, so this looks again after
+// every one.
+pub fn serve_all(edit customers: List<Customer>, edit books: Books, time: Int) {
+  claim all_waiting_are_stuck(customers, books)
+  claim identical(books.dawn, old books.dawn)
+
+  while serve_one(edit customers, edit books, time) {}
+}
+
+fn serve_one(edit customers: List<Customer>, edit books: Books, time: Int) -> Bool {
+  claim result or all_waiting_are_stuck(customers, books)
+  claim identical(books.dawn, old books.dawn)
+
+  for i in 0..customers.size {
+    invariant all_waiting_are_stuck(customers[..i], books)
+
+    if not customers[i].is_waiting() { continue }
+
+    // allow(slow-guard): Counting the purse costs no more than counting the till.
+    change = books.sell(customers[i].visit.sale, customers[i].offered, time) else continue
+    customers[i].outcome = :served(time, change)
+    return true
+  }
+
+  false
+}

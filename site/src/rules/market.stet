@@ -1,0 +1,97 @@
+// One day at the market. Time passes only when the runner takes a step or lets one go by.
+import ./books { Books, Holdings, Swap }
+import ./customer { Customer, Visit, all_waiting_are_stuck, offer, serve_all }
+import ./money { Cash }
+import ./people { Stall }
+import ./slate { Circle }
+
+pub const closing_time = 60
+pub const satchel_room = 12
+
+// This is just enough to let the runner walk off with the largest bill.
+pub const credit_limit = 50
+
+// The open stalls are neighbors. A shopper can afford all their visits, which don't overlap.
+pub data Plan { stalls: List<Stall>, dawn: Holdings, visits: List<Visit> }
+
+pub type Refusal = closed | nothing_offered | pieces_missing | satchel_full | too_much_credit
+
+pub type Market {
+  pub readonly stalls: List<Stall>,
+  pub readonly visits: List<Visit>,
+  pub readonly books: Books,
+  pub readonly customers: List<Customer> = [],
+  pub readonly runner_at: Stall = :baker,
+  pub readonly time: Int = 0,
+}
+  claim all_waiting_are_stuck(@customers, @books)
+
+pub fn Market.new(plan: Plan) -> Market {
+  Market { stalls: plan.stalls, visits: plan.visits, books: Books(plan.dawn) }
+}
+
+pub fn Market.is_closed(self) -> Bool { @time >= closing_time }
+
+pub fn Market.satchel(self) -> Cash { @books.cash_of(:runner) }
+
+pub fn Market.till(self, stall: Stall) -> Cash { @books.cash_of(:seller(stall)) }
+
+// Those who are waiting for change, beginning with whoever will give up first.
+pub fn Market.waiting(self) -> List<Customer> {
+  @customers
+    .filter(customer => customer.is_waiting())
+    .sorted_by(customer => customer.visit.deadline)
+}
+
+pub fn Market.steps_left(self, customer: Customer) -> Int { customer.visit.deadline - @time }
+
+// The runner moves one stall toward the goal, or waits if that's where they are already.
+pub fn Market.step(edit self, goal: Stall) {
+  require @stalls.has(goal)
+  claim identical(@books.dawn, old @books.dawn)
+
+  if @is_closed() { return }
+  @time += 1
+  @runner_at = @runner_at.next_toward(goal)
+  for edit customer in @customers {
+    if customer.is_waiting() and customer.visit.deadline < @time { customer.outcome = :gave_up }
+  }
+
+  for visit in @visits {
+    if visit.arrival != @time { continue }
+    purse = @books.cash_of(:shopper(visit.sale.shopper))
+    offered = offer(purse, visit.sale.price) else panic("a shopper can afford all their visits")
+    @customers.push(Customer { visit, offered })
+  }
+
+  serve_all(edit @customers, edit @books, @time)
+}
+
+// Why the seller where the runner stands wouldn't make this swap, or none if they would.
+pub fn Market.refusal(self, swap: Swap) -> Refusal? {
+  if @is_closed() { return :closed }
+  if swap.given == swap.taken { return :nothing_offered }
+  if not @books.has_pieces_for(@runner_at, swap) { return :pieces_missing }
+
+  carried = @satchel().piece_count() - swap.given.piece_count() + swap.taken.piece_count()
+  if carried > satchel_room { return :satchel_full }
+
+  debt = @books.now.slate.net_owed(:runner, :seller(@runner_at)) + swap.iou()
+  if debt.abs() > credit_limit { :too_much_credit } else { none }
+}
+
+pub fn Market.swap(edit self, swap: Swap) {
+  claim if fails { identical(self, old self) }
+  claim identical(@books.dawn, old @books.dawn)
+
+  if @refusal(swap) is some(reason) { fail reason }
+  @books.swap(@runner_at, swap, @time)
+  serve_all(edit @customers, edit @books, @time)
+}
+
+// This takes no time, so it's allowed after the closing bell too.
+pub fn Market.cancel(edit self, circle: Circle) {
+  claim identical(@books.dawn, old @books.dawn)
+
+  @books.cancel(circle)
+}

@@ -1,0 +1,52 @@
+import ./helpers { cash, florist, ledger_of, slate_of, stuck_market }
+
+test "a bill that's broken at the baker's lets the florist finish a sale" {
+  var market = stuck_market()
+  market.swap(Swap { taken: cash([10]) })
+  market.step(:baker)
+  market.swap(Swap { given: cash([10]), taken: cash([4, 3, 3]) })
+  market.step(:florist)
+  expect market.waiting().size == 1
+  market.swap(Swap { given: cash([4, 3, 3]) })
+  expect market.customers[0].outcome == :served(3, cash([3, 3]))
+  expect market.till(:florist) == cash([50, 20, 4])
+  expect market.books.now.slate.is_clean()
+}
+
+test "a customer stays until their deadline, and then leaves with their money" {
+  var market = stuck_market()
+  for _ in 0..3 { market.step(:florist) }
+  expect market.waiting().map(customer => market.steps_left(customer)) == [0]
+  market.step(:florist)
+  expect market.customers[0].outcome == :gave_up
+  expect market.books.cash_of(:shopper(0)) == cash([20])
+}
+
+test "a seller lends up to the limit, and no further" {
+  var market = stuck_market()
+  market.swap(Swap { taken: cash([50]) })
+  expect market.swap(Swap { taken: cash([10]) }) fails Refusal.too_much_credit
+}
+
+test "a swap needs real pieces, and has to change something" {
+  market = stuck_market()
+  expect market.refusal(Swap {}) == :nothing_offered
+  expect market.refusal(Swap { given: cash([3]) }) == :pieces_missing
+  expect market.refusal(Swap { taken: cash([10, 10]) }) == :pieces_missing
+}
+
+test "the satchel holds twelve pieces, and the runner's own lending has the limit too" {
+  ledger = ledger_of([(:runner, [50, 3]), (:seller(:baker), List.filled(11, 1))])
+  market =
+    Market(Plan { stalls: [:baker], dawn: Holdings { ledger, slate: slate_of([]) }, visits: [] })
+  expect market.refusal(Swap { taken: cash(List.filled(10, 1)) }) is none
+  expect market.refusal(Swap { taken: cash(List.filled(11, 1)) }) == :satchel_full
+  expect market.refusal(Swap { given: cash([50, 3]) }) == :too_much_credit
+}
+
+test "nothing moves after closing" {
+  var market = stuck_market()
+  for _ in 0..100 { market.step(:florist) }
+  expect market.time == 60
+  expect market.refusal(Swap { taken: cash([10]) }) == :closed
+}
