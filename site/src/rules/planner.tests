@@ -1,0 +1,29 @@
+import ./market { closing_time }
+import ./week { Day }
+
+test "every shopper can afford their day" (day: Day, seed: Int) {
+  plan = plan_day(day.recipe(), seed)
+  for shopper in 0..shopper_count {
+    spent =
+      plan.visits.filter(visit => visit.sale.shopper == shopper).sum(visit => visit.sale.price)
+    expect plan.dawn.worth(:shopper(shopper)) >= spent
+  }
+}
+
+test "visits fall within opening hours, and don't collide" (day: Day, seed: Int) {
+  plan = plan_day(day.recipe(), seed)
+  for i, visit in plan.visits {
+    expect 1 <= visit.arrival < visit.deadline < closing_time
+    expect plan.stalls.has(visit.sale.stall)
+    for earlier in plan.visits[..i] {
+      if earlier.deadline < visit.arrival { continue }
+      expect earlier.sale.stall != visit.sale.stall and earlier.sale.shopper != visit.sale.shopper
+    }
+  }
+}
+
+test "the seed decides the day" {
+  recipe = Day.sunday.recipe()
+  expect plan_day(recipe, 5) == plan_day(recipe, 5)
+  expect plan_day(recipe, 5).visits != plan_day(recipe, 6).visits
+}
