@@ -46,3 +46,16 @@ pub fn Cash.covers(self, part: Cash) -> Bool {
 pub fn Cash.pieces(self) -> List<Kind> {
   Kind.all.reversed().flat_map(kind => List.filled(@count(kind), kind))
 }
+
+pub fn Cash.plus(self, other: Cash) -> Cash {
+  var sum = self
+  for i in 0..kind_count { sum.counts[i] += other.counts[i] }
+  sum
+}
+
+// The pieces here that `other` has no match for.
+pub fn Cash.without(self, other: Cash) -> Cash {
+  var rest = self
+  for i in 0..kind_count { rest.counts[i] = max(@counts[i] - other.counts[i], 0) }
+  rest
+}

@@ -6,3 +6,5 @@ expect cash([3, 50, 3]).pieces() == [:swan, :finch, :finch]
 expect cash([3, 3, 4]).covers(cash([3, 4]))
 expect not cash([50, 3]).covers(cash([3, 3]))
 expect cash([]).is_empty() and not cash([1]).is_empty()
+expect cash([3, 4]).plus(cash([3])) == cash([3, 3, 4])
+expect cash([3, 3, 4]).without(cash([3, 10])) == cash([3, 4])

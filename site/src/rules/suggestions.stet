@@ -1,0 +1,93 @@
+// Swaps that the page offers to lay out. They're only proposals, which the market checks like any
+// other swap.
+import ./books { Swap }
+import ./change { make_change }
+import ./customer { Customer }
+import ./market { Market }
+import ./money { Cash }
+import ./people { Stall }
+
+// To square an account is to leave the seller owing as much as they're owed. Once every account is
+// square, all the debts that are left run in circles.
+pub type Purpose = give_change | fetch_for(Stall) | settle_up | square_account
+
+pub data Suggestion { purpose: Purpose, swap: Swap }
+
+pub fn suggest(market: Market) -> List<Suggestion> {
+  here = market.runner_at
+  var ideas = List<(Purpose, Swap?)>()
+  for customer in market.waiting() {
+    if customer.stall() == here {
+      ideas.insert(0, (:give_change, give_change(market, customer)))
+    } else if here.distance_to(customer.stall()) <= market.steps_left(customer) {
+      ideas.push((:fetch_for(customer.stall()), fetch_change(market, customer)))
+    }
+  }
+
+  (satchel, till, slate) = (market.satchel(), market.till(here), market.books.now.slate)
+  ideas.push((:settle_up, trade(satchel, till, slate.net_owed(:seller(here), :runner))))
+  ideas.push((:square_account, trade(satchel, till, -slate.balance(:seller(here)))))
+
+  var suggestions = List<Suggestion>()
+  for (purpose, idea) in ideas {
+    swap = idea else continue
+    if market.refusal(swap) is none and suggestions.all(other => other.swap != swap) {
+      suggestions.push(Suggestion { purpose, swap })
+    }
+  }
+
+  suggestions
+}
+
+// The least value from `source` with which `cash` could make the amount.
+pub fn top_up(cash: Cash, source: Cash, amount: Int) -> Cash? {
+  for missing in 0..=amount {
+    if make_change(cash, amount - missing) is none { continue }
+    if make_change(source, missing) is some(extra) { return extra }
+  }
+
+  none
+}
+
+// The smallest swap that comes out with just this IOU.
+fn trade(satchel: Cash, till: Cash, iou: Int) -> Swap? {
+  for amount in max(0, -iou)..=satchel.value() {
+    given = make_change(satchel, amount) else continue
+    taken = make_change(till, amount + iou) else continue
+    return Swap { given, taken }
+  }
+
+  none
+}
+
+// Gives the seller what they lack for this customer, and takes nothing that they need for it.
+pub fn give_change(market: Market, customer: Customer) -> Swap? {
+  (satchel, till) = (market.satchel(), market.till(market.runner_at))
+  given = try top_up(till, satchel, customer.change_due())
+  needed = try make_change(till, customer.change_due() - given.value())
+  evened_out(market, Swap { given }, satchel.without(given), till.without(needed))
+}
+
+// Picks up what another stall lacks for this customer, and keeps whatever else they'll need.
+pub fn fetch_change(market: Market, customer: Customer) -> Swap? {
+  (satchel, till) = (market.satchel(), market.till(market.runner_at))
+  their_till = market.till(customer.stall())
+  taken = try top_up(their_till.plus(satchel), till, customer.change_due())
+  if taken.is_empty() { return none }
+  needed = try top_up(their_till.plus(taken), satchel, customer.change_due())
+  evened_out(market, Swap { taken }, satchel.without(needed), till.without(taken))
+}
+
+// Adds spare pieces to a one-sided swap so that it settles the debt between the two, or else leaves
+// that debt as it is. Failing both, the swap stays a loan.
+fn evened_out(market: Market, swap: Swap, spare_satchel: Cash, spare_till: Cash) -> Swap? {
+  settling = market.books.now.slate.net_owed(:seller(market.runner_at), :runner)
+  for iou in [settling, 0, swap.iou()] {
+    extra = trade(spare_satchel, spare_till, iou - swap.iou()) else continue
+    (given, taken) = (swap.given.plus(extra.given), swap.taken.plus(extra.taken))
+    whole = Swap { given: given.without(taken), taken: taken.without(given) }
+    if market.refusal(whole) is none { return whole }
+  }
+
+  none
+}
