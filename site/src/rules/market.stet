@@ -68,15 +68,17 @@ pub fn Market.step(edit self, goal: Stall) {
 }
 
 // Why the seller where the runner stands wouldn't make this swap, or none if they would.
-pub fn Market.refusal(self, swap: Swap) -> Refusal? {
+pub fn Market.refusal(self, swap: Swap) -> Refusal? { @refusal_at(@runner_at, swap) }
+
+pub fn Market.refusal_at(self, stall: Stall, swap: Swap) -> Refusal? {
   if @is_closed() { return :closed }
   if swap.given == swap.taken { return :nothing_offered }
-  if not @books.has_pieces_for(@runner_at, swap) { return :pieces_missing }
+  if not @books.has_pieces_for(stall, swap) { return :pieces_missing }
 
   carried = @satchel().piece_count() - swap.given.piece_count() + swap.taken.piece_count()
   if carried > satchel_room { return :satchel_full }
 
-  debt = @books.now.slate.net_owed(:runner, :seller(@runner_at)) + swap.iou()
+  debt = @books.now.slate.net_owed(:runner, :seller(stall)) + swap.iou()
   if debt.abs() > credit_limit { :too_much_credit } else { none }
 }
 

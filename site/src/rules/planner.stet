@@ -13,8 +13,10 @@ import ./wares { wares_at }
 
 pub const shopper_count = 24
 
-// The last hours are quiet, which leaves time to clear the slate.
-const last_arrival = 42
+// The evening's shoppers pay in coins. Without those, there would seldom be enough small change
+// left to clear the slate.
+const evening = 40
+const last_arrival = 51
 
 // `patience` is the fewest steps that anyone will wait. `debts` is how many the sellers begin with.
 pub data Recipe { stalls: List<Stall>, visits: Int, patience: Int, debts: Int, satchel: List<Kind> }
@@ -28,7 +30,7 @@ pub fn plan_day(recipe: Recipe, seed: Int) -> Plan {
   }
 
   for shopper in 0..shopper_count {
-    errands = visits.map(visit => visit.sale).filter(sale => sale.shopper == shopper)
+    errands = visits.filter(visit => visit.sale.shopper == shopper)
     pieces.append(mint(opening_purse(errands, edit rng), :shopper(shopper)))
   }
 
@@ -68,10 +70,11 @@ fn opening_till(stall: Stall, edit rng: Rng) -> List<Kind> {
   [if rng.chance(0.5) { :swan } else { :owl }, :heron, :owl, coin]
 }
 
-fn opening_purse(errands: [Sale], edit rng: Rng) -> List<Kind> {
+fn opening_purse(errands: [Visit], edit rng: Rng) -> List<Kind> {
   var purse = List<Kind>(), unfunded = 0
-  for sale in errands {
-    if rng.chance(if is_cheap(sale.stall) { 0.85 } else { 0.1 }) {
+  for visit in errands {
+    sale = visit.sale
+    if visit.arrival >= evening or rng.chance(if is_cheap(sale.stall) { 0.85 } else { 0.1 }) {
       purse.append(in_coins(sale.price))
     } else {
       unfunded += sale.price

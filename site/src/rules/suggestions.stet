@@ -24,9 +24,9 @@ pub fn suggest(market: Market) -> List<Suggestion> {
     }
   }
 
-  (satchel, till, slate) = (market.satchel(), market.till(here), market.books.now.slate)
-  ideas.push((:settle_up, trade(satchel, till, slate.net_owed(:seller(here), :runner))))
-  ideas.push((:square_account, trade(satchel, till, -slate.balance(:seller(here)))))
+  owed = market.books.now.slate.net_owed(:seller(here), :runner)
+  ideas.push((:settle_up, trade(market.satchel(), market.till(here), owed)))
+  ideas.push((:square_account, square_account(market, here)))
 
   var suggestions = List<Suggestion>()
   for (purpose, idea) in ideas {
@@ -40,7 +40,7 @@ pub fn suggest(market: Market) -> List<Suggestion> {
 }
 
 // The least value from `source` with which `cash` could make the amount.
-pub fn top_up(cash: Cash, source: Cash, amount: Int) -> Cash? {
+fn top_up(cash: Cash, source: Cash, amount: Int) -> Cash? {
   for missing in 0..=amount {
     if make_change(cash, amount - missing) is none { continue }
     if make_change(source, missing) is some(extra) { return extra }
@@ -58,6 +58,10 @@ fn trade(satchel: Cash, till: Cash, iou: Int) -> Swap? {
   }
 
   none
+}
+
+pub fn square_account(market: Market, stall: Stall) -> Swap? {
+  trade(market.satchel(), market.till(stall), -market.books.now.slate.balance(:seller(stall)))
 }
 
 // Gives the seller what they lack for this customer, and takes nothing that they need for it.

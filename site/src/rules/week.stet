@@ -3,14 +3,15 @@ import ./money { Kind }
 import ./people { Stall }
 import ./planner { Recipe }
 
-// Sunday has no seed of its own, and is dealt afresh each time.
+// The seeds were picked so that each day can be played perfectly, which advice.tests checks. Sunday
+// has none, and is dealt afresh each time.
 pub table Day | title: Str  | seed: Int? | forecast: Str {
-  monday      | "Monday"    | 1          | "Three stalls, patient customers and an empty satchel."
-  tuesday     | "Tuesday"   | 1          | "The tea stall opens, and everyone has borrowed from someone."
-  wednesday   | "Wednesday" | 1          | "The boats are in, and nobody buys fish with coins."
-  thursday    | "Thursday"  | 1          | "The potter sets up at the far end. It's a long street now."
-  friday      | "Friday"    | 1          | "Payday. The whole town has a crisp new bill."
-  saturday    | "Saturday"  | 1          | "The big market, and nobody has time to wait."
+  monday      | "Monday"    | 33         | "Three stalls, patient customers and one bill to break."
+  tuesday     | "Tuesday"   | 236        | "The tea stall opens, and everyone has borrowed from someone."
+  wednesday   | "Wednesday" | 424        | "The boats are in, and nobody buys fish with coins."
+  thursday    | "Thursday"  | 141        | "The potter sets up at the far end. It's a long street now."
+  friday      | "Friday"    | 427        | "Payday. The whole town has a crisp new bill."
+  saturday    | "Saturday"  | 319        | "The big market, and nobody has time to wait."
   sunday      | "Sunday"    | none       | "A different crowd every time, and no promise that you can help them all."
 }
 
@@ -21,22 +22,22 @@ pub fn Day.recipe(self) -> Recipe {
   match self {
     :monday => Recipe {
       stalls: from_to(:baker, :cheese),
-      visits: 9,
+      visits: 11,
       patience: 7,
       debts: 0,
-      satchel: [],
+      satchel: [:owl],
     }
-    :tuesday => Recipe { stalls: from_to(:baker, :tea), visits: 14, patience: 6, debts: 4, satchel }
+    :tuesday => Recipe { stalls: from_to(:baker, :tea), visits: 17, patience: 6, debts: 4, satchel }
     :wednesday => Recipe {
       stalls: from_to(:fish, :tea),
-      visits: 19,
+      visits: 22,
       patience: 6,
       debts: 2,
       satchel,
     }
-    :thursday => Recipe { stalls: Stall.all, visits: 24, patience: 5, debts: 3, satchel }
-    :friday | :sunday => Recipe { stalls: Stall.all, visits: 29, patience: 5, debts: 6, satchel }
-    :saturday => Recipe { stalls: Stall.all, visits: 35, patience: 4, debts: 4, satchel }
+    :thursday => Recipe { stalls: Stall.all, visits: 27, patience: 5, debts: 3, satchel }
+    :friday | :sunday => Recipe { stalls: Stall.all, visits: 33, patience: 5, debts: 6, satchel }
+    :saturday => Recipe { stalls: Stall.all, visits: 40, patience: 4, debts: 4, satchel }
   }
 }
 
