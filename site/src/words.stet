@@ -1,0 +1,43 @@
+// What the page calls people, places, times and money.
+import ./rules/money { Cash, Kind }
+import ./rules/people { Party, Stall }
+import ./rules/planner { shopper_count }
+
+pub table trade_of(stall: Stall) -> Str {
+  :fish    => "fishmonger"
+  :baker   => "baker"
+  :florist => "florist"
+  :cheese  => "cheesemaker"
+  :tea     => "tea seller"
+  :potter  => "potter"
+}
+
+const shopper_names: [Str; shopper_count] = [
+  "Ada", "Bruno", "Cleo", "Dev", "Edith", "Femi", "Greta", "Hugo", "Ines", "Jonah", "Kiko", "Lars",
+  "Mabel", "Nico", "Odile", "Pavel", "Queenie", "Rafi", "Sunita", "Tomas", "Una", "Viggo", "Wanda",
+  "Yusuf",
+]
+
+pub fn name_of(party: Party) -> Text {
+  match party {
+    :runner => "you"
+    :seller(stall) => "the {trade_of(stall)}"
+    :shopper(number) => shopper_names[number]
+  }
+}
+
+pub fn capitalized(words: Str) -> Text { "{words[..1].upper_ascii()}{words[1..]}" }
+
+// The market opens at eight, and a step through its crowd takes ten minutes.
+pub fn clock(time: Int) -> Text {
+  hour = 8 + time / 6
+  "{(hour - 1) % 12 + 1}:{time % 6}0 {if hour < 12 { "am" } else { "pm" }}"
+}
+
+pub fn spelled_out(cash: Cash) -> Text {
+  if cash.is_empty() { return "nothing" }
+  cash.pieces().map(kind => "{kind.value}").join(" + ")
+}
+
+expect [0, 23, 24, 31, 60].map(clock) == ["8:00 am", "11:50 am", "12:00 pm", "1:10 pm", "6:00 pm"]
+expect spelled_out(Cash.of([Kind.finch, :owl, :finch])) == "10 + 3 + 3"
