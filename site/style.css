@@ -1,5 +1,6 @@
 @import "stet/look";
 @import "./styles/page.css";
 @import "./styles/street.css";
+@import "./styles/calls.css";
 
 @palette { color: #c2372b; gray: warm }

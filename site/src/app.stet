@@ -1,8 +1,14 @@
+// A game in which the player runs a street market's few coins from stall to stall.
+import ./views/calls { Calls }
+import ./views/masthead { Masthead }
 import ./views/street { Street }
 
 view Page() {
   <div class="page light">
-    <header class="masthead"><h1>"Has Anyone Got Change?"</h1></header>
-    <main><Street/></main>
+    <Masthead/>
+    <main>
+      <Street/>
+      <div class="desk"><Calls/></div>
+    </main>
   </div>
 }

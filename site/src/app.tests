@@ -1,4 +1,5 @@
-import test_tabs { css, open_tab }
+import test_tabs { css, open_tab, wait }
+import ./page_helpers { tallies, walk }
 
 with test_tabs
 
@@ -7,4 +8,44 @@ test "Monday opens with three stalls, and each till shows what's in it" {
   expect tab.count(css(".pitch")) == 3
   expect tab.texts(css("#pitch-baker .pile")) == ["1×2", "3×2", "4×2", "10"]
   expect tab.texts(css("#pitch-florist .pile")) == ["3", "10×2", "20"]
+}
+
+test "the first call says who needs what, and counts down as you walk" {
+  tab = open_tab("/")
+  expect tab.texts(css(".call > *")) == [
+    "Florist needs to give 6",
+    "Femi offers 20 for tulips at 14.",
+    "Waits 9 steps · you're 1 away",
+  ]
+  walk(tab, "florist")
+  expect tab.texts(css(".timing")) == ["Waits 8 steps · you're here"]
+  expect tab.texts(css(".plea .due")) == ["6"] and tab.count(css(".plea circle")) == 8
+  expect tab.attribute(css(".runner"), "style") == "transform: translate(451px, 390px);"
+}
+
+test "the clock stands still while you think, and going where you are costs nothing" {
+  tab = open_tab("/")
+  wait(10m)
+  walk(tab, "baker")
+  expect tallies(tab) == ["8:10 am", "59", "0", "0"]
+  walk(tab, "cheesemaker")
+  expect tallies(tab) == ["8:30 am", "57", "0", "0"]
+}
+
+test "a walk can be turned round halfway" {
+  tab = open_tab("/")
+  tab.click("Go to the cheesemaker")
+  walk(tab, "baker")
+  expect tab.attribute("Go to the baker", "aria-current") == "true"
+  expect tallies(tab)[1] == "57"
+}
+
+test "a customer who's kept waiting gives up" {
+  tab = open_tab("/")
+  for _ in 0..9 { tab.click("Wait one step") }
+  expect tab.texts(css(".timing"))[0] == "Last chance · too far to reach"
+  expect tallies(tab) == ["9:40 am", "50", "1", "0"]
+  tab.click("Wait one step")
+  expect tallies(tab) == ["9:50 am", "49", "1", "1"]
+  expect tab.texts(css(".sorry")) == ["Never mind."]
 }

@@ -30,3 +30,35 @@ h1, h2, h3 { font-family: var(--font-heading); font-weight: 700; letter-spacing:
 .face-value { font: 700 15px var(--font-sans); text-anchor: middle; letter-spacing: -0.5px }
 .token { flex: none; width: var(--token, 30px); height: var(--token, 30px); vertical-align: middle }
 .token.bill { width: calc(var(--token, 30px) * 5 / 3) }
+
+.tallies { display: flex; gap: 26px; margin: 0 }
+.tallies dt { color: #d9c5a8; font-size: 0.72rem; line-height: 1.2; letter-spacing: 0.05em; text-transform: uppercase }
+.tallies dd { margin: 0; font-size: 1.1rem; font-weight: 700; line-height: 1.2; font-variant-numeric: tabular-nums }
+
+.desk {
+  display: grid;
+  grid-template: "calls counter slate" / 280px minmax(0, 1fr) 320px;
+  gap: 14px;
+  max-width: 1500px;
+  margin: 0 auto;
+  padding: 14px;
+}
+
+.panel { display: flex; flex-direction: column; gap: 8px; min-width: 0; padding: 12px 14px; border: 1px solid var(--rule); border-radius: 12px; background: var(--cream); outline: none }
+.panel h2 { font-size: 1.2rem; line-height: 1.2 }
+.aside { color: var(--faded-ink); font-size: 0.88rem }
+
+@media (max-width: 1120px) {
+  .desk { grid-template: "counter counter" "calls slate" / 1fr 1fr }
+}
+
+@media (max-width: 640px) {
+  .desk { grid-template: "counter" "calls" "slate" / minmax(0, 1fr); gap: 10px; padding: 10px }
+  .masthead { gap: 4px 8px; padding: 8px 12px }
+  .masthead h1 { font-size: 1.2rem }
+  .tallies { order: 1; width: 100%; justify-content: space-between; gap: 8px }
+}
+
+@media (prefers-reduced-motion: reduce) {
+  * { animation: none !important; transition: none !important; scroll-behavior: auto !important }
+}

@@ -2,8 +2,9 @@
 import ../rules/market { closing_time }
 import ../rules/people { Stall }
 
-pub const pitch_width = 210
-pub const view_box = "0 0 1260 400"
+const pitch_width = 210
+pub const street_width = 6 * pitch_width
+pub const view_box = "0 0 {street_width} 400"
 
 const walls: [Literal; 5] = ["#ecc9a4", "#dfb2a0", "#efdcb4", "#c2cbb4", "#d5c0bd"]
 const roof_heights = [42, 20, 54, 30, 60, 14, 48]

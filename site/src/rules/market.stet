@@ -43,6 +43,12 @@ pub fn Market.waiting(self) -> List<Customer> {
     .sorted_by(customer => customer.visit.deadline)
 }
 
+pub fn Market.served_count(self) -> Int { @customers.count(customer => customer.is_served()) }
+
+pub fn Market.gave_up_count(self) -> Int {
+  @customers.count(customer => customer.outcome is :gave_up)
+}
+
 pub fn Market.steps_left(self, customer: Customer) -> Int { customer.visit.deadline - @time }
 
 // The runner moves one stall toward the goal, or waits if that's where they are already.

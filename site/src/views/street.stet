@@ -1,13 +1,22 @@
 // The street, with every till open to view.
 import ../art/currency { Face }
+import ../art/figures { Figure }
 import ../art/stalls { Booth, ShutBooth }
-import ../art/town { Town, center_of, view_box }
+import ../art/town { Town, center_of, street_width, view_box }
 import ../game
 import ../rules/money { Cash, Kind }
 import ../rules/people { Stall }
 import ../words { spelled_out, trade_of }
+import ./customers { Customers }
 
 pub view Street() {
+  task keep_runner_in_view {
+    restart on game.market.runner_at
+
+    await next_draw()
+    scroll_to(game.market.runner_at)
+  }
+
   <div class="street" id="street">
     <svg
       viewBox={view_box}
@@ -21,16 +30,45 @@ pub view Street() {
           if game.market.stalls.has(stall) { <Pitch stall={stall}/> } else { <ShutBooth/> }
         </g>
       }
+      <Customers/>
+      <g
+        class="runner"
+        class.walking={game.walk_to.running}
+        style.transform="translate({center_of(game.market.runner_at) - 74}px, 390px)"
+      >
+        <g class="stride"><Figure party={:runner}/></g>
+        <text class="you" y="-87">"You"</text>
+      </g>
     </svg>
   </div>
 }
 
+// The street only scrolls when it's at its narrowest, which street.css sets.
+const narrowest_street = 920
+
+pub fn scroll_to(stall: Stall) {
+  (window_width, _) = Window.size()
+  Window.scroll("street", center_of(stall) * narrowest_street / street_width - window_width / 2, 0)
+}
+
 view Pitch(stall: Stall) {
   live till = game.market.till(stall)
+  live is_stuck = game.waiting.any(customer => customer.stall() == stall)
 
-  <g class="pitch" id="pitch-{stall.name}">
+  <g
+    class="pitch"
+    id="pitch-{stall.name}"
+    role="button"
+    tabindex="0"
+    aria-label="Go to the {trade_of(stall)}"
+    aria-current={game.market.runner_at == stall}
+    on.click={game.walk_to(stall)}
+    on.keydown.enter={game.walk_to(stall)}
+    on.keydown.space.prevent={game.walk_to(stall)}
+  >
     <desc>"The {trade_of(stall)} has {spelled_out(@till)}."</desc>
-    <Booth stall={stall}/>
+    <rect class="spotlight" x="-104" y="58" width="208" height="338" rx="14"/>
+    <Booth stall={stall} mood={if @is_stuck { :worried } else { :glad }}/>
     <Till cash={@till}/>
   </g>
 }

@@ -1,0 +1,9 @@
+import test_tabs { BrowserTab, css, wait }
+
+pub fn walk(tab: BrowserTab, trade: Str) {
+  tab.click("Go to the {trade}")
+  wait(3s)
+}
+
+// The clock, the steps left, how many were served and how many gave up.
+pub fn tallies(tab: BrowserTab) -> List<Text> { tab.texts(css(".tallies dd")) }

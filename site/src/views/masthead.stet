@@ -1,0 +1,16 @@
+// The title, the clock and the score so far.
+import ../game
+import ../rules/market { closing_time }
+import ../words { clock }
+
+pub view Masthead() {
+  <header class="masthead">
+    <h1>"Has Anyone Got Change?"</h1>
+    <dl class="tallies">
+      <div><dt>{game.day.title}</dt><dd>{clock(game.market.time)}</dd></div>
+      <div><dt>"Steps left"</dt><dd>"{closing_time - game.market.time}"</dd></div>
+      <div><dt>"Served"</dt><dd>"{game.market.served_count()}"</dd></div>
+      <div><dt>"Gave up"</dt><dd>"{game.market.gave_up_count()}"</dd></div>
+    </dl>
+  </header>
+}
