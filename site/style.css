@@ -2,5 +2,6 @@
 @import "./styles/page.css";
 @import "./styles/street.css";
 @import "./styles/calls.css";
+@import "./styles/counter.css";
 
 @palette { color: #c2372b; gray: warm }

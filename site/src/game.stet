@@ -1,5 +1,7 @@
 // The day that's being played, and everything that the player can do to it.
+import ./rules/books { Swap }
 import ./rules/market { Market }
+import ./rules/money { Kind }
 import ./rules/people { Stall }
 import ./rules/planner { plan_day }
 import ./rules/week { Day }
@@ -15,6 +17,9 @@ pub const last_call = 48
 pub var day = Day.monday
 pub var market = open_market(Day.monday, Day.monday.seed else 0)
 
+// The swap that's been laid out on the counter, and not yet made.
+pub var offer = Swap {}
+
 pub live waiting = @market.waiting()
 
 // The first step is taken at once, so that the day opens with its first customer.
@@ -24,7 +29,15 @@ fn open_market(chosen: Day, seed: Int) -> Market {
   opened
 }
 
-fn step(goal: Stall) { @market.step(goal) }
+fn step(goal: Stall) {
+  clear_counter()
+  @market.step(goal)
+}
+
+pub fn stand_still() {
+  walk_to.stop()
+  wait_for_call.stop()
+}
 
 pub action walk_to(goal: Stall) {
   restart if running
@@ -51,3 +64,26 @@ pub action wait_for_call() {
 pub live is_quiet = @waiting.is_empty()
   and not @market.is_closed()
   and (@market.time < last_call or @market.books.now.slate.is_clean())
+
+pub type Side = given | taken
+
+pub fn propose(swap: Swap) {
+  stand_still()
+  if @market.books.has_pieces_for(@market.runner_at, swap) { @offer = swap }
+}
+
+// Lays pieces on one side of the counter, or takes them back if the count is negative.
+pub fn lay_out(side: Side, kind: Kind, count: Int) {
+  var swap = copy @offer
+  edit tray = if side == :given { swap.given } else { swap.taken }
+  tray = tray.with_count(kind, max(tray.count(kind) + count, 0))
+  propose(swap)
+}
+
+pub fn clear_counter() { @offer = Swap {} }
+
+pub fn make_swap() {
+  // The counter is already saying why a swap would be refused.
+  @market.swap(@offer) catch _ { return }
+  clear_counter()
+}

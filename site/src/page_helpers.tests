@@ -7,3 +7,10 @@ pub fn walk(tab: BrowserTab, trade: Str) {
 
 // The clock, the steps left, how many were served and how many gave up.
 pub fn tallies(tab: BrowserTab) -> List<Text> { tab.texts(css(".tallies dd")) }
+
+// Lays out pieces by their values, and makes the swap.
+pub fn swap(tab: BrowserTab, give: [Int] = [], get: [Int] = []) {
+  for value in give { tab.click("Give a {value}") }
+  for value in get { tab.click("Take a {value}") }
+  tab.click(css(".counter .primary"))
+}

@@ -54,7 +54,8 @@ view Bubble() {
 
 view Plea(due: Int, steps_left: Int) {
   <g class="speech plea" class.urgent={steps_left <= 2}>
-    <text y="-16">"I'm owed"</text>
+    <Bubble/>
+    <text y="-16">"Change due"</text>
     <text class="due" y="13">"{due}"</text>
     for pip in 0..steps_left {
       <circle cx={pip * 10 - (steps_left - 1) * 5} cy="23" r="3.5"/>

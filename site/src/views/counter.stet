@@ -1,0 +1,165 @@
+// The counter where the runner stands, on which a swap is laid out before it's made.
+import ../art/currency { Token }
+import ../art/figures { stall_color }
+import ../game
+import ../rules/change { make_change }
+import ../rules/market { Refusal, credit_limit, satchel_room }
+import ../rules/money { Cash, Kind }
+import ../rules/suggestions { Purpose, suggest }
+import ../words { name_of, spelled_out, trade_of }
+
+live stall = game.market.runner_at
+live seller = trade_of(@stall)
+live iou = game.offer.iou()
+live refusal = game.market.refusal(game.offer)
+live is_bare = game.offer.given.is_empty() and game.offer.taken.is_empty()
+
+pub view Counter() {
+  live satchel = game.market.satchel()
+
+  <section
+    class="panel counter"
+    aria-label="The counter"
+    tabindex="-1"
+    style.border-top-color={stall_color(@stall)}
+  >
+    <header><h2>"At the {@seller}'s"</h2><Suggestions/></header>
+    <div class="sides">
+      <div class="side mine">
+        <h3>"Your satchel" <small>"{@satchel.piece_count()} of {satchel_room} pieces"</small></h3>
+        <Piles
+          cash={@satchel.without(game.offer.given)}
+          verb="Give"
+          on.pick={game.lay_out(:given, value, 1)}
+        />
+        <Tray
+          cash={game.offer.given}
+          iou={@iou}
+          title="You give"
+          undo="Keep"
+          on.pick={game.lay_out(:given, value, -1)}
+        />
+      </div>
+      <span class="equals" aria-hidden="true">"="</span>
+      <div class="side theirs">
+        <h3>"The {@seller}'s till"</h3>
+        <Piles
+          cash={game.market.till(@stall).without(game.offer.taken)}
+          verb="Take"
+          on.pick={game.lay_out(:taken, value, 1)}
+        />
+        <Tray
+          cash={game.offer.taken}
+          iou={-@iou}
+          title="You take"
+          undo="Leave"
+          on.pick={game.lay_out(:taken, value, -1)}
+        />
+      </div>
+    </div>
+    <footer>
+      <p class="verdict" role="status" class.refused={@refusal is not none and not @is_bare}>
+        {verdict()}
+      </p>
+      <button class="ghost" disabled={@is_bare} on.click={game.clear_counter()}>"Clear"</button>
+      <button class="primary" disabled={@refusal is not none} on.click={game.make_swap()}>
+        if @iou == 0 { "Swap" } else { "Swap with an IOU" }
+      </button>
+    </footer>
+  </section>
+}
+
+view Piles(cash: Cash, verb: Str, on.pick: Kind) {
+  <div class="piles">
+    for kind in Kind.all {
+      count = cash.count(kind)
+      <button
+        class="plain"
+        aria-label="{verb} a {kind.value}"
+        aria-description="{count} left"
+        disabled={count == 0}
+        on.click={on.pick(kind)}
+      >
+        <Token kind={kind}/>
+        <span class="count">"×{count}"</span>
+      </button>
+    }
+  </div>
+}
+
+// The IOU lies in whichever tray is short, so the two totals are always the same.
+view Tray(cash: Cash, iou: Int, title: Str, undo: Str, on.pick: Kind) {
+  <div class="tray">
+    <p>{title} <strong class="total">"{cash.value() + max(iou, 0)}"</strong></p>
+    <div class="laid-out">
+      for i, kind in cash.pieces() key i {
+        <button class="plain" aria-label="{undo} the {kind.value}" on.click={on.pick(kind)}>
+          <Token kind={kind}/>
+        </button>
+      }
+      if iou > 0 { <span class="iou">"IOU {iou}"</span> }
+    </div>
+  </div>
+}
+
+view Suggestions() {
+  live suggestions = suggest(game.market)
+
+  <div class="suggestions" role="group" aria-label="Swaps to lay out">
+    for suggestion in @suggestions key label_of(suggestion.purpose) {
+      <button
+        class="small"
+        aria-pressed={game.offer == suggestion.swap}
+        on.click={game.propose(suggestion.swap)}
+      >
+        {label_of(suggestion.purpose)}
+      </button>
+    }
+  </div>
+}
+
+fn label_of(purpose: Purpose) -> Text {
+  match purpose {
+    :give_change => "Make their change"
+    :fetch_for(other) => "Fetch for the {trade_of(other)}"
+    :settle_up => "Settle up"
+    :square_account => "Square their account"
+  }
+}
+
+// Says what would come of the swap that's laid out.
+fn verdict() -> Text {
+  if @is_bare {
+    return "Pick pieces from either side. An IOU makes up any difference."
+  }
+
+  if @refusal is some(refusal) { return explanation(refusal) }
+  "{effect_on_debt()} {effect_on_customer()}".trim()
+}
+
+fn explanation(reason: Refusal) -> Text {
+  match reason {
+    :closed => "The market has closed."
+    :nothing_offered => "Those are the same pieces on both sides."
+    :pieces_missing => "Those pieces have gone."
+    :satchel_full => "Your satchel only holds {satchel_room} pieces."
+    :too_much_credit => "Neither of you may owe the other more than {credit_limit}."
+  }
+}
+
+fn effect_on_debt() -> Text {
+  if @iou == 0 { return "An even swap." }
+  debt = game.market.books.now.slate.net_owed(:runner, :seller(@stall)) + @iou
+  if debt == 0 { return "That settles up between you." }
+  if debt > 0 { "You'll owe the {@seller} {debt}." } else { "The {@seller} will owe you {-debt}." }
+}
+
+fn effect_on_customer() -> Text {
+  customer = game.waiting.first_where(customer => customer.stall() == @stall) else return ""
+  shopper = name_of(:shopper(customer.visit.sale.shopper))
+  till = game.market.till(@stall).without(game.offer.taken).plus(game.offer.given)
+  match make_change(till, customer.change_due()) {
+    some(change) => "{shopper} will get {spelled_out(change)} in change."
+    none => "There's still no {customer.change_due()} for {shopper}."
+  }
+}
