@@ -3,5 +3,6 @@
 @import "./styles/street.css";
 @import "./styles/calls.css";
 @import "./styles/counter.css";
+@import "./styles/chalkboard.css";
 
 @palette { color: #c2372b; gray: warm }

@@ -1,5 +1,6 @@
 // A game in which the player runs a street market's few coins from stall to stall.
 import ./views/calls { Calls }
+import ./views/chalkboard { Chalkboard }
 import ./views/counter { Counter }
 import ./views/masthead { Masthead }
 import ./views/street { Street }
@@ -9,7 +10,7 @@ view Page() {
     <Masthead/>
     <main>
       <Street/>
-      <div class="desk"><Calls/><Counter/></div>
+      <div class="desk"><Calls/><Counter/><Chalkboard/></div>
     </main>
   </div>
 }

@@ -4,6 +4,7 @@ import ./rules/market { Market }
 import ./rules/money { Kind }
 import ./rules/people { Stall }
 import ./rules/planner { plan_day }
+import ./rules/slate { Circle }
 import ./rules/week { Day }
 
 // The runner's transition in street.css takes as long as a step does.
@@ -87,3 +88,5 @@ pub fn make_swap() {
   @market.swap(@offer) catch _ { return }
   clear_counter()
 }
+
+pub fn cancel(circle: Circle) { @market.cancel(circle) }

@@ -2,6 +2,7 @@
 import ./rules/money { Cash, Kind }
 import ./rules/people { Party, Stall }
 import ./rules/planner { shopper_count }
+import ./rules/slate { Debt }
 
 pub table trade_of(stall: Stall) -> Str {
   :fish    => "fishmonger"
@@ -37,6 +38,11 @@ pub fn clock(time: Int) -> Text {
 pub fn spelled_out(cash: Cash) -> Text {
   if cash.is_empty() { return "nothing" }
   cash.pieces().map(kind => "{kind.value}").join(" + ")
+}
+
+pub fn debt_in_words(debt: Debt) -> Text {
+  verb = if debt.debtor == :runner { "owe" } else { "owes" }
+  "{capitalized(name_of(debt.debtor))} {verb} {name_of(debt.creditor)} {debt.amount}."
 }
 
 expect [0, 23, 24, 31, 60].map(clock) == ["8:00 am", "11:50 am", "12:00 pm", "1:10 pm", "6:00 pm"]

@@ -1,0 +1,86 @@
+// The slate, drawn as a ring of faces with an arrow from each debtor to their creditor.
+import math { tau }
+import ../art/figures { Head }
+import ../game
+import ../rules/circles { find_circles }
+import ../rules/people { Party }
+import ../rules/slate { Circle, Debt, next_in }
+import ../words { capitalized, debt_in_words, trade_of }
+
+data Point { x: F64, y: F64 }
+
+live slate = game.market.books.now.slate
+live circle: Circle? = find_circles(@slate).first()
+live parties = [Party.runner] + game.market.stalls.map(stall => Party.seller(stall))
+
+fn place_of(party: Party) -> Point {
+  position = @parties.find(party) else panic("only the runner and today's sellers have debts")
+  angle = tau * F64(position) / F64(@parties.size)
+  Point { x: -108.0 * angle.sin(), y: 72.0 * angle.cos() }
+}
+
+fn label_of(party: Party) -> Text {
+  if party is :seller(stall) { capitalized(trade_of(stall)) } else { "You" }
+}
+
+fn is_in_circle(debt: Debt) -> Bool {
+  members = @circle else return false
+  members.find(debt.debtor) is some(i) and next_in(members, i) == debt.creditor
+}
+
+pub view Chalkboard() {
+  <section class="panel chalkboard" aria-label="The slate" tabindex="-1">
+    <h2>"The slate"</h2>
+    <svg viewBox="-150 -104 300 208" role="group" aria-label="Who owes whom">
+      for debt in @slate.debts() key "{label_of(debt.debtor)} {label_of(debt.creditor)}" {
+        <Arrow debt={debt}/>
+      }
+      for party in @parties key label_of(party) {
+        place = place_of(party)
+        <g
+          class="member"
+          transform="translate({place.x.to_fixed(0)} {place.y.to_fixed(0)})"
+          aria-hidden="true"
+        >
+          <circle r="17"/>
+          <g transform="translate(0 2) scale(0.75)"><Head party={party}/></g>
+          <text y={if place.y > -1.0 { 29 } else { -22 }}>
+            {label_of(party)}
+          </text>
+        </g>
+      }
+    </svg>
+    if @circle is some(circle) {
+      <button class="cancel" on.click={game.cancel(circle)}>
+        "Cancel {@slate.smallest_around(circle)} around the circle"
+      </button>
+    } else if @slate.is_clean() {
+      <p>"Nobody owes anybody anything."</p>
+    } else {
+      <p>"Arrows point to who's owed. Close a circle of them, and it cancels."</p>
+    }
+  </section>
+}
+
+// It's drawn along the x axis and then turned to face the creditor. The amount sits off center, so
+// that arrows which cross in the middle of the board don't hide each other's.
+view Arrow(debt: Debt) {
+  (from, to) = (place_of(debt.debtor), place_of(debt.creditor))
+  length = (to.x - from.x).hypot(to.y - from.y)
+  degrees = ((to.y - from.y).atan2(to.x - from.x) * 360.0 / tau).round()
+
+  <g
+    class="debt"
+    class.circling={is_in_circle(debt)}
+    role="img"
+    aria-label={debt_in_words(debt)}
+    transform="translate({from.x.to_fixed(0)} {from.y.to_fixed(0)}) rotate({degrees})"
+  >
+    <path class="shaft" d="M19 0H{length - 20.0}"/>
+    <path d="M{length - 27.0} -5l7 5l-7 5"/>
+    <g transform="translate({12.0 + length * 0.3} 0) rotate({-degrees})">
+      <circle r="10"/>
+      <text y="5">"{debt.amount}"</text>
+    </g>
+  </g>
+}
