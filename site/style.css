@@ -4,5 +4,6 @@
 @import "./styles/calls.css";
 @import "./styles/counter.css";
 @import "./styles/chalkboard.css";
+@import "./styles/closing.css";
 
 @palette { color: #c2372b; gray: warm }

@@ -1,6 +1,8 @@
 // A game in which the player runs a street market's few coins from stall to stall.
+import ./game
 import ./views/calls { Calls }
 import ./views/chalkboard { Chalkboard }
+import ./views/closing { Closing }
 import ./views/counter { Counter }
 import ./views/masthead { Masthead }
 import ./views/street { Street }
@@ -9,8 +11,12 @@ view Page() {
   <div class="page light">
     <Masthead/>
     <main>
-      <Street/>
-      <div class="desk"><Calls/><Counter/><Chalkboard/></div>
+      if game.market.is_closed() {
+        <Closing/>
+      } else {
+        <Street/>
+        <div class="desk"><Calls/><Counter/><Chalkboard/></div>
+      }
     </main>
   </div>
 }

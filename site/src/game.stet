@@ -1,5 +1,6 @@
 // The day that's being played, and everything that the player can do to it.
 import ./rules/books { Swap }
+import ./rules/circles { find_circles }
 import ./rules/market { Market }
 import ./rules/money { Kind }
 import ./rules/people { Stall }
@@ -33,6 +34,11 @@ fn open_market(chosen: Day, seed: Int) -> Market {
 fn step(goal: Stall) {
   clear_counter()
   @market.step(goal)
+
+  // Nobody should miss a clean slate for want of one last click.
+  while @market.is_closed() and find_circles(@market.books.now.slate).first() is some(circle) {
+    cancel(circle)
+  }
 }
 
 pub fn stand_still() {

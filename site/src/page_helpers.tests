@@ -14,3 +14,10 @@ pub fn swap(tab: BrowserTab, give: [Int] = [], get: [Int] = []) {
   for value in get { tab.click("Take a {value}") }
   tab.click(css(".counter .primary"))
 }
+
+pub fn wait_until_closing(tab: BrowserTab) {
+  while tab.count(css(".wait")) == 1 {
+    tab.click(css(".wait"))
+    wait(30s)
+  }
+}

@@ -1,0 +1,29 @@
+// How the day went.
+import ../art/ribbon { Ribbon }
+import ../game
+import ../rules/rosettes { Rosette, served_without_runner }
+import ../words { debt_in_words }
+
+pub view Report() {
+  live unaided = served_without_runner(game.market)
+  live debts = game.market.books.now.slate.debts()
+
+  <section class="panel report" aria-label="How the day went" tabindex="-1" autofocus>
+    <h2>"{game.day.title}'s closing bell"</h2>
+    <ul class="rosettes">
+      for rosette in Rosette.all {
+        is_won = rosette.is_won(game.market)
+        <li class.won={is_won}><Ribbon is_won={is_won}/>{rosette.goal}</li>
+      }
+    </ul>
+    <p class="outcome">
+      <strong>
+        "{game.market.served_count()} of {game.market.visits.size} sales went through."
+      </strong>
+      " With no runner, it would have been {@unaided}."
+    </p>
+    if not @debts.is_empty() {
+      <p class="aside unpaid">{@debts.map(debt_in_words).join(" ")}</p>
+    }
+  </section>
+}

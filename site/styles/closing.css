@@ -1,0 +1,13 @@
+.desk.closing { grid-template: auto / 300px minmax(0, 1fr) }
+
+.rosettes { display: grid; grid-template-columns: repeat(3, 1fr); gap: 8px; padding: 6px 0; list-style: none }
+.rosettes li { display: grid; justify-items: center; align-content: start; gap: 4px; margin: 0; color: var(--faded-ink); font-size: 0.82rem; line-height: 1.2; text-align: center }
+.rosettes li.won { color: var(--ink); font-weight: 700 }
+.rosettes .ribbon { width: 54px; animation: pop 0.6s ease-out }
+.ribbon:not(.won) { opacity: 0.2; filter: grayscale(1) }
+
+.stock { margin-bottom: 8px }
+
+@media (max-width: 1000px) {
+  .desk.closing { grid-template: auto / minmax(0, 1fr) }
+}
