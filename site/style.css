@@ -5,5 +5,6 @@
 @import "./styles/counter.css";
 @import "./styles/chalkboard.css";
 @import "./styles/closing.css";
+@import "./styles/follow.css";
 
 @palette { color: #c2372b; gray: warm }

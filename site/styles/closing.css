@@ -1,4 +1,5 @@
-.desk.closing { grid-template: auto / 300px minmax(0, 1fr) }
+.desk.closing { grid-template: auto / 280px minmax(0, 1fr) 430px }
+.topics.alone { grid-column: 2 / -1 }
 
 .rosettes { display: grid; grid-template-columns: repeat(3, 1fr); gap: 8px; padding: 6px 0; list-style: none }
 .rosettes li { display: grid; justify-items: center; align-content: start; gap: 4px; margin: 0; color: var(--faded-ink); font-size: 0.82rem; line-height: 1.2; text-align: center }
@@ -8,6 +9,7 @@
 
 .stock { margin-bottom: 8px }
 
-@media (max-width: 1000px) {
+@media (max-width: 1120px) {
   .desk.closing { grid-template: auto / minmax(0, 1fr) }
+  .topics.alone { grid-column: auto }
 }

@@ -28,7 +28,7 @@
 .pitch:focus-visible .spotlight { stroke: var(--ink); stroke-width: 3 }
 
 .runner { pointer-events: none; transition: transform 0.4s linear }
-.you { font: 800 13px var(--font-sans); text-anchor: middle; fill: var(--red); stroke: var(--cream); stroke-width: 5; stroke-linejoin: round; paint-order: stroke }
+.name-tag { font: 800 13px var(--font-sans); text-anchor: middle; fill: var(--red); stroke: var(--cream); stroke-width: 5; stroke-linejoin: round; paint-order: stroke }
 .walking .stride { animation: bob 0.2s infinite }
 .walking .leg { transform-origin: 0 -22px; animation: swing 0.2s infinite alternate ease-in-out }
 .walking .leg.other { animation-direction: alternate-reverse }

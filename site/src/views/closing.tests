@@ -1,4 +1,4 @@
-import test_tabs { css, open_tab }
+import test_tabs { css, open_tab, wait }
 import ../page_helpers { swap, wait_until_closing, walk }
 
 with test_tabs
@@ -13,6 +13,7 @@ test "the report and the accounts add up after one errand" {
     == ["8 of 11 sales went through. With no runner, it would have been 7."]
   expect tab.texts(css(".unpaid")) == ["You owe the baker 3. The florist owes you 3."]
   expect tab.count(css("li.won")) == 0
+  tab.click("The accounts")
 
   // The baker sells for 4, 7, 4 and 7, the florist twice for 14, and the cheesemaker twice for 16.
   expect tab.texts(css("tbody td")) == [
@@ -31,4 +32,44 @@ test "doing nothing only keeps the slate clean" {
   tab = open_tab("/")
   wait_until_closing(tab)
   expect tab.texts(css("li.won")) == ["A clean slate"]
+}
+
+// The runner's own 10 goes to the cheesemaker, on top of the one that's there.
+test "the busiest bill's diary tells its whole day, and the street plays it back" {
+  tab = open_tab("/")
+  walk(tab, "cheesemaker")
+  swap(tab, give: [10])
+  wait_until_closing(tab)
+  expect tab.is_visible("Worth 10 quills, and changed hands 3 times.")
+  expect tab.texts(css(".when")) == ["8:00 am", "8:30 am", "12:40 pm", "2:20 pm", "6:00 pm"]
+  expect tab.texts(css(".what")) == [
+    "It starts the day in your satchel.",
+    "You give it to the cheesemaker in a swap.",
+    "The cheesemaker gives it to Dev as change for goat cheese.",
+    "Dev pays it to the florist for tulips.",
+    "It ends the day in the florist's till.",
+  ]
+
+  tab.click(css(`.drawer [aria-pressed="true"]`))
+  expect tab.texts(css(".pin.passed")) == ["1"]
+  wait(3100ms)
+  expect tab.texts(css(".pin.passed")) == ["1", "2", "3"]
+  expect tab.texts(css(".carrier .name-tag")) == ["Dev"]
+
+  // The florist's stall is centered on 525, and has two pins.
+  tab.click(css(".diary li:nth-child(4) button"))
+  wait(10s)
+  expect tab.attribute(css(".pin.shown"), "transform") == "translate(508 246)"
+}
+
+test "every piece can be followed, even straight from the end of a longer story" {
+  tab = open_tab("/")
+  wait_until_closing(tab)
+  expect tab.count(css(".drawer button")) == 31
+  for number in 1..=31 {
+    tab.click(css(".drawer [aria-label$=\"{number.zero_pad(3)}\"]"))
+    expect tab.texts(css(".pin.shown")) == ["1"]
+    expect tab.texts(css(`[aria-pressed="true"] .hops`)) == ["{tab.count(css(".what")) - 2}"]
+    wait(10s)
+  }
 }

@@ -37,7 +37,7 @@ pub view Street() {
         style.transform="translate({center_of(game.market.runner_at) - 74}px, 390px)"
       >
         <g class="stride"><Figure party={:runner}/></g>
-        <text class="you" y="-87">"You"</text>
+        <text class="name-tag" y="-87">"You"</text>
       </g>
     </svg>
   </div>

@@ -1,0 +1,90 @@
+// One piece's day, told from its trail.
+import ./rules/market { Market, closing_time }
+import ./rules/people { Party, Stall }
+import ./rules/piece { Hop, Piece }
+import ./words { capitalized, name_of }
+
+// Who has the piece after something has happened to it, and where they're standing.
+pub data Entry { time: Int, holder: Party, stall: Stall, text: Text }
+
+pub fn diary_of(piece: Piece, market: Market) -> List<Entry> {
+  (first, last) = (piece.first_holder, piece.holder)
+  start = piece.hops.first()?.occasion.stall else whereabouts(first, market)
+  opening = Entry {
+    time: 0,
+    holder: first,
+    stall: start,
+    text: "It starts the day in {pocket_of(first)}.",
+  }
+
+  hops = piece.hops.map(hop => {
+    Entry {
+      time: hop.occasion.time,
+      holder: hop.to,
+      stall: hop.occasion.stall,
+      text: told(hop, market),
+    }
+  })
+
+  closing = Entry {
+    time: closing_time,
+    holder: last,
+    stall: whereabouts(last, market),
+    text: "It ends the day in {pocket_of(last)}.",
+  }
+
+  [opening] + hops + [closing]
+}
+
+// Where someone was last seen.
+fn whereabouts(party: Party, market: Market) -> Stall {
+  match party {
+    :runner => market.runner_at
+    :seller(stall) => stall
+    :shopper(number) => {
+      visit = market.visits.last_where(visit => visit.sale.shopper == number)
+        else panic("only shoppers with errands have money")
+      visit.sale.stall
+    }
+  }
+}
+
+fn pocket_of(party: Party) -> Text {
+  match party {
+    :runner => "your satchel"
+    :seller(_) => "{name_of(party)}'s till"
+    :shopper(_) => "{name_of(party)}'s purse"
+  }
+}
+
+fn told(hop: Hop, market: Market) -> Text {
+  (from, to) = (name_of(hop.from), name_of(hop.to))
+  match hop.occasion.reason {
+    :payment => "{capitalized(from)} pays it to {to} for {ware_sold(hop, market)}."
+    :change => "{capitalized(from)} gives it to {to} as change for {ware_sold(hop, market)}."
+    :swap if hop.to == :runner => "You take it from {from} in a swap."
+    :swap => "You give it to {to} in a swap."
+  }
+}
+
+fn ware_sold(hop: Hop, market: Market) -> Text {
+  customer = market.customers.first_where(customer => {
+    customer.stall() == hop.occasion.stall
+      and customer.outcome is :served(time, _)
+      and time == hop.occasion.time
+  }) else panic("every payment is part of a sale")
+
+  customer.visit.ware
+}
+
+// The serial numbers of the bills, or of the coins, from the one that changed hands most often.
+pub fn busiest_first(pieces: [Piece], are_bills: Bool) -> List<Int> {
+  List
+    .filled_by(pieces.size, serial => Int(serial))
+    .filter(serial => pieces[serial].kind.is_bill == are_bills)
+    .sorted_by(serial => (-pieces[serial].hops.size, -pieces[serial].kind.value))
+}
+
+pub fn title_of(piece: Piece, serial: Int) -> Text {
+  "{capitalized(piece.kind.name)} No. {(serial + 1).zero_pad(3)}"
+}

@@ -1,0 +1,58 @@
+// Choosing a piece to follow, and reading its diary.
+import ../art/currency { Token }
+import ../diary { Entry, busiest_first, title_of }
+import ../rules/piece { Piece }
+import ../words { clock }
+
+pub view Drawer(pieces: [Piece], chosen: Int, on.choose: Int) {
+  <p class="aside">
+    "Here's all the money in town, and how often each piece changed hands. Pick one."
+  </p>
+  for i, are_bills in [true, false] key i {
+    <div class="drawer" role="group" aria-label={if are_bills { "Bills" } else { "Coins" }}>
+      for serial in busiest_first(pieces, are_bills) {
+        piece = pieces[serial]
+        <button
+          class="plain"
+          aria-label={title_of(piece, serial)}
+          aria-description={summary_of(piece)}
+          aria-pressed={serial == chosen}
+          on.click={on.choose(serial)}
+        >
+          <Token kind={piece.kind}/>
+          <span class="hops">"{piece.hops.size}"</span>
+        </button>
+      }
+    </div>
+  }
+}
+
+fn summary_of(piece: Piece) -> Text {
+  travels = match piece.hops.size {
+    0 => "never changed hands"
+    1 => "changed hands once"
+    else => "changed hands {piece.hops.size} times"
+  }
+
+  "Worth {piece.kind.value.with_noun("quill", "quills")}, and {travels}."
+}
+
+pub view Diary(piece: Piece, serial: Int, diary: [Entry], shown: Int, on.show: Int) {
+  <section class="panel diary" aria-label="The piece's day">
+    <header>
+      <Token kind={piece.kind}/>
+      <div><h2>{title_of(piece, serial)}</h2><p class="aside">{summary_of(piece)}</p></div>
+    </header>
+    <ol>
+      for i, entry in diary key i {
+        <li>
+          <button class="plain" aria-current={i == shown} on.click={on.show(i)}>
+            <span class="ordinal">"{i + 1}"</span>
+            <span class="when">{clock(entry.time)}</span>
+            <span class="what">{entry.text}</span>
+          </button>
+        </li>
+      }
+    </ol>
+  </section>
+}

@@ -1,0 +1,26 @@
+.replay .sky { transition-duration: 1s }
+.replay .sun, .followed, .carrier { transition: transform 0.9s ease-in-out }
+.carrier { animation: arrive 0.5s ease-out }
+.followed { filter: drop-shadow(0 0 3px #fff) }
+
+.thread { fill: none; stroke: #8d7358; stroke-width: 2.5; stroke-dasharray: 2 6; stroke-linecap: round }
+.thread.passed { stroke: #d9402f; stroke-width: 3.5; stroke-dasharray: none }
+.pin circle { fill: #7b6552 }
+.pin text { font: 700 14px var(--font-sans); text-anchor: middle; fill: #fff }
+.pin.passed circle { fill: var(--red) }
+.pin.shown circle { stroke: #fff; stroke-width: 3 }
+
+.drawer { display: flex; flex-wrap: wrap; gap: 2px; margin-top: 10px }
+.drawer button { position: relative; display: flex; width: auto; padding: 3px 4px; border-radius: 6px }
+.drawer button:hover { background: var(--rule) }
+.drawer button[aria-pressed="true"] { background: var(--red) }
+.hops { position: absolute; top: -3px; right: -1px; min-width: 14px; border-radius: 7px; background: var(--ink); color: #fff; font-size: 10px; line-height: 14px; text-align: center }
+
+.diary header { --token: 52px; display: flex; align-items: center; gap: 12px }
+.diary ol { padding: 0; list-style: none }
+.diary li { margin: 0 }
+.diary li button { display: grid; grid-template-columns: 20px 62px 1fr; align-items: baseline; gap: 7px; width: 100%; padding: 4px 6px; border-radius: 6px; font-size: 0.86rem; line-height: 1.3; text-align: left }
+.diary li button:hover { background: var(--paper) }
+.diary li button[aria-current="true"] { background: #fdf0c3 }
+.ordinal { border-radius: 10px; background: var(--red); color: #fff; font-size: 0.75rem; font-weight: 700; line-height: 20px; text-align: center }
+.when { color: var(--faded-ink); text-align: right; white-space: nowrap }
