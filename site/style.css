@@ -6,5 +6,6 @@
 @import "./styles/chalkboard.css";
 @import "./styles/closing.css";
 @import "./styles/follow.css";
+@import "./styles/dialogs.css";
 
 @palette { color: #c2372b; gray: warm }

@@ -1,5 +1,6 @@
 // A game in which the player runs a street market's few coins from stall to stall.
 import ./game
+import ./views/calendar { Calendar }
 import ./views/calls { Calls }
 import ./views/chalkboard { Chalkboard }
 import ./views/closing { Closing }
@@ -7,9 +8,18 @@ import ./views/counter { Counter }
 import ./views/masthead { Masthead }
 import ./views/street { Street }
 
+type Popup = | calendar
+
+var popup: Popup? = none
+
+fn open(chosen: Popup) {
+  game.stand_still()
+  @popup = chosen
+}
+
 view Page() {
   <div class="page light">
-    <Masthead/>
+    <Masthead on.calendar={open(:calendar)}/>
     <main>
       if game.market.is_closed() {
         <Closing/>
@@ -18,5 +28,6 @@ view Page() {
         <div class="desk"><Calls/><Counter/><Chalkboard/></div>
       }
     </main>
+    if @popup == :calendar { <Calendar on.close={@popup = none}/> }
   </div>
 }

@@ -5,8 +5,10 @@ import ./rules/market { Market }
 import ./rules/money { Kind }
 import ./rules/people { Stall }
 import ./rules/planner { plan_day }
+import ./rules/rosettes { Rosette }
 import ./rules/slate { Circle }
 import ./rules/week { Day }
+import ./trophies
 
 // The runner's transition in street.css takes as long as a step does.
 const step_duration = 400ms
@@ -31,6 +33,13 @@ fn open_market(chosen: Day, seed: Int) -> Market {
   opened
 }
 
+pub fn start(chosen: Day) {
+  stand_still()
+  clear_counter()
+  @day = chosen
+  @market = open_market(chosen, chosen.seed else Random.below(1_000_000_000))
+}
+
 fn step(goal: Stall) {
   clear_counter()
   @market.step(goal)
@@ -38,6 +47,10 @@ fn step(goal: Stall) {
   // Nobody should miss a clean slate for want of one last click.
   while @market.is_closed() and find_circles(@market.books.now.slate).first() is some(circle) {
     cancel(circle)
+  }
+
+  if @market.is_closed() {
+    trophies.record(@day, Rosette.all.count(rosette => rosette.is_won(@market)))
   }
 }
 

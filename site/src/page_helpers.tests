@@ -21,3 +21,8 @@ pub fn wait_until_closing(tab: BrowserTab) {
     wait(30s)
   }
 }
+
+pub fn start_day(tab: BrowserTab, day: Str) {
+  tab.click("Days")
+  tab.click("Play {day}")
+}

@@ -7,6 +7,9 @@
 .rosettes .ribbon { width: 54px; animation: pop 0.6s ease-out }
 .ribbon:not(.won) { opacity: 0.2; filter: grayscale(1) }
 
+.report footer { display: flex; flex-wrap: wrap; gap: 6px; margin-top: 4px }
+.report footer button { flex: auto }
+
 .stock { margin-bottom: 8px }
 
 @media (max-width: 1120px) {

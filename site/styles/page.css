@@ -26,6 +26,9 @@ h1, h2, h3 { font-family: var(--font-heading); font-weight: 700; letter-spacing:
   color: var(--cream);
 }
 .masthead h1 { margin-right: auto; font-size: 1.5rem; font-style: italic }
+.masthead nav { display: flex; gap: 6px }
+.masthead button { background: #544034; color: var(--cream) }
+.masthead button:hover { background: #6b5343 }
 
 .face-value { font: 700 15px var(--font-sans); text-anchor: middle; letter-spacing: -0.5px }
 .token { flex: none; width: var(--token, 30px); height: var(--token, 30px); vertical-align: middle }

@@ -1,5 +1,5 @@
 import test_tabs { css, open_tab }
-import ../page_helpers { swap, walk }
+import ../page_helpers { start_day, swap, walk }
 
 with test_tabs
 
@@ -17,4 +17,15 @@ test "an IOU goes on the slate, and comes off when it's settled" {
 
   // It starts from the runner at the bottom, and points up and to the left, where the baker is.
   expect tab.attribute(css(".debt"), "transform") == "translate(0 72) rotate(-146)"
+}
+
+test "Tuesday's circle cancels by its smallest debt, and no money moves" {
+  tab = open_tab("/")
+  start_day(tab, "Tuesday")
+  tills = tab.texts(css(".pile"))
+  expect tab.texts(css(".circling text")) == ["14", "7", "10", "13"]
+  tab.click("Cancel 7 around the circle")
+  expect tab.texts(css(".debt text")).sorted() == ["3", "6", "7"]
+  expect tab.count(css(".circling")) == 0 and tab.count(css(".cancel")) == 0
+  expect tab.texts(css(".pile")) == tills
 }

@@ -1,9 +1,10 @@
 // The title, the clock and the score so far.
+import icons { Icon }
 import ../game
 import ../rules/market { closing_time }
 import ../words { clock }
 
-pub view Masthead() {
+pub view Masthead(on.calendar) {
   <header class="masthead">
     <h1>"Has Anyone Got Change?"</h1>
     <dl class="tallies">
@@ -12,5 +13,8 @@ pub view Masthead() {
       <div><dt>"Served"</dt><dd>"{game.market.served_count()}"</dd></div>
       <div><dt>"Gave up"</dt><dd>"{game.market.gave_up_count()}"</dd></div>
     </dl>
+    <nav aria-label="Menu">
+      <button class="small" on.click={on.calendar()}><Icon name={icons.calendar}/>"Days"</button>
+    </nav>
   </header>
 }

@@ -25,5 +25,13 @@ pub view Report() {
     if not @debts.is_empty() {
       <p class="aside unpaid">{@debts.map(debt_in_words).join(" ")}</p>
     }
+    <footer>
+      <button on.click={game.start(game.day)}>
+        if game.day.seed is none { "Another Sunday" } else { "Try again" }
+      </button>
+      if game.day.next() is some(next) {
+        <button class="primary" on.click={game.start(next)}>"On to {next.title}"</button>
+      }
+    </footer>
   </section>
 }

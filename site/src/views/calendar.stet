@@ -1,0 +1,41 @@
+// Choosing a day to play.
+import widgets/dialog
+import ../art/ribbon { Ribbon }
+import ../game
+import ../rules/rosettes { Rosette }
+import ../rules/week { Day }
+import ../trophies
+
+pub view Calendar(on.close) {
+  <dialog.Dialog class="calendar" aria-label="Market week" on.close={on.close()}>
+    <h2>"Market week"</h2>
+    <ul>
+      for day in Day.all {
+        <li>
+          <button
+            class="plain"
+            aria-label="Play {day.title}"
+            aria-description="{trophies.best_on(day).with_noun("rosette", "rosettes")} won"
+            aria-current={day == game.day}
+            on.click={
+              game.start(day)
+              on.close()
+            }
+          >
+            <strong>{day.title}</strong>
+            <span class="aside">{day.forecast}</span>
+            <span class="prizes">
+              for i in 0..Rosette.all.size { <Ribbon is_won={i < trophies.best_on(day)}/> }
+            </span>
+          </button>
+        </li>
+      }
+    </ul>
+    <footer>
+      <p class="aside">
+        "Picking a day starts it from the morning, in place of the one you're in."
+      </p>
+      <button autofocus on.click={on.close()}>"Back to {game.day.title}"</button>
+    </footer>
+  </dialog.Dialog>
+}

@@ -1,0 +1,11 @@
+dialog { width: min(620px, 100vw - 24px); max-width: none; background: var(--cream); color: var(--ink) }
+dialog h2 { margin-bottom: 10px; font-size: 1.5rem }
+dialog footer { display: flex; align-items: center; justify-content: end; gap: 12px }
+dialog footer p { flex: 1 }
+
+.calendar ul { padding: 0; list-style: none }
+.calendar li { margin: 0; border-bottom: 1px solid var(--rule) }
+.calendar li button { display: grid; grid-template-columns: 92px 1fr auto; align-items: center; gap: 10px; width: 100%; padding: 9px 8px; text-align: left }
+.calendar li button:hover, .calendar [aria-current="true"] { background: var(--paper) }
+.prizes { display: flex; gap: 2px }
+.prizes .ribbon { width: 22px }
