@@ -2,7 +2,7 @@
 .chalkboard svg { width: 100%; height: 200px; margin: auto; overflow: visible; text-anchor: middle }
 .chalkboard p { display: grid; place-items: center; min-height: 36px; color: #cbd5c9; font-size: 0.82rem; line-height: 1.3; text-align: center }
 
-.member circle { fill: #5c7469 }
+.member > circle { fill: #5c7469 }
 .member text { font-size: 11.5px; fill: #cbd5c9 }
 
 .debt { color: var(--chalk) }

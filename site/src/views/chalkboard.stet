@@ -11,7 +11,18 @@ data Point { x: F64, y: F64 }
 
 live slate = game.market.books.now.slate
 live circle: Circle? = find_circles(@slate).first()
-live parties = [Party.runner] + game.market.stalls.map(stall => Party.seller(stall))
+live parties = seating()
+
+// The sellers sit in the order of their morning's debts, so that those arrows run round the rim.
+fn seating() -> List<Party> {
+  var seated: List<Party> = [:runner]
+  in_debt = game.market.books.dawn.slate.debts().flat_map(debt => [debt.debtor, debt.creditor])
+  for party in in_debt + game.market.stalls.map(stall => Party.seller(stall)) {
+    if not seated.has(party) { seated.push(party) }
+  }
+
+  seated
+}
 
 fn place_of(party: Party) -> Point {
   position = @parties.find(party) else panic("only the runner and today's sellers have debts")
@@ -79,7 +90,7 @@ view Arrow(debt: Debt) {
     <path class="shaft" d="M19 0H{length - 20.0}"/>
     <path d="M{length - 27.0} -5l7 5l-7 5"/>
     <g transform="translate({12.0 + length * 0.3} 0) rotate({-degrees})">
-      <circle r="10"/>
+      <circle r="9"/>
       <text y="5">"{debt.amount}"</text>
     </g>
   </g>

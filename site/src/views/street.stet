@@ -86,8 +86,8 @@ view Till(cash: Cash) {
           if count > 1 {
             <text
               class="pile-count"
-              x={if kind.is_bill { 14 } else { 13 }}
-              y={if kind.is_bill { -7 } else { -2 }}
+              x={if kind.is_bill { 8 } else { 13 }}
+              y={if kind.is_bill { -8 } else { -2 }}
             >
               "×{count}"
             </text>
