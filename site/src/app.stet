@@ -5,6 +5,7 @@ import ./views/calls { Calls }
 import ./views/chalkboard { Chalkboard }
 import ./views/closing { Closing }
 import ./views/counter { Counter }
+import ./views/hint { Hint }
 import ./views/masthead { Masthead }
 import ./views/street { Street }
 
@@ -25,6 +26,7 @@ view Page() {
         <Closing/>
       } else {
         <Street/>
+        if game.shows_hints { <Hint/> }
         <div class="desk"><Calls/><Counter/><Chalkboard/></div>
       }
     </main>

@@ -24,6 +24,8 @@ pub var market = open_market(Day.monday, Day.monday.seed else 0)
 // The swap that's been laid out on the counter, and not yet made.
 pub var offer = Swap {}
 
+pub var shows_hints = true
+
 pub live waiting = @market.waiting()
 
 // The first step is taken at once, so that the day opens with its first customer.
@@ -37,6 +39,7 @@ pub fn start(chosen: Day) {
   stand_still()
   clear_counter()
   @day = chosen
+  @shows_hints = chosen == :monday
   @market = open_market(chosen, chosen.seed else Random.below(1_000_000_000))
 }
 
@@ -109,3 +112,5 @@ pub fn make_swap() {
 }
 
 pub fn cancel(circle: Circle) { @market.cancel(circle) }
+
+pub fn toggle_hints() { @shows_hints = not @shows_hints }

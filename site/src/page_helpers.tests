@@ -26,3 +26,25 @@ pub fn start_day(tab: BrowserTab, day: Str) {
   tab.click("Days")
   tab.click("Play {day}")
 }
+
+// Plays the rest of the day by reading each hint, as a person would.
+pub fn follow_hints(tab: BrowserTab) {
+  while tab.texts(css(".advice")).first() is some(hint) {
+    if hint.strip_prefix("Click the ") is some(rest) {
+      tab.click("Go to the {rest.cut('\'').0}")
+
+      // Clicking the stall that's been reached stops there, in case the hint has changed.
+      if tab.count(css(".pitch")) > 0 { tab.click(css(`.pitch[aria-current="true"]`)) }
+    } else if hint.starts_with("To ") {
+      (giving, taking) = hint.cut_text("take")
+      swap(tab, give: numbers_in(giving), get: numbers_in(taking else ""))
+    } else if hint.contains("circle") {
+      tab.click(css(".cancel"))
+    } else {
+      tab.click(css(".wait"))
+      if tab.is_visible("Stop waiting") { tab.click("Stop waiting") }
+    }
+  }
+}
+
+fn numbers_in(text: Str) -> List<Int> { text.words().list().filter_map(word => word.to_int()) }

@@ -29,6 +29,7 @@ h1, h2, h3 { font-family: var(--font-heading); font-weight: 700; letter-spacing:
 .masthead nav { display: flex; gap: 6px }
 .masthead button { background: #544034; color: var(--cream) }
 .masthead button:hover { background: #6b5343 }
+.masthead button[aria-pressed="true"] { background: var(--gold); color: var(--ink) }
 
 .face-value { font: 700 15px var(--font-sans); text-anchor: middle; letter-spacing: -0.5px }
 .token { flex: none; width: var(--token, 30px); height: var(--token, 30px); vertical-align: middle }
@@ -51,7 +52,12 @@ h1, h2, h3 { font-family: var(--font-heading); font-weight: 700; letter-spacing:
 .panel h2 { font-size: 1.2rem; line-height: 1.2 }
 .aside { color: var(--faded-ink); font-size: 0.88rem }
 
+main { position: relative }
+.hint { position: absolute; inset: 10px 10px auto; display: flex; align-items: center; gap: 8px; width: fit-content; margin: 0 auto; padding: 7px 14px; border: 1.5px solid var(--ink); border-radius: 12px; background: #fdf0c3; line-height: 1.3 }
+.hint svg { flex: none }
+
 @media (max-width: 1120px) {
+  .hint { position: static; width: auto; min-height: 3.6em; margin: 10px 10px 0 }
   .desk { grid-template: "counter counter" "calls slate" / 1fr 1fr }
 }
 

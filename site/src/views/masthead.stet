@@ -15,6 +15,9 @@ pub view Masthead(on.calendar) {
     </dl>
     <nav aria-label="Menu">
       <button class="small" on.click={on.calendar()}><Icon name={icons.calendar}/>"Days"</button>
+      <button class="small" aria-pressed={game.shows_hints} on.click={game.toggle_hints()}>
+        <Icon name={icons.lightbulb}/>"Hints"
+      </button>
     </nav>
   </header>
 }

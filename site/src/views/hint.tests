@@ -1,0 +1,24 @@
+import test_tabs { css, open_tab }
+import ../page_helpers { follow_hints, start_day }
+
+with test_tabs
+
+test "doing just what Monday's hints say wins every rosette" {
+  tab = open_tab("/")
+  expect tab.texts(css(".advice"))
+    == ["To fetch change for the florist, give 10 and take 4 + 3 + 3 at the counter below."]
+  follow_hints(tab)
+  expect tab.count(css("li.won")) == 3
+}
+
+test "on other days the hints have to be asked for, and they win Saturday too" {
+  set_time_limit(120s)
+  tab = open_tab("/")
+  start_day(tab, "Saturday")
+  expect tab.count(css(".hint")) == 0
+  tab.click("Hints")
+  follow_hints(tab)
+  expect tab.count(css("li.won")) == 3
+  expect tab.texts(css(".outcome"))
+    == ["38 of 38 sales went through. With no runner, it would have been 24."]
+}
