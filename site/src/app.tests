@@ -1,5 +1,5 @@
 import test_tabs { css, open_tab, wait }
-import ./page_helpers { tallies, walk }
+import ./page_helpers { start_day, swap, tallies, walk }
 
 with test_tabs
 
@@ -48,4 +48,32 @@ test "a customer who's kept waiting gives up" {
   tab.click("Wait one step")
   expect tallies(tab) == ["9:50 am", "49", "1", "1"]
   expect tab.texts(css(".sorry")) == ["Never mind."]
+}
+
+test "a reload carries on where the day had got to, even on a Sunday" {
+  tab = open_tab("/")
+  start_day(tab, "Sunday")
+  tab.click(css(".cancel"))
+  swap(tab, get: [4, 1])
+  walk(tab, "tea seller")
+  before = tab.screen()
+  tab.reload()
+  expect tab.screen() == before and tallies(tab)[0] == "8:40 am"
+}
+
+test "two tabs each play their own day" {
+  (first, second) = (open_tab("/"), open_tab("/"))
+  start_day(second, "Friday")
+  first.click("Go to the cheesemaker")
+  walk(second, "potter")
+  expect first.is_visible("Monday") and tallies(first)[0] == "8:30 am"
+  expect second.is_visible("Friday") and tallies(second)[0] == "8:50 am"
+}
+
+test "a save that can't be read starts Monday afresh" {
+  tab = open_tab("/")
+  walk(tab, "florist")
+  tab.store(:local, "session", "nonsense")
+  tab.reload()
+  expect tallies(tab) == ["8:10 am", "59", "0", "0"]
 }

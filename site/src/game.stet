@@ -1,12 +1,10 @@
 // The day that's being played, and everything that the player can do to it.
+import storage
 import ./rules/books { Swap }
-import ./rules/circles { find_circles }
-import ./rules/market { Market }
 import ./rules/money { Kind }
 import ./rules/people { Stall }
-import ./rules/planner { plan_day }
 import ./rules/rosettes { Rosette }
-import ./rules/slate { Circle }
+import ./rules/session { Move, Session }
 import ./rules/week { Day }
 import ./trophies
 
@@ -14,52 +12,48 @@ import ./trophies
 const step_duration = 400ms
 const idle_step_duration = 300ms
 
-// From here on, waiting goes a step at a time while there are debts, so that closing is no
-// surprise.
-pub const last_call = 48
+// From here on, waiting goes a step at a time while there are debts, so closing is no surprise.
+const last_call = 48
 
-pub var day = Day.monday
-pub var market = open_market(Day.monday, Day.monday.seed else 0)
+// This is only read when the page opens, so two tabs can each play their own day.
+live saved = storage.slot<Session?>("session", none)
+
+var session: Session = @saved.value else new_session(:monday)
+pub var market = @session.replay()
+pub var shows_hints = @session.day == :monday
 
 // The swap that's been laid out on the counter, and not yet made.
 pub var offer = Swap {}
 
-pub var shows_hints = true
-
+pub live day = @session.day
 pub live waiting = @market.waiting()
 
-// The first step is taken at once, so that the day opens with its first customer.
-fn open_market(chosen: Day, seed: Int) -> Market {
-  var opened = Market(plan_day(chosen.recipe(), seed))
-  opened.step(opened.runner_at)
-  opened
+pub live is_quiet = @waiting.is_empty()
+  and not @market.is_closed()
+  and (@market.time < last_call or @market.books.now.slate.is_clean())
+
+fn new_session(chosen: Day) -> Session {
+  Session { day: chosen, seed: chosen.seed else Random.below(1_000_000_000) }
 }
 
 pub fn start(chosen: Day) {
   stand_still()
   clear_counter()
-  @day = chosen
+  @session = new_session(chosen)
+  @market = @session.replay()
   @shows_hints = chosen == :monday
-  @market = open_market(chosen, chosen.seed else Random.below(1_000_000_000))
+  @saved.set(@session)
 }
 
-fn step(goal: Stall) {
-  clear_counter()
-  @market.step(goal)
-
-  // Nobody should miss a clean slate for want of one last click.
-  while @market.is_closed() and find_circles(@market.books.now.slate).first() is some(circle) {
-    cancel(circle)
-  }
-
+// Every change to the market comes through here.
+fn play(move: Move) {
+  if not move.play(edit @market) { return }
+  if move != :cancel_circle { clear_counter() }
+  @session.moves.push(move)
+  @saved.set(@session)
   if @market.is_closed() {
     trophies.record(@day, Rosette.all.count(rosette => rosette.is_won(@market)))
   }
-}
-
-pub fn stand_still() {
-  walk_to.stop()
-  wait_for_call.stop()
 }
 
 pub action walk_to(goal: Stall) {
@@ -67,7 +61,7 @@ pub action walk_to(goal: Stall) {
 
   wait_for_call.stop()
   while @market.runner_at != goal and not @market.is_closed() {
-    step(goal)
+    play(:step(goal))
     await sleep(step_duration)
   }
 }
@@ -77,23 +71,24 @@ pub action wait_for_call() {
   skip if running
 
   walk_to.stop()
-  step(@market.runner_at)
+  play(:step(@market.runner_at))
   while @is_quiet {
     await sleep(idle_step_duration)
-    step(@market.runner_at)
+    play(:step(@market.runner_at))
   }
 }
 
-pub live is_quiet = @waiting.is_empty()
-  and not @market.is_closed()
-  and (@market.time < last_call or @market.books.now.slate.is_clean())
-
-pub type Side = given | taken
+pub fn stand_still() {
+  walk_to.stop()
+  wait_for_call.stop()
+}
 
 pub fn propose(swap: Swap) {
   stand_still()
   if @market.books.has_pieces_for(@market.runner_at, swap) { @offer = swap }
 }
+
+pub type Side = given | taken
 
 // Lays pieces on one side of the counter, or takes them back if the count is negative.
 pub fn lay_out(side: Side, kind: Kind, count: Int) {
@@ -105,12 +100,8 @@ pub fn lay_out(side: Side, kind: Kind, count: Int) {
 
 pub fn clear_counter() { @offer = Swap {} }
 
-pub fn make_swap() {
-  // The counter is already saying why a swap would be refused.
-  @market.swap(@offer) catch _ { return }
-  clear_counter()
-}
+pub fn make_swap() { play(:swap(@offer)) }
 
-pub fn cancel(circle: Circle) { @market.cancel(circle) }
+pub fn cancel_circle() { play(:cancel_circle) }
 
 pub fn toggle_hints() { @shows_hints = not @shows_hints }

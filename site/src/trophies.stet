@@ -1,11 +1,15 @@
 // The most rosettes that have been won on each day, which the browser keeps.
+import json { Json }
 import storage
 import ./rules/week { Day }
 
-live best = storage.slot("rosettes", Map<Text, Int>())
+data Trophies { by_day: Map<Text, Int> = Map() }
+Trophies is Json
 
-pub fn best_on(day: Day) -> Int { @best.value.get(day.name) else 0 }
+live best = storage.slot("rosettes", Trophies {})
+
+pub fn best_on(day: Day) -> Int { @best.value.by_day.get(day.name) else 0 }
 
 pub fn record(day: Day, won: Int) {
-  @best.change(days => days[day.name] = max(won, days.get(day.name) else 0))
+  @best.change(it => it.by_day[day.name] = max(won, it.by_day.get(day.name) else 0))
 }

@@ -1,4 +1,5 @@
 // The only three ways that money and debts can change: a sale, a swap and a canceled circle.
+import json { Json }
 import ./change { make_change }
 import ./ledger { Ledger, gain }
 import ./money { Cash, Kind }
@@ -23,6 +24,7 @@ pub data Sale { shopper: Int, stall: Stall, price: Int }
 
 // What the runner gives a seller, and what the runner takes in return.
 pub data Swap { given: Cash = Cash {}, taken: Cash = Cash {} }
+pub Swap is Json
 
 // The IOU that makes the two sides equal. The runner signs it if it's positive, and the seller does
 // if it's negative.

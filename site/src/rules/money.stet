@@ -1,5 +1,6 @@
 // The market's currency, the quill. Its coins are worth 1, 3 and 4, so reaching for the largest
 // piece first isn't always best: 6 is two 3s, and not a 4 and two 1s.
+import json { Json }
 
 pub table Kind | value: Int | is_bill: Bool {
   wren         | 1          | false
@@ -14,6 +15,7 @@ pub const kind_count = 6
 
 // So many pieces of each kind, such as what's in a till or what's been laid on a counter.
 pub data Cash { counts: [Size; kind_count] = [0; kind_count] }
+pub Cash is Json
 
 pub fn Cash.of(kinds: [Kind]) -> Cash {
   var cash = Cash {}

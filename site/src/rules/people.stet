@@ -1,7 +1,9 @@
 // Everyone who can hold money.
+import json { Json }
 
 // The stalls stand along one street, in this order.
 pub type Stall = fish | baker | florist | cheese | tea | potter
+pub Stall is Json
 
 // A shopper is known by a number.
 pub type Party = runner | seller(Stall) | shopper(Int)

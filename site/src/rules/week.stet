@@ -1,4 +1,5 @@
 // The seven market days, each busier than the one before.
+import json { Json }
 import ./money { Kind }
 import ./people { Stall }
 import ./planner { Recipe }
@@ -14,6 +15,8 @@ pub table Day | title: Str  | seed: Int? | forecast: Str {
   saturday    | "Saturday"  | 319        | "The big market, and nobody has time to wait."
   sunday      | "Sunday"    | none       | "A different crowd every time, and no promise that you can help them all."
 }
+
+pub Day is Json
 
 pub fn Day.next(self) -> Day? { Day.all.get(Int(self) + 1) }
 

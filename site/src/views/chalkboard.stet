@@ -62,7 +62,7 @@ pub view Chalkboard() {
       }
     </svg>
     if @circle is some(circle) {
-      <button class="cancel" on.click={game.cancel(circle)}>
+      <button class="cancel" on.click={game.cancel_circle()}>
         "Cancel {@slate.smallest_around(circle)} around the circle"
       </button>
     } else if @slate.is_clean() {

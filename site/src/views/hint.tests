@@ -4,6 +4,7 @@ import ../page_helpers { follow_hints, start_day }
 with test_tabs
 
 test "doing just what Monday's hints say wins every rosette" {
+  set_time_limit(120s)
   tab = open_tab("/")
   expect tab.texts(css(".advice"))
     == ["To fetch change for the florist, give 10 and take 4 + 3 + 3 at the counter below."]

@@ -1,0 +1,40 @@
+import ./helpers { cash }
+import ./money { Cash, Kind }
+
+type Gesture = walk(Stall) | give(Kind) | get(Kind) | cancel
+
+fn Gesture.move(self) -> Move {
+  match self {
+    :walk(stall) => :step(stall)
+    :give(kind) => :swap(Swap { given: Cash.of([kind]) })
+    :get(kind) => :swap(Swap { taken: Cash.of([kind]) })
+    :cancel => :cancel_circle
+  }
+}
+
+test "however a day is played, its limits hold and its records agree" (
+  day: Day,
+  seed: Int,
+  gestures: List<Gesture>,
+) {
+  var market = Session { day, seed }.replay()
+  for gesture in gestures + List.filled(60, Gesture.walk(:baker)) {
+    _ = gesture.move().play(edit market)
+    expect market.satchel().piece_count() <= 12
+    expect market.books.now.slate.debts().all(debt => debt.amount <= 50)
+    expect market.books.now.worth(:runner) == 10
+    expect market.served_count() == market.books.sales.size
+  }
+
+  expect market.served_count() + market.gave_up_count() == market.visits.size
+  expect find_circles(market.books.now.slate).is_empty()
+  for serial, piece in market.books.now.ledger.pieces {
+    expect piece.first_holder == market.books.dawn.ledger.pieces[serial].holder
+  }
+}
+
+test "impossible moves in a save are passed over" {
+  moves: List<Move> = [:step(:potter), :swap(Swap { taken: cash([50, 50]) }), :cancel_circle]
+  expect Session { day: :monday, seed: 1, moves }.replay()
+    == Session { day: :monday, seed: 1 }.replay()
+}
