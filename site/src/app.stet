@@ -1,15 +1,17 @@
 // A game in which the player runs a street market's few coins from stall to stall.
 import ./game
+import ./keys
 import ./views/calendar { Calendar }
 import ./views/calls { Calls }
 import ./views/chalkboard { Chalkboard }
 import ./views/closing { Closing }
 import ./views/counter { Counter }
+import ./views/help { Help }
 import ./views/hint { Hint }
 import ./views/masthead { Masthead }
 import ./views/street { Street }
 
-type Popup = | calendar
+type Popup = calendar | help
 
 var popup: Popup? = none
 
@@ -19,8 +21,8 @@ fn open(chosen: Popup) {
 }
 
 view Page() {
-  <div class="page light">
-    <Masthead on.calendar={open(:calendar)}/>
+  <div class="page light" on.keydown={keys.press(event)}>
+    <Masthead on.calendar={open(:calendar)} on.help={open(:help)}/>
     <main>
       if game.market.is_closed() {
         <Closing/>
@@ -31,5 +33,6 @@ view Page() {
       }
     </main>
     if @popup == :calendar { <Calendar on.close={@popup = none}/> }
+    if @popup == :help { <Help on.close={@popup = none}/> }
   </div>
 }

@@ -78,6 +78,10 @@ pub action wait_for_call() {
   }
 }
 
+pub fn toggle_waiting() {
+  if wait_for_call.running { wait_for_call.stop() } else { wait_for_call() }
+}
+
 pub fn stand_still() {
   walk_to.stop()
   wait_for_call.stop()

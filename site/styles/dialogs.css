@@ -9,3 +9,8 @@ dialog footer p { flex: 1 }
 .calendar li button:hover, .calendar [aria-current="true"] { background: var(--paper) }
 .prizes { display: flex; gap: 2px }
 .prizes .ribbon { width: 22px }
+
+.help h2 { outline: none }
+.help > p { margin-top: 8px; font-size: 0.94rem }
+.specimens { --token: 42px; display: flex; flex-wrap: wrap; justify-content: center; gap: 8px 18px; padding: 12px 0 4px; list-style: none }
+.specimens li { display: grid; justify-items: center; margin: 0; font: italic 1rem var(--font-heading) }

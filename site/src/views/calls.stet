@@ -20,12 +20,7 @@ pub view Calls() {
         }
       </p>
     }
-    <button
-      class="wait"
-      on.click={
-        if game.wait_for_call.running { game.wait_for_call.stop() } else { game.wait_for_call() }
-      }
-    >
+    <button class="wait" on.click={game.toggle_waiting()}>
       <Icon name={icons.hourglass}/>
       if game.wait_for_call.running {
         "Stop waiting"

@@ -4,7 +4,7 @@ import ../game
 import ../rules/market { closing_time }
 import ../words { clock }
 
-pub view Masthead(on.calendar) {
+pub view Masthead(on.calendar, on.help) {
   <header class="masthead">
     <h1>"Has Anyone Got Change?"</h1>
     <dl class="tallies">
@@ -18,6 +18,7 @@ pub view Masthead(on.calendar) {
       <button class="small" aria-pressed={game.shows_hints} on.click={game.toggle_hints()}>
         <Icon name={icons.lightbulb}/>"Hints"
       </button>
+      <button class="small" on.click={on.help()}><Icon name={icons.book_open}/>"Help"</button>
     </nav>
   </header>
 }

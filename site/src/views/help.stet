@@ -1,0 +1,46 @@
+// How to play.
+import widgets/dialog
+import widgets/shortcuts
+import ../art/currency { Token }
+import ../keys
+import ../rules/market { credit_limit, satchel_room }
+import ../rules/money { Kind }
+import ../words { capitalized }
+
+pub view Help(on.close) {
+  <dialog.Dialog class="help" aria-label="How to play" on.close={on.close()}>
+    <h2 tabindex="-1" autofocus>"How to play"</h2>
+    <p>"You're the market's runner. The money here is the quill, and it comes in six sizes."</p>
+    <ul class="specimens">
+      for kind in Kind.all { <li><Token kind={kind}/>{capitalized(kind.name)}</li> }
+    </ul>
+    <p>
+      <strong>"Run. "</strong>
+      "When a till can't make someone's change, they wait a few steps and then give up. "
+      "Click a stall to go there. Time only passes when you walk or wait."
+    </p>
+    <p>
+      <strong>"Swap. "</strong>
+      "Trade pieces between the till and your satchel, which holds {satchel_room}. "
+      "The yellow buttons lay out a useful swap for you. As soon as the till can make the change, "
+      "the seller does, with as few pieces as possible."
+    </p>
+    <p>
+      <strong>"Owe. "</strong>
+      "If the pieces don't match, an IOU makes up the difference, up to {credit_limit} a stall."
+    </p>
+    <p>
+      <strong>"Cancel. "</strong>
+      "Say the baker owes the florist 7. Borrow 7 from the baker and lend it to the florist, and "
+      "the three debts make a circle that cancels. Squaring a seller's account leaves them owing "
+      "just what they're owed. Square them all, and the whole slate cancels."
+    </p>
+    <p>
+      <strong>"Win. "</strong>
+      "There's a rosette for serving four in five, one for serving everyone, and one for closing "
+      "with a clean slate. The evening's shoppers bring coins, which helps with the last debts."
+    </p>
+    <details><summary>"Keys"</summary><shortcuts.Sheet commands={keys.commands}/></details>
+    <footer><button class="primary" on.click={on.close()}>"Back to the market"</button></footer>
+  </dialog.Dialog>
+}
