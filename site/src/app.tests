@@ -77,3 +77,11 @@ test "a save that can't be read starts Monday afresh" {
   tab.reload()
   expect tallies(tab) == ["8:10 am", "59", "0", "0"]
 }
+
+test "it fits a phone" {
+  tab = open_tab("/")
+  tab.resize(360, 740)
+  start_day(tab, "Saturday")
+  walk(tab, "potter")
+  expect not tab.overflows_horizontally(css("html"))
+}

@@ -10,3 +10,13 @@
 .order { color: var(--faded-ink) }
 .timing { color: var(--green); font-weight: 600 }
 .timing.urgent { color: var(--red) }
+
+/* A phone shows only part of the street, so the calls stay in view along the bottom. */
+@media (max-width: 640px) {
+  .calls { position: fixed; inset: auto 0 0; z-index: 1; flex-direction: row; align-items: center; gap: 6px; height: 66px; padding: 0 8px; border-radius: 0; box-shadow: 0 -2px 8px #35261f30 }
+  .calls h2, .order, .wait svg { display: none }
+  .calls ul { display: flex; overflow-x: auto; white-space: nowrap }
+  .calls li { flex: none }
+  .calls .aside { font-size: 0.78rem; line-height: 1.2 }
+  .wait { flex: none; width: 76px; margin: 0 0 0 auto; padding: 4px; line-height: 1.2; white-space: normal }
+}

@@ -10,9 +10,16 @@
 .report footer { display: flex; flex-wrap: wrap; gap: 6px; margin-top: 4px }
 .report footer button { flex: auto }
 
+/* The pieces scroll by themselves, so that the street stays in view while one is picked. */
+.topics:not(.alone) [role="tabpanel"] { max-height: max(220px, 30dvh); overflow-y: auto }
+
 .stock { margin-bottom: 8px }
 
 @media (max-width: 1120px) {
   .desk.closing { grid-template: auto / minmax(0, 1fr) }
   .topics.alone { grid-column: auto }
+}
+
+@media (max-width: 1120px) and (min-height: 700px) {
+  .replay { position: sticky; top: 0; z-index: 5 }
 }

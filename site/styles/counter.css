@@ -33,4 +33,6 @@
   .piles { --token: 28px; display: grid; grid-template-columns: repeat(3, minmax(0, 1fr)) }
   .piles button { padding-inline: 0 }
   .laid-out { --token: 30px }
+  .tray { min-height: 70px }
+  .verdict { order: 1; flex-basis: 100% }
 }

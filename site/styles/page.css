@@ -62,9 +62,12 @@ main { position: relative }
 }
 
 @media (max-width: 640px) {
-  .desk { grid-template: "counter" "calls" "slate" / minmax(0, 1fr); gap: 10px; padding: 10px }
+  .desk { grid-template: "counter" "slate" / minmax(0, 1fr); gap: 10px; padding: 10px 10px 80px }
   .masthead { gap: 4px 8px; padding: 8px 12px }
-  .masthead h1 { font-size: 1.2rem }
+  .masthead h1 { font-size: 1.1rem }
+  .masthead nav { gap: 4px }
+  .masthead nav button { padding-inline: 9px }
+  .masthead nav span { position: absolute; width: 1px; overflow: hidden; clip-path: inset(50%) }
   .tallies { order: 1; width: 100%; justify-content: space-between; gap: 8px }
 }
 

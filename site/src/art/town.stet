@@ -15,7 +15,7 @@ pub fn center_of(stall: Stall) -> Int { Int(stall) * pitch_width + pitch_width /
 table sky_at(time: Int) -> Literal {
   0..=7   => "#cfe5e6"
   8..=39  => "#aed8ec"
-  40..=49 => "#f4deb0"
+  40..=49 => "#d9e3dc"
   50..=57 => "#f3b98d"
   else    => "#a586ad"
 }

@@ -14,11 +14,15 @@ pub view Masthead(on.calendar, on.help) {
       <div><dt>"Gave up"</dt><dd>"{game.market.gave_up_count()}"</dd></div>
     </dl>
     <nav aria-label="Menu">
-      <button class="small" on.click={on.calendar()}><Icon name={icons.calendar}/>"Days"</button>
-      <button class="small" aria-pressed={game.shows_hints} on.click={game.toggle_hints()}>
-        <Icon name={icons.lightbulb}/>"Hints"
+      <button class="small" on.click={on.calendar()}>
+        <Icon name={icons.calendar}/><span>"Days"</span>
       </button>
-      <button class="small" on.click={on.help()}><Icon name={icons.book_open}/>"Help"</button>
+      <button class="small" aria-pressed={game.shows_hints} on.click={game.toggle_hints()}>
+        <Icon name={icons.lightbulb}/><span>"Hints"</span>
+      </button>
+      <button class="small" on.click={on.help()}>
+        <Icon name={icons.book_open}/><span>"Help"</span>
+      </button>
     </nav>
   </header>
 }
