@@ -85,3 +85,10 @@ test "it fits a phone" {
   walk(tab, "potter")
   expect not tab.overflows_horizontally(css("html"))
 }
+
+test "muting is remembered" {
+  tab = open_tab("/")
+  tab.click("Mute")
+  tab.reload()
+  expect tab.is_visible("Unmute")
+}

@@ -1,11 +1,13 @@
 // The day that's being played, and everything that the player can do to it.
 import storage
 import ./rules/books { Swap }
+import ./rules/market { Market }
 import ./rules/money { Kind }
 import ./rules/people { Stall }
 import ./rules/rosettes { Rosette }
 import ./rules/session { Move, Session }
 import ./rules/week { Day }
+import ./sound { Cue }
 import ./trophies
 
 // The runner's transition in street.css takes as long as a step does.
@@ -47,12 +49,28 @@ pub fn start(chosen: Day) {
 
 // Every change to the market comes through here.
 fn play(move: Move) {
+  before = copy @market
   if not move.play(edit @market) { return }
   if move != :cancel_circle { clear_counter() }
   @session.moves.push(move)
   @saved.set(@session)
   if @market.is_closed() {
     trophies.record(@day, Rosette.all.count(rosette => rosette.is_won(@market)))
+  }
+
+  if cue_for(move, before) is some(cue) { sound.play(cue) }
+}
+
+// Several things can happen in one move, and only the most important is heard.
+fn cue_for(move: Move, before: Market) -> Cue? {
+  if @market.is_closed() { return :closing_bell }
+  if @market.gave_up_count() > before.gave_up_count() { return :walkout }
+  if @waiting.size > before.waiting().size { return :call }
+  if @market.served_count() > before.served_count() { return :sale }
+  match move {
+    :swap(_) => :clink
+    :cancel_circle => :wipe
+    :step(_) => none
   }
 }
 

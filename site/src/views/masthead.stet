@@ -2,6 +2,7 @@
 import icons { Icon }
 import ../game
 import ../rules/market { closing_time }
+import ../sound
 import ../words { clock }
 
 pub view Masthead(on.calendar, on.help) {
@@ -22,6 +23,13 @@ pub view Masthead(on.calendar, on.help) {
       </button>
       <button class="small" on.click={on.help()}>
         <Icon name={icons.book_open}/><span>"Help"</span>
+      </button>
+      <button
+        class="small"
+        aria-label={if sound.is_on { "Mute" } else { "Unmute" }}
+        on.click={sound.toggle()}
+      >
+        <Icon name={if sound.is_on { icons.volume_2 } else { icons.volume_x }}/>
       </button>
     </nav>
   </header>
