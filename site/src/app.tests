@@ -92,3 +92,10 @@ test "muting is remembered" {
   tab.reload()
   expect tab.is_visible("Unmute")
 }
+
+test "clicking about at random never breaks the page" {
+  set_time_limit(120s)
+  tab = open_tab("/")
+  start_day(tab, "Friday")
+  tab.run_random_steps(200)
+}

@@ -107,6 +107,9 @@ pub fn Books.swap(edit self, stall: Stall, swap: Swap, time: Int) {
       == (old self).cash_of(:runner).count(kind) - swap.given.count(kind) + swap.taken.count(kind)
   }
 
+  claim @now.slate.net_owed(:runner, :seller(stall))
+    == (old @now).slate.net_owed(:runner, :seller(stall)) + swap.taken.value() - swap.given.value()
+
   seller = Party.seller(stall)
   occasion = Occasion { time, stall, reason: :swap }
   @now.ledger.hand_over(seller, :runner, swap.taken, occasion)

@@ -9,10 +9,12 @@ pub type Ledger { pub readonly pieces: List<Piece> }
 
 pub fn Ledger.new(pieces: List<Piece>) -> Ledger { Ledger { pieces } }
 
-// No piece has been added, lost, or turned into another kind.
+// No piece has been added, lost, turned into another kind, or given a different start to its trail.
 pub spec fn Ledger.has_same_pieces(self, earlier: Ledger) -> Bool {
-  @pieces.size == earlier.pieces.size
-    and every serial, piece in @pieces { piece.kind == earlier.pieces[serial].kind }
+  @pieces.size == earlier.pieces.size and every serial, piece in @pieces {
+    piece.kind == earlier.pieces[serial].kind
+      and piece.first_holder == earlier.pieces[serial].first_holder
+  }
 }
 
 fn Ledger.count(self, party: Party, kind: Kind) -> Size {
