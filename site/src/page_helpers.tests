@@ -1,4 +1,4 @@
-import test_tabs { BrowserTab, css, wait }
+import test_tabs { BrowserTab, css, open_tab, wait }
 
 pub fn walk(tab: BrowserTab, trade: Str) {
   tab.click("Go to the {trade}")
@@ -48,3 +48,10 @@ pub fn follow_hints(tab: BrowserTab) {
 }
 
 fn numbers_in(text: Str) -> List<Int> { text.words().list().filter_map(word => word.to_int()) }
+
+// Sound moves a test from the simulated browser to Chromium, where a whole day is slow to play.
+pub fn open_muted() -> BrowserTab {
+  tab = open_tab("/")
+  tab.click("Mute")
+  tab
+}

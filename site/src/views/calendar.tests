@@ -1,10 +1,10 @@
-import test_tabs { css, open_tab, wait }
-import ../page_helpers { start_day, swap, tallies, wait_until_closing }
+import test_tabs { css, wait }
+import ../page_helpers { open_muted, start_day, swap, tallies, wait_until_closing }
 
 with test_tabs
 
 test "a new day leaves nothing of the old one, even in the middle of a walk" {
-  tab = open_tab("/")
+  tab = open_muted()
   swap(tab, get: [4])
   tab.click("Go to the cheesemaker")
   start_day(tab, "Monday")
@@ -17,7 +17,8 @@ test "a new day leaves nothing of the old one, even in the middle of a walk" {
 }
 
 test "a day's best result outlasts a worse one, and a reload" {
-  tab = open_tab("/")
+  set_time_limit(120s)
+  tab = open_muted()
   wait_until_closing(tab)
   tab.click("Try again")
   swap(tab, get: [4])
@@ -32,7 +33,7 @@ test "a day's best result outlasts a worse one, and a reload" {
 }
 
 test "Sunday is different each time" {
-  tab = open_tab("/")
+  tab = open_muted()
   start_day(tab, "Sunday")
   tills = tab.texts(css(".pile"))
   start_day(tab, "Sunday")

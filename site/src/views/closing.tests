@@ -1,10 +1,11 @@
-import test_tabs { css, open_tab, wait }
-import ../page_helpers { swap, wait_until_closing, walk }
+import test_tabs { css, wait }
+import ../page_helpers { open_muted, swap, wait_until_closing, walk }
 
 with test_tabs
 
 test "the report and the accounts add up after one errand" {
-  tab = open_tab("/")
+  set_time_limit(120s)
+  tab = open_muted()
   swap(tab, get: [3])
   walk(tab, "florist")
   swap(tab, give: [3])
@@ -29,14 +30,16 @@ test "the report and the accounts add up after one errand" {
 }
 
 test "doing nothing only keeps the slate clean" {
-  tab = open_tab("/")
+  set_time_limit(120s)
+  tab = open_muted()
   wait_until_closing(tab)
   expect tab.texts(css("li.won")) == ["A clean slate"]
 }
 
 // The runner's own 10 goes to the cheesemaker, on top of the one that's there.
 test "the busiest bill's diary tells its whole day, and the street plays it back" {
-  tab = open_tab("/")
+  set_time_limit(120s)
+  tab = open_muted()
   walk(tab, "cheesemaker")
   swap(tab, give: [10])
   wait_until_closing(tab)
@@ -63,7 +66,8 @@ test "the busiest bill's diary tells its whole day, and the street plays it back
 }
 
 test "every piece can be followed, even straight from the end of a longer story" {
-  tab = open_tab("/")
+  set_time_limit(120s)
+  tab = open_muted()
   wait_until_closing(tab)
   expect tab.count(css(".drawer button")) == 31
   for number in 1..=31 {

@@ -1,11 +1,11 @@
-import test_tabs { css, open_tab }
-import ../page_helpers { follow_hints, start_day }
+import test_tabs { css }
+import ../page_helpers { follow_hints, open_muted, start_day }
 
 with test_tabs
 
 test "doing just what Monday's hints say wins every rosette" {
   set_time_limit(120s)
-  tab = open_tab("/")
+  tab = open_muted()
   expect tab.texts(css(".advice"))
     == ["To fetch change for the florist, give 10 and take 4 + 3 + 3 at the counter below."]
   follow_hints(tab)
@@ -14,7 +14,7 @@ test "doing just what Monday's hints say wins every rosette" {
 
 test "on other days the hints have to be asked for, and they win Saturday too" {
   set_time_limit(120s)
-  tab = open_tab("/")
+  tab = open_muted()
   start_day(tab, "Saturday")
   expect tab.count(css(".hint")) == 0
   tab.click("Hints")
