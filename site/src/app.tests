@@ -1,5 +1,5 @@
 import test_tabs { css, open_tab, wait }
-import ./page_helpers { start_day, swap, tallies, walk }
+import ./page_helpers { open_muted, start_day, swap, tallies, walk }
 
 with test_tabs
 
@@ -42,7 +42,9 @@ test "a walk can be turned round halfway" {
 
 test "a customer who's kept waiting gives up" {
   tab = open_tab("/")
-  for _ in 0..9 { tab.click("Wait one step") }
+  for _ in 0..8 { tab.click("Wait one step") }
+  expect tab.texts(css(".timing")) == ["Waits 1 step · you're 1 away"]
+  tab.click("Wait one step")
   expect tab.texts(css(".timing"))[0] == "Last chance · too far to reach"
   expect tallies(tab) == ["9:40 am", "50", "1", "0"]
   tab.click("Wait one step")
@@ -98,4 +100,16 @@ test "clicking about at random never breaks the page" {
   tab = open_tab("/")
   start_day(tab, "Friday")
   tab.run_random_steps(200)
+}
+
+test "waiting doesn't run on to closing while there are debts" {
+  tab = open_muted()
+  swap(tab, get: [1])
+  for _ in 0..60 {
+    if tab.is_visible("Closing is near, and there are still debts on the slate.") { break }
+    tab.click(css(".wait"))
+    wait(30s)
+  }
+
+  expect tallies(tab)[0] == "4:00 pm" and tab.is_visible("Wait one step")
 }

@@ -1,5 +1,5 @@
 import test_tabs { css, open_tab, wait }
-import ./page_helpers { start_day, tallies }
+import ./page_helpers { start_day, swap, tallies }
 
 with test_tabs
 
@@ -33,4 +33,11 @@ test "no time passes behind the help" {
   wait(5s)
   tab.click("Back to the market")
   expect tallies(tab)[1] == "58"
+}
+
+test "the keys still work once the button that had the focus is disabled" {
+  tab = open_tab("/")
+  swap(tab, get: [3])
+  tab.press("right")
+  expect tab.is_visible("At the florist's")
 }

@@ -63,6 +63,7 @@ test "the busiest bill's diary tells its whole day, and the street plays it back
   tab.click(css(".diary li:nth-child(4) button"))
   wait(10s)
   expect tab.attribute(css(".pin.shown"), "transform") == "translate(508 246)"
+  expect (tab.attribute(css(".followed"), "style") else "").contains("translate(567px, 170px)")
 }
 
 test "every piece can be followed, even straight from the end of a longer story" {

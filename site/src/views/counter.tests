@@ -93,3 +93,12 @@ test "waiting runs on through easy sales, can be stopped, and ends at the next c
   expect tallies(tab) == ["9:40 am", "50", "2", "0"]
   expect tab.is_visible("Cheesemaker needs to give 8")
 }
+
+test "a piece that's being taken no longer counts toward the seller's change" {
+  tab = open_tab("/")
+  swap(tab, get: [3, 1])
+  walk(tab, "florist")
+  for label in ["Give a 3", "Give a 1", "Take a 3"] { tab.click(label) }
+  expect tab.texts(css(".theirs .count")) == ["×0", "×0", "×0", "×2", "×1", "×0"]
+  expect said(tab) == "The florist will owe you 1. There's still no 6 for Femi."
+}
