@@ -38,6 +38,9 @@ fn search(till: Cash, amount: Int, kinds: KindCount) -> Cash? {
   }
 
   largest = Kind.all[kinds - 1]
+
+  // Any rival is some count of the largest kind, and a rest that the deeper search does no worse
+  // than.
   prove every cash: Cash {
     value_below(cash, kinds) == value_below(cash, kinds - 1) + cash.count(largest) * largest.value
       and count_below(cash, kinds) == count_below(cash, kinds - 1) + cash.count(largest)
@@ -46,6 +49,8 @@ fn search(till: Cash, amount: Int, kinds: KindCount) -> Cash? {
   var best: Cash? = none
   for count in 0..till.count(largest) + 1 {
     invariant if best is some(change) { change.piece_count() == count_below(change, kinds) }
+
+    // The best so far is as good as any rival whose count has been tried.
     invariant every other: Cash {
       if till.covers(other)
           and value_below(other, kinds) == amount

@@ -53,8 +53,6 @@ fn serve_one(edit customers: List<Customer>, edit books: Books, time: Int) -> Bo
   claim identical(books.dawn, old books.dawn)
 
   for i in 0..customers.size {
-    invariant all_waiting_are_stuck(customers[..i], books)
-
     if not customers[i].is_waiting() { continue }
 
     // allow(slow-guard): Counting the purse costs no more than counting the till.

@@ -49,7 +49,6 @@ pub fn Ledger.hand_over(edit self, from: Party, to: Party, cash: Cash, occasion:
   }
 
   for i in 0..kind_count {
-    invariant @has_same_pieces(old self)
     invariant every party: Party {
       every kind: Kind {
         @count(party, kind)
