@@ -5,7 +5,7 @@ import ../game
 import ../rules/circles { find_circles }
 import ../rules/people { Party }
 import ../rules/slate { Circle, Debt, next_in }
-import ../words { capitalized, debt_in_words, trade_of }
+import ../words { capitalized, debt_in_words }
 
 data Point { x: F64, y: F64 }
 
@@ -31,7 +31,7 @@ fn place_of(party: Party) -> Point {
 }
 
 fn label_of(party: Party) -> Text {
-  if party is :seller(stall) { capitalized(trade_of(stall)) } else { "You" }
+  if party is :seller(stall) { capitalized(stall.name) } else { "You" }
 }
 
 fn is_in_circle(debt: Debt) -> Bool {
@@ -55,7 +55,7 @@ pub view Chalkboard() {
         >
           <circle r="17"/>
           <g transform="translate(0 2) scale(0.75)"><Head party={party}/></g>
-          <text y={if place.y > -1.0 { 29 } else { -22 }}>
+          <text x={place.x / 10.0} y={if place.y > -1.0 { 29 } else { -22 }}>
             {label_of(party)}
           </text>
         </g>
@@ -88,10 +88,10 @@ view Arrow(debt: Debt) {
     transform="translate({from.x.to_fixed(0)} {from.y.to_fixed(0)}) rotate({degrees})"
   >
     <path class="shaft" d="M19 0H{length - 20.0}"/>
-    <path d="M{length - 27.0} -5l7 5l-7 5"/>
-    <g transform="translate({12.0 + length * 0.3} 0) rotate({-degrees})">
+    <g transform="translate({9.0 + length * 0.3} 0) rotate({-degrees})">
       <circle r="9"/>
       <text y="5">"{debt.amount}"</text>
     </g>
+    <path d="M{length - 23.0} -4.5l5 4.5l-5 4.5"/>
   </g>
 }
