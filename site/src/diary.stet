@@ -8,6 +8,14 @@ import ./words { capitalized, name_of }
 pub data Entry { time: Int, holder: Party, stall: Stall, text: Text }
 
 pub fn diary_of(piece: Piece, market: Market) -> List<Entry> {
+  // There's an entry for dawn, one for each hop in turn, and one for closing.
+  claim result.size == piece.hops.size + 2
+  claim result[0].holder == piece.first_holder and result.last()?.holder == piece.holder
+  claim every i, hop in piece.hops {
+    entry = result[i + 1]
+    entry.holder == hop.to and entry.time == hop.occasion.time and entry.stall == hop.occasion.stall
+  }
+
   (first, last) = (piece.first_holder, piece.holder)
   start = piece.hops.first()?.occasion.stall else whereabouts(first, market)
   opening = Entry {
