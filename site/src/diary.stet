@@ -1,5 +1,5 @@
 // One piece's day, told from its trail.
-import ./rules/market { Market, closing_time }
+import ./rules/market { Market, closing_time, opening_stall }
 import ./rules/people { Party, Stall }
 import ./rules/piece { Hop, Piece }
 import ./words { capitalized, name_of }
@@ -17,11 +17,10 @@ pub fn diary_of(piece: Piece, market: Market) -> List<Entry> {
   }
 
   (first, last) = (piece.first_holder, piece.holder)
-  start = piece.hops.first()?.occasion.stall else whereabouts(first, market)
   opening = Entry {
     time: 0,
     holder: first,
-    stall: start,
+    stall: first_seen(piece, market),
     text: "It starts the day in {pocket_of(first)}.",
   }
 
@@ -42,6 +41,12 @@ pub fn diary_of(piece: Piece, market: Market) -> List<Entry> {
   }
 
   [opening] + hops + [closing]
+}
+
+// A shopper isn't in the street at dawn, so their piece starts at a stall that they'll bring it to.
+fn first_seen(piece: Piece, market: Market) -> Stall {
+  if piece.first_holder == :runner { return opening_stall }
+  piece.hops.first()?.occasion.stall else whereabouts(piece.first_holder, market)
 }
 
 // Where someone was last seen.

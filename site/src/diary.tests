@@ -73,6 +73,11 @@ test "a piece that never changed hands ends the day wherever its holder does" {
   expect diary_from(:runner, 1)[1..] == ["60 cheese: It ends the day in your satchel."]
 }
 
+test "the runner's pieces start the day at the baker's, as the runner does" {
+  expect diary_from(:runner, 1)[0] == "0 baker: It starts the day in your satchel."
+  expect diary_from(:runner, 3)[0] == "0 baker: It starts the day in your satchel."
+}
+
 test "the busiest pieces come first, and then the largest" {
   pieces = short_day().books.now.ledger.pieces
   expect busiest_first(pieces, true).map(serial => title_of(pieces[serial], serial))

@@ -5,6 +5,7 @@ import ./money { Cash }
 import ./people { Stall }
 import ./slate { Circle }
 
+pub const opening_stall = Stall.baker
 pub const closing_time = 60
 pub const satchel_room = 12
 
@@ -21,7 +22,7 @@ pub type Market {
   pub readonly visits: List<Visit>,
   pub readonly books: Books,
   pub readonly customers: List<Customer> = [],
-  pub readonly runner_at: Stall = :baker,
+  pub readonly runner_at: Stall = opening_stall,
   pub readonly time: Int = 0,
 }
   claim all_waiting_are_stuck(@customers, @books)
