@@ -50,6 +50,12 @@ pub fn Books.new(dawn: Holdings) -> Books { Books { dawn, now: dawn, sales: [] }
 
 pub fn Books.cash_of(self, party: Party) -> Cash { @now.ledger.cash_of(party) }
 
+pub spec fn Books.has_same_cash(self, earlier: Books, party: Party) -> Bool {
+  every kind: Kind {
+    @cash_of(party).count(kind) == earlier.cash_of(party).count(kind)
+  }
+}
+
 // Returns the change that the seller gave, or none if the till can't make it.
 pub fn Books.sell(edit self, sale: Sale, offered: Cash, time: Int) -> Cash? {
   require @cash_of(:shopper(sale.shopper)).covers(offered)
@@ -74,6 +80,15 @@ pub fn Books.sell(edit self, sale: Sale, offered: Cash, time: Int) -> Cash? {
   }
 
   claim if result is none { identical(self, old self) }
+
+  // It touches nobody else's money, and no debt.
+  claim every party: Party {
+    if party != :seller(sale.stall) and party != :shopper(sale.shopper) {
+      @has_same_cash(old self, party)
+    }
+  }
+
+  claim identical(@now.slate, old @now.slate)
 
   (seller, shopper) = (Party.seller(sale.stall), Party.shopper(sale.shopper))
   change = try make_change(@cash_of(seller), offered.value() - sale.price)
@@ -109,6 +124,7 @@ pub fn Books.swap(edit self, stall: Stall, swap: Swap, time: Int) {
 
   claim @now.slate.net_owed(:runner, :seller(stall))
     == (old @now).slate.net_owed(:runner, :seller(stall)) + swap.taken.value() - swap.given.value()
+  claim @now.slate.differs_only_between(old @now.slate, :runner, :seller(stall))
 
   seller = Party.seller(stall)
   occasion = Occasion { time, stall, reason: :swap }
@@ -119,7 +135,8 @@ pub fn Books.swap(edit self, stall: Stall, swap: Swap, time: Int) {
 
 pub fn Books.cancel(edit self, circle: Circle) {
   claim every party: Party { @now.exact_worth(party) == (old @now).exact_worth(party) }
-  claim identical(@now.ledger, old @now.ledger)
+  claim @now.slate.has_canceled(old @now.slate, circle)
+  claim identical(@now.ledger, old @now.ledger) and @sales == old @sales
 
   @now.slate.cancel(circle)
 }

@@ -43,14 +43,16 @@ pub spec fn all_waiting_are_stuck(customers: [Customer], books: Books) -> Bool {
 // every one.
 pub fn serve_all(edit customers: List<Customer>, edit books: Books, time: Int) {
   claim all_waiting_are_stuck(customers, books)
-  claim identical(books.dawn, old books.dawn)
+  claim identical(books.dawn, old books.dawn) and identical(books.now.slate, old books.now.slate)
+  claim books.has_same_cash(old books, :runner)
 
   while serve_one(edit customers, edit books, time) {}
 }
 
 fn serve_one(edit customers: List<Customer>, edit books: Books, time: Int) -> Bool {
   claim result or all_waiting_are_stuck(customers, books)
-  claim identical(books.dawn, old books.dawn)
+  claim identical(books.dawn, old books.dawn) and identical(books.now.slate, old books.now.slate)
+  claim books.has_same_cash(old books, :runner)
 
   for i in 0..customers.size {
     if not customers[i].is_waiting() { continue }

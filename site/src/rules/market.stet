@@ -1,8 +1,8 @@
 // One day at the market. Time passes only when the runner takes a step or lets one go by.
 import ./books { Books, Holdings, Swap }
 import ./customer { Customer, Visit, all_waiting_are_stuck, offer, serve_all }
-import ./money { Cash }
-import ./people { Stall }
+import ./money { Cash, Kind }
+import ./people { Party, Stall }
 import ./slate { Circle }
 
 pub const opening_stall = Stall.baker
@@ -56,6 +56,8 @@ pub fn Market.steps_left(self, customer: Customer) -> Int { customer.visit.deadl
 pub fn Market.step(edit self, goal: Stall) {
   require @stalls.has(goal)
   claim identical(@books.dawn, old @books.dawn)
+  claim identical(@books.now.slate, old @books.now.slate)
+  claim @books.has_same_cash(old @books, :runner)
 
   if @is_closed() { return }
   @time += 1
@@ -93,6 +95,22 @@ pub fn Market.swap(edit self, swap: Swap) {
   claim if fails { identical(self, old self) }
   claim identical(@books.dawn, old @books.dawn)
 
+  // The runner gives and gets just what was laid out, and the difference goes on the slate. Neither
+  // the swap nor a sale that it lets through touches any other debt.
+  claim if succeeds {
+    every kind: Kind {
+      @satchel().count(kind)
+        == (old self).satchel().count(kind) - swap.given.count(kind) + swap.taken.count(kind)
+    }
+  }
+
+  claim if succeeds {
+    (slate, before, seller) = (@books.now.slate, old @books.now.slate, Party.seller(old @runner_at))
+    slate.differs_only_between(before, :runner, seller)
+      and slate.net_owed(:runner, seller)
+        == before.net_owed(:runner, seller) + swap.taken.value() - swap.given.value()
+  }
+
   if @refusal(swap) is some(reason) { fail reason }
   @books.swap(@runner_at, swap, @time)
   serve_all(edit @customers, edit @books, @time)
@@ -100,7 +118,15 @@ pub fn Market.swap(edit self, swap: Swap) {
 
 // This takes no time, so it's allowed after the closing bell too.
 pub fn Market.cancel(edit self, circle: Circle) {
+  claim @books.now.slate.has_canceled(old @books.now.slate, circle)
+  claim every party: Party {
+    @books.now.exact_worth(party) == (old @books.now).exact_worth(party)
+  }
+
+  // Nothing changes but the slate.
+  claim identical(self, Market { ..old self, books: @books })
   claim identical(@books.dawn, old @books.dawn)
+  claim identical(@books.now.ledger, old @books.now.ledger) and @books.sales == old @books.sales
 
   @books.cancel(circle)
 }

@@ -52,9 +52,22 @@ pub fn Slate.chalk_up(edit self, debtor: Party, creditor: Party, amount: Int) {
     @exact_balance(party) == (old self).exact_balance(party) + gain(party, debtor, creditor, amount)
   }
 
+  claim @differs_only_between(old self, debtor, creditor)
+
   net = @net_owed(debtor, creditor) + amount
   @write(debtor, creditor, max(net, 0))
   @write(creditor, debtor, max(-net, 0))
+}
+
+// Every debt is as it was, but for those between these two.
+pub spec fn Slate.differs_only_between(self, earlier: Slate, one: Party, other: Party) -> Bool {
+  every debtor: Party {
+    every creditor: Party {
+      (debtor, creditor) == (one, other)
+        or (debtor, creditor) == (other, one)
+        or @owed(debtor, creditor) == earlier.owed(debtor, creditor)
+    }
+  }
 }
 
 // The smallest debt in a circle, where each party owes the next and the last owes the first. It's 0
@@ -70,7 +83,7 @@ pub fn Slate.smallest_around(self, circle: [Party]) -> Int {
 // Takes the smallest debt in the circle off every debt in it. No money moves.
 pub fn Slate.cancel(edit self, circle: Circle) {
   claim every party: Party { @exact_balance(party) == (old self).exact_balance(party) }
-  claim @is_reduced(old self, circle, circle.size, (old self).smallest_around(circle))
+  claim @has_canceled(old self, circle)
 
   amount = @smallest_around(circle)
   for i, debtor in circle {
@@ -88,6 +101,11 @@ pub fn Slate.cancel(edit self, circle: Circle) {
   }
 }
 
+// Each debt in the circle is less by what the smallest was, and every other debt is as it was.
+pub spec fn Slate.has_canceled(self, earlier: Slate, circle: Circle) -> Bool {
+  @is_reduced(earlier, circle, circle.size, earlier.smallest_around(circle))
+}
+
 // Nobody comes twice in a circle.
 pub type Circle = List<Party>
   where it.size >= 2 and every j in 0..it.size {
@@ -96,6 +114,7 @@ pub type Circle = List<Party>
 
 pub fn next_in(circle: [Party], i: Int) -> Party {
   require 0 <= i < circle.size
+  claim result == if i == circle.size - 1 { circle[0] } else { circle[i + 1] }
 
   circle.get(i + 1) else circle[0]
 }
