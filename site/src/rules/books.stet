@@ -122,6 +122,10 @@ pub fn Books.swap(edit self, stall: Stall, swap: Swap, time: Int) {
       == (old self).cash_of(:runner).count(kind) - swap.given.count(kind) + swap.taken.count(kind)
   }
 
+  claim @cash_of(:runner).piece_count()
+    == (old self).cash_of(:runner).piece_count()
+      - swap.given.piece_count()
+      + swap.taken.piece_count()
   claim @now.slate.net_owed(:runner, :seller(stall))
     == (old @now).slate.net_owed(:runner, :seller(stall)) + swap.taken.value() - swap.given.value()
   claim @now.slate.differs_only_between(old @now.slate, :runner, :seller(stall))

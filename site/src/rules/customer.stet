@@ -45,6 +45,7 @@ pub fn serve_all(edit customers: List<Customer>, edit books: Books, time: Int) {
   claim all_waiting_are_stuck(customers, books)
   claim identical(books.dawn, old books.dawn) and identical(books.now.slate, old books.now.slate)
   claim books.has_same_cash(old books, :runner)
+  claim books.cash_of(:runner).piece_count() == (old books).cash_of(:runner).piece_count()
 
   while serve_one(edit customers, edit books, time) {}
 }

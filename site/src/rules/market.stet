@@ -26,8 +26,16 @@ pub type Market {
   pub readonly time: Int = 0,
 }
   claim all_waiting_are_stuck(@customers, @books)
+  // The limits are written out, so that a slip in a constant can't move them.
+  claim @books.cash_of(:runner).piece_count() <= 12
+  claim every debtor: Party {
+    every creditor: Party { @books.now.slate.owed(debtor, creditor) <= 50 }
+  }
 
 pub fn Market.new(plan: Plan) -> Market {
+  require plan.dawn.ledger.cash_of(:runner).piece_count() <= satchel_room
+  require plan.dawn.slate.has_no_debt_over(credit_limit)
+
   Market { stalls: plan.stalls, visits: plan.visits, books: Books(plan.dawn) }
 }
 
@@ -91,7 +99,19 @@ pub fn Market.refusal_at(self, stall: Stall, swap: Swap) -> Refusal? {
   if debt.abs() > credit_limit { :too_much_credit } else { none }
 }
 
+// While the market is open, any swap of real pieces goes through if it stays within the limits.
+spec fn Market.allows(self, swap: Swap) -> Bool {
+  debt = @books.now.slate.net_owed(:runner, :seller(@runner_at))
+  @time < 60
+    and swap.given != swap.taken
+    and @satchel().covers(swap.given)
+    and @till(@runner_at).covers(swap.taken)
+    and @satchel().piece_count() + swap.taken.piece_count() <= 12 + swap.given.piece_count()
+    and -50 <= debt + swap.taken.value() - swap.given.value() <= 50
+}
+
 pub fn Market.swap(edit self, swap: Swap) {
+  claim succeeds == (old self).allows(swap)
   claim if fails { identical(self, old self) }
   claim identical(@books.dawn, old @books.dawn)
 
@@ -113,6 +133,7 @@ pub fn Market.swap(edit self, swap: Swap) {
 
   if @refusal(swap) is some(reason) { fail reason }
   @books.swap(@runner_at, swap, @time)
+  prove @books.cash_of(:runner).piece_count() <= 12
   serve_all(edit @customers, edit @books, @time)
 }
 

@@ -31,9 +31,23 @@ pub fn Cash.with_count(self, kind: Kind, count: Size) -> Cash {
   changed
 }
 
-pub fn Cash.value(self) -> Int { Kind.all.sum(kind => @count(kind) * kind.value) }
+pub fn Cash.value(self) -> Int {
+  claim result
+    == @count(:wren)
+      + 3 * @count(:finch)
+      + 4 * @count(:robin)
+      + 10 * @count(:owl)
+      + 20 * @count(:heron)
+      + 50 * @count(:swan)
 
-pub fn Cash.piece_count(self) -> Int { Kind.all.sum(kind => @count(kind)) }
+  Kind.all.sum(kind => @count(kind) * kind.value)
+}
+
+pub fn Cash.piece_count(self) -> Int {
+  claim result == @counts.sum()
+
+  Kind.all.sum(kind => @count(kind))
+}
 
 pub fn Cash.is_empty(self) -> Bool { @piece_count() == 0 }
 

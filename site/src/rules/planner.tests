@@ -10,16 +10,24 @@ test "every shopper can afford their day" (day: Day, seed: Int) {
   }
 }
 
-test "visits fall within opening hours, and don't collide" (day: Day, seed: Int) {
+test "visits fall within opening hours, in order, and don't collide" (day: Day, seed: Int) {
   plan = plan_day(day.recipe(), seed)
   for i, visit in plan.visits {
     expect 1 <= visit.arrival < visit.deadline < closing_time
     expect plan.stalls.has(visit.sale.stall)
     for earlier in plan.visits[..i] {
+      expect earlier.arrival <= visit.arrival
       if earlier.deadline < visit.arrival { continue }
       expect earlier.sale.stall != visit.sale.stall and earlier.sale.shopper != visit.sale.shopper
     }
   }
+}
+
+test "every day opens within the limits, and with no trails" (day: Day, seed: Int) {
+  dawn = plan_day(day.recipe(), seed).dawn
+  expect dawn.ledger.cash_of(:runner).piece_count() <= 12
+  expect dawn.slate.debts().all(debt => debt.amount <= 50)
+  expect dawn.ledger.pieces.all(piece => piece.hops.is_empty())
 }
 
 test "the seed decides the day" {

@@ -25,6 +25,14 @@ pub fn Slate.debts(self) -> List<Debt> {
 
 pub fn Slate.is_clean(self) -> Bool { @amounts.is_empty() }
 
+pub fn Slate.has_no_debt_over(self, limit: Size) -> Bool {
+  claim result == every debtor: Party {
+    every creditor: Party { @owed(debtor, creditor) <= limit }
+  }
+
+  @amounts.all((_, amount) => amount <= limit)
+}
+
 // All that the party is owed, less all that they owe.
 pub fn Slate.balance(self, party: Party) -> Int {
   claim result == @exact_balance(party)
@@ -48,6 +56,7 @@ pub spec fn Slate.exact_balance(self, party: Party) -> Int {
 pub fn Slate.chalk_up(edit self, debtor: Party, creditor: Party, amount: Int) {
   require debtor != creditor
   claim @net_owed(debtor, creditor) == (old self).net_owed(debtor, creditor) + amount
+  claim @owed(debtor, creditor) == 0 or @owed(creditor, debtor) == 0
   claim every party: Party {
     @exact_balance(party) == (old self).exact_balance(party) + gain(party, debtor, creditor, amount)
   }
