@@ -129,6 +129,7 @@ pub fn Books.swap(edit self, stall: Stall, swap: Swap, time: Int) {
   claim @now.slate.net_owed(:runner, :seller(stall))
     == (old @now).slate.net_owed(:runner, :seller(stall)) + swap.taken.value() - swap.given.value()
   claim @now.slate.differs_only_between(old @now.slate, :runner, :seller(stall))
+  claim @sales == old @sales
 
   seller = Party.seller(stall)
   occasion = Occasion { time, stall, reason: :swap }

@@ -5,7 +5,7 @@ import ./money { Cash }
 import ./people { Stall }
 
 // The shopper can still be served at `deadline`, and gives up one step later.
-pub data Visit { sale: Sale, ware: Text, arrival: Int, deadline: Int }
+pub data Visit { sale: Sale, ware: Text, arrival: Int, deadline: Int } where arrival <= deadline
 
 pub type Outcome = waiting | served(time: Int, change: Cash) | gave_up
 
@@ -39,9 +39,42 @@ pub spec fn all_waiting_are_stuck(customers: [Customer], books: Books) -> Bool {
   }
 }
 
+// The sales pair off with the customers who've been served, by shopper, stall and price.
+pub spec fn sales_match(customers: [Customer], sales: [Sale]) -> Bool {
+  every sale: Sale {
+    sales.count(other => other == sale)
+      == customers.count(customer => customer.is_served() and customer.visit.sale == sale)
+  }
+}
+
+// Nobody waits or is served after their deadline, is given the wrong change, or gives up early.
+pub spec fn Customer.is_treated_fairly(self, now: Int) -> Bool {
+  match @outcome {
+    :waiting => now <= @visit.deadline
+    :served(time, change) =>
+      time <= @visit.deadline and change.value() == @offered.value() - @visit.sale.price
+    :gave_up => now > @visit.deadline
+  }
+}
+
+// Nothing has happened to them, unless they've been served at this time with the right change.
+pub spec fn Customer.is_same_or_served(self, earlier: Customer, time: Int) -> Bool {
+  @visit == earlier.visit
+    and @offered == earlier.offered
+    and (@outcome == earlier.outcome
+      or (earlier.is_waiting()
+        and @outcome is :served(at, change)
+        and at == time
+        and change.value() == @offered.value() - @visit.sale.price))
+}
+
 // Each sale changes a till, which may help someone who was passed over, so this looks again after
 // every one.
 pub fn serve_all(edit customers: List<Customer>, edit books: Books, time: Int) {
+  proved require sales_match(customers, books.sales)
+  claim sales_match(customers, books.sales)
+  claim customers.size == old customers.size
+    and every i, customer in customers { customer.is_same_or_served((old customers)[i], time) }
   claim all_waiting_are_stuck(customers, books)
   claim identical(books.dawn, old books.dawn) and identical(books.now.slate, old books.now.slate)
   claim books.has_same_cash(old books, :runner)
@@ -51,6 +84,10 @@ pub fn serve_all(edit customers: List<Customer>, edit books: Books, time: Int) {
 }
 
 fn serve_one(edit customers: List<Customer>, edit books: Books, time: Int) -> Bool {
+  proved require sales_match(customers, books.sales)
+  claim sales_match(customers, books.sales)
+  claim customers.size == old customers.size
+    and every i, customer in customers { customer.is_same_or_served((old customers)[i], time) }
   claim result or all_waiting_are_stuck(customers, books)
   claim identical(books.dawn, old books.dawn) and identical(books.now.slate, old books.now.slate)
   claim books.has_same_cash(old books, :runner)

@@ -1,6 +1,6 @@
 // One day at the market. Time passes only when the runner takes a step or lets one go by.
 import ./books { Books, Holdings, Swap }
-import ./customer { Customer, Visit, all_waiting_are_stuck, offer, serve_all }
+import ./customer { Customer, Visit, all_waiting_are_stuck, offer, sales_match, serve_all }
 import ./money { Cash, Kind }
 import ./people { Party, Stall }
 import ./slate { Circle }
@@ -26,6 +26,8 @@ pub type Market {
   pub readonly time: Int = 0,
 }
   claim all_waiting_are_stuck(@customers, @books)
+  claim sales_match(@customers, @books.sales)
+  claim every customer in @customers { customer.is_treated_fairly(@time) }
   // The limits are written out, so that a slip in a constant can't move them.
   claim @books.cash_of(:runner).piece_count() <= 12
   claim every debtor: Party {
@@ -66,6 +68,7 @@ pub fn Market.step(edit self, goal: Stall) {
   claim identical(@books.dawn, old @books.dawn)
   claim identical(@books.now.slate, old @books.now.slate)
   claim @books.has_same_cash(old @books, :runner)
+  claim if old @time >= 60 { identical(self, old self) } else { @time == old @time + 1 }
 
   if @is_closed() { return }
   @time += 1
