@@ -92,18 +92,10 @@ pub fn Books.sell(edit self, sale: Sale, offered: Cash, time: Int) -> Cash? {
 
   (seller, shopper) = (Party.seller(sale.stall), Party.shopper(sale.shopper))
   change = try make_change(@cash_of(seller), offered.value() - sale.price)
-  @now.ledger.hand_over(seller, shopper, change, Occasion {
-    time,
-    stall: sale.stall,
-    reason: :change,
-  })
-
-  @now.ledger.hand_over(shopper, seller, offered, Occasion {
-    time,
-    stall: sale.stall,
-    reason: :payment,
-  })
-
+  as_change = Occasion { time, stall: sale.stall, reason: :change }
+  as_payment = Occasion { time, stall: sale.stall, reason: :payment }
+  received = @now.ledger.hand_over(seller, shopper, change, as_change)
+  _ = @now.ledger.hand_over(shopper, seller, offered, as_payment, keeping: received)
   @sales.push(sale)
   change
 }
@@ -133,8 +125,8 @@ pub fn Books.swap(edit self, stall: Stall, swap: Swap, time: Int) {
 
   seller = Party.seller(stall)
   occasion = Occasion { time, stall, reason: :swap }
-  @now.ledger.hand_over(seller, :runner, swap.taken, occasion)
-  @now.ledger.hand_over(:runner, seller, swap.given, occasion)
+  received = @now.ledger.hand_over(seller, :runner, swap.taken, occasion)
+  _ = @now.ledger.hand_over(:runner, seller, swap.given, occasion, keeping: received)
   @now.slate.chalk_up(:runner, seller, swap.iou())
 }
 

@@ -34,3 +34,11 @@ test "carrying a debt's worth from one seller to the other closes a circle" {
   books.cancel([baker, florist, :runner])
   expect books.now.slate.is_clean()
 }
+
+test "with a 1 on each side of a swap, both of them change hands" {
+  var books = open_books()
+  books.swap(:baker, Swap { given: cash([1]), taken: cash([4, 1]) }, 1)
+  moved = books.now.ledger.pieces.filter(piece => piece.kind == :wren and piece.hops.size > 0)
+  expect moved.map(piece => (piece.first_holder, piece.holder, Int(piece.hops.size)))
+    == [(Party.runner, baker, 1), (baker, Party.runner, 1)]
+}

@@ -34,7 +34,16 @@ pub spec fn gain(party: Party, from: Party, to: Party, amount: Int) -> Int {
   (if party == to { amount } else { 0 }) - (if party == from { amount } else { 0 })
 }
 
-pub fn Ledger.hand_over(edit self, from: Party, to: Party, cash: Cash, occasion: Occasion) {
+// Returns the serial numbers of the pieces that went. None of those in `keeping` goes, so that the
+// second half of an exchange doesn't hand back what the first half brought.
+pub fn Ledger.hand_over(
+  edit self,
+  from: Party,
+  to: Party,
+  cash: Cash,
+  occasion: Occasion,
+  keeping: [Int] = [],
+) -> List<Int> {
   proved require from != to and @cash_of(from).covers(cash)
   claim @has_same_pieces(old self)
   claim every party: Party {
@@ -48,6 +57,7 @@ pub fn Ledger.hand_over(edit self, from: Party, to: Party, cash: Cash, occasion:
       == (old self).cash_of(party).value() + gain(party, from, to, cash.value())
   }
 
+  var serials = List<Int>()
   for i in 0..kind_count {
     invariant every party: Party {
       every kind: Kind {
@@ -57,8 +67,10 @@ pub fn Ledger.hand_over(edit self, from: Party, to: Party, cash: Cash, occasion:
       }
     }
 
-    @count_out(from, to, Kind.all[i], cash.counts[i], occasion)
+    serials.append(@count_out(from, to, Kind.all[i], cash.counts[i], occasion, keeping))
   }
+
+  serials
 }
 
 fn Ledger.count_out(
@@ -68,16 +80,21 @@ fn Ledger.count_out(
   kind: Kind,
   count: Size,
   occasion: Occasion,
-) {
+  keeping: [Int],
+) -> List<Int> {
   proved require from != to and count <= @count(from, kind)
   claim @has_same_pieces(old self) and @has_moved(old self, from, to, kind, count)
 
+  var serials = List<Int>()
   for moved in 0..count {
     invariant @has_same_pieces(old self) and @has_moved(old self, from, to, kind, moved)
 
-    serial = @top_of_pile(from, kind) else panic("the pile was counted first")
+    serial = @top_of_pile(from, kind, keeping) else panic("the pile was counted first")
     @pieces[serial].pass_to(to, occasion)
+    serials.push(serial)
   }
+
+  serials
 }
 
 spec fn Ledger.has_moved(
@@ -97,14 +114,14 @@ spec fn Ledger.has_moved(
 }
 
 // The piece that came in last goes out first, as it does from a real till.
-fn Ledger.top_of_pile(self, party: Party, kind: Kind) -> Int? {
+fn Ledger.top_of_pile(self, party: Party, kind: Kind, keeping: [Int]) -> Int? {
   claim if result is some(serial) {
     0 <= serial < @pieces.size and @pieces[serial].holder == party and @pieces[serial].kind == kind
   }
 
   var top: Int? = none
   for serial, piece in @pieces {
-    if piece.holder != party or piece.kind != kind { continue }
+    if piece.holder != party or piece.kind != kind or keeping.has(serial) { continue }
     if top is some(other) and @pieces[other].held_since() >= piece.held_since() { continue }
     top = serial
   }
