@@ -4,7 +4,7 @@ import ./change { make_change }
 import ./ledger { Ledger, gain }
 import ./money { Cash, Kind }
 import ./people { Party, Stall }
-import ./piece { Occasion }
+import ./piece { Hop, Occasion }
 import ./slate { Circle, Slate }
 
 pub data Holdings { ledger: Ledger, slate: Slate }
@@ -22,6 +22,24 @@ pub spec fn Holdings.exact_worth(self, party: Party) -> Int {
 
 pub data Sale { shopper: Int, stall: Stall, price: Int }
 
+pub spec fn Sale.payment_hop(self, time: Int) -> Hop {
+  occasion = Occasion { time, stall: @stall, reason: :payment }
+  Hop { from: :shopper(@shopper), to: :seller(@stall), occasion }
+}
+
+pub spec fn Sale.change_hop(self, time: Int) -> Hop {
+  occasion = Occasion { time, stall: @stall, reason: :change }
+  Hop { from: :seller(@stall), to: :shopper(@shopper), occasion }
+}
+
+pub spec fn giving_hop(stall: Stall, time: Int) -> Hop {
+  Hop { from: :runner, to: :seller(stall), occasion: Occasion { time, stall, reason: :swap } }
+}
+
+pub spec fn taking_hop(stall: Stall, time: Int) -> Hop {
+  Hop { from: :seller(stall), to: :runner, occasion: Occasion { time, stall, reason: :swap } }
+}
+
 // What the runner gives a seller, and what the runner takes in return.
 pub data Swap { given: Cash = Cash {}, taken: Cash = Cash {} }
 pub Swap is Json
@@ -37,6 +55,8 @@ pub type Books {
 }
   // Money is never created or destroyed.
   claim @now.ledger.has_same_pieces(@dawn.ledger)
+  // Nothing takes a hop off a trail, or alters one.
+  claim every method { @now.ledger.keeps_trails(old @now.ledger) }
   // Nobody ever gets richer or poorer, except by the price of what they've sold or bought.
   claim every party: Party {
     @now.exact_worth(party) == @dawn.exact_worth(party) + earnings(party, @sales)
@@ -80,6 +100,7 @@ pub fn Books.sell(edit self, sale: Sale, offered: Cash, time: Int) -> Cash? {
   }
 
   claim if result is none { identical(self, old self) }
+  claim @now.ledger.has_exchanged(old @now.ledger, sale.payment_hop(time), sale.change_hop(time))
 
   // It touches nobody else's money, and no debt.
   claim every party: Party {
@@ -121,6 +142,7 @@ pub fn Books.swap(edit self, stall: Stall, swap: Swap, time: Int) {
   claim @now.slate.net_owed(:runner, :seller(stall))
     == (old @now).slate.net_owed(:runner, :seller(stall)) + swap.taken.value() - swap.given.value()
   claim @now.slate.differs_only_between(old @now.slate, :runner, :seller(stall))
+  claim @now.ledger.has_exchanged(old @now.ledger, giving_hop(stall, time), taking_hop(stall, time))
   claim @sales == old @sales
 
   seller = Party.seller(stall)

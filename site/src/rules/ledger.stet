@@ -2,10 +2,11 @@
 // counted from here.
 import ./money { Cash, Kind, kind_count }
 import ./people { Party }
-import ./piece { Occasion, Piece }
+import ./piece { Hop, Occasion, Piece }
 
 // A piece's position in the list is its serial number.
 pub type Ledger { pub readonly pieces: List<Piece> }
+  claim every method { @keeps_trails(old self) }
 
 pub fn Ledger.new(pieces: List<Piece>) -> Ledger { Ledger { pieces } }
 
@@ -14,6 +15,34 @@ pub spec fn Ledger.has_same_pieces(self, earlier: Ledger) -> Bool {
   @pieces.size == earlier.pieces.size and every serial, piece in @pieces {
     piece.kind == earlier.pieces[serial].kind
       and piece.first_holder == earlier.pieces[serial].first_holder
+  }
+}
+
+// Each trail still begins with every hop that it had.
+pub spec fn Ledger.keeps_trails(self, earlier: Ledger) -> Bool {
+  @pieces.size == earlier.pieces.size and every serial, piece in @pieces {
+    before = earlier.pieces[serial].hops
+    before.size <= piece.hops.size and every i, hop in before { piece.hops[i] == hop }
+  }
+}
+
+// The pieces with these serial numbers have each made this one hop, and the rest have made none.
+spec fn Ledger.has_passed(self, earlier: Ledger, serials: [Int], hop: Hop) -> Bool {
+  @pieces.size == earlier.pieces.size and every serial, piece in @pieces {
+    before = earlier.pieces[serial].hops
+    if serials.has(serial) {
+      piece.hops == before + [hop] and piece.holder == hop.to
+    } else {
+      piece.hops == before
+    }
+  }
+}
+
+// Each piece has either stayed put, or made just one of these two hops.
+pub spec fn Ledger.has_exchanged(self, earlier: Ledger, there: Hop, back: Hop) -> Bool {
+  @pieces.size == earlier.pieces.size and every serial, piece in @pieces {
+    before = earlier.pieces[serial].hops
+    piece.hops == before or piece.hops == before + [there] or piece.hops == before + [back]
   }
 }
 
@@ -46,6 +75,8 @@ pub fn Ledger.hand_over(
 ) -> List<Int> {
   proved require from != to and @cash_of(from).covers(cash)
   claim @has_same_pieces(old self)
+  claim @has_passed(old self, result, Hop { from, to, occasion })
+  claim every serial in result { not keeping.has(serial) }
   claim every party: Party {
     every kind: Kind {
       @count(party, kind) == (old self).count(party, kind) + gain(party, from, to, cash.count(kind))
@@ -59,6 +90,8 @@ pub fn Ledger.hand_over(
 
   var serials = List<Int>()
   for i in 0..kind_count {
+    invariant @has_passed(old self, serials, Hop { from, to, occasion })
+    invariant every serial in serials { not keeping.has(serial) }
     invariant every party: Party {
       every kind: Kind {
         @count(party, kind)
@@ -84,10 +117,14 @@ fn Ledger.count_out(
 ) -> List<Int> {
   proved require from != to and count <= @count(from, kind)
   claim @has_same_pieces(old self) and @has_moved(old self, from, to, kind, count)
+  claim @has_passed(old self, result, Hop { from, to, occasion })
+  claim every serial in result { not keeping.has(serial) }
 
   var serials = List<Int>()
   for moved in 0..count {
     invariant @has_same_pieces(old self) and @has_moved(old self, from, to, kind, moved)
+    invariant @has_passed(old self, serials, Hop { from, to, occasion })
+    invariant every serial in serials { not keeping.has(serial) }
 
     serial = @top_of_pile(from, kind, keeping) else panic("the pile was counted first")
     @pieces[serial].pass_to(to, occasion)
@@ -116,7 +153,10 @@ spec fn Ledger.has_moved(
 // The piece that came in last goes out first, as it does from a real till.
 fn Ledger.top_of_pile(self, party: Party, kind: Kind, keeping: [Int]) -> Int? {
   claim if result is some(serial) {
-    0 <= serial < @pieces.size and @pieces[serial].holder == party and @pieces[serial].kind == kind
+    0 <= serial < @pieces.size
+      and @pieces[serial].holder == party
+      and @pieces[serial].kind == kind
+      and not keeping.has(serial)
   }
 
   var top: Int? = none
