@@ -3,6 +3,7 @@ import ./books { Books, Sale }
 import ./change { make_change }
 import ./money { Cash }
 import ./people { Stall }
+import ./piece { Hop }
 
 // The shopper can still be served at `deadline`, and gives up one step later.
 pub data Visit { sale: Sale, ware: Text, arrival: Int, deadline: Int } where arrival <= deadline
@@ -68,6 +69,34 @@ pub spec fn Customer.is_same_or_served(self, earlier: Customer, time: Int) -> Bo
         and change.value() == @offered.value() - @visit.sale.price))
 }
 
+// The hop is the payment or the change of a customer who was served at this time.
+spec fn is_part_of_sale(hop: Hop, customers: [Customer], time: Int) -> Bool {
+  any customer in customers {
+    sale = customer.visit.sale
+    customer.outcome is :served(at, _)
+      and at == time
+      and (hop == sale.payment_hop(time) or hop == sale.change_hop(time))
+  }
+}
+
+// Each hop that a trail has gained is one of `swapped`, or part of a sale at this time.
+pub spec fn new_hops_are_explained(
+  books: Books,
+  earlier: Books,
+  customers: [Customer],
+  time: Int,
+  swapped: [Hop],
+) -> Bool {
+  books.now.ledger.keeps_trails(earlier.now.ledger)
+    and every serial, piece in books.now.ledger.pieces {
+      every i, hop in piece.hops {
+        i < earlier.now.ledger.pieces[serial].hops.size
+          or swapped.has(hop)
+          or is_part_of_sale(hop, customers, time)
+      }
+    }
+}
+
 // Each sale changes a till, which may help someone who was passed over, so this looks again after
 // every one.
 pub fn serve_all(edit customers: List<Customer>, edit books: Books, time: Int) {
@@ -77,10 +106,23 @@ pub fn serve_all(edit customers: List<Customer>, edit books: Books, time: Int) {
     and every i, customer in customers { customer.is_same_or_served((old customers)[i], time) }
   claim all_waiting_are_stuck(customers, books)
   claim identical(books.dawn, old books.dawn) and identical(books.now.slate, old books.now.slate)
+  claim new_hops_are_explained(books, old books, customers, time, [])
   claim books.has_same_cash(old books, :runner)
   claim books.cash_of(:runner).piece_count() == (old books).cash_of(:runner).piece_count()
 
-  while serve_one(edit customers, edit books, time) {}
+  loop {
+    invariant new_hops_are_explained(books, old books, customers, time, [])
+
+    spec before = customers
+    has_served = serve_one(edit customers, edit books, time)
+
+    // Whoever was served in an earlier round is still served.
+    prove every hop: Hop {
+      if is_part_of_sale(hop, before, time) { is_part_of_sale(hop, customers, time) }
+    }
+
+    if not has_served { return }
+  }
 }
 
 fn serve_one(edit customers: List<Customer>, edit books: Books, time: Int) -> Bool {
@@ -90,6 +132,7 @@ fn serve_one(edit customers: List<Customer>, edit books: Books, time: Int) -> Bo
     and every i, customer in customers { customer.is_same_or_served((old customers)[i], time) }
   claim result or all_waiting_are_stuck(customers, books)
   claim identical(books.dawn, old books.dawn) and identical(books.now.slate, old books.now.slate)
+  claim new_hops_are_explained(books, old books, customers, time, [])
   claim books.has_same_cash(old books, :runner)
 
   for i in 0..customers.size {

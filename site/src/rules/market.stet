@@ -1,6 +1,8 @@
 // One day at the market. Time passes only when the runner takes a step or lets one go by.
-import ./books { Books, Holdings, Swap }
-import ./customer { Customer, Visit, all_waiting_are_stuck, offer, sales_match, serve_all }
+import ./books { Books, Holdings, Swap, giving_hop, taking_hop }
+import ./customer {
+  Customer, Visit, all_waiting_are_stuck, new_hops_are_explained, offer, sales_match, serve_all,
+}
 import ./money { Cash, Kind }
 import ./people { Party, Stall }
 import ./slate { Circle }
@@ -68,6 +70,7 @@ pub fn Market.step(edit self, goal: Stall) {
   claim identical(@books.dawn, old @books.dawn)
   claim identical(@books.now.slate, old @books.now.slate)
   claim @books.has_same_cash(old @books, :runner)
+  claim new_hops_are_explained(@books, old @books, @customers, @time, [])
   claim if old @time >= 60 { identical(self, old self) } else { @time == old @time + 1 }
 
   if @is_closed() { return }
@@ -117,6 +120,12 @@ pub fn Market.swap(edit self, swap: Swap) {
   claim succeeds == (old self).allows(swap)
   claim if fails { identical(self, old self) }
   claim identical(@books.dawn, old @books.dawn)
+
+  claim @time == old @time and @runner_at == old @runner_at
+  claim new_hops_are_explained(@books, old @books, @customers, @time, [
+    giving_hop(@runner_at, @time),
+    taking_hop(@runner_at, @time),
+  ])
 
   // The runner gives and gets just what was laid out, and the difference goes on the slate. Neither
   // the swap nor a sale that it lets through touches any other debt.
