@@ -106,7 +106,7 @@ pub fn Market.refusal_at(self, stall: Stall, swap: Swap) -> Refusal? {
 }
 
 // While the market is open, any swap of real pieces goes through if it stays within the limits.
-spec fn Market.allows(self, swap: Swap) -> Bool {
+pub spec fn Market.allows(self, swap: Swap) -> Bool {
   debt = @books.now.slate.net_owed(:runner, :seller(@runner_at))
   @time < 60
     and swap.given != swap.taken
@@ -116,9 +116,23 @@ spec fn Market.allows(self, swap: Swap) -> Bool {
     and -50 <= debt + swap.taken.value() - swap.given.value() <= 50
 }
 
+// The runner has given and got just what was laid out, and the difference is on the slate. Neither
+// the swap nor a sale that it let through has touched any other debt.
+pub spec fn Market.has_swapped(self, earlier: Market, swap: Swap) -> Bool {
+  (slate, before) = (@books.now.slate, earlier.books.now.slate)
+  seller = Party.seller(earlier.runner_at)
+  slate.differs_only_between(before, :runner, seller)
+    and slate.net_owed(:runner, seller)
+      == before.net_owed(:runner, seller) + swap.taken.value() - swap.given.value()
+    and every kind: Kind {
+      @satchel().count(kind)
+        == earlier.satchel().count(kind) - swap.given.count(kind) + swap.taken.count(kind)
+    }
+}
+
 pub fn Market.swap(edit self, swap: Swap) {
   claim succeeds == (old self).allows(swap)
-  claim if fails { identical(self, old self) }
+  claim if fails { identical(self, old self) } else { @has_swapped(old self, swap) }
   claim identical(@books.dawn, old @books.dawn)
 
   claim @time == old @time and @runner_at == old @runner_at
@@ -126,22 +140,6 @@ pub fn Market.swap(edit self, swap: Swap) {
     giving_hop(@runner_at, @time),
     taking_hop(@runner_at, @time),
   ])
-
-  // The runner gives and gets just what was laid out, and the difference goes on the slate. Neither
-  // the swap nor a sale that it lets through touches any other debt.
-  claim if succeeds {
-    every kind: Kind {
-      @satchel().count(kind)
-        == (old self).satchel().count(kind) - swap.given.count(kind) + swap.taken.count(kind)
-    }
-  }
-
-  claim if succeeds {
-    (slate, before, seller) = (@books.now.slate, old @books.now.slate, Party.seller(old @runner_at))
-    slate.differs_only_between(before, :runner, seller)
-      and slate.net_owed(:runner, seller)
-        == before.net_owed(:runner, seller) + swap.taken.value() - swap.given.value()
-  }
 
   if @refusal(swap) is some(reason) { fail reason }
   @books.swap(@runner_at, swap, @time)

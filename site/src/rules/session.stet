@@ -2,10 +2,11 @@
 // again, so even a save that's been edited by hand can't make money.
 import json { Json }
 import ./books { Swap }
-import ./circles { find_circles }
+import ./circles { find_circles, is_round }
 import ./market { Market }
 import ./people { Stall }
 import ./planner { plan_day }
+import ./slate { Circle }
 import ./week { Day }
 
 pub type Move = step(Stall) | swap(Swap) | cancel_circle
@@ -27,6 +28,20 @@ pub fn Session.replay(self) -> Market {
 pub fn Move.play(self, edit market: Market) -> Bool {
   claim result or identical(market, old market)
   claim identical(market.books.dawn, old market.books.dawn)
+  claim market.books.now.ledger.keeps_trails(old market.books.now.ledger)
+
+  // A fair step or swap is always made. Until the closing bell, a step touches no debt.
+  claim if self is :step(goal) {
+    result == (old market.time < 60 and old market.stalls.has(goal))
+      and (not result or market.time == old market.time + 1)
+      and (market.is_closed() or identical(market.books.now.slate, old market.books.now.slate))
+  }
+
+  claim if self is :swap(swap) {
+    result == (old market).allows(swap) and (not result or market.has_swapped(old market, swap))
+  }
+
+  claim if self == :cancel_circle and result { has_canceled_a_circle(market, old market) }
 
   if market.is_closed() { return false }
   match self {
@@ -39,6 +54,13 @@ pub fn Move.play(self, edit market: Market) -> Bool {
   // Nobody should miss a clean slate for want of one last click.
   while market.is_closed() and cancel_best_circle(edit market) {}
   true
+}
+
+spec fn has_canceled_a_circle(market: Market, earlier: Market) -> Bool {
+  (now, before) = (market.books.now, earlier.books.now)
+  identical(now.ledger, before.ledger) and any circle: Circle {
+    is_round(circle, before.slate) and now.slate.has_canceled(before.slate, circle)
+  }
 }
 
 fn cancel_best_circle(edit market: Market) -> Bool {

@@ -1,4 +1,4 @@
-import ./helpers { cash }
+import ./helpers { baker, cash, cheese, florist, slate_of, stuck_market }
 import ./money { Cash, Kind }
 
 type Gesture = walk(Stall) | give(Kind) | get(Kind) | cancel
@@ -37,4 +37,18 @@ test "impossible moves in a save are passed over" {
   moves: List<Move> = [:step(:potter), :swap(Swap { taken: cash([50, 50]) }), :cancel_circle]
   expect Session { day: :monday, seed: 1, moves }.replay()
     == Session { day: :monday, seed: 1 }.replay()
+}
+
+test "the closing bell cancels every circle, and no step before it does" {
+  var market = stuck_market(debts: [
+    (baker, florist, 10),
+    (florist, cheese, 9),
+    (cheese, baker, 5),
+    (cheese, :runner, 4),
+    (:runner, baker, 6),
+  ])
+  while market.time < 59 { expect Move.step(:florist).play(edit market) }
+  expect market.books.now.slate.debts().size == 5
+  expect Move.step(:florist).play(edit market)
+  expect market.books.now.slate == slate_of([(baker, florist, 1), (:runner, baker, 2)])
 }
