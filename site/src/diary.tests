@@ -1,7 +1,11 @@
+import random { Rng }
 import ./rules/books { Holdings, Sale, Swap }
 import ./rules/customer { Visit }
 import ./rules/helpers { baker, cash, cheese, florist, ledger_of, slate_of }
 import ./rules/market { Plan }
+import ./rules/money { Cash, Kind }
+import ./rules/session { Session }
+import ./rules/week { Day }
 
 const ada = Party.shopper(0)
 const bruno = Party.shopper(1)
@@ -83,4 +87,59 @@ test "the busiest pieces come first, and then the largest" {
   expect busiest_first(pieces, true).map(serial => title_of(pieces[serial], serial))
     == ["Heron No. 007", "Owl No. 008", "Swan No. 005", "Swan No. 006"]
   expect busiest_first(pieces, false) == [0, 2, 8, 3, 9, 1]
+}
+
+// Something that happened to a piece of this value.
+data Line { time: Int, stall: Text, text: Text, value: Int }
+Line is Ordered
+
+fn lines_for(pieces: Cash, time: Int, stall: Stall, text: Str) -> List<Line> {
+  pieces.pieces().map(kind => Line { time, stall: stall.name, text, value: kind.value })
+}
+
+fn handful_of(pile: Cash, edit rng: Rng) -> Cash {
+  var kinds = List<Kind>()
+  for kind in pile.pieces() {
+    if rng.chance(0.3) { kinds.push(kind) }
+  }
+
+  Cash.of(kinds)
+}
+
+test "between them, the diaries tell of every piece in every swap and sale" (day: Day, seed: Int) {
+  var market = Session { day, seed }.replay(), rng = random.new(seed), seen = List<Line>()
+  while not market.is_closed() {
+    (time, stall) = (market.time, market.runner_at)
+    given = handful_of(market.satchel(), edit rng)
+    taken = handful_of(market.till(stall), edit rng)
+    if market.refusal(Swap { given, taken }) is none {
+      market.swap(Swap { given, taken })
+      seller = name_of(:seller(stall))
+      seen += lines_for(given, time, stall, "You give it to {seller} in a swap.")
+      seen += lines_for(taken, time, stall, "You take it from {seller} in a swap.")
+    }
+
+    market.step(market.stalls[rng.below(market.stalls.size)])
+  }
+
+  for customer in market.customers {
+    :served(time, change) = customer.outcome else continue
+    (sale, ware) = (customer.visit.sale, customer.visit.ware)
+    (shopper, seller) = (name_of(:shopper(sale.shopper)), name_of(:seller(sale.stall)))
+    paid = "{shopper} pays it to {seller} for {ware}."
+    changed = "{capitalized(seller)} gives it to {shopper} as change for {ware}."
+    seen += lines_for(customer.offered, time, sale.stall, paid)
+    seen += lines_for(change, time, sale.stall, changed)
+  }
+
+  var written = List<Line>()
+  for piece in market.books.now.ledger.pieces {
+    diary = diary_of(piece, market)
+    expect diary == diary.sorted_by(entry => entry.time)
+    for entry in diary[1..diary.size - 1] {
+      written += lines_for(Cash.of([piece.kind]), entry.time, entry.stall, entry.text)
+    }
+  }
+
+  expect written.sorted() == seen.sorted()
 }
