@@ -22,6 +22,13 @@ pub fn Customer.is_served(self) -> Bool { @outcome is :served(_, _) }
 
 // A shopper offers the exact price if they can, and otherwise as little over it as they can.
 pub fn offer(purse: Cash, price: Int) -> Cash? {
+  claim if result is some(offered) { purse.covers(offered) and offered.value() >= price }
+  claim every other: Cash {
+    if purse.covers(other) and other.value() >= price {
+      result is some(offered) and offered.value() <= other.value()
+    }
+  }
+
   for amount in price..=purse.value() {
     if make_change(purse, amount) is some(offered) { return offered }
   }

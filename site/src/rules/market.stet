@@ -30,6 +30,7 @@ pub type Market {
   claim all_waiting_are_stuck(@customers, @books)
   claim sales_match(@customers, @books.sales)
   claim every customer in @customers { customer.is_treated_fairly(@time) }
+  claim every method { @visits == old @visits and @stalls == old @stalls }
   // The limits are written out, so that a slip in a constant can't move them.
   claim @books.cash_of(:runner).piece_count() <= 12
   claim every debtor: Party {
@@ -72,6 +73,13 @@ pub fn Market.step(edit self, goal: Stall) {
   claim @books.has_same_cash(old @books, :runner)
   claim new_hops_are_explained(@books, old @books, @customers, @time, [])
   claim if old @time >= 60 { identical(self, old self) } else { @time == old @time + 1 }
+
+  // Everyone who's due arrives, and nobody else does, or is forgotten.
+  claim if old @time < 60 {
+    @customers.map(customer => customer.visit)
+      == (old @customers).map(customer => customer.visit)
+        + @visits.filter(visit => visit.arrival == @time)
+  }
 
   if @is_closed() { return }
   @time += 1
