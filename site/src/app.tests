@@ -63,6 +63,27 @@ test "a reload carries on where the day had got to, even on a Sunday" {
   expect tab.screen() == before and tallies(tab)[0] == "8:40 am"
 }
 
+test "a day that's only just been chosen outlasts a reload" {
+  tab = open_muted()
+  start_day(tab, "Friday")
+  tab.reload()
+  expect tab.is_visible("Friday")
+}
+
+// A save is only a seed and moves, so any change to how a day is dealt changes what it means.
+test "a day that was saved by the first version carries on just as it was left" {
+  swapped = `{"swap":{"given":{"counts":[0,1,0,0,0,0]},"taken":{"counts":[1,0,1,0,0,0]}}}`
+  moves = `["cancel_circle",` + swapped + `,{"step":"tea"}`.repeat(3) + "]"
+  tab = open_muted()
+  tab.store(:local, "session", `{"day":"sunday","seed":330359800,"moves":` + moves + `}`)
+  tab.reload()
+  expect tallies(tab) == ["8:40 am", "56", "1", "0"]
+  expect tab.texts(css(".mine .count")) == ["×1", "×1", "×2", "×0", "×0", "×0"]
+  expect tab.texts(css(".debt text")) == ["17", "11", "10", "4", "7", "2"]
+  expect tab.texts(css(".order"))
+    == ["Cleo offers 20 for tulips at 14.", "Lars offers 20 for goat cheese at 16."]
+}
+
 test "two tabs each play their own day" {
   (first, second) = (open_tab("/"), open_tab("/"))
   start_day(second, "Friday")

@@ -21,3 +21,4 @@ fn won_with(pieces: [Int]) -> List<Rosette> {
 expect won_with([3, 3, 3, 50]) == [:clean_slate]
 expect won_with([3, 3, 3, 3, 50]) == [:good_trade, :clean_slate]
 expect won_with([3, 3]) == [:good_trade, :nobody_left, :clean_slate]
+expect won_with(List.filled(39, 3) + [50]) == [:good_trade, :clean_slate]

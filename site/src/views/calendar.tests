@@ -1,5 +1,5 @@
-import test_tabs { css, wait }
-import ../page_helpers { open_muted, start_day, swap, tallies, wait_until_closing }
+import test_tabs { css, open_tab, wait }
+import ../page_helpers { follow_hints, open_muted, start_day, swap, tallies, wait_until_closing }
 
 with test_tabs
 
@@ -30,6 +30,19 @@ test "a day's best result outlasts a worse one, and a reload" {
   tab.click("Days")
   expect tab.count(css(".ribbon.won")) == 1
   expect tab.attribute("Play Monday", "aria-description") == "1 rosette won"
+}
+
+test "two tabs that play different days side by side each keep their result" {
+  set_time_limit(120s)
+  (first, second) = (open_muted(), open_tab("/"))
+  start_day(second, "Tuesday")
+  second.click("Hints")
+  first.click(css(".wait"))
+  follow_hints(second)
+  wait_until_closing(first)
+  second.click("Days")
+  expect second.attribute("Play Monday", "aria-description") == "1 rosette won"
+  expect second.attribute("Play Tuesday", "aria-description") == "3 rosettes won"
 }
 
 test "Sunday is different each time" {
