@@ -1,3 +1,4 @@
+import ./books { Sale }
 import ./helpers { cash, florist, ledger_of, slate_of, stuck_market }
 
 test "a bill that's broken at the baker's lets the florist finish a sale" {
@@ -20,6 +21,25 @@ test "a customer stays until their deadline, and then leaves with their money" {
   market.step(:florist)
   expect market.customers[0].outcome == :gave_up
   expect market.books.cash_of(:shopper(0)) == cash([20])
+}
+
+fn rye_loaf(shopper: Int, arrival: Int, deadline: Int) -> Visit {
+  Visit { sale: Sale { shopper, stall: :baker, price: 6 }, ware: "a rye loaf", arrival, deadline }
+}
+
+test "whoever will give up first is listed first, and one sale's coins can finish another" {
+  ledger = ledger_of([(:shopper(0), [10]), (:shopper(1), [20]), (:shopper(2), [4, 1, 1])])
+  var market = Market(Plan {
+    stalls: [:baker],
+    dawn: Holdings { ledger, slate: slate_of([]) },
+    visits: [rye_loaf(0, 1, 9), rye_loaf(1, 2, 5), rye_loaf(2, 3, 7)],
+  })
+
+  for _ in 0..2 { market.step(:baker) }
+  expect market.waiting().map(customer => customer.visit.sale.shopper) == [1, 0]
+  market.step(:baker)
+  expect market.customers.map(customer => customer.outcome)
+    == [:served(3, cash([4])), :waiting, :served(3, cash([]))]
 }
 
 test "a seller lends up to the limit, and no further" {

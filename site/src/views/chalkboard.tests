@@ -1,5 +1,5 @@
 import test_tabs { css, open_tab }
-import ../page_helpers { start_day, swap, walk }
+import ../page_helpers { open_muted, start_day, swap, walk }
 
 with test_tabs
 
@@ -28,4 +28,24 @@ test "Tuesday's circle cancels by its smallest debt, and no money moves" {
   expect tab.texts(css(".debt text")).sorted() == ["3", "6", "7"]
   expect tab.count(css(".circling")) == 0 and tab.count(css(".cancel")) == 0
   expect tab.texts(css(".pile")) == tills
+}
+
+// The way round through the runner wipes off five 6s, and the sellers' own only four 7s.
+test "of two circles, the one that's marked is the one that's canceled" {
+  tab = open_muted()
+  start_day(tab, "Tuesday")
+  swap(tab, get: [3, 3])
+  walk(tab, "florist")
+  swap(tab, give: [3, 3])
+  expect tab.texts(css(".circling text")) == ["14", "7", "13", "6", "6"]
+  tab.click("Cancel 6 around the circle")
+  expect tab.texts(css(".debt text")) == ["8", "1", "10", "7"]
+}
+
+test "canceling leaves a half-made swap on the counter" {
+  tab = open_muted()
+  start_day(tab, "Tuesday")
+  tab.click("Take a 4")
+  tab.click("Cancel 7 around the circle")
+  expect tab.texts(css(".total")) == ["4", "4"]
 }

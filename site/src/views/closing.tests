@@ -64,6 +64,12 @@ test "the busiest bill's diary tells its whole day, and the street plays it back
   wait(10s)
   expect tab.attribute(css(".pin.shown"), "transform") == "translate(508 246)"
   expect (tab.attribute(css(".followed"), "style") else "").contains("translate(567px, 170px)")
+  expect tab.texts(css(".carrier .name-tag")) == ["Dev"]
+
+  tab.click("Swan No. 003")
+  expect tab.texts(css(".diary h2")) == ["Swan No. 003"]
+  expect tab.texts(css(".followed .face-value")) == ["50"]
+  expect tab.texts(css(".what"))[0] == "It starts the day in the cheesemaker's till."
 }
 
 test "every piece can be followed, even straight from the end of a longer story" {

@@ -1,5 +1,5 @@
 import test_tabs { BrowserTab, css, open_tab, wait }
-import ../page_helpers { swap, tallies, walk }
+import ../page_helpers { open_muted, start_day, swap, tallies, walk }
 
 with test_tabs
 
@@ -62,6 +62,18 @@ test "too much credit is refused" {
   tab.click("Take a 4")
   expect said(tab) == "Neither of you may owe the other more than 50."
   expect tab.is_disabled("Swap with an IOU")
+}
+
+test "a thirteenth piece is refused" {
+  tab = open_muted()
+  start_day(tab, "Tuesday")
+  swap(tab, get: [10, 10, 4, 3, 3, 1, 1])
+  walk(tab, "florist")
+  swap(tab, get: [10, 3])
+  tab.click("Take a 10")
+  tab.press("s")
+  expect said(tab) == "Your satchel only holds 12 pieces."
+  expect tab.is_visible("12 of 12 pieces") and tab.is_disabled("Swap with an IOU")
 }
 
 test "walking off abandons a half-made swap" {
