@@ -30,7 +30,10 @@ pub type Market {
   claim all_waiting_are_stuck(@customers, @books)
   claim sales_match(@customers, @books.sales)
   claim every customer in @customers { customer.is_treated_fairly(@time) }
-  claim every method { @visits == old @visits and @stalls == old @stalls }
+  // No move rewrites the morning that the day is measured against.
+  claim every method {
+    identical(@books.dawn, old @books.dawn) and @visits == old @visits and @stalls == old @stalls
+  }
   // The limits are written out, so that a slip in a constant can't move them.
   claim @books.cash_of(:runner).piece_count() <= 12
   claim every debtor: Party {
@@ -40,6 +43,7 @@ pub type Market {
 pub fn Market.new(plan: Plan) -> Market {
   require plan.dawn.ledger.cash_of(:runner).piece_count() <= satchel_room
   require plan.dawn.slate.has_no_debt_over(credit_limit)
+  claim identical(result.books.dawn, plan.dawn) and identical(result.books.now, plan.dawn)
 
   Market { stalls: plan.stalls, visits: plan.visits, books: Books(plan.dawn) }
 }
@@ -68,7 +72,6 @@ pub fn Market.steps_left(self, customer: Customer) -> Int { customer.visit.deadl
 // The runner moves one stall toward the goal, or waits if that's where they are already.
 pub fn Market.step(edit self, goal: Stall) {
   require @stalls.has(goal)
-  claim identical(@books.dawn, old @books.dawn)
   claim identical(@books.now.slate, old @books.now.slate)
   claim @books.has_same_cash(old @books, :runner)
   claim new_hops_are_explained(@books, old @books, @customers, @time, [])
@@ -141,7 +144,6 @@ pub spec fn Market.has_swapped(self, earlier: Market, swap: Swap) -> Bool {
 pub fn Market.swap(edit self, swap: Swap) {
   claim succeeds == (old self).allows(swap)
   claim if fails { identical(self, old self) } else { @has_swapped(old self, swap) }
-  claim identical(@books.dawn, old @books.dawn)
 
   claim @time == old @time and @runner_at == old @runner_at
   claim new_hops_are_explained(@books, old @books, @customers, @time, [
@@ -164,7 +166,6 @@ pub fn Market.cancel(edit self, circle: Circle) {
 
   // Nothing changes but the slate.
   claim identical(self, Market { ..old self, books: @books })
-  claim identical(@books.dawn, old @books.dawn)
   claim identical(@books.now.ledger, old @books.now.ledger) and @books.sales == old @books.sales
 
   @books.cancel(circle)
