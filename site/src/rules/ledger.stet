@@ -90,8 +90,9 @@ pub fn Ledger.hand_over(
 
   var serials = List<Int>()
   for i in 0..kind_count {
+    // A piece that has gone is no longer `from`'s, so it can't be picked again.
     invariant @has_passed(old self, serials, Hop { from, to, occasion })
-    invariant every serial in serials { not keeping.has(serial) }
+      and every serial in serials { not keeping.has(serial) }
     invariant every party: Party {
       every kind: Kind {
         @count(party, kind)
