@@ -20,26 +20,40 @@ It's written in Stet, whose pages are experimental. It has only been tried in Ch
 
 ## The rules that it keeps
 
-These are proved, for every call that returns. The files are in site/src/rules.
+These are proved, for every call that returns. The files are in site/src/rules, apart from site/src/diary.stet.
 
 | Rule | Where |
 |-|-|
-| Money is never created or destroyed. The pieces are always those that there were at dawn. | books, ledger |
-| Every swap is equal in value, counting its IOU, so it changes nobody's net worth. | books |
-| Nobody gets richer or poorer, except by the price of what they've sold or bought. | books |
+| Money is never created or destroyed. The pieces are always those that there were at dawn, and are worth 1, 3, 4, 10, 20 or 50. | money, ledger, books, market |
+| Every swap is equal in value, counting its IOU, so it changes nobody's net worth. The satchel loses and gains just what was laid out, and no debt changes but the one with that seller. | books, market, session |
+| Nobody gets richer or poorer, except by the price of what they've sold or bought. A sale touches no debt, and nobody else's money. | books, market |
 | A seller makes change whenever some combination in the till allows it, with the fewest pieces. | change, books |
 | Nobody is left waiting at a till that could make their change. | customer, market |
-| Canceling a circle leaves everybody's net worth unchanged. It takes the circle's smallest debt off each debt in it, touches no other, and moves no money. | slate, books |
-| A piece's trail has no gaps, from whoever had it at dawn to whoever has it now. | piece, ledger |
+| Each step brings just the customers who are due. Nobody gives up until their deadline has passed, or waits or is served after that. | customer, market |
+| The customers who've been served pair off with the sales, by shopper, stall and price, and each got the right amount of change. | customer, market |
+| The satchel never holds more than 12 pieces, and no debt passes 50. While the market is open, any swap of real pieces within those limits is made, unless its two sides are the same. | market, session |
+| Canceling a circle leaves everybody's net worth unchanged. It takes the circle's smallest debt off each debt in it, touches no other, and moves no money. When the player's move to cancel is accepted, that's been done to a real circle. | slate, books, market, circles, session |
+| A piece's trail is its whole day. It has no gaps, from whoever had it at dawn to whoever has it now, and no hop is ever dropped or altered. Each new hop has the two people, the time, the stall and the reason of that move's swap, or of a customer who was served in that step. No piece hops twice in one swap or sale. | piece, ledger, books, customer, market |
+| A diary has an entry for each hop, in order, with its time, stall and new holder. | diary |
 | A move that's refused changes nothing. | market, session |
+
+The proofs start from a day's plan, and stop at the market's values. They don't say that a move ends, that the page asks for the move that was clicked, or what it draws.
+
+These are checked as the page runs, and a failure would panic. Tests on generated days meet none.
+
+- A day opens within the limits on the satchel and on debts, and no deadline comes before its arrival.
+- A shopper can afford each visit, and still has what they offered when they're served.
+- A pile that's been counted has a piece to hand over.
 
 These are only tested:
 
-- What each piece is worth, and the sums of a handful's value and size, which the proofs share with the code.
-- When customers arrive and give up, what they offer, and that each one who's served matches a sale.
-- The limits on the satchel and on credit, and finding the circles.
+- How a day is dealt: who comes when, with what money, and that their visits don't collide.
+- That no circle is missed, which one goes first, and that none is left at closing. The search is tried on every way that four people can owe each other, and on some larger slates.
+- Which of several like pieces moves, and that a piece does move when there's one like it on the other side of a swap.
+- Where the runner's step leads, and that an offer comes from the customer's own purse. It's proved that a purse offers the least that covers a price.
 - The suggested swaps, the hints and the rosettes. Monday to Saturday are shown to be winnable by playing them.
-- The times, places and words in a piece's diary, saving, and the figures that the page shows.
+- A diary's words, including the ware, and where its first and last entries are set.
+- Saving, and the figures that the page shows.
 
 No test checks what the chimes sound like.
 
