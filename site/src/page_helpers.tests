@@ -1,4 +1,6 @@
-import test_tabs { BrowserTab, css, open_tab, wait }
+import json
+import test_tabs { BrowserTab, css, open_blank_tab, open_tab, wait }
+import ./rules/session { Move, Session }
 
 pub fn walk(tab: BrowserTab, trade: Str) {
   tab.click("Go to the {trade}")
@@ -54,4 +56,19 @@ pub fn open_muted() -> BrowserTab {
   tab = open_tab("/")
   tab.click("Mute")
   tab
+}
+
+// Opens a muted page in a browser that has this save.
+pub fn open_saved(save: Str) -> BrowserTab {
+  tab = open_blank_tab()
+  tab.store(:local, "muted", "true")
+  tab.store(:local, "session", save)
+  tab.visit("/")
+  tab
+}
+
+// It's Tuesday, and the runner has stood at the baker's all day.
+pub fn open_with_one_step_left() -> BrowserTab {
+  moves = List.filled(58, Move.step(:baker))
+  open_saved(json.encode(Session { day: :tuesday, seed: 236, moves }))
 }
