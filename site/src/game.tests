@@ -27,3 +27,29 @@ test "a double tap on the calendar's button doesn't lose the day" {
   tab.reload()
   expect tallies(tab) == ["5:50 pm", "1", "12", "5"]
 }
+
+// The screen lists them as `[Name]`, `[Name, state]` or `[Name: text]`.
+fn enabled_controls(tab: BrowserTab) -> List<Text> {
+  var names = List<Text>()
+  for part in tab.screen().split('[') {
+    (control, some(_)) = part.cut(']') else continue
+    if not control.ends_with("disabled") { names.push(control.cut(':').0.cut(',').0) }
+  }
+
+  names
+}
+
+// This doesn't depend on the layout, since any new control could be the one under the pointer.
+test "nothing that a press has only just brought up can replace the day" {
+  set_time_limit(120s)
+  tab = open_with_one_step_left()
+  before = enabled_controls(tab)
+  tab.click(each("Days", "Help", "Wait one step", "Go to the florist"))
+  wait(250ms)
+  appeared = enabled_controls(tab).filter(control => not before.has(control))
+  expect not appeared.is_empty()
+  for control in appeared {
+    tab.click(control)
+    expect tallies(tab)[1] is "1" | "0"
+  }
+}
