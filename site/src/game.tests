@@ -33,22 +33,30 @@ fn enabled_controls(tab: BrowserTab) -> List<Text> {
   var names = List<Text>()
   for part in tab.screen().split('[') {
     (control, some(_)) = part.cut(']') else continue
-    if not control.ends_with("disabled") { names.push(control.cut(':').0.cut(',').0) }
+    if not control.ends_with("disabled") { names.push(control.cut_text(": ").0.cut(',').0) }
   }
 
   names
 }
 
+fn just_after(press: Str) -> BrowserTab {
+  tab = open_with_one_step_left()
+  tab.click(press)
+  wait(250ms)
+  tab
+}
+
 // This doesn't depend on the layout, since any new control could be the one under the pointer.
 test "nothing that a press has only just brought up can replace the day" {
   set_time_limit(120s)
-  tab = open_with_one_step_left()
-  before = enabled_controls(tab)
-  tab.click(each("Days", "Help", "Wait one step", "Go to the florist"))
-  wait(250ms)
+  first = each("Days", "Help", "Wait one step", "Go to the florist")
+  before = enabled_controls(open_with_one_step_left())
+  var tab = just_after(first)
   appeared = enabled_controls(tab).filter(control => not before.has(control))
   expect not appeared.is_empty()
   for control in appeared {
+    // Trying one control may have hidden the next.
+    if tab.count(control) == 0 { tab = just_after(first) }
     tab.click(control)
     expect tallies(tab)[1] is "1" | "0"
   }

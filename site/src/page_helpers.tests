@@ -26,6 +26,7 @@ pub fn wait_until_closing(tab: BrowserTab) {
 
 pub fn start_day(tab: BrowserTab, day: Str) {
   tab.click("Days")
+  wait(600ms)
   tab.click("Play {day}")
 }
 

@@ -5,6 +5,9 @@ import ../game
 import ../rules/rosettes { Rosette }
 import ../rules/week { Day }
 import ../trophies
+import ./start_button { StartButton }
+
+const double_click_time = 500ms
 
 pub view Calendar(on.close) {
   <dialog.Dialog class="calendar" aria-label="Market week" on.close={on.close()}>
@@ -12,22 +15,21 @@ pub view Calendar(on.close) {
     <ul>
       for day in Day.all {
         <li>
-          <button
+          <StartButton
+            day={day}
+            pause={double_click_time}
             class="plain"
             aria-label="Play {day.title}"
             aria-description="{trophies.best_on(day).with_noun("rosette", "rosettes")} won"
             aria-current={day == game.day}
-            on.click={
-              game.start(day)
-              on.close()
-            }
+            on.start={on.close()}
           >
             <strong>{day.title}</strong>
             <span class="aside">{day.forecast}</span>
             <span class="prizes">
               for i in 0..Rosette.all.size { <Ribbon is_won={i < trophies.best_on(day)}/> }
             </span>
-          </button>
+          </StartButton>
         </li>
       }
     </ul>

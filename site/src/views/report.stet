@@ -3,6 +3,10 @@ import ../art/ribbon { Ribbon }
 import ../game
 import ../rules/rosettes { Rosette, served_without_runner }
 import ../words { debt_in_words }
+import ./start_button { StartButton }
+
+// Someone who's clicking through the last steps needs this long to see that the day is over.
+const time_to_notice = 1500ms
 
 pub view Report() {
   live unaided = served_without_runner(game.market)
@@ -26,11 +30,13 @@ pub view Report() {
       <p class="aside unpaid">{@debts.map(debt_in_words).join(" ")}</p>
     }
     <footer>
-      <button on.click={game.start(game.day)}>
+      <StartButton day={game.day} pause={time_to_notice}>
         if game.day.seed is none { "Another Sunday" } else { "Try again" }
-      </button>
+      </StartButton>
       if game.day.next() is some(next) {
-        <button class="primary" on.click={game.start(next)}>"On to {next.title}"</button>
+        <StartButton class="primary" day={next} pause={time_to_notice}>
+          "On to {next.title}"
+        </StartButton>
       }
     </footer>
   </section>
