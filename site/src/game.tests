@@ -1,5 +1,5 @@
-import test_tabs { BrowserTab, wait }
-import ./page_helpers { open_with_one_step_left, tallies }
+import test_tabs { BrowserTab, open_tab, wait }
+import ./page_helpers { open_muted, open_with_one_step_left, start_day, tallies, walk }
 
 with test_tabs
 
@@ -60,4 +60,12 @@ test "nothing that a press has only just brought up can replace the day" {
     tab.click(control)
     expect tallies(tab)[1] is "1" | "0"
   }
+}
+
+test "a tab's day outlasts a reload, even once another tab has started a different one" {
+  (first, second) = (open_muted(), open_tab("/"))
+  walk(first, "cheesemaker")
+  start_day(second, "Friday")
+  first.reload()
+  expect first.is_visible("Monday") and tallies(first)[0] == "8:30 am"
 }
