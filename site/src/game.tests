@@ -1,4 +1,5 @@
-import test_tabs { BrowserTab, open_tab, wait }
+import random
+import test_tabs { BrowserTab, css, open_tab, wait }
 import ./page_helpers { open_muted, open_with_one_step_left, start_day, tallies, walk }
 
 with test_tabs
@@ -68,4 +69,30 @@ test "a tab's day outlasts a reload, even once another tab has started a differe
   start_day(second, "Friday")
   first.reload()
   expect first.is_visible("Monday") and tallies(first)[0] == "8:30 am"
+}
+
+// A tab may catch up with another that has played on from where it was.
+test "however two tabs take turns, a reload never takes back a move" {
+  set_time_limit(120s)
+  var rng = random.new(each(0..3))
+  tabs = [open_muted(), open_tab("/")]
+  for _ in 0..25 {
+    tab = tabs[rng.below(2)]
+    match rng.below(6) {
+      0 => start_day(tab, ["Monday", "Sunday"][rng.below(2)])
+      1..=3 => tab.press(["left", "right"][rng.below(2)])
+      else => {
+        (title, steps_left, scene) = progress(tab)
+        tab.reload()
+        (title_now, steps_left_now, scene_now) = progress(tab)
+        expect title_now == title and steps_left_now <= steps_left
+        if steps_left_now == steps_left { expect scene_now == scene }
+      }
+    }
+  }
+}
+
+fn progress(tab: BrowserTab) -> (Text, Int, List<Text>) {
+  steps_left = tallies(tab)[1].to_int() else panic("the steps left are a number")
+  (tab.texts(css(".tallies dt"))[0], steps_left, tab.texts(css(".pile, .counter h2")))
 }
