@@ -9,7 +9,7 @@ The currency is the quill, with coins of 1, 3 and 4, and bills of 10, 20 and 50.
 - **Cancel.** When debts come round in a circle, wipe them off the slate. Any circle that's left at closing is canceled for you.
 - **Follow the money.** At closing, pick any bill or coin, and watch its day played back on the street.
 
-There's a rosette for serving four in five, one for serving everyone, and one for a clean slate. Monday teaches the game with hints. All three can be won on each day up to Saturday, while Sunday is dealt at random. The browser keeps your best results, and the day that you last moved in.
+There's a rosette for serving four in five, one for serving everyone, and one for a clean slate. Monday teaches the game with hints. All three can be won on each day up to Saturday, while Sunday is dealt at random. The browser keeps your best results. Each tab keeps its own day until it's closed, and a new tab opens the day that you last moved in.
 
 It's written in Stet, whose pages are experimental. It has only been tried in Chromium.
 

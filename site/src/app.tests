@@ -1,5 +1,5 @@
 import test_tabs { css, open_tab, wait }
-import ./page_helpers { open_muted, start_day, swap, tallies, walk }
+import ./page_helpers { open_muted, open_saved, start_day, swap, tallies, walk }
 
 with test_tabs
 
@@ -74,9 +74,7 @@ test "a day that's only just been chosen outlasts a reload" {
 test "a day that was saved by the first version carries on just as it was left" {
   swapped = `{"swap":{"given":{"counts":[0,1,0,0,0,0]},"taken":{"counts":[1,0,1,0,0,0]}}}`
   moves = `["cancel_circle",` + swapped + `,{"step":"tea"}`.repeat(3) + "]"
-  tab = open_muted()
-  tab.store(:local, "session", `{"day":"sunday","seed":330359800,"moves":` + moves + `}`)
-  tab.reload()
+  tab = open_saved(`{"day":"sunday","seed":330359800,"moves":` + moves + `}`)
   expect tallies(tab) == ["8:40 am", "56", "1", "0"]
   expect tab.texts(css(".mine .count")) == ["×1", "×1", "×2", "×0", "×0", "×0"]
   expect tab.texts(css(".debt text")) == ["17", "11", "10", "4", "7", "2"]
@@ -97,6 +95,7 @@ test "a save that can't be read starts Monday afresh" {
   tab = open_tab("/")
   walk(tab, "florist")
   tab.store(:local, "session", "nonsense")
+  tab.store(:session, "tab-session", "nonsense")
   tab.reload()
   expect tallies(tab) == ["8:10 am", "59", "0", "0"]
 }

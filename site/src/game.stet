@@ -17,10 +17,11 @@ const idle_step_duration = 300ms
 // From here on, waiting goes a step at a time while there are debts, so closing is no surprise.
 const last_call = 48
 
-// This is only read when the page opens, so two tabs can each play their own day.
-live saved = storage.slot<Session?>("session", none)
+// These are only read when the page opens, so two tabs can each play their own day.
+live latest_save = storage.slot<Session?>("session", none)
+live tab_save = storage.slot<Session?>("tab-session", none, area: :session)
 
-var session: Session = @saved.value else new_session(:monday)
+var session = resumed_session()
 pub var market = @session.replay()
 pub var shows_hints = @session.day == :monday
 
@@ -38,13 +39,27 @@ fn new_session(chosen: Day) -> Session {
   Session { day: chosen, seed: chosen.seed else Random.below(1_000_000_000) }
 }
 
+// A tab goes back to its own day, unless another tab has played on from just there.
+fn resumed_session() -> Session {
+  latest = @latest_save.value else new_session(:monday)
+  if @tab_save.value is some(own) and not latest.continues(own) { own } else { latest }
+}
+
+// Another tab may replace the latest save before this one has made a move.
+task keep_resumed_session { @tab_save.set(@session) }
+
+fn save() {
+  @tab_save.set(@session)
+  @latest_save.set(@session)
+}
+
 pub fn start(chosen: Day) {
   stand_still()
   clear_counter()
   @session = new_session(chosen)
   @market = @session.replay()
   @shows_hints = chosen == :monday
-  @saved.set(@session)
+  save()
 }
 
 // Every change to the market comes through here.
@@ -53,7 +68,7 @@ fn play(move: Move) {
   if not move.play(edit @market) { return }
   if move != :cancel_circle { clear_counter() }
   @session.moves.push(move)
-  @saved.set(@session)
+  save()
   if @market.is_closed() {
     trophies.record(@day, Rosette.all.count(rosette => rosette.is_won(@market)))
   }

@@ -71,6 +71,16 @@ test "a tab's day outlasts a reload, even once another tab has started a differe
   expect first.is_visible("Monday") and tallies(first)[0] == "8:30 am"
 }
 
+test "a new tab opens the latest day, and an old one catches up if that goes on from its own" {
+  first = open_muted()
+  start_day(first, "Friday")
+  walk(first, "florist")
+  second = open_tab("/")
+  walk(second, "tea seller")
+  first.reload()
+  expect first.is_visible("At the tea seller's") and tallies(first)[0] == "8:40 am"
+}
+
 // A tab may catch up with another that has played on from where it was.
 test "however two tabs take turns, a reload never takes back a move" {
   set_time_limit(120s)

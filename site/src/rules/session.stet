@@ -24,6 +24,10 @@ pub fn Session.replay(self) -> Market {
   market
 }
 
+pub fn Session.continues(self, earlier: Session) -> Bool {
+  @day == earlier.day and @seed == earlier.seed and @moves.starts_with(earlier.moves)
+}
+
 // Returns false, and changes nothing, if the move can't be made.
 pub fn Move.play(self, edit market: Market) -> Bool {
   claim result or identical(market, old market)
