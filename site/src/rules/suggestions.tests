@@ -32,3 +32,16 @@ test "settling up is between two, and squaring an account counts everyone" {
     Suggestion { purpose: :square_account, swap: Swap { taken: cash([50]) } },
   ]
 }
+
+test "where a loan would pass the limit, the seller pays part of it" {
+  market = stuck_market(satchel: [3, 3], debts: [(florist, :runner, 45)])
+  swap = Swap { given: cash([3, 3]), taken: cash([50]) }
+  expect suggest(market) == [Suggestion { purpose: :give_change, swap }]
+}
+
+test "where borrowing would pass the limit, the runner pays part of it" {
+  var market = stuck_market(satchel: [20], debts: [(:runner, baker, 45)])
+  market.step(:baker)
+  swap = Swap { given: cash([20]), taken: cash([3, 3]) }
+  expect suggest(market) == [Suggestion { purpose: :fetch_for(:florist), swap }]
+}
