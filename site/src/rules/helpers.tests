@@ -33,16 +33,16 @@ pub fn ledger_of(holdings: [(Party, List<Int>)]) -> Ledger {
   )
 }
 
-// The runner is at the florist's, where a customer will wait three more steps for 6 in change.
-pub fn stuck_market(satchel: List<Int> = [], debts: [(Party, Party, Int)] = []) -> Market {
+// The runner is at the florist's, where a customer will wait three more steps for their change.
+pub fn stuck_market(satchel: List<Int> = [], debts: [(Party, Party, Int)] = [], till: List<Int> = [50, 10], due: Int = 6) -> Market {
   ledger = ledger_of([
     (:runner, satchel),
     (baker, [4, 3, 3, 1]),
-    (florist, [50, 10]),
+    (florist, till),
     (cheese, [20]),
     (:shopper(0), [20]),
   ])
-  sale = Sale { shopper: 0, stall: :florist, price: 14 }
+  sale = Sale { shopper: 0, stall: :florist, price: 20 - due }
   var market = Market(Plan {
     stalls: [:baker, :florist, :cheese],
     dawn: Holdings { ledger, slate: slate_of(debts) },

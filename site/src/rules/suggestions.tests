@@ -1,4 +1,6 @@
+import random { Rng }
 import ./helpers { baker, cash, florist, stuck_market }
+import ./money { Kind }
 
 expect top_up(cash([10, 4]), cash([3, 3, 4]), 17) == cash([3])
 expect top_up(cash([10, 4]), cash([3, 3]), 16) == cash([3, 3])
@@ -44,4 +46,54 @@ test "where borrowing would pass the limit, the runner pays part of it" {
   market.step(:baker)
   swap = Swap { given: cash([20]), taken: cash([3, 3]) }
   expect suggest(market) == [Suggestion { purpose: :fetch_for(:florist), swap }]
+}
+
+fn parts_of(whole: Cash) -> List<Cash> {
+  var parts: List<Cash> = [Cash {}]
+  for kind in Kind.all {
+    parts =
+      parts.flat_map(part => List.filled_by(whole.count(kind) + 1, n => part.with_count(kind, n)))
+  }
+
+  parts
+}
+
+fn allowed_swaps(market: Market) -> List<Swap> {
+  parts_of(market.satchel())
+    .flat_map(given => parts_of(market.till(market.runner_at)).map(taken => Swap { given, taken }))
+    .filter(swap => market.refusal(swap) is none)
+}
+
+// At the florist's, a swap helps if it gets the customer served. Elsewhere, it helps if it leaves
+// the runner with what the florist lacks.
+fn helps(take market: Market, swap: Swap, due: Int) -> Bool {
+  market.swap(swap)
+  if market.runner_at == :florist { market.served_count() == 1 } else { has_enough(market, due) }
+}
+
+fn has_enough(market: Market, due: Int) -> Bool {
+  parts_of(market.till(:florist).plus(market.satchel())).any(part => part.value() == due)
+}
+
+fn few_pieces(edit rng: Rng) -> List<Int> {
+  List.filled_by(rng.below(6), _ => Kind.all[rng.below(6)].value)
+}
+
+test "while the satchel has room, a swap that helps is offered whenever there is one" (seed: Int) {
+  var rng = random.new(seed)
+  due = 1 + rng.below(19)
+  var market = stuck_market(
+    satchel: few_pieces(edit rng),
+    debts: [(florist, :runner, 50 - rng.below(25)), (:runner, baker, 50 - rng.below(25))],
+    till: few_pieces(edit rng),
+    due: due,
+  )
+  if market.waiting().is_empty() { return }
+
+  purpose = if has_enough(market, due) { Purpose.give_change } else { Purpose.fetch_for(:florist) }
+  if purpose != :give_change { market.step(:baker) }
+  match suggest(market).first_where(suggestion => suggestion.purpose == purpose) {
+    some(suggestion) => expect helps(market, suggestion.swap, due)
+    none => expect not allowed_swaps(market).any(swap => helps(market, swap, due))
+  }
 }
