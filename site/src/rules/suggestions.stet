@@ -76,17 +76,25 @@ pub fn give_change(market: Market, customer: Customer) -> Swap? {
 pub fn fetch_change(market: Market, customer: Customer) -> Swap? {
   (satchel, till) = (market.satchel(), market.till(market.runner_at))
   their_till = market.till(customer.stall())
-  taken = try top_up(their_till.plus(satchel), till, customer.change_due())
-  if taken.is_empty() { return none }
-  needed = try top_up(their_till.plus(taken), satchel, customer.change_due())
-  evened_out(market, Swap { taken }, satchel.without(needed), till.without(taken))
+  least_to_take = try top_up(their_till.plus(satchel), till, customer.change_due())
+  if least_to_take.is_empty() { return none }
+
+  // If credit is short, carrying less leaves more in the satchel to pay with.
+  least_to_carry = try top_up(their_till, satchel.plus(till), customer.change_due())
+  for taken in [least_to_take, least_to_carry.without(satchel)] {
+    needed = try top_up(their_till.plus(taken), satchel, customer.change_due())
+    swap = evened_out(market, Swap { taken }, satchel.without(needed), till.without(taken))
+    if swap is not none { return swap }
+  }
+
+  none
 }
 
 // Adds spare pieces to a one-sided swap so that it settles the debt between the two, or else leaves
-// that debt as it is. Failing both, the swap stays a loan.
+// that debt as it is. Failing both, the swap stays a loan, which is partly paid if it's too large.
 fn evened_out(market: Market, swap: Swap, spare_satchel: Cash, spare_till: Cash) -> Swap? {
   settling = market.books.now.slate.net_owed(:seller(market.runner_at), :runner)
-  for iou in [settling, 0, swap.iou()] {
+  for iou in [settling, 0] + partly_paid(swap.iou(), spare_satchel, spare_till) {
     extra = trade(spare_satchel, spare_till, iou - swap.iou()) else continue
     (given, taken) = (swap.given.plus(extra.given), swap.taken.plus(extra.taken))
     whole = Swap { given: given.without(taken), taken: taken.without(given) }
@@ -94,4 +102,15 @@ fn evened_out(market: Market, swap: Swap, spare_satchel: Cash, spare_till: Cash)
   }
 
   none
+}
+
+// The loan, and then what's left of it as the borrower pays each spare piece, largest first.
+fn partly_paid(loan: Int, spare_satchel: Cash, spare_till: Cash) -> List<Int> {
+  payments = if loan > 0 {
+    spare_satchel.pieces().map(kind => -kind.value)
+  } else {
+    spare_till.pieces().map(kind => kind.value)
+  }
+
+  List.filled_by(payments.size + 1, count => loan + payments[..count].sum())
 }

@@ -48,6 +48,13 @@ test "where borrowing would pass the limit, the runner pays part of it" {
   expect suggest(market) == [Suggestion { purpose: :fetch_for(:florist), swap }]
 }
 
+test "with no credit left, a coin that would have gone toward the change pays for another" {
+  var market = stuck_market(satchel: [4], debts: [(:runner, baker, 50)], till: [4, 3, 3], due: 9)
+  market.step(:baker)
+  swap = Swap { given: cash([4]), taken: cash([3, 1]) }
+  expect suggest(market).map(suggestion => suggestion.swap) == [swap]
+}
+
 fn parts_of(whole: Cash) -> List<Cash> {
   var parts: List<Cash> = [Cash {}]
   for kind in Kind.all {
