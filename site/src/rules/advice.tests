@@ -1,3 +1,4 @@
+import random
 import ./books { Holdings, Sale }
 import ./customer { Visit }
 import ./helpers { baker, ledger_of, slate_of, stuck_market }
@@ -56,4 +57,30 @@ test "two customers are both served, though their change lies at opposite ends o
 
 test "the runner isn't sent to fetch from a seller who'll lend no more" {
   expect advise(stuck_market(debts: [(:runner, baker, 50)])) == :wait
+}
+
+test "however the day has gone, an errand leads to a swap, unless someone new comes" (
+  day: Day,
+  seed: Int,
+) {
+  var market = Market(plan_day(day.recipe(), seed)), rng = random.new(seed)
+  while not market.is_closed() {
+    advice = advise(market)
+    if rng.chance(0.2) {
+      loan = Swap {
+        taken: Cash.of(market.till(market.runner_at).pieces().filter(_ => rng.chance(0.5))),
+      }
+
+      if market.refusal(loan) is none { market.swap(loan) }
+      market.step(market.stalls[rng.below(market.stalls.size)])
+      continue
+    }
+
+    arrivals = market.customers.size
+    act_on(advice, edit market)
+    if advice is :walk(_, _) and market.customers.size == arrivals {
+      next = advise(market)
+      expect next == advice or next is :swap(_, _)
+    }
+  }
 }
