@@ -3,6 +3,7 @@ import ./books { Holdings, Sale }
 import ./customer { Visit }
 import ./helpers { baker, ledger_of, slate_of, stuck_market }
 import ./market { Plan }
+import ./money { Cash }
 import ./planner { plan_day }
 import ./week { Day }
 

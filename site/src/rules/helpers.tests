@@ -34,7 +34,12 @@ pub fn ledger_of(holdings: [(Party, List<Int>)]) -> Ledger {
 }
 
 // The runner is at the florist's, where a customer will wait three more steps for their change.
-pub fn stuck_market(satchel: List<Int> = [], debts: [(Party, Party, Int)] = [], till: List<Int> = [50, 10], due: Int = 6) -> Market {
+pub fn stuck_market(
+  satchel: List<Int> = [],
+  debts: [(Party, Party, Int)] = [],
+  till: List<Int> = [50, 10],
+  due: Int = 6,
+) -> Market {
   ledger = ledger_of([
     (:runner, satchel),
     (baker, [4, 3, 3, 1]),

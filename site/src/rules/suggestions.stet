@@ -20,7 +20,7 @@ pub fn suggest(market: Market) -> List<Suggestion> {
     if customer.stall() == here {
       ideas.insert(0, (:give_change, give_change(market, customer)))
     } else if here.distance_to(customer.stall()) <= market.steps_left(customer) {
-      ideas.push((:fetch_for(customer.stall()), fetch_change(market, customer)))
+      ideas.push((:fetch_for(customer.stall()), fetch_change(market, here, customer)))
     }
   }
 
@@ -66,15 +66,15 @@ pub fn square_account(market: Market, stall: Stall) -> Swap? {
 
 // Gives the seller what they lack for this customer, and takes nothing that they need for it.
 pub fn give_change(market: Market, customer: Customer) -> Swap? {
-  (satchel, till) = (market.satchel(), market.till(market.runner_at))
+  (satchel, till) = (market.satchel(), market.till(customer.stall()))
   given = try top_up(till, satchel, customer.change_due())
   needed = try make_change(till, customer.change_due() - given.value())
-  evened_out(market, Swap { given }, satchel.without(given), till.without(needed))
+  evened_out(market, customer.stall(), Swap { given }, satchel.without(given), till.without(needed))
 }
 
-// Picks up what another stall lacks for this customer, and keeps whatever else they'll need.
-pub fn fetch_change(market: Market, customer: Customer) -> Swap? {
-  (satchel, till) = (market.satchel(), market.till(market.runner_at))
+// Picks up at `source` what this customer's stall lacks, and keeps whatever else they'll need.
+pub fn fetch_change(market: Market, source: Stall, customer: Customer) -> Swap? {
+  (satchel, till) = (market.satchel(), market.till(source))
   their_till = market.till(customer.stall())
   least_to_take = try top_up(their_till.plus(satchel), till, customer.change_due())
   if least_to_take.is_empty() { return none }
@@ -83,7 +83,7 @@ pub fn fetch_change(market: Market, customer: Customer) -> Swap? {
   least_to_carry = try top_up(their_till, satchel.plus(till), customer.change_due())
   for taken in [least_to_take, least_to_carry.without(satchel)] {
     needed = try top_up(their_till.plus(taken), satchel, customer.change_due())
-    swap = evened_out(market, Swap { taken }, satchel.without(needed), till.without(taken))
+    swap = evened_out(market, source, Swap { taken }, satchel.without(needed), till.without(taken))
     if swap is not none { return swap }
   }
 
@@ -92,13 +92,19 @@ pub fn fetch_change(market: Market, customer: Customer) -> Swap? {
 
 // Adds spare pieces to a one-sided swap so that it settles the debt between the two, or else leaves
 // that debt as it is. Failing both, the swap stays a loan, which is partly paid if it's too large.
-fn evened_out(market: Market, swap: Swap, spare_satchel: Cash, spare_till: Cash) -> Swap? {
-  settling = market.books.now.slate.net_owed(:seller(market.runner_at), :runner)
+fn evened_out(
+  market: Market,
+  stall: Stall,
+  swap: Swap,
+  spare_satchel: Cash,
+  spare_till: Cash,
+) -> Swap? {
+  settling = market.books.now.slate.net_owed(:seller(stall), :runner)
   for iou in [settling, 0] + partly_paid(swap.iou(), spare_satchel, spare_till) {
     extra = trade(spare_satchel, spare_till, iou - swap.iou()) else continue
     (given, taken) = (swap.given.plus(extra.given), swap.taken.plus(extra.taken))
     whole = Swap { given: given.without(taken), taken: taken.without(given) }
-    if market.refusal(whole) is none { return whole }
+    if market.refusal_at(stall, whole) is none { return whole }
   }
 
   none
