@@ -44,6 +44,8 @@ pub fn Market.new(plan: Plan) -> Market {
   require plan.dawn.ledger.cash_of(:runner).piece_count() <= satchel_room
   require plan.dawn.slate.has_no_debt_over(credit_limit)
   claim identical(result.books.dawn, plan.dawn) and identical(result.books.now, plan.dawn)
+  claim result.stalls == plan.stalls and result.visits == plan.visits
+  claim result.time == 0 and result.customers.is_empty()
 
   Market { stalls: plan.stalls, visits: plan.visits, books: Books(plan.dawn) }
 }
@@ -76,6 +78,7 @@ pub fn Market.step(edit self, goal: Stall) {
   claim @books.has_same_cash(old @books, :runner)
   claim new_hops_are_explained(@books, old @books, @customers, @time, [])
   claim if old @time >= 60 { identical(self, old self) } else { @time == old @time + 1 }
+  claim if old @time < 60 { @runner_at == (old @runner_at).next_toward(goal) }
 
   // Everyone who's due arrives, and nobody else does, or is forgotten.
   claim if old @time < 60 {
@@ -146,6 +149,8 @@ pub fn Market.swap(edit self, swap: Swap) {
   claim if fails { identical(self, old self) } else { @has_swapped(old self, swap) }
 
   claim @time == old @time and @runner_at == old @runner_at
+  claim @customers.size == old @customers.size
+    and every i, customer in @customers { customer.is_same_or_served((old @customers)[i], @time) }
   claim new_hops_are_explained(@books, old @books, @customers, @time, [
     giving_hop(@runner_at, @time),
     taking_hop(@runner_at, @time),

@@ -12,6 +12,8 @@ pub type Party = runner | seller(Stall) | shopper(Int)
 pub fn Stall.distance_to(self, other: Stall) -> Int { (Int(self) - Int(other)).abs() }
 
 pub fn Stall.next_toward(self, goal: Stall) -> Stall {
+  claim @distance_to(result) <= 1 and result.distance_to(goal) == max(@distance_to(goal) - 1, 0)
+
   Stall.all[Int(self) + (Int(goal) - Int(self)).clamp(-1, 1)]
 }
 

@@ -33,11 +33,14 @@ pub fn Move.play(self, edit market: Market) -> Bool {
   claim result or identical(market, old market)
   claim identical(market.books.dawn, old market.books.dawn)
   claim market.books.now.ledger.keeps_trails(old market.books.now.ledger)
+  claim self is :step(_)
+    or (market.time == old market.time and market.runner_at == old market.runner_at)
 
   // A fair step or swap is always made. Until the closing bell, a step touches no debt.
   claim if self is :step(goal) {
     result == (old market.time < 60 and old market.stalls.has(goal))
       and (not result or market.time == old market.time + 1)
+      and (not result or market.runner_at == (old market.runner_at).next_toward(goal))
       and (market.is_closed() or identical(market.books.now.slate, old market.books.now.slate))
   }
 
