@@ -6,13 +6,22 @@ import ./slate { Circle, Debt, Slate, next_in }
 pub fn find_circles(slate: Slate) -> List<Circle> {
   // Each one really comes round, so canceling it wipes something off.
   claim every circle in result { is_round(circle, slate) }
+  claim result.is_empty() == not has_circle(slate)
 
   var circles = List<Circle>(), debts = slate.debts()
   while debts.first()?.debtor is some(start) {
     invariant every debt in debts { slate.owed(debt.debtor, debt.creditor) > 0 }
     invariant every circle in circles { is_round(circle, slate) }
+    invariant not circles.is_empty() or every circle: Circle {
+      if is_round(circle, slate) { comes_round(circle, debts) }
+    }
 
     circles.append(circles_along([start], debts))
+    prove not circles.is_empty() or every circle: Circle {
+      every i, party in circle {
+        if is_round(circle, slate) { not follows([start], circle, i) and party != start }
+      }
+    }
 
     // All the circles through this party have been found, so later searches leave them out.
     debts.retain(debt => debt.debtor != start)
@@ -26,18 +35,51 @@ pub spec fn is_round(circle: [Party], slate: Slate) -> Bool {
   every i, debtor in circle { slate.owed(debtor, next_in(circle, i)) > 0 }
 }
 
+pub spec fn has_circle(slate: Slate) -> Bool {
+  any circle: Circle { is_round(circle, slate) }
+}
+
+spec fn comes_round(circle: [Party], debts: [Debt]) -> Bool {
+  every i, debtor in circle { owes(debts, debtor, next_in(circle, i)) }
+}
+
+// The path goes part of the way round the circle, from its member at `first`.
+spec fn follows(path: [Party], circle: [Party], first: Int) -> Bool {
+  0 <= first < circle.size and 1 <= path.size <= circle.size and every i, party in path {
+    party == circle[if first + i < circle.size { first + i } else { first + i - circle.size }]
+  }
+}
+
 spec fn owes(debts: [Debt], debtor: Party, creditor: Party) -> Bool {
   any debt in debts { debt.debtor == debtor and debt.creditor == creditor }
 }
 
 fn circles_along(path: [Party], debts: [Debt]) -> List<Circle> {
   proved require every i in 1..path.size { owes(debts, path[i - 1], path[i]) }
-  claim every circle in result {
-    every i, debtor in circle { owes(debts, debtor, next_in(circle, i)) }
+  claim every circle in result { comes_round(circle, debts) }
+  claim not result.is_empty() or every circle: Circle {
+    every first: Int {
+      not (comes_round(circle, debts) and follows(path, circle, first))
+    }
   }
 
   var circles = List<Circle>()
-  for debt in debts {
+  for tried, debt in debts {
+    invariant not circles.is_empty() or every circle: Circle {
+      every first: Int {
+        if comes_round(circle, debts) and follows(path, circle, first) {
+          next = circle[
+            if first + path.size < circle.size {
+              first + path.size
+            } else {
+              first + path.size - circle.size
+            }
+          ]
+          every i in 0..tried { debts[i].debtor != path.last() or debts[i].creditor != next }
+        }
+      }
+    }
+
     if debt.debtor != path.last() { continue }
     if debt.creditor == path[0] {
       circles.push(Circle.of(path.list()) else panic("a path never visits anyone twice"))

@@ -2,7 +2,7 @@
 // again, so even a save that's been edited by hand can't make money.
 import json { Json }
 import ./books { Swap }
-import ./circles { find_circles, is_round }
+import ./circles { find_circles, has_circle, is_round }
 import ./market { Market }
 import ./people { Stall }
 import ./planner { plan_day }
@@ -49,6 +49,11 @@ pub fn Move.play(self, edit market: Market) -> Bool {
   }
 
   claim if self == :cancel_circle and result { has_canceled_a_circle(market, old market) }
+  claim if self == :cancel_circle {
+    result == (old market.time < 60 and has_circle(old market.books.now.slate))
+  }
+
+  claim if result and market.time >= 60 { not has_circle(market.books.now.slate) }
 
   if market.is_closed() { return false }
   match self {
