@@ -17,6 +17,7 @@ pub fn make_change(till: Cash, amount: Int) -> Cash? {
 
 // Makes the amount from the smallest `kinds` kinds, by trying each count of the largest of them.
 fn search(till: Cash, amount: Int, kinds: KindCount) -> Cash? {
+  decreases kinds
   claim if result is some(change) {
     every i in 0..kinds { change.counts[i] <= till.counts[i] }
       and value_below(change, kinds) == amount

@@ -56,6 +56,7 @@ spec fn owes(debts: [Debt], debtor: Party, creditor: Party) -> Bool {
 
 fn circles_along(path: [Party], debts: [Debt]) -> List<Circle> {
   proved require every i in 1..path.size { owes(debts, path[i - 1], path[i]) }
+  decreases debts.count(debt => not path.has(debt.creditor))
   claim every circle in result { comes_round(circle, debts) }
   claim not result.is_empty() or every circle: Circle {
     every first: Int {

@@ -118,6 +118,7 @@ pub fn serve_all(edit customers: List<Customer>, edit books: Books, time: Int) {
   claim books.cash_of(:runner).piece_count() == (old books).cash_of(:runner).piece_count()
 
   loop {
+    decreases customers.count(customer => customer.is_waiting())
     invariant new_hops_are_explained(books, old books, customers, time, [])
 
     spec before = customers

@@ -30,6 +30,7 @@ pub fn Session.continues(self, earlier: Session) -> Bool {
 
 // Returns false, and changes nothing, if the move can't be made.
 pub fn Move.play(self, edit market: Market) -> Bool {
+  claim terminates
   claim result or identical(market, old market)
   claim identical(market.books.dawn, old market.books.dawn)
   claim market.books.now.ledger.keeps_trails(old market.books.now.ledger)
@@ -64,7 +65,12 @@ pub fn Move.play(self, edit market: Market) -> Bool {
   }
 
   // Nobody should miss a clean slate for want of one last click.
-  while market.is_closed() and cancel_best_circle(edit market) {}
+  while market.is_closed() {
+    decreases market.books.now.slate.total()
+
+    if not cancel_best_circle(edit market) { break }
+  }
+
   true
 }
 
@@ -76,6 +82,10 @@ spec fn has_canceled_a_circle(market: Market, earlier: Market) -> Bool {
 }
 
 fn cancel_best_circle(edit market: Market) -> Bool {
+  claim if result {
+    market.books.now.slate.total() < (old market.books.now.slate).total()
+  }
+
   circles = find_circles(market.books.now.slate)
   market.cancel(circles.first() else return false)
   true

@@ -51,6 +51,8 @@ pub spec fn Slate.exact_balance(self, party: Party) -> Int {
     .sum((MapEntry { key: pair, value: amount }) => gain(party, pair.0, pair.1, amount))
 }
 
+pub spec fn Slate.total(self) -> Int { @amounts.values().sum() }
+
 // Adds to a debt, or pays it down if the amount is negative. Debts that would run both ways between
 // two people are netted into one.
 pub fn Slate.chalk_up(edit self, debtor: Party, creditor: Party, amount: Int) {
@@ -93,6 +95,7 @@ pub fn Slate.smallest_around(self, circle: [Party]) -> Int {
 pub fn Slate.cancel(edit self, circle: Circle) {
   claim every party: Party { @exact_balance(party) == (old self).exact_balance(party) }
   claim @has_canceled(old self, circle)
+  claim @total() == (old self).total() - circle.size * (old self).smallest_around(circle)
 
   amount = @smallest_around(circle)
   for i, debtor in circle {
@@ -104,6 +107,7 @@ pub fn Slate.cancel(edit self, circle: Circle) {
     }
 
     invariant @is_reduced(old self, circle, i, amount)
+    invariant @total() == (old self).total() - i * amount
 
     creditor = next_in(circle, i)
     @write(debtor, creditor, @owed(debtor, creditor) - amount)
