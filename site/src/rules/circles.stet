@@ -12,18 +12,21 @@ pub fn find_circles(slate: Slate) -> List<Circle> {
   while debts.first()?.debtor is some(start) {
     invariant every debt in debts { slate.owed(debt.debtor, debt.creditor) > 0 }
     invariant every circle in circles { is_round(circle, slate) }
+
+    // Until a circle is found, no debt that's been left out is part of one.
     invariant not circles.is_empty() or every circle: Circle {
       if is_round(circle, slate) { comes_round(circle, debts) }
     }
 
     circles.append(circles_along([start], debts))
+
+    // All the circles through this party have been found, so later searches leave them out.
     prove not circles.is_empty() or every circle: Circle {
       every i, party in circle {
         if is_round(circle, slate) { not follows([start], circle, i) and party != start }
       }
     }
 
-    // All the circles through this party have been found, so later searches leave them out.
     debts.retain(debt => debt.debtor != start)
   }
 
@@ -45,9 +48,14 @@ spec fn comes_round(circle: [Party], debts: [Debt]) -> Bool {
 
 // The path goes part of the way round the circle, from its member at `first`.
 spec fn follows(path: [Party], circle: [Party], first: Int) -> Bool {
-  0 <= first < circle.size and 1 <= path.size <= circle.size and every i, party in path {
-    party == circle[if first + i < circle.size { first + i } else { first + i - circle.size }]
-  }
+  0 <= first < circle.size
+    and 1 <= path.size <= circle.size
+    and every i, party in path { party == seat(circle, first + i) }
+}
+
+// Counting goes on past the last member, for up to one more lap.
+spec fn seat(circle: [Party], position: Int) -> Party? {
+  circle.get(if position < circle.size { position } else { position - circle.size })
 }
 
 spec fn owes(debts: [Debt], debtor: Party, creditor: Party) -> Bool {
@@ -66,16 +74,11 @@ fn circles_along(path: [Party], debts: [Debt]) -> List<Circle> {
 
   var circles = List<Circle>()
   for tried, debt in debts {
+    // Until a circle is found, no debt that's been tried leads on round one.
     invariant not circles.is_empty() or every circle: Circle {
       every first: Int {
         if comes_round(circle, debts) and follows(path, circle, first) {
-          next = circle[
-            if first + path.size < circle.size {
-              first + path.size
-            } else {
-              first + path.size - circle.size
-            }
-          ]
+          next = seat(circle, first + path.size)
           every i in 0..tried { debts[i].debtor != path.last() or debts[i].creditor != next }
         }
       }
