@@ -4,7 +4,7 @@ A small game in a web page. Everyone at this street market has money, but it's a
 
 The currency is the quill, with coins of 1, 3 and 4, and bills of 10, 20 and 50.
 
-- **Run.** Click a stall, or use the arrow keys. Time passes only when you walk or wait, and a day has 60 steps.
+- **Run.** Click a stall, or use the arrow keys. Time passes only when you walk or wait, and a day has 60 steps, the first of which is taken for you.
 - **Swap.** Lay out pieces from your satchel and the till. An IOU makes up any difference, and counts as part of the swap. The satchel holds 12 pieces, and no debt may pass 50.
 - **Cancel.** When debts come round in a circle, wipe them off the slate. Any circle that's left at closing is canceled for you.
 - **Follow the money.** At closing, pick any bill or coin, and watch its day played back on the street.
@@ -18,6 +18,15 @@ It's written in Stet, whose pages are experimental. It has only been tried in Ch
     stet prove
     stet release        # writes the site to site/dist
 
+## Questions for the owner
+
+The spec doesn't settle these, so they're left as they were built.
+
+- **Should debts have to be paid by closing?** The runner can take 50 from every stall for an IOU and never pay, which costs only the rosette for a clean slate. The spec calls debts short-term. The alternative is to call them in at the bell, or to withhold the other rosettes.
+- **Should leaving a half-played day be confirmed?** Picking a day in the calendar, even the highlighted one, replaces it for good, and only a line in the calendar says so. The alternative is to ask first.
+- **Should there be a save for each day?** A day in a tab that's been closed is lost once another tab moves. The alternative is seven saves, which the calendar would offer to carry on.
+- **Should a till be strictly last in, first out?** Like pieces that came in the same step leave in order of their serial numbers. So if you give a 10 and take one straight back, it may be another 10. The diaries are true either way, but a strict order would change those of saved days.
+
 ## The rules that it keeps
 
 These are proved, for every call that returns. The files are in site/src/rules, apart from site/src/diary.stet.
@@ -29,15 +38,17 @@ These are proved, for every call that returns. The files are in site/src/rules, 
 | Nobody gets richer or poorer, except by the price of what they've sold or bought. A sale touches no debt, and nobody else's money. | books, market |
 | A seller makes change whenever some combination in the till allows it, with the fewest pieces. | change, books |
 | Nobody is left waiting at a till that could make their change. | customer, market |
-| Each step brings just the customers who are due. Nobody gives up until their deadline has passed, or waits or is served after that. | customer, market |
+| Each step brings just the customers who are due in the day's plan, and no step or swap loses one. Nobody gives up until their deadline has passed, or waits or is served after that. | customer, market |
+| A step takes the runner one stall toward their goal, unless they're there. Swapping and canceling take no time. | people, market, session |
 | The customers who've been served pair off with the sales, by shopper, stall and price, and each got the right amount of change. | customer, market |
 | The satchel never holds more than 12 pieces, and no debt passes 50. While the market is open, any swap of real pieces within those limits is made, unless its two sides are the same. | market, session |
 | Canceling a circle leaves everybody's net worth unchanged. It takes the circle's smallest debt off each debt in it, touches no other, and moves no money. When the player's move to cancel is accepted, that's been done to a real circle. | slate, books, market, circles, session |
+| While the market is open, a move to cancel is accepted whenever the slate has a circle. None is left after the closing bell. | circles, session |
 | A piece's trail is its whole day. It has no gaps, from whoever had it at dawn to whoever has it now, and no hop is ever dropped or altered. Each new hop has the two people, the time, the stall and the reason of that move's swap, or of a customer who was served in that step. No piece hops twice in one swap or sale. | piece, ledger, books, customer, market |
 | A diary has an entry for each hop, in order, with its time, stall and new holder. | diary |
-| A move that's refused changes nothing. | market, session |
+| Every move ends, and one that's refused changes nothing. | market, session |
 
-The proofs start from a day's plan, and stop at the market's values. They don't say that a move ends, that the page asks for the move that was clicked, or what it draws.
+The proofs start from a day's plan, and stop at the market's values. They don't say that the page asks for the move that was clicked, or what it draws.
 
 These are checked as the page runs, and a failure would panic. Tests on generated days meet none.
 
@@ -48,12 +59,13 @@ These are checked as the page runs, and a failure would panic. Tests on generate
 These are only tested:
 
 - How a day is dealt: who comes when, with what money, and that their visits don't collide.
-- That no circle is missed, which one goes first, and that none is left at closing. The search is tried on every way that four people can owe each other, and on some larger slates.
+- That the circle which wipes off the most goes first. The list that it's picked from is checked on every way that four people can owe each other, and on some larger slates.
 - Which of several like pieces moves, and that a piece does move when there's one like it on the other side of a swap.
-- Where the runner's step leads, and that an offer comes from the customer's own purse. It's proved that a purse offers the least that covers a price.
-- The suggested swaps, the hints and the rosettes. Monday to Saturday are shown to be winnable by playing them.
+- That an offer comes from the customer's own purse. It's proved that a purse offers the least that covers a price.
+- The suggested swaps, the hints and the rosettes. Monday to Saturday are shown to be winnable by playing them. The hints plan for one customer and one stop at a time, so they can miss a sale, and a nearly full satchel can leave a useful swap unsuggested.
 - A diary's words, including the ware, and where its first and last entries are set.
 - Saving, and the figures that the page shows.
+- That one press too many doesn't replace the day. A button that starts a day is disabled for a moment after it appears.
 
 No test checks what the chimes sound like.
 

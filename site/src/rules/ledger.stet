@@ -151,7 +151,8 @@ spec fn Ledger.has_moved(
   }
 }
 
-// The piece that came in last goes out first, as it does from a real till.
+// The piece that came in last goes out first, as it does from a real till. Like pieces that came in
+// the same step go out in order of their serial numbers.
 fn Ledger.top_of_pile(self, party: Party, kind: Kind, keeping: [Int]) -> Int? {
   claim if result is some(serial) {
     0 <= serial < @pieces.size
