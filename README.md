@@ -22,7 +22,7 @@ It's written in Stet, whose pages are experimental. It has only been tried in Ch
 
 The spec doesn't settle these, so they're left as they were built.
 
-- **Should debts have to be paid by closing?** The runner can take 50 from every stall for an IOU and never pay, which costs only the rosette for a clean slate. The spec calls debts short-term. The alternative is to call them in at the bell, or to withhold the other rosettes.
+- **Should debts have to be paid by closing?** The runner can take up to 50 from each stall for an IOU and never pay, and the only penalty is to miss the rosette for a clean slate. The spec calls debts short-term. The alternative is to call them in at the bell, or to withhold the other rosettes.
 - **Should leaving a half-played day be confirmed?** Picking a day in the calendar, even the highlighted one, replaces it for good, and only a line in the calendar says so. The alternative is to ask first.
 - **Should there be a save for each day?** A day in a tab that's been closed is lost once another tab moves. The alternative is seven saves, which the calendar would offer to carry on.
 - **Should a till be strictly last in, first out?** Like pieces that came in the same step leave in order of their serial numbers. So if you give a 10 and take one straight back, it may be another 10. The diaries are true either way, but a strict order would change those of saved days.
