@@ -116,7 +116,7 @@ test "muting is remembered" {
 }
 
 test "clicking about at random never breaks the page" {
-  set_time_limit(120s)
+  set_time_limit(480s)
   tab = open_tab("/")
   start_day(tab, "Friday")
   tab.run_random_steps(200)

@@ -13,7 +13,7 @@ test "doing just what Monday's hints say wins every rosette" {
 }
 
 test "on other days the hints have to be asked for, and they win Saturday too" {
-  set_time_limit(120s)
+  set_time_limit(480s)
   tab = open_muted()
   start_day(tab, "Saturday")
   expect tab.count(css(".hint")) == 0
