@@ -24,10 +24,21 @@ pub fn wait_until_closing(tab: BrowserTab) {
   }
 }
 
-pub fn start_day(tab: BrowserTab, day: Str) {
+pub fn pick_day(tab: BrowserTab, day: Str) {
   tab.click("Days")
   wait(600ms)
   tab.click("Play {day}")
+}
+
+// What the page is asking before it throws a day away, if it is.
+pub fn question(tab: BrowserTab) -> Text? { tab.texts(css(".question h2")).first() }
+
+// Picks the day, and says yes if the page asks.
+pub fn start_day(tab: BrowserTab, day: Str) {
+  pick_day(tab, day)
+  if question(tab) is none { return }
+  wait(1100ms)
+  tab.click("Yes, start {day}")
 }
 
 // Plays the rest of the day by reading each hint, as a person would.
@@ -72,4 +83,12 @@ pub fn open_saved(save: Str) -> BrowserTab {
 pub fn open_with_one_step_left() -> BrowserTab {
   moves = List.filled(58, Move.step(:baker))
   open_saved(json.encode(Session { day: :tuesday, seed: 236, moves }))
+}
+
+// It's 8:50 am, two customers have been served, and the fishmonger and the potter are calling.
+pub fn open_at_fridays_potter() -> BrowserTab {
+  tab = open_muted()
+  start_day(tab, "Friday")
+  walk(tab, "potter")
+  tab
 }

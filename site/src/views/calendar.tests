@@ -1,5 +1,8 @@
 import test_tabs { css, open_tab, wait }
-import ../page_helpers { follow_hints, open_muted, start_day, swap, tallies, wait_until_closing }
+import ../page_helpers {
+  follow_hints, open_at_fridays_potter, open_muted, pick_day, question, start_day, swap, tallies,
+  wait_until_closing,
+}
 
 with test_tabs
 
@@ -51,4 +54,47 @@ test "Sunday is different each time" {
   tills = tab.texts(css(".pile"))
   start_day(tab, "Sunday")
   expect tab.texts(css(".pile")) != tills
+}
+
+test "picking the day that you're in asks first, and keeping on loses nothing" {
+  tab = open_at_fridays_potter()
+  pick_day(tab, "Friday")
+  expect question(tab) == "Throw away Friday at 8:50 am?" and tab.is_focused("Keep playing")
+  if each(true, false) { tab.click("Keep playing") } else { tab.press("escape") }
+  expect tab.count(css("dialog")) == 0 and tab.is_focused("Days")
+  tab.reload()
+  expect tab.is_visible("At the potter's") and tallies(tab) == ["8:50 am", "55", "2", "0"]
+}
+
+test "a double click on a day doesn't start it, but a yes does" {
+  set_time_limit(120s)
+  tab = open_at_fridays_potter()
+  (width, height) = each((1280, 800), (390, 660))
+  tab.resize(width, height)
+  tab.click("Days")
+  wait(600ms)
+  tab.double_click("Play Tuesday")
+  tab.reload()
+  expect tab.is_visible("Friday") and tallies(tab)[0] == "8:50 am"
+
+  pick_day(tab, "Tuesday")
+  wait(1100ms)
+  tab.click("Yes, start Tuesday")
+  expect tab.is_visible("Tuesday") and tallies(tab)[..2] == ["8:10 am", "59"]
+}
+
+test "a cancel makes a day half-played until closing, but laying out a swap doesn't" {
+  set_time_limit(120s)
+  tab = open_muted()
+  tab.click("Give a 10")
+  pick_day(tab, "Friday")
+  expect question(tab) is none and tab.is_visible("Friday")
+
+  tab.click(css(".cancel"))
+  pick_day(tab, "Monday")
+  expect question(tab) == "Throw away Friday at 8:10 am?"
+  tab.click("Keep playing")
+  wait_until_closing(tab)
+  pick_day(tab, "Monday")
+  expect question(tab) is none and tab.is_visible("Monday")
 }
