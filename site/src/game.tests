@@ -1,6 +1,9 @@
-import random
+import random { Rng }
 import test_tabs { BrowserTab, css, open_tab, wait }
-import ./page_helpers { open_muted, open_with_one_step_left, start_day, tallies, walk }
+import ./page_helpers {
+  open_muted, open_with_one_step_left, pick_day, question, start_day, tallies, walk,
+}
+import ./rules/week { Day }
 
 with test_tabs
 
@@ -61,6 +64,86 @@ test "nothing that a press has only just brought up can replace the day" {
     tab.click(control)
     expect tallies(tab)[1] is "1" | "0"
   }
+}
+
+// Half a second is the slowest that a double click can be.
+test "whatever is pressed just after a day is picked, it isn't taken for a yes" {
+  set_time_limit(120s)
+  delay = each(0ms, 250ms, 500ms)
+  tab = open_with_one_step_left()
+  pick_day(tab, "Sunday")
+  wait(delay)
+  for press in ["enter", "space"] + enabled_controls(tab) {
+    tab.reload()
+    pick_day(tab, "Sunday")
+    wait(delay)
+    if press is "enter" | "space" { tab.press(press) } else { tab.click(press) }
+    expect tallies(tab)[..2] == ["5:50 pm", "1"]
+  }
+}
+
+// Does something at random, and returns whether it was a step, a swap or a cancel.
+fn potter_about(tab: BrowserTab, edit rng: Rng) -> Bool {
+  if tallies(tab)[1] == "0" { return false }
+  match rng.below(7) {
+    0 => tab.click("Hints")
+    1 => tab.reload()
+    2 if tab.is_enabled("Take a 10") => tab.click("Take a 10")
+    3 if tab.count(css(".cancel")) == 1 => {
+      tab.click(css(".cancel"))
+      return true
+    }
+    4 if tab.is_enabled(css(".counter .primary")) => {
+      tab.click(css(".counter .primary"))
+      return true
+    }
+    5 => {
+      tab.click(css(".wait"))
+      return true
+    }
+    else => {}
+  }
+
+  false
+}
+
+test "however a day has gone, it's asked about just when it's half-played, and only a yes ends it" {
+  set_time_limit(120s)
+  var rng = random.new(each(0..4))
+  tab = open_with_one_step_left()
+  var has_moved = true
+  for _ in 0..12 {
+    for _ in 0..rng.below(5) {
+      if potter_about(tab, edit rng) { has_moved = true }
+    }
+
+    // Opening the calendar stops the clock.
+    tab.click("Days")
+    tab.press("escape")
+    (title, time) = (tab.texts(css(".tallies dt"))[0], tallies(tab)[0])
+    before = day_as_it_stands(tab)
+    picked = Day.all[rng.below(7)].title
+    pick_day(tab, picked)
+    if has_moved and time != "6:00 pm" {
+      expect question(tab) == "Throw away {title} at {time}?"
+      wait(10s)
+      answer = rng.below(3)
+      if answer < 2 {
+        if answer == 0 { tab.press("escape") } else { tab.click("Keep playing") }
+        expect day_as_it_stands(tab) == before
+        continue
+      }
+
+      tab.click("Yes, start {picked}")
+    }
+
+    expect question(tab) is none and tab.is_visible(picked) and tallies(tab)[0] == "8:10 am"
+    has_moved = false
+  }
+}
+
+fn day_as_it_stands(tab: BrowserTab) -> (Text, Text?, Text?) {
+  (tab.screen(), tab.stored(:local, "session"), tab.stored(:session, "tab-session"))
 }
 
 test "a tab's day outlasts a reload, even once another tab has started a different one" {
