@@ -18,14 +18,15 @@ It's written in Stet, whose pages are experimental. It has only been tried in Ch
     stet prove
     stet release        # writes the site to site/dist
 
-## Questions for the owner
+## The owner's rules
 
-The spec doesn't settle these, so they're left as they were built.
-
-- **Should debts have to be paid by closing?** The runner can take up to 50 from each stall for an IOU and never pay, and the only penalty is to miss the rosette for a clean slate. The spec calls debts short-term. The alternative is to call them in at the bell, or to withhold the other rosettes.
-- **Should leaving a half-played day be confirmed?** Picking a day in the calendar, even the highlighted one, replaces it for good, and only a line in the calendar says so. The alternative is to ask first.
-- **Should there be a save for each day?** A day in a tab that's been closed is lost once another tab moves. The alternative is seven saves, which the calendar would offer to carry on.
-- **Should a till be strictly last in, first out?** Like pieces that came in the same step leave in order of their serial numbers. So if you give a 10 and take one straight back, it may be another 10. The diaries are true either way, but a strict order would change those of saved days.
+- The calendar never replaces a half-played day until the player has said yes, and one press too many never says yes for them. A day is half-played from its first step, swap or cancel until the closing bell. The question names the day and time that would be lost, and "Keep playing" or Escape goes back to it as it was.
+- Every day is dealt as it always has been, so that old saves and rosettes open just as they were left.
+- Debts needn't be paid by closing. Missing the clean slate is the whole penalty.
+- There's no save for each day, so a day in a tab that's been closed is lost once another tab moves.
+- Like pieces that came into a till in the same step leave in order of their serial numbers.
+- A reload may forget a swap that's laid out and not made.
+- The hints plan for one customer and one stop at a time, so they may miss a sale, and a nearly full satchel may leave a useful swap unsuggested.
 
 ## The rules that it keeps
 
@@ -58,14 +59,14 @@ These are checked as the page runs, and a failure would panic. Tests on generate
 
 These are only tested:
 
-- How a day is dealt: who comes when, with what money, and that their visits don't collide.
+- How a day is dealt: who comes when, with what money, and that their visits don't collide. deal.tests has a fingerprint of the whole deal for Monday to Saturday, and for 500 Sundays.
 - That the circle which wipes off the most goes first. The list that it's picked from is checked on every way that four people can owe each other, and on some larger slates.
 - Which of several like pieces moves, and that a piece does move when there's one like it on the other side of a swap.
 - That an offer comes from the customer's own purse. It's proved that a purse offers the least that covers a price.
-- The suggested swaps, the hints and the rosettes. Monday to Saturday are shown to be winnable by playing them. The hints plan for one customer and one stop at a time, so they can miss a sale, and a nearly full satchel can leave a useful swap unsuggested.
+- The suggested swaps, the hints and the rosettes. Monday to Saturday are shown to be winnable by playing them.
 - A diary's words, including the ware, and where its first and last entries are set.
 - Saving, and the figures that the page shows.
-- That one press too many doesn't replace the day. A button that starts a day is disabled for a moment after it appears.
+- That only a yes replaces a half-played day, and that one press too many replaces none. A button that can start a day is disabled for a moment after it appears.
 
 No test checks what the chimes sound like.
 
@@ -73,4 +74,4 @@ No test checks what the chimes sound like.
 
 In site/src, rules/ has the market as plain values and functions, game.stet has the state, views/ has the screens, and art/ has the drawings.
 
-It uses Stet's look, icons, dialog, tabs, shortcuts and data table. It leaves out toasts, since news appears at the stall where it happens, and tooltips, since every figure is already in view. It also leaves out zoomable, because on a phone the street only has to scroll sideways.
+It uses Stet's look, icons, dialog, tabs, shortcuts and data table. The question is an AlertDialog and not `dialog.confirm`, whose yes can't be held back for a moment. It leaves out toasts, since news appears at the stall where it happens, and tooltips, since every figure is already in view. It also leaves out zoomable, because on a phone the street only has to scroll sideways.

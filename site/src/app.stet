@@ -9,6 +9,7 @@ import ./views/counter { Counter }
 import ./views/help { Help }
 import ./views/hint { Hint }
 import ./views/masthead { Masthead }
+import ./views/question { Question }
 import ./views/street { Street }
 
 type Popup = calendar | help
@@ -34,5 +35,6 @@ view Page() {
     </main>
     if @popup == :calendar { <Calendar on.close={@popup = none}/> }
     if @popup == :help { <Help on.close={@popup = none}/> }
+    if game.day_in_question is some(picked) { <Question picked={picked}/> }
   </div>
 }

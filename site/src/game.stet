@@ -28,8 +28,13 @@ pub var shows_hints = @session.day == :monday
 // The swap that's been laid out on the counter, and not yet made.
 pub var offer = Swap {}
 
+// The day that's been picked in place of a half-played one, until the player has said yes or no.
+pub var day_in_question: Day? = none
+
 pub live day = @session.day
 pub live waiting = @market.waiting()
+
+live is_half_played = not @session.moves.is_empty() and not @market.is_closed()
 
 pub live is_quiet = @waiting.is_empty()
   and not @market.is_closed()
@@ -53,8 +58,19 @@ fn save() {
   @latest_save.set(@session)
 }
 
-pub fn start(chosen: Day) {
+// This is the only way to ask for a new day, so no button can replace a half-played one unasked.
+pub fn pick(chosen: Day) {
   stand_still()
+  if @is_half_played { @day_in_question = chosen } else { start(chosen) }
+}
+
+pub fn keep_playing() { @day_in_question = none }
+
+pub fn throw_day_away() {
+  if @day_in_question.take() is some(chosen) { start(chosen) }
+}
+
+fn start(chosen: Day) {
   clear_counter()
   @session = new_session(chosen)
   @market = @session.replay()

@@ -1,5 +1,5 @@
 import test_tabs { css, open_tab, wait }
-import ./page_helpers { start_day, swap, tallies }
+import ./page_helpers { open_at_fridays_potter, question, start_day, swap, tallies }
 
 with test_tabs
 
@@ -40,4 +40,17 @@ test "the keys still work once the button that had the focus is disabled" {
   swap(tab, get: [3])
   tab.press("right")
   expect tab.is_visible("At the florist's")
+}
+
+test "no time passes behind the question, wherever a second click has left the focus" {
+  set_time_limit(120s)
+  tab = open_at_fridays_potter()
+  tab.click("Days")
+  wait(600ms)
+  tab.double_click(each("Play Monday", "Play Thursday"))
+  for key in ["w", "left", "c"] { tab.press(key) }
+  wait(5s)
+  expect question(tab) == "Throw away Friday at 8:50 am?"
+  tab.press("escape")
+  expect tallies(tab)[1] == "55" and tab.count(css(".cancel")) == 1
 }

@@ -10,6 +10,9 @@ dialog footer p { flex: 1 }
 .prizes { display: flex; gap: 2px }
 .prizes .ribbon { width: 22px }
 
+.question { width: min(460px, 100vw - 24px) }
+.question footer { flex-wrap: wrap; margin-top: 16px }
+
 .help h2 { outline: none }
 .help > p { margin-top: 8px; font-size: 0.94rem }
 .specimens { --token: 42px; display: flex; flex-wrap: wrap; justify-content: center; gap: 8px 18px; padding: 12px 0 4px; list-style: none }

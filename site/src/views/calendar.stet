@@ -5,7 +5,7 @@ import ../game
 import ../rules/rosettes { Rosette }
 import ../rules/week { Day }
 import ../trophies
-import ./start_button { StartButton }
+import ./wary_button { WaryButton }
 
 const double_click_time = 500ms
 
@@ -15,21 +15,23 @@ pub view Calendar(on.close) {
     <ul>
       for day in Day.all {
         <li>
-          <StartButton
-            day={day}
+          <WaryButton
             pause={double_click_time}
             class="plain"
             aria-label="Play {day.title}"
             aria-description="{trophies.best_on(day).with_noun("rosette", "rosettes")} won"
             aria-current={day == game.day}
-            on.start={on.close()}
+            on.click={
+              game.pick(day)
+              on.close()
+            }
           >
             <strong>{day.title}</strong>
             <span class="aside">{day.forecast}</span>
             <span class="prizes">
               for i in 0..Rosette.all.size { <Ribbon is_won={i < trophies.best_on(day)}/> }
             </span>
-          </StartButton>
+          </WaryButton>
         </li>
       }
     </ul>

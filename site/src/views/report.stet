@@ -3,7 +3,7 @@ import ../art/ribbon { Ribbon }
 import ../game
 import ../rules/rosettes { Rosette, served_without_runner }
 import ../words { debt_in_words }
-import ./start_button { StartButton }
+import ./wary_button { WaryButton }
 
 // Someone who's clicking through the last steps needs this long to see that the day is over.
 const time_to_notice = 1500ms
@@ -30,13 +30,13 @@ pub view Report() {
       <p class="aside unpaid">{@debts.map(debt_in_words).join(" ")}</p>
     }
     <footer>
-      <StartButton day={game.day} pause={time_to_notice}>
+      <WaryButton pause={time_to_notice} on.click={game.pick(game.day)}>
         if game.day.seed is none { "Another Sunday" } else { "Try again" }
-      </StartButton>
+      </WaryButton>
       if game.day.next() is some(next) {
-        <StartButton class="primary" day={next} pause={time_to_notice}>
+        <WaryButton class="primary" pause={time_to_notice} on.click={game.pick(next)}>
           "On to {next.title}"
-        </StartButton>
+        </WaryButton>
       }
     </footer>
   </section>
