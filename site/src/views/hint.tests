@@ -1,5 +1,5 @@
 import test_tabs { css }
-import ../page_helpers { follow_hints, open_muted, start_day }
+import ../page_helpers { follow_hints, open_muted, open_saved, start_day }
 
 with test_tabs
 
@@ -22,4 +22,23 @@ test "on other days the hints have to be asked for, and they win Saturday too" {
   expect tab.count(css("li.won")) == 3
   expect tab.texts(css(".outcome"))
     == ["38 of 38 sales went through. With no runner, it would have been 24."]
+}
+
+test "a reload keeps the switch, and starting a day sets it afresh" {
+  tab = open_muted()
+  tab.click("Hints")
+  tab.reload()
+  expect tab.count(css(".hint")) == 0
+  start_day(tab, "Friday")
+  tab.click("Hints")
+  tab.reload()
+  expect tab.count(css(".hint")) == 1
+  start_day(tab, "Saturday")
+  expect tab.count(css(".hint")) == 0
+}
+
+test "a day that was saved without the switch has hints only if it's a Monday" {
+  (day, hints) = each((`"monday","seed":33`, 1), (`"friday","seed":427`, 0))
+  tab = open_saved(`{"day":` + day + `,"moves":[{"step":"florist"}]}`)
+  expect tab.is_visible("At the florist's") and tab.count(css(".hint")) == hints
 }
