@@ -189,3 +189,32 @@ fn progress(tab: BrowserTab) -> (Text, Int, List<Text>) {
   steps_left = tallies(tab)[1].to_int() else panic("the steps left are a number")
   (tab.texts(css(".tallies dt"))[0], steps_left, tab.texts(css(".pile, .counter h2")))
 }
+
+test "each tab's hints are as its own switch or its last new day left them, through any reloads" {
+  set_time_limit(120s)
+  var rng = random.new(each(0..3))
+  tabs = [open_muted(), open_tab("/")]
+  var expected = [true, true]
+  for _ in 0..25 {
+    i = rng.below(2)
+    tab = tabs[i]
+    match rng.below(6) {
+      0 => {
+        picked = ["Monday", "Tuesday"][rng.below(2)]
+        start_day(tab, picked)
+        expected[i] = picked == "Monday"
+      }
+      1 => tab.press(["left", "right"][rng.below(2)])
+      2 | 3 => {
+        // It isn't a move, so it doesn't make this tab's day the latest.
+        latest = tab.stored(:local, "session")
+        tab.click("Hints")
+        expect tab.stored(:local, "session") == latest
+        expected[i] = not expected[i]
+      }
+      else => tab.reload()
+    }
+
+    expect tabs.map(each_tab => each_tab.count(css(".hint")) == 1) == expected
+  }
+}
