@@ -21,6 +21,7 @@ It's written in Stet, whose pages are experimental. It has only been tried in Ch
 ## The owner's rules
 
 - The calendar never replaces a half-played day until the player has said yes, and one press too many never says yes for them. A day is half-played from its first step, swap or cancel until the closing bell. The question names the day and time that would be lost, and "Keep playing" or Escape goes back to it as it was.
+- A reload keeps that tab's Hints switch, and pressing it isn't a move. Starting a day turns hints on for Monday and off for the others.
 - Every day is dealt as it always has been, so that old saves and rosettes open just as they were left.
 - Debts needn't be paid by closing. Missing the clean slate is the whole penalty.
 - There's no save for each day, so a day in a tab that's been closed is lost once another tab moves.
@@ -65,7 +66,7 @@ These are only tested:
 - That an offer comes from the customer's own purse. It's proved that a purse offers the least that covers a price.
 - The suggested swaps, the hints and the rosettes. Monday to Saturday are shown to be winnable by playing them.
 - A diary's words, including the ware, and where its first and last entries are set.
-- Saving, and the figures that the page shows.
+- Saving, including the Hints switch, and the figures that the page shows.
 - That only a yes replaces a half-played day, and that one press too many replaces none. A button that can start a day is disabled for a moment after it appears.
 
 No test checks what the chimes sound like.

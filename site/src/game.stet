@@ -21,9 +21,12 @@ const last_call = 48
 live latest_save = storage.slot<Session?>("session", none)
 live tab_save = storage.slot<Session?>("tab-session", none, area: :session)
 
+// How this tab's Hints switch was left, or none if it hasn't been pressed since the day was
+// started.
+live hints_switch = storage.slot<Bool?>("tab-hints", none, area: :session)
+
 var session = resumed_session()
 pub var market = @session.replay()
-pub var shows_hints = @session.day == :monday
 
 // The swap that's been laid out on the counter, and not yet made.
 pub var offer = Swap {}
@@ -32,6 +35,7 @@ pub var offer = Swap {}
 pub var day_in_question: Day? = none
 
 pub live day = @session.day
+pub live shows_hints = @hints_switch.value else (@day == :monday)
 pub live waiting = @market.waiting()
 
 live is_half_played = not @session.moves.is_empty() and not @market.is_closed()
@@ -74,7 +78,7 @@ fn start(chosen: Day) {
   clear_counter()
   @session = new_session(chosen)
   @market = @session.replay()
-  @shows_hints = chosen == :monday
+  @hints_switch.set(none)
   save()
 }
 
@@ -157,4 +161,4 @@ pub fn make_swap() { play(:swap(@offer)) }
 
 pub fn cancel_circle() { play(:cancel_circle) }
 
-pub fn toggle_hints() { @shows_hints = not @shows_hints }
+pub fn toggle_hints() { @hints_switch.set(not @shows_hints) }

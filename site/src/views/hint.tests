@@ -42,3 +42,12 @@ test "a day that was saved without the switch has hints only if it's a Monday" {
   tab = open_saved(`{"day":` + day + `,"moves":[{"step":"florist"}]}`)
   expect tab.is_visible("At the florist's") and tab.count(css(".hint")) == hints
 }
+
+test "the switch still works when nothing can be saved" {
+  tab = open_muted()
+  tab.set_storage_full(true)
+  tab.click("Hints")
+  expect tab.count(css(".hint")) == 0
+  start_day(tab, "Monday")
+  expect tab.count(css(".hint")) == 1
+}
