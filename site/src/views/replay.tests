@@ -1,0 +1,67 @@
+import json
+import test_tabs { BrowserTab, css }
+import ../page_helpers { open_muted, open_saved, swap, wait_until_closing }
+import ../rules/books { Swap }
+import ../rules/helpers { cash }
+import ../rules/session { Move, Session }
+
+with test_tabs
+
+// Gives the 10 to the seller in one swap and takes it back in another, so many times over.
+fn to_and_fro(times: Int) -> List<Move> {
+  there_and_back: List<Move> = [
+    :swap(Swap { given: cash([10]) }),
+    :swap(Swap { taken: cash([10]) }),
+  ]
+  List.filled_by(times * 2, i => there_and_back[i % 2])
+}
+
+fn monday_until_closing(moves: [Move]) -> Session {
+  Session { day: :monday, seed: 33, moves: moves + List.filled(59, Move.step(:baker)) }
+}
+
+fn expect_pins_apart(tab: BrowserTab) {
+  pins = tab.bounding_boxes(css(".pin"))
+  for i, pin in pins { expect not pins[..i].any(other => other.overlaps(pin)) }
+}
+
+// The stall whose front each pin lies within. A front is 176 wide, and the signs are 210 apart.
+fn stalls_of_pins(tab: BrowserTab) -> List<Stall?> {
+  centers = tab.bounding_boxes(css(".stall-sign")).map(sign => sign.x + sign.width / 2.0)
+  reach = (centers[1] - centers[0]) * 88.0 / 210.0
+  tab.bounding_boxes(css(".pin")).map(pin => Stall.all.first_where(stall => {
+    centers[Int(stall)] - reach <= pin.x and pin.x + pin.width <= centers[Int(stall)] + reach
+  }))
+}
+
+fn show_entry(tab: BrowserTab, number: Int) {
+  tab.click(css(".diary li:nth-child({number}) button"))
+}
+
+test "twelve entries at the baker's each have a pin, and none covers another" {
+  set_time_limit(120s)
+  tab = open_muted()
+  for _ in 0..5 {
+    swap(tab, give: [10])
+    swap(tab, get: [10])
+  }
+
+  wait_until_closing(tab)
+  expect tab.texts(css(".diary h2")) == ["Owl No. 026"] and tab.count(css(".what")) == 12
+  expect_pins_apart(tab)
+  expect tab.texts(css(".pin")) == List.filled_by(12, i => "{i + 1}")
+  expect stalls_of_pins(tab).all(stall => stall == :baker)
+}
+
+test "of 62 entries at the baker's, the one that's picked can be seen to have a pin" {
+  set_time_limit(120s)
+  tab = open_saved(json.encode(monday_until_closing(to_and_fro(30))))
+  (width, height) = each((1280, 800), (390, 660))
+  tab.resize(width, height)
+  expect tab.texts(css(".diary h2")) == ["Owl No. 026"] and tab.count(css(".what")) == 62
+  show_entry(tab, 40)
+  expect_pins_apart(tab)
+  expect stalls_of_pins(tab).all(stall => stall == :baker)
+  expect tab.texts(css(".pin.shown")) == ["40"]
+  expect 0.0 < tab.bounding_box(css(".pin.shown")).y < F64(height)
+}
