@@ -1,5 +1,7 @@
 import json
+import random
 import test_tabs { BrowserTab, css }
+import ../diary { busiest_first, diary_of }
 import ../page_helpers { open_muted, open_saved, swap, wait_until_closing }
 import ../rules/books { Swap }
 import ../rules/helpers { cash }
@@ -64,4 +66,45 @@ test "of 62 entries at the baker's, the one that's picked can be seen to have a 
   expect stalls_of_pins(tab).all(stall => stall == :baker)
   expect tab.texts(css(".pin.shown")) == ["40"]
   expect 0.0 < tab.bounding_box(css(".pin.shown")).y < F64(height)
+}
+
+// A pin has either an entry's number, or words such as "and 56 more".
+fn entries_behind(label: Str) -> Int {
+  if label.to_int() is not none { return 1 }
+  label.words().list().filter_map(word => word.to_int()).sum()
+}
+
+test "wherever a piece has been, and however often, each entry is pinned to its stall in the clear" {
+  set_time_limit(240s)
+  most_times = each(2, 4, 9, 40, 300)
+  var rng = random.new(most_times), moves = List<Move>()
+  for _ in 0..6 {
+    moves += to_and_fro(1 + rng.below(most_times))
+    moves.push(:step([Stall.baker, :florist, :cheese][rng.below(3)]))
+  }
+
+  session = monday_until_closing(moves)
+  market = session.replay()
+  pieces = market.books.now.ledger.pieces
+  diary = diary_of(pieces[busiest_first(pieces, true)[0]], market)
+  tab = open_saved(json.encode(session))
+  for number in [1, 1 + rng.below(diary.size), diary.size - 1, diary.size] {
+    show_entry(tab, number)
+    expect tab.texts(css(".pin.shown")) == ["{number}"]
+    expect_pins_apart(tab)
+
+    (labels, stalls) = (tab.texts(css(".pin")), stalls_of_pins(tab))
+    var pinned = List.filled(Stall.all.size, 0)
+    for i, label in labels {
+      stall = stalls[i] else panic("the pin that reads {label} has left its stall")
+      if label.to_int() is some(own) { expect diary[own - 1].stall == stall }
+      pinned[Int(stall)] += entries_behind(label)
+    }
+
+    expect pinned == Stall.all.map(stall => diary.count(entry => entry.stall == stall))
+
+    // No label runs over the edge of its pin.
+    shapes = tab.bounding_boxes(css(".pin > :first-child"))
+    for i, label in tab.bounding_boxes(css(".pin text")) { expect label.width < shapes[i].width }
+  }
 }
