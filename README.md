@@ -22,6 +22,7 @@ It's written in Stet, whose pages are experimental. It has only been tried in Ch
 
 - The calendar never replaces a half-played day until the player has said yes, and one press too many never says yes for them. A day is half-played from its first step, swap or cancel until the closing bell. The question names the day and time that would be lost, and "Keep playing" or Escape goes back to it as it was.
 - A reload keeps that tab's Hints switch, and pressing it isn't a move. Starting a day turns hints on for Monday and off for the others.
+- No pin in the replay covers another or leaves its stall. Where a stall's entries don't fit in two rows, one row has numbers, and a pin such as "and 56 more" stands for the rest. The entry that's being shown always has its own.
 - Every day is dealt as it always has been, so that old saves and rosettes open just as they were left.
 - Debts needn't be paid by closing. Missing the clean slate is the whole penalty.
 - There's no save for each day, so a day in a tab that's been closed is lost once another tab moves.
@@ -31,7 +32,7 @@ It's written in Stet, whose pages are experimental. It has only been tried in Ch
 
 ## The rules that it keeps
 
-These are proved, for every call that returns. The files are in site/src/rules, apart from site/src/diary.stet.
+These are proved, for every call that returns. The files are in site/src/rules, apart from diary.stet and pins.stet in site/src.
 
 | Rule | Where |
 |-|-|
@@ -48,6 +49,7 @@ These are proved, for every call that returns. The files are in site/src/rules, 
 | While the market is open, a move to cancel is accepted whenever the slate has a circle. None is left after the closing bell. | circles, session |
 | A piece's trail is its whole day. It has no gaps, from whoever had it at dawn to whoever has it now, and no hop is ever dropped or altered. Each new hop has the two people, the time, the stall and the reason of that move's swap, or of a customer who was served in that step. No piece hops twice in one swap or sale. | piece, ledger, books, customer, market |
 | A diary has an entry for each hop, in order, with its time, stall and new holder. | diary |
+| The places that are worked out for one stall's pins are on its front, and don't overlap, unless entries share one pin. The entry that the replay has reached there has its own. | pins |
 | Every move ends, and one that's refused changes nothing. | market, session |
 
 The proofs start from a day's plan, and stop at the market's values. They don't say that the page asks for the move that was clicked, or what it draws.
@@ -66,6 +68,7 @@ These are only tested:
 - That an offer comes from the customer's own purse. It's proved that a purse offers the least that covers a price.
 - The suggested swaps, the hints and the rosettes. Monday to Saturday are shown to be winnable by playing them.
 - A diary's words, including the ware, and where its first and last entries are set.
+- Counting the entries at each stall for their pins, and that the pins are drawn in their places, with numbers that fit.
 - Saving, including the Hints switch, and the figures that the page shows.
 - That only a yes replaces a half-played day, and that one press too many replaces none. A button that can start a day is disabled for a moment after it appears.
 

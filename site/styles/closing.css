@@ -1,4 +1,4 @@
-.desk.closing { grid-template: auto / 280px minmax(0, 1fr) 430px }
+.desk.closing { grid-template: auto / 280px minmax(0, 1fr) 430px; align-items: start }
 .topics.alone { grid-column: 2 / -1 }
 
 .rosettes { display: grid; grid-template-columns: repeat(3, 1fr); gap: 8px; padding: 6px 0; list-style: none }
@@ -20,6 +20,8 @@
   .topics.alone { grid-column: auto }
 }
 
-@media (max-width: 1120px) and (min-height: 700px) {
+/* The street stays in view while an entry is picked, however long the diary is. */
+@media (min-height: 600px) {
   .replay { position: sticky; top: 0; z-index: 5 }
+  :root:has(.replay) { scroll-padding-top: var(--street-height) }
 }

@@ -5,10 +5,10 @@
 
 .thread { fill: none; stroke: #8d7358; stroke-width: 2.5; stroke-dasharray: 2 6; stroke-linecap: round }
 .thread.passed { stroke: #d9402f; stroke-width: 3.5; stroke-dasharray: none }
-.pin circle { fill: #7b6552 }
+.pin rect { fill: #7b6552 }
 .pin text { font: 700 14px var(--font-sans); text-anchor: middle; fill: #fff }
-.pin.passed circle { fill: var(--red) }
-.pin.shown circle { stroke: #fff; stroke-width: 3 }
+.pin.passed rect { fill: var(--red) }
+.pin.shown rect { stroke: #fff; stroke-width: 3 }
 
 .drawer { display: flex; flex-wrap: wrap; gap: 2px; margin-top: 10px }
 .drawer button { position: relative; display: flex; width: auto; padding: 3px 4px; border-radius: 6px }
@@ -19,8 +19,8 @@
 .diary header { --token: 52px; display: flex; align-items: center; gap: 12px }
 .diary ol { padding: 0; list-style: none }
 .diary li { margin: 0 }
-.diary li button { display: grid; grid-template-columns: 20px 62px 1fr; align-items: baseline; gap: 7px; width: 100%; padding: 4px 6px; border-radius: 6px; font-size: 0.86rem; line-height: 1.3; text-align: left }
+.diary li button { display: grid; grid-template-columns: auto 62px 1fr; align-items: baseline; gap: 7px; width: 100%; padding: 4px 6px; border-radius: 6px; font-size: 0.86rem; line-height: 1.3; text-align: left }
 .diary li button:hover { background: var(--paper) }
 .diary li button[aria-current="true"] { background: #fdf0c3 }
-.ordinal { border-radius: 10px; background: var(--red); color: #fff; font-size: 0.75rem; font-weight: 700; line-height: 20px; text-align: center }
+.ordinal { min-width: 20px; padding: 0 3px; border-radius: 10px; background: var(--red); color: #fff; font-size: 0.75rem; font-weight: 700; line-height: 20px; text-align: center }
 .when { color: var(--faded-ink); text-align: right; white-space: nowrap }

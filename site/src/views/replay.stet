@@ -5,6 +5,7 @@ import ../art/stalls { Booth, ShutBooth }
 import ../art/town { Town, center_of, view_box }
 import ../diary { Entry }
 import ../game
+import ../pins { Pin, half_height, pins_of }
 import ../rules/money { Kind }
 import ../rules/people { Party, Stall }
 import ../words { capitalized, name_of }
@@ -57,33 +58,42 @@ fn visitor_at(diary: [Entry], shown: Int) -> Party? {
   if 0 < shown < diary.size - 1 { diary[shown - 1].holder } else { none }
 }
 
-// Each entry is pinned to the front of its stall, beside any others there.
-fn pin_x(diary: [Entry], index: Int) -> Int {
-  stall = diary[index].stall
-  earlier = diary[..index].count(entry => entry.stall == stall)
-  all = diary.count(entry => entry.stall == stall)
-  center_of(stall) + (2 * earlier - (all - 1)) * min(17, 84 / all)
-}
-
 view Thread(diary: [Entry], shown: Int) {
-  for i in 1..diary.size {
-    (from, to) = (pin_x(diary, i - 1), pin_x(diary, i))
-    sag = min(60 + (to - from).abs() / 3, 270)
+  live pins = pins_of(diary, shown)
+
+  for i in 1..@pins.size {
+    (from, to) = (@pins[i - 1], @pins[i])
+    if from == to { continue }
+    sag = min(60 + (to.x - from.x).abs() / 3, 270)
     <path
       class="thread"
       class.passed={i <= shown}
-      d="M{from} 246Q{(from + to) / 2} {246 + sag} {to} 246"
+      d="M{from.x} {from.y}Q{(from.x + to.x) / 2} {(from.y + to.y) / 2 + sag} {to.x} {to.y}"
     />
   }
-  for i in 0..diary.size {
-    <g
-      class="pin"
-      class.passed={i <= shown}
-      class.shown={i == shown}
-      transform="translate({pin_x(diary, i)} 246)"
-    >
-      <circle r="13"/>
-      <text y="5">"{i + 1}"</text>
-    </g>
+  for i, pin in @pins key i {
+    if pin.entry_count > 1 { continue }
+    <PinHead pin={pin} label="{i + 1}" is_passed={i <= shown} is_shown={i == shown}/>
   }
+  for pin in Set.of(@pins.filter(pin => pin.entry_count > 1)) key pin.x {
+    <PinHead pin={pin} label="and {pin.entry_count} more"/>
+  }
+}
+
+view PinHead(pin: Pin, label: Str, is_passed: Bool = false, is_shown: Bool = false) {
+  <g
+    class="pin"
+    class.passed={is_passed}
+    class.shown={is_shown}
+    transform="translate({pin.x} {pin.y})"
+  >
+    <rect
+      x={-pin.half_width}
+      y={-half_height}
+      width={2 * pin.half_width}
+      height={2 * half_height}
+      rx={half_height}
+    />
+    <text y="5">{label}</text>
+  </g>
 }
