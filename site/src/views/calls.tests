@@ -1,5 +1,6 @@
-import test_tabs { BrowserTab, css }
-import ../page_helpers { open_at_fridays_potter }
+import random
+import test_tabs { BrowserTab, css, wait }
+import ../page_helpers { open_at_fridays_potter, open_muted, start_day, tallies }
 
 with test_tabs
 
@@ -34,4 +35,32 @@ test "a desktop's list begins with whoever will give up first, in reach or not" 
     == ["Fishmonger needs to give 37", "Potter needs to give 27"]
   boxes = tab.bounding_boxes(css(".call"))
   expect boxes[0].y < boxes[1].y
+}
+
+test "after any step, a phone's bar begins with a call in reach if there is one, and counts them" {
+  set_time_limit(240s)
+  (day, width) = each(("Friday", 390), ("Saturday", 360), ("Sunday", 600))
+  var rng = random.new(width), mixed_bars = 0
+  tab = open_muted()
+  tab.resize(width, 800)
+  start_day(tab, day)
+  for _ in 0..30 {
+    steps_left = tallies(tab)[1]
+    tab.press(["left", "right", "right"][rng.below(3)])
+    wait(500ms)
+    calls = tab.texts(css(".call"))
+    if calls.is_empty() or tallies(tab)[1] == steps_left { continue }
+    expect tab.texts(css(".call-count")) == if calls.size > 1 { ["{calls.size} calls"] } else { [] }
+
+    in_reach = calls.filter(call => not call.contains("too far"))
+    too_far = calls.filter(call => call.contains("too far"))
+    in_view = calls_in_view(tab)
+    expect not in_view.is_empty() and (in_reach + too_far).starts_with(in_view)
+    if not in_reach.is_empty() and not too_far.is_empty() { mixed_bars += 1 }
+
+    // The player may have looked along the bar before the next step.
+    if rng.chance(0.5) { tab.scroll_by(css(".calls ul"), 900.0, 0.0) }
+  }
+
+  expect mixed_bars > 0
 }
