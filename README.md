@@ -23,6 +23,7 @@ It's written in Stet, whose pages are experimental. It has only been tried in Ch
 - The calendar never replaces a half-played day until the player has said yes, and one press too many never says yes for them. A day is half-played from its first step, swap or cancel until the closing bell. The question names the day and time that would be lost, and "Keep playing" or Escape goes back to it as it was.
 - A reload keeps that tab's Hints switch, and pressing it isn't a move. Starting a day turns hints on for Monday and off for the others.
 - No pin in the replay covers another or leaves its stall. Where a stall's entries don't fit in two rows, one row has numbers, and a pin such as "and 56 more" stands for the rest. The entry that's being shown always has its own.
+- On a phone, the bar of calls begins with those within reach, and says how many there are if there's more than one.
 - Every day is dealt as it always has been, so that old saves and rosettes open just as they were left.
 - Debts needn't be paid by closing. Missing the clean slate is the whole penalty.
 - There's no save for each day, so a day in a tab that's been closed is lost once another tab moves.

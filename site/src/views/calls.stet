@@ -6,9 +6,20 @@ import ../rules/customer { Customer }
 import ../words { capitalized, name_of, trade_of }
 
 pub view Calls() {
+  // A phone's bar scrolls sideways, and mustn't be left at the calls that are too far to reach.
+  task show_first_call {
+    restart on game.market.time, game.waiting
+
+    await next_draw()
+    Window.scroll("call-list", 0, 0)
+  }
+
   <section class="panel calls" aria-label="Calls for change" tabindex="-1">
     <h2>"Calls for change"</h2>
-    <ul aria-live="polite">
+    if game.waiting.size > 1 {
+      <p class="call-count">"{game.waiting.size} calls"<Icon name={icons.move_horizontal}/></p>
+    }
+    <ul id="call-list" aria-live="polite">
       for customer in game.waiting key customer.stall() { <li><Call customer={customer}/></li> }
     </ul>
     if game.waiting.is_empty() {
