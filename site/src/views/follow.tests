@@ -1,0 +1,49 @@
+import json
+import test_tabs { BrowserTab, css }
+import ../page_helpers { open_saved }
+import ../rules/advice { advise }
+import ../rules/session { Move, Session }
+import ../rules/week { Day }
+
+with test_tabs
+
+fn played_by_the_hints(day: Day, seed: Int) -> Session {
+  var session = Session { day, seed }, market = session.replay()
+  while not market.is_closed() {
+    move: Move = match advise(market) {
+      :walk(stall, _) => :step(stall)
+      :swap(swap, _) => :swap(swap)
+      :cancel(_) => :cancel_circle
+      :wait => :step(market.runner_at)
+    }
+
+    expect move.play(edit market)
+    session.moves.push(move)
+  }
+
+  session
+}
+
+fn hidden_piece_count(tab: BrowserTab) -> Int {
+  panel = tab.bounding_box(css(`[role="tabpanel"]`))
+  tab.bounding_boxes(css(".drawer button")).count(piece => {
+    piece.y + piece.height > panel.y + panel.height + 0.5
+      or piece.x + piece.width > panel.x + panel.width + 0.5
+  })
+}
+
+test "Friday's drawer says that it has coins, hides none, and the last can be followed" {
+  set_time_limit(120s)
+  tab = open_saved(json.encode(played_by_the_hints(:friday, 427)))
+  for (width, height) in [(1280, 800), (390, 800)] {
+    tab.resize(width, height)
+    expect hidden_piece_count(tab) == 0
+    expect tab.texts(css(".topics h3")) == ["25 bills", "57 coins"]
+    tab.click("Owl No. 071")
+    last_coin = css(".drawer:last-child button:last-child")
+    tab.click(last_coin)
+    expect tab.texts(css(".diary h2")) == [tab.name_of(last_coin)]
+    expect tab.texts(css(".followed .face-value")) == ["1"]
+    expect tab.bounding_box(css(".replay")).y >= 0.0
+  }
+}
