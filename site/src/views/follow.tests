@@ -47,3 +47,17 @@ test "Friday's drawer says that it has coins, hides none, and the last can be fo
     expect tab.bounding_box(css(".replay")).y >= 0.0
   }
 }
+
+test "on any day and any screen, the drawer counts the bills and the coins, and cuts off none" {
+  set_time_limit(240s)
+  day = Day.all[each(0..7)]
+  session = played_by_the_hints(day, day.seed else 330_359_800)
+  pieces = session.replay().books.dawn.ledger.pieces
+  bills = pieces.count(piece => piece.kind.value >= 10)
+  tab = open_saved(json.encode(session))
+  for (width, height) in [(1280, 800), (1366, 650), (820, 1100), (390, 660), (320, 560)] {
+    tab.resize(width, height)
+    expect hidden_piece_count(tab) == 0 and tab.count(css(".drawer button")) == pieces.size
+    expect tab.texts(css(".topics h3")) == ["{bills} bills", "{pieces.size - bills} coins"]
+  }
+}
