@@ -24,6 +24,7 @@ It's written in Stet, whose pages are experimental. It has only been tried in Ch
 - A reload keeps that tab's Hints switch, and pressing it isn't a move. Starting a day turns hints on for Monday and off for the others.
 - No pin in the replay covers another or leaves its stall. Where a stall's entries don't fit in two rows, one row has numbers, and a pin such as "and 56 more" stands for the rest. The entry that's being shown always has its own.
 - On a phone, the bar of calls begins with those within reach, and says how many there are if there's more than one.
+- At closing, the drawer says how many bills and coins there are, and lays them all out side by side, with a sign to scroll down while any are below the window. The street stays in view above them, in a window that's at least 600 pixels high.
 - Every day is dealt as it always has been, so that old saves and rosettes open just as they were left.
 - Debts needn't be paid by closing. Missing the clean slate is the whole penalty.
 - There's no save for each day, so a day in a tab that's been closed is lost once another tab moves.
@@ -71,6 +72,7 @@ These are only tested:
 - A diary's words, including the ware, and where its first and last entries are set.
 - Counting the entries at each stall for their pins, and that the pins are drawn in their places, with numbers that fit.
 - Saving, including the Hints switch, and the figures that the page shows.
+- That the calls and the drawer's pieces are in sight, which is measured at several sizes of window.
 - That only a yes replaces a half-played day, and that one press too many replaces none. A button that can start a day is disabled for a moment after it appears.
 
 No test checks what the chimes sound like.

@@ -10,9 +10,6 @@
 .report footer { display: flex; flex-wrap: wrap; gap: 6px; margin-top: 4px }
 .report footer button { flex: auto }
 
-/* The pieces scroll by themselves, so that the street stays in view while one is picked. */
-.topics:not(.alone) [role="tabpanel"] { max-height: max(220px, 30dvh); overflow-y: auto }
-
 .stock { margin-bottom: 8px }
 
 @media (max-width: 1120px) {
@@ -20,7 +17,7 @@
   .topics.alone { grid-column: auto }
 }
 
-/* The street stays in view while an entry is picked, however long the diary is. */
+/* The street stays in view while a piece or an entry is picked, however far down it is. */
 @media (min-height: 600px) {
   .replay { position: sticky; top: 0; z-index: 5 }
   :root:has(.replay) { scroll-padding-top: var(--street-height) }

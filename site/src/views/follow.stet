@@ -1,4 +1,5 @@
 // Choosing a piece to follow, and reading its diary.
+import icons { Icon }
 import ../art/currency { Token }
 import ../diary { Entry, busiest_first, title_of }
 import ../rules/piece { Piece }
@@ -6,25 +7,30 @@ import ../words { clock }
 
 pub view Drawer(pieces: [Piece], chosen: Int, on.choose: Int) {
   <p class="aside">
-    "Here's all the money in town, and how often each piece changed hands. Pick one."
+    "Here's every bill and coin in town, and how often each changed hands. Pick one."
   </p>
-  for i, are_bills in [true, false] key i {
-    <div class="drawer" role="group" aria-label={if are_bills { "Bills" } else { "Coins" }}>
-      for serial in busiest_first(pieces, are_bills) {
-        piece = pieces[serial]
-        <button
-          class="plain"
-          aria-label={title_of(piece, serial)}
-          aria-description={summary_of(piece)}
-          aria-pressed={serial == chosen}
-          on.click={on.choose(serial)}
-        >
-          <Token kind={piece.kind}/>
-          <span class="hops">"{piece.hops.size}"</span>
-        </button>
-      }
-    </div>
-  }
+  <div class="compartments">
+    for i, are_bills in [true, false] key i {
+      serials = busiest_first(pieces, are_bills)
+      <h3>"{serials.size} {if are_bills { "bills" } else { "coins" }}"</h3>
+      <div class="drawer" role="group" aria-label={if are_bills { "Bills" } else { "Coins" }}>
+        for serial in serials {
+          piece = pieces[serial]
+          <button
+            class="plain"
+            aria-label={title_of(piece, serial)}
+            aria-description={summary_of(piece)}
+            aria-pressed={serial == chosen}
+            on.click={on.choose(serial)}
+          >
+            <Token kind={piece.kind}/>
+            <span class="hops">"{piece.hops.size}"</span>
+          </button>
+        }
+      </div>
+    }
+  </div>
+  <p class="more-below" aria-hidden="true">"Scroll down for more"<Icon name={icons.arrow_down}/></p>
 }
 
 fn summary_of(piece: Piece) -> Text {

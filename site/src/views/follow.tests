@@ -38,13 +38,19 @@ test "Friday's drawer says that it has coins, hides none, and the last can be fo
   for (width, height) in [(1280, 800), (390, 800)] {
     tab.resize(width, height)
     expect hidden_piece_count(tab) == 0
-    expect tab.texts(css(".topics h3")) == ["25 bills", "57 coins"]
-    tab.click("Owl No. 071")
+    expect tab.bounding_box(css(".drawer:last-child button:first-child")).y
+      <= tab.bounding_box("Owl No. 070").y
+    expect tab.texts(css(".topics h3")) == ["25 bills", "56 coins"]
+    tab.click("Owl No. 070")
+    sign = tab.bounding_box(css(".more-below"))
+    expect sign.y + sign.height == F64(height)
     last_coin = css(".drawer:last-child button:last-child")
     tab.click(last_coin)
     expect tab.texts(css(".diary h2")) == [tab.name_of(last_coin)]
-    expect tab.texts(css(".followed .face-value")) == ["1"]
+    expect tab.texts(css(".followed .face-value")) == ["3"]
     expect tab.bounding_box(css(".replay")).y >= 0.0
+    expect not tab.bounding_box(css(".more-below")).overlaps(tab.bounding_box(last_coin))
+    tab.scroll_by(css(".replay"), 0.0, -2000.0)
   }
 }
 
