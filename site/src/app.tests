@@ -1,5 +1,5 @@
-import test_tabs { css, open_tab, wait }
-import ./page_helpers { open_muted, open_saved, start_day, swap, tallies, walk }
+import test_tabs { css, open_blank_tab, open_tab, wait }
+import ./page_helpers { open_muted, open_saved, question, start_day, swap, tallies, walk }
 
 with test_tabs
 
@@ -80,6 +80,22 @@ test "a day that was saved by the first version carries on just as it was left" 
   expect tab.texts(css(".debt text")) == ["17", "11", "10", "4", "7", "2"]
   expect tab.texts(css(".order"))
     == ["Cleo offers 20 for tulips at 14.", "Lars offers 20 for goat cheese at 16."]
+}
+
+test "a tab's own save and the rosettes from before the calendar asked open as they were left" {
+  tab = open_blank_tab()
+  tab.store(:local, "rosettes", `{"by_day":{"monday":3,"friday":1}}`)
+  tab.store(:local, "session", `{"day":"monday","seed":33,"moves":[]}`)
+  moves = `[{"step":"potter"}` + `,{"step":"potter"}`.repeat(3) + "]"
+  tab.store(:session, "tab-session", `{"day":"friday","seed":427,"moves":` + moves + `}`)
+  tab.visit("/")
+  expect tallies(tab) == ["8:50 am", "55", "2", "0"]
+  tab.click("Days")
+  expect tab.attribute("Play Monday", "aria-description") == "3 rosettes won"
+  expect tab.attribute("Play Friday", "aria-description") == "1 rosette won"
+  wait(600ms)
+  tab.click("Play Monday")
+  expect question(tab) == "Throw away Friday at 8:50 am?"
 }
 
 test "two tabs each play their own day" {

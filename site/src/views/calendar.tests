@@ -83,6 +83,14 @@ test "a double click on a day doesn't start it, but a yes does" {
   expect tab.is_visible("Tuesday") and tallies(tab)[..2] == ["8:10 am", "59"]
 }
 
+test "a swap makes a day half-played, even one that's been swapped back" {
+  tab = open_muted()
+  swap(tab, give: [10])
+  swap(tab, get: [10])
+  pick_day(tab, "Tuesday")
+  expect question(tab) == "Throw away Monday at 8:10 am?"
+}
+
 test "a cancel makes a day half-played until closing, but laying out a swap doesn't" {
   set_time_limit(120s)
   tab = open_muted()
