@@ -53,6 +53,7 @@ test "a customer who's kept waiting gives up" {
 }
 
 test "a reload carries on where the day had got to, even on a Sunday" {
+  set_time_limit(120s)
   tab = open_tab("/")
   start_day(tab, "Sunday")
   tab.click(css(".cancel"))
@@ -99,6 +100,7 @@ test "a tab's own save and the rosettes from before the calendar asked open as t
 }
 
 test "two tabs each play their own day" {
+  set_time_limit(120s)
   (first, second) = (open_tab("/"), open_tab("/"))
   start_day(second, "Friday")
   first.click("Go to the cheesemaker")

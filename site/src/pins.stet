@@ -40,6 +40,7 @@ fn count_by_stall(entries: [Entry]) -> List<Int> {
 // The pin's position is measured from the middle of the stall's front.
 fn pin_for(place: Size, count: Size, latest: Size, half_width: HalfWidth) -> Pin {
   require place < count and latest < count
+
   // The pin is on the stall's front, which is 176 by 68, and the latest entry has its own.
   claim result.x.abs() + result.half_width <= 88 and result.y.abs() + half_height <= 34
   claim place != latest or result.entry_count == 1
@@ -60,9 +61,11 @@ fn pin_in_row(place: Int, count: Int, y: Int, half_width: Int) -> Pin {
   Pin { x: (2 * place - (count - 1)) * min(half_width + 4, reach / count), y, half_width }
 }
 
-// Two entries at a stall either share a pin that stands for several, or have pins with room between.
+// Two entries at a stall either share a pin that stands for several, or have pins with room
+// between.
 pub proof fn no_pin_covers_another(a: Size, b: Size, count: Size, latest: Size, half: HalfWidth) {
   require a < b < count and latest < count
+
   spec one = pin_for(a, count, latest, half)
   spec other = pin_for(b, count, latest, half)
   claim (one == other and one.entry_count > 1)

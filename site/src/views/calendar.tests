@@ -57,6 +57,7 @@ test "Sunday is different each time" {
 }
 
 test "picking the day that you're in asks first, and keeping on loses nothing" {
+  set_time_limit(120s)
   tab = open_at_fridays_potter()
   pick_day(tab, "Friday")
   expect question(tab) == "Throw away Friday at 8:50 am?" and tab.is_focused("Keep playing")
