@@ -11,6 +11,8 @@ The currency is the quill, with coins of 1, 3 and 4, and bills of 10, 20 and 50.
 
 There's a rosette for serving four in five, one for serving everyone, and one for a clean slate. Monday teaches the game with hints. All three can be won on each day up to Saturday, while Sunday is dealt at random. The browser keeps your best results. Each tab keeps its own day until it's closed, and a new tab opens the day that you last moved in.
 
+**Play the whole week** in the calendar runs Monday to Saturday in turn, with the same money throughout. A bank holds the later days' pieces, and a night passes between each closing and the next morning. The week's 18 rosettes needn't all be winnable.
+
 It's written in Stet, whose pages are experimental. It has only been tried in Chromium.
 
     stet run --watch    # serves the page, with Node 22.15 or later
@@ -21,16 +23,28 @@ It's written in Stet, whose pages are experimental. It has only been tried in Ch
 ## The owner's rules
 
 - The calendar never replaces a half-played day until the player has said yes, and one press too many never says yes for them. A day is half-played from its first step, swap or cancel until the closing bell. The question names the day and time that would be lost, and "Keep playing" or Escape goes back to it as it was.
-- A reload keeps that tab's Hints switch, and pressing it isn't a move. Starting a day turns hints on for Monday and off for the others.
+- A reload keeps that tab's Hints switch, and pressing it isn't a move. Starting a day turns hints on for Monday and off for the others. Starting a week turns them on, and going on or trying again leaves the switch alone.
 - No pin in the replay covers another or leaves its stall. Where a stall's entries don't fit in two rows, one row has numbers, and a pin such as "and 56 more" stands for the rest. The entry that's being shown always has its own.
 - On a phone, the bar of calls begins with those within reach, and says how many there are if there's more than one.
 - At closing, the drawer says how many bills and coins there are, and lays them all out side by side, with a sign to scroll down while any are below the window. The street stays in view above them, in a window that's at least 600 pixels high.
 - Every day is dealt as it always has been, so that old saves and rosettes open just as they were left.
-- Debts needn't be paid by closing. Missing the clean slate is the whole penalty.
+- Debts needn't be paid by closing. On a single day, missing the clean slate is the whole penalty.
 - There's no save for each day, so a day in a tab that's been closed is lost once another tab moves.
 - Like pieces that came into a till in the same step leave in order of their serial numbers.
 - A reload may forget a swap that's laid out and not made.
 - The hints plan for one customer and one stop at a time, so they may miss a sale, and a nearly full satchel may leave a useful swap unsuggested.
+
+### In a week
+
+- Each day has its usual stalls and visits. At Monday's dawn, the bank holds just the pieces for the five later days' usual purses, and for the till that each later stall has on its first day. They're numbered after Monday's own. Each person's share is their balance, which counts in their net worth and may go below zero. The runner can't use the bank.
+- In the night, shoppers bank their purses, and each seller banks all but two pieces of each kind. Then shoppers draw the new day's usual purses in alphabetical order, and a seller whose stall is new draws their till. Last, each of the day's usual opening debts is made as a loan between two balances, and netted against any debt between the two.
+- Like pieces leave the bank as they leave a till, last in and first out. All of a night's deposits count as one step, so among those the lowest serial number leaves first.
+- The satchel and the slate carry over, and the runner starts at the baker's. A morning note says what each seller banked, who borrowed and what's overdue. Each tab remembers that it's been put away, until the next morning or another try.
+- What the runner owes a seller after a closing is overdue from the next morning, until all of it is paid or canceled. Meanwhile that seller refuses any swap that would raise it, and says why. The slate and the counter mark it, and no hint or suggestion proposes a refused swap.
+- Each closing has a table of the days so far. "With no runner" starts from that morning's money, and "Try again" from that morning, with the earlier days kept. The accounts run from Monday's dawn.
+- The drawer has every piece that has been outside the bank. A diary and its replay cover the week so far, and a trip to or from the bank counts as changing hands.
+- The calendar keeps the most rosettes of any week that has reached Saturday's bell, apart from those of single days. A week doesn't go on to Sunday.
+- A week is half-played from its first move until Saturday's bell, even between days. Going on and trying again ask nothing. Trying Monday again leaves a week with no moves, and trying Saturday again makes it half-played once more.
 
 ## The rules that it keeps
 
