@@ -1,11 +1,11 @@
 // One piece's day, told from its trail.
 import ./rules/market { Market, closing_time, opening_stall }
-import ./rules/people { Party, Stall }
+import ./rules/people { Party, Place }
 import ./rules/piece { Hop, Piece }
 import ./words { capitalized, name_of }
 
 // Who has the piece after something has happened to it, and where they're standing.
-pub data Entry { time: Int, holder: Party, stall: Stall, text: Text }
+pub data Entry { time: Int, holder: Party, place: Place, text: Text }
 
 pub fn diary_of(piece: Piece, market: Market) -> List<Entry> {
   // There's an entry for dawn, one for each hop in turn, and one for closing.
@@ -13,14 +13,14 @@ pub fn diary_of(piece: Piece, market: Market) -> List<Entry> {
   claim result[0].holder == piece.first_holder and result.last()?.holder == piece.holder
   claim every i, hop in piece.hops {
     entry = result[i + 1]
-    entry.holder == hop.to and entry.time == hop.occasion.time and entry.stall == hop.occasion.stall
+    entry.holder == hop.to and entry.time == hop.occasion.time and entry.place == hop.occasion.place
   }
 
   (first, last) = (piece.first_holder, piece.holder)
   opening = Entry {
     time: 0,
     holder: first,
-    stall: first_seen(piece, market),
+    place: first_seen(piece, market),
     text: "It starts the day in {pocket_of(first)}.",
   }
 
@@ -28,7 +28,7 @@ pub fn diary_of(piece: Piece, market: Market) -> List<Entry> {
     Entry {
       time: hop.occasion.time,
       holder: hop.to,
-      stall: hop.occasion.stall,
+      place: hop.occasion.place,
       text: told(hop, market),
     }
   })
@@ -36,7 +36,7 @@ pub fn diary_of(piece: Piece, market: Market) -> List<Entry> {
   closing = Entry {
     time: closing_time,
     holder: last,
-    stall: whereabouts(last, market),
+    place: whereabouts(last, market),
     text: "It ends the day in {pocket_of(last)}.",
   }
 
@@ -44,21 +44,22 @@ pub fn diary_of(piece: Piece, market: Market) -> List<Entry> {
 }
 
 // A shopper isn't in the street at dawn, so their piece starts at a stall that they'll bring it to.
-fn first_seen(piece: Piece, market: Market) -> Stall {
-  if piece.first_holder == :runner { return opening_stall }
-  piece.hops.first()?.occasion.stall else whereabouts(piece.first_holder, market)
+fn first_seen(piece: Piece, market: Market) -> Place {
+  if piece.first_holder == :runner { return :stall(opening_stall) }
+  piece.hops.first()?.occasion.place else whereabouts(piece.first_holder, market)
 }
 
 // Where someone was last seen.
-fn whereabouts(party: Party, market: Market) -> Stall {
+fn whereabouts(party: Party, market: Market) -> Place {
   match party {
-    :runner => market.runner_at
-    :seller(stall) => stall
+    :runner => :stall(market.runner_at)
+    :seller(stall) => :stall(stall)
     :shopper(number) => {
       visit = market.visits.last_where(visit => visit.sale.shopper == number)
         else panic("only shoppers with errands have money")
-      visit.sale.stall
+      :stall(visit.sale.stall)
     }
+    :bank => :bank
   }
 }
 
@@ -67,6 +68,7 @@ fn pocket_of(party: Party) -> Text {
     :runner => "your satchel"
     :seller(_) => "{name_of(party)}'s till"
     :shopper(_) => "{name_of(party)}'s purse"
+    :bank => "the bank"
   }
 }
 
@@ -77,12 +79,14 @@ fn told(hop: Hop, market: Market) -> Text {
     :change => "{capitalized(from)} gives it to {to} as change for {ware_sold(hop, market)}."
     :swap if hop.to == :runner => "You take it from {from} in a swap."
     :swap => "You give it to {to} in a swap."
+    :deposit => "{capitalized(from)} banks it."
+    :withdrawal => "{capitalized(to)} draws it from the bank."
   }
 }
 
 fn ware_sold(hop: Hop, market: Market) -> Text {
   customer = market.customers.first_where(customer => {
-    customer.stall() == hop.occasion.stall
+    hop.occasion.place == :stall(customer.stall())
       and customer.outcome is :served(time, _)
       and time == hop.occasion.time
   }) else panic("every payment is part of a sale")

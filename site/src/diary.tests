@@ -4,6 +4,7 @@ import ./rules/customer { Visit }
 import ./rules/helpers { baker, cash, cheese, florist, ledger_of, slate_of }
 import ./rules/market { Plan }
 import ./rules/money { Cash, Kind }
+import ./rules/people { Stall }
 import ./rules/session { Session }
 import ./rules/week { Day }
 
@@ -43,13 +44,17 @@ fn short_day() -> Market {
   market
 }
 
+fn place_name(place: Place) -> Text {
+  if place is :stall(stall) { stall.name } else { "bank" }
+}
+
 // The diary of the piece of this value that the party had at dawn.
 fn diary_from(party: Party, value: Int) -> List<Text> {
   market = short_day()
   piece = market.books.now.ledger.pieces.first_where(
     piece => piece.first_holder == party and piece.kind.value == value
   ) else panic("they had no {value}")
-  diary_of(piece, market).map(entry => "{entry.time} {entry.stall.name}: {entry.text}")
+  diary_of(piece, market).map(entry => "{entry.time} {place_name(entry.place)}: {entry.text}")
 }
 
 test "sales in the same step, or at the same stall, each name their own ware" {
@@ -90,11 +95,11 @@ test "the busiest pieces come first, and then the largest" {
 }
 
 // Something that happened to a piece of this value.
-data Line { time: Int, stall: Text, text: Text, value: Int }
+data Line { time: Int, place: Text, text: Text, value: Int }
 Line is Ordered
 
-fn lines_for(pieces: Cash, time: Int, stall: Stall, text: Str) -> List<Line> {
-  pieces.pieces().map(kind => Line { time, stall: stall.name, text, value: kind.value })
+fn lines_for(pieces: Cash, time: Int, place: Place, text: Str) -> List<Line> {
+  pieces.pieces().map(kind => Line { time, place: place_name(place), text, value: kind.value })
 }
 
 fn handful_of(pile: Cash, edit rng: Rng) -> Cash {
@@ -115,8 +120,8 @@ test "between them, the diaries tell of every piece in every swap and sale" (day
     if market.refusal(Swap { given, taken }) is none {
       market.swap(Swap { given, taken })
       seller = name_of(:seller(stall))
-      seen += lines_for(given, time, stall, "You give it to {seller} in a swap.")
-      seen += lines_for(taken, time, stall, "You take it from {seller} in a swap.")
+      seen += lines_for(given, time, :stall(stall), "You give it to {seller} in a swap.")
+      seen += lines_for(taken, time, :stall(stall), "You take it from {seller} in a swap.")
     }
 
     market.step(market.stalls[rng.below(market.stalls.size)])
@@ -128,8 +133,8 @@ test "between them, the diaries tell of every piece in every swap and sale" (day
     (shopper, seller) = (name_of(:shopper(sale.shopper)), name_of(:seller(sale.stall)))
     paid = "{shopper} pays it to {seller} for {ware}."
     changed = "{capitalized(seller)} gives it to {shopper} as change for {ware}."
-    seen += lines_for(customer.offered, time, sale.stall, paid)
-    seen += lines_for(change, time, sale.stall, changed)
+    seen += lines_for(customer.offered, time, :stall(sale.stall), paid)
+    seen += lines_for(change, time, :stall(sale.stall), changed)
   }
 
   var written = List<Line>()
@@ -137,7 +142,7 @@ test "between them, the diaries tell of every piece in every swap and sale" (day
     diary = diary_of(piece, market)
     expect diary == diary.sorted_by(entry => entry.time)
     for entry in diary[1..diary.size - 1] {
-      written += lines_for(Cash.of([piece.kind]), entry.time, entry.stall, entry.text)
+      written += lines_for(Cash.of([piece.kind]), entry.time, entry.place, entry.text)
     }
   }
 

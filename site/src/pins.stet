@@ -1,7 +1,7 @@
 // Where a diary's entries are pinned, on the fronts of their stalls.
-import ./art/town { center_of }
+import ./art/town { center_at }
 import ./diary { Entry }
-import ./rules/people { Stall }
+import ./rules/people { places }
 
 pub const half_height = 13
 
@@ -18,21 +18,21 @@ pub data Pin { x: Int, y: Int, half_width: Int, entry_count: Int = 1 }
 // The pin for each entry in turn. Entries that share a pin each get a copy of it.
 pub fn pins_of(diary: [Entry], shown: Int) -> List<Pin> {
   half_width: HalfWidth = half_height + 4 * max("{diary.size}".size - 2, 0)
-  counts = count_by_stall(diary)
-  passed = count_by_stall(diary[..shown + 1])
-  var pins = List<Pin>(), placed = List.filled(Stall.all.size, 0)
+  counts = count_by_place(diary)
+  passed = count_by_place(diary[..shown + 1])
+  var pins = List<Pin>(), placed = List.filled(places.size, 0)
   for entry in diary {
-    at = Int(entry.stall)
+    at = entry.place.position()
     pin = pin_for(placed[at], counts[at], max(passed[at] - 1, 0), half_width)
-    pins.push(Pin { ..pin, x: center_of(entry.stall) + pin.x, y: front + pin.y })
+    pins.push(Pin { ..pin, x: center_at(entry.place) + pin.x, y: front + pin.y })
     placed[at] += 1
   }
 
   pins
 }
 
-fn count_by_stall(entries: [Entry]) -> List<Int> {
-  Stall.all.map(stall => Int(entries.count(entry => entry.stall == stall)))
+fn count_by_place(entries: [Entry]) -> List<Int> {
+  places.map(place => Int(entries.count(entry => entry.place == place)))
 }
 
 // A stall has room for two rows. If its `count` entries need more, the upper row has the `latest`

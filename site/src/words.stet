@@ -24,6 +24,7 @@ pub fn name_of(party: Party) -> Text {
     :runner => "you"
     :seller(stall) => "the {trade_of(stall)}"
     :shopper(number) => shopper_names[number]
+    :bank => "the bank"
   }
 }
 

@@ -20,11 +20,14 @@ pub table stall_color(stall: Stall) -> Literal {
   :potter  => "#7c62b3"
 }
 
+pub const bank_color: Literal = "#3d5266"
+
 pub fn color_of(party: Party) -> Literal {
   match party {
     :runner => "#d23b2e"
     :seller(stall) => stall_color(stall)
     :shopper(number) => coats[number % coats.size]
+    :bank => bank_color
   }
 }
 
@@ -34,6 +37,7 @@ fn looks_of(party: Party) -> Int {
     :runner => 12
     :seller(stall) => Int(stall) + 4
     :shopper(number) => number
+    :bank => 3
   }
 }
 
@@ -55,6 +59,10 @@ pub view Figure(party: Party, mood: Mood = :glad) {
       }
       :seller(_) => <path d="M-8-44H8L11-17H-11Z" fill="#fffaf0"/>
       :shopper(_) => <path d="M0-41v0M0-33v0M0-25v0" stroke="#fffaf0" stroke-width="3"/>
+      :bank => {
+        <path d="M-7-50H7L0-29Z" fill="#fffaf0"/>
+        <path d="M-6-47V-40L6-47V-40Z" fill="#c2372b"/>
+      }
     }
     <g transform="translate(0 -62)"><Head party={party} mood={mood}/></g>
   </g>
@@ -94,6 +102,7 @@ view Hat(party: Party) {
       :seller(:tea) => <path d="M-15-4Q-17-21 0-21T15-4Q0-13-15-4Z"/>
       :seller(:potter) => <ellipse cx="2" cy="-13" rx="17" ry="7" transform="rotate(-10)"/>
       :shopper(number) => if number % 3 == 1 { <path d="M-19-7V-10H-12Q-12-23 0-23T12-10H19V-7Z"/> }
+      :bank => <path d="M-19-8V-12H-11L-13-31H13L11-12H19V-8Z"/>
     }
   </g>
 }

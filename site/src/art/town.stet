@@ -1,6 +1,6 @@
 // The sky, houses and cobbles. They run on past the picture's edges, to fill a window of any shape.
 import ../rules/market { closing_time }
-import ../rules/people { Stall }
+import ../rules/people { Place, Stall }
 
 const pitch_width = 210
 pub const street_width = 6 * pitch_width
@@ -10,7 +10,9 @@ const walls: [Literal; 5] = ["#ecc9a4", "#dfb2a0", "#efdcb4", "#c2cbb4", "#d5c0b
 const roof_heights = [42, 20, 54, 30, 60, 14, 48]
 const flags: [Literal; 4] = ["#d23b2e", "#f4cd5b", "#3b7fb0", "#fff6e2"]
 
-pub fn center_of(stall: Stall) -> Int { Int(stall) * pitch_width + pitch_width / 2 }
+pub fn center_at(place: Place) -> Int { place.position() * pitch_width + pitch_width / 2 }
+
+pub fn center_of(stall: Stall) -> Int { center_at(:stall(stall)) }
 
 table sky_at(time: Int) -> Literal {
   0..=7   => "#cfe5e6"

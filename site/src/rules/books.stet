@@ -22,22 +22,24 @@ pub spec fn Holdings.exact_worth(self, party: Party) -> Int {
 
 pub data Sale { shopper: Int, stall: Stall, price: Int }
 
-pub spec fn Sale.payment_hop(self, time: Int) -> Hop {
-  occasion = Occasion { time, stall: @stall, reason: :payment }
+pub spec fn Sale.payment_hop(self, day: Int, time: Int) -> Hop {
+  occasion = Occasion { day, time, place: :stall(@stall), reason: :payment }
   Hop { from: :shopper(@shopper), to: :seller(@stall), occasion }
 }
 
-pub spec fn Sale.change_hop(self, time: Int) -> Hop {
-  occasion = Occasion { time, stall: @stall, reason: :change }
+pub spec fn Sale.change_hop(self, day: Int, time: Int) -> Hop {
+  occasion = Occasion { day, time, place: :stall(@stall), reason: :change }
   Hop { from: :seller(@stall), to: :shopper(@shopper), occasion }
 }
 
-pub spec fn giving_hop(stall: Stall, time: Int) -> Hop {
-  Hop { from: :runner, to: :seller(stall), occasion: Occasion { time, stall, reason: :swap } }
+pub spec fn giving_hop(stall: Stall, day: Int, time: Int) -> Hop {
+  occasion = Occasion { day, time, place: :stall(stall), reason: :swap }
+  Hop { from: :runner, to: :seller(stall), occasion }
 }
 
-pub spec fn taking_hop(stall: Stall, time: Int) -> Hop {
-  Hop { from: :seller(stall), to: :runner, occasion: Occasion { time, stall, reason: :swap } }
+pub spec fn taking_hop(stall: Stall, day: Int, time: Int) -> Hop {
+  occasion = Occasion { day, time, place: :stall(stall), reason: :swap }
+  Hop { from: :seller(stall), to: :runner, occasion }
 }
 
 // What the runner gives a seller, and what the runner takes in return.
@@ -48,7 +50,9 @@ pub Swap is Json
 // if it's negative.
 pub fn Swap.iou(self) -> Int { @taken.value() - @given.value() }
 
+// One day's dealings.
 pub type Books {
+  pub readonly day: Int,
   pub readonly dawn: Holdings,
   pub readonly now: Holdings,
   pub readonly sales: List<Sale>,
@@ -56,7 +60,9 @@ pub type Books {
   // Money is never created or destroyed.
   claim @now.ledger.has_same_pieces(@dawn.ledger)
   // Nothing takes a hop off a trail, or alters one.
-  claim every method { @now.ledger.keeps_trails(old @now.ledger) }
+  claim every method {
+    @now.ledger.keeps_trails(old @now.ledger) and @day == old @day
+  }
   // Nobody ever gets richer or poorer, except by the price of what they've sold or bought.
   claim every party: Party {
     @now.exact_worth(party) == @dawn.exact_worth(party) + earnings(party, @sales)
@@ -66,7 +72,9 @@ spec fn earnings(party: Party, sales: [Sale]) -> Int {
   sales.sum(sale => gain(party, :shopper(sale.shopper), :seller(sale.stall), sale.price))
 }
 
-pub fn Books.new(dawn: Holdings) -> Books { Books { dawn, now: dawn, sales: [] } }
+pub fn Books.new(dawn: Holdings, day: Int = 0) -> Books {
+  Books { day, dawn, now: dawn, sales: [] }
+}
 
 pub fn Books.cash_of(self, party: Party) -> Cash { @now.ledger.cash_of(party) }
 
@@ -100,7 +108,11 @@ pub fn Books.sell(edit self, sale: Sale, offered: Cash, time: Int) -> Cash? {
   }
 
   claim if result is none { identical(self, old self) }
-  claim @now.ledger.has_exchanged(old @now.ledger, sale.payment_hop(time), sale.change_hop(time))
+  claim @now.ledger.has_exchanged(
+    old @now.ledger,
+    sale.payment_hop(@day, time),
+    sale.change_hop(@day, time),
+  )
 
   // It touches nobody else's money, and no debt.
   claim every party: Party {
@@ -113,8 +125,8 @@ pub fn Books.sell(edit self, sale: Sale, offered: Cash, time: Int) -> Cash? {
 
   (seller, shopper) = (Party.seller(sale.stall), Party.shopper(sale.shopper))
   change = try make_change(@cash_of(seller), offered.value() - sale.price)
-  as_change = Occasion { time, stall: sale.stall, reason: :change }
-  as_payment = Occasion { time, stall: sale.stall, reason: :payment }
+  as_change = Occasion { day: @day, time, place: :stall(sale.stall), reason: :change }
+  as_payment = Occasion { day: @day, time, place: :stall(sale.stall), reason: :payment }
   received = @now.ledger.hand_over(seller, shopper, change, as_change)
   _ = @now.ledger.hand_over(shopper, seller, offered, as_payment, keeping: received)
   @sales.push(sale)
@@ -142,11 +154,15 @@ pub fn Books.swap(edit self, stall: Stall, swap: Swap, time: Int) {
   claim @now.slate.net_owed(:runner, :seller(stall))
     == (old @now).slate.net_owed(:runner, :seller(stall)) + swap.taken.value() - swap.given.value()
   claim @now.slate.differs_only_between(old @now.slate, :runner, :seller(stall))
-  claim @now.ledger.has_exchanged(old @now.ledger, giving_hop(stall, time), taking_hop(stall, time))
+  claim @now.ledger.has_exchanged(
+    old @now.ledger,
+    giving_hop(stall, @day, time),
+    taking_hop(stall, @day, time),
+  )
   claim @sales == old @sales
 
   seller = Party.seller(stall)
-  occasion = Occasion { time, stall, reason: :swap }
+  occasion = Occasion { day: @day, time, place: :stall(stall), reason: :swap }
   received = @now.ledger.hand_over(seller, :runner, swap.taken, occasion)
   _ = @now.ledger.hand_over(:runner, seller, swap.given, occasion, keeping: received)
   @now.slate.chalk_up(:runner, seller, swap.iou())

@@ -77,12 +77,12 @@ pub spec fn Customer.is_same_or_served(self, earlier: Customer, time: Int) -> Bo
 }
 
 // The hop is the payment or the change of a customer who was served at this time.
-spec fn is_part_of_sale(hop: Hop, customers: [Customer], time: Int) -> Bool {
+spec fn is_part_of_sale(hop: Hop, customers: [Customer], day: Int, time: Int) -> Bool {
   any customer in customers {
     sale = customer.visit.sale
     customer.outcome is :served(at, _)
       and at == time
-      and (hop == sale.payment_hop(time) or hop == sale.change_hop(time))
+      and (hop == sale.payment_hop(day, time) or hop == sale.change_hop(day, time))
   }
 }
 
@@ -94,12 +94,13 @@ pub spec fn new_hops_are_explained(
   time: Int,
   swapped: [Hop],
 ) -> Bool {
-  books.now.ledger.keeps_trails(earlier.now.ledger)
+  books.day == earlier.day
+    and books.now.ledger.keeps_trails(earlier.now.ledger)
     and every serial, piece in books.now.ledger.pieces {
       every i, hop in piece.hops {
         i < earlier.now.ledger.pieces[serial].hops.size
           or swapped.has(hop)
-          or is_part_of_sale(hop, customers, time)
+          or is_part_of_sale(hop, customers, books.day, time)
       }
     }
 }
@@ -126,7 +127,9 @@ pub fn serve_all(edit customers: List<Customer>, edit books: Books, time: Int) {
 
     // Whoever was served in an earlier round is still served.
     prove every hop: Hop {
-      if is_part_of_sale(hop, before, time) { is_part_of_sale(hop, customers, time) }
+      if is_part_of_sale(hop, before, books.day, time) {
+        is_part_of_sale(hop, customers, books.day, time)
+      }
     }
 
     if not has_served { return }

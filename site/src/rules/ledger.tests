@@ -1,6 +1,8 @@
 import ./helpers { baker, cash }
 
-fn at(time: Int) -> Occasion { Occasion { time, stall: :baker, reason: :swap } }
+fn at(time: Int, day: Int = 0) -> Occasion {
+  Occasion { day, time, place: :stall(:baker), reason: :swap }
+}
 
 test "handing cash over moves just those pieces" {
   var ledger =
@@ -17,4 +19,11 @@ test "the piece that came in last goes out first, and remembers its way" {
   _ = ledger.hand_over(baker, :shopper(3), cash([10]), at(5))
   trail = ledger.pieces[1].hops.map(hop => (hop.occasion.time, hop.from, hop.to))
   expect trail == [(0, Party.runner, baker), (5, baker, Party.shopper(3))]
+}
+
+test "a piece that came in this morning goes out before one that came in last night" {
+  var ledger = Ledger([Piece(:owl, :shopper(0)), Piece(:owl, :shopper(1))])
+  _ = ledger.hand_over(:shopper(0), baker, cash([10]), at(55))
+  _ = ledger.hand_over(:shopper(1), baker, cash([10]), at(1, day: 1))
+  expect ledger.hand_over(baker, :runner, cash([10]), at(2, day: 1)) == [1]
 }

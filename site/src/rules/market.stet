@@ -15,7 +15,8 @@ pub const satchel_room = 12
 pub const credit_limit = 50
 
 // The open stalls are neighbors. A shopper can afford all their visits, which don't overlap.
-pub data Plan { stalls: List<Stall>, dawn: Holdings, visits: List<Visit> }
+// `day` is how many days of the week have gone before, which is 0 on a single day.
+pub data Plan { day: Int = 0, stalls: List<Stall>, dawn: Holdings, visits: List<Visit> }
 
 pub type Refusal = closed | nothing_offered | pieces_missing | satchel_full | too_much_credit
 
@@ -32,7 +33,10 @@ pub type Market {
   claim every customer in @customers { customer.is_treated_fairly(@time) }
   // No move rewrites the morning that the day is measured against.
   claim every method {
-    identical(@books.dawn, old @books.dawn) and @visits == old @visits and @stalls == old @stalls
+    identical(@books.dawn, old @books.dawn)
+      and @books.day == old @books.day
+      and @visits == old @visits
+      and @stalls == old @stalls
   }
   // The limits are written out, so that a slip in a constant can't move them.
   claim @books.cash_of(:runner).piece_count() <= 12
@@ -45,9 +49,9 @@ pub fn Market.new(plan: Plan) -> Market {
   require plan.dawn.slate.has_no_debt_over(credit_limit)
   claim identical(result.books.dawn, plan.dawn) and identical(result.books.now, plan.dawn)
   claim result.stalls == plan.stalls and result.visits == plan.visits
-  claim result.time == 0 and result.customers.is_empty()
+  claim result.books.day == plan.day and result.time == 0 and result.customers.is_empty()
 
-  Market { stalls: plan.stalls, visits: plan.visits, books: Books(plan.dawn) }
+  Market { stalls: plan.stalls, visits: plan.visits, books: Books(plan.dawn, day: plan.day) }
 }
 
 pub fn Market.is_closed(self) -> Bool { @time >= closing_time }
@@ -152,8 +156,8 @@ pub fn Market.swap(edit self, swap: Swap) {
   claim @customers.size == old @customers.size
     and every i, customer in @customers { customer.is_same_or_served((old @customers)[i], @time) }
   claim new_hops_are_explained(@books, old @books, @customers, @time, [
-    giving_hop(@runner_at, @time),
-    taking_hop(@runner_at, @time),
+    giving_hop(@runner_at, @books.day, @time),
+    taking_hop(@runner_at, @books.day, @time),
   ])
 
   if @refusal(swap) is some(reason) { fail reason }

@@ -1,11 +1,12 @@
-// One coin or bill, and everywhere that it has been today.
+// One coin or bill, and everywhere that it has been.
 import ./money { Kind }
-import ./people { Party, Stall }
+import ./people { Party, Place }
 
-pub type Reason = payment | change | swap
+pub type Reason = payment | change | swap | deposit | withdrawal
 
-// When, where and why some money changed hands. Time is counted in steps since opening.
-pub data Occasion { time: Int, stall: Stall, reason: Reason }
+// When, where and why some money changed hands. Days are counted from 0, which is a single day or a
+// week's Monday, and time is counted in steps since that day's opening.
+pub data Occasion { day: Int, time: Int, place: Place, reason: Reason }
 
 pub data Hop { from: Party, to: Party, occasion: Occasion }
 
@@ -31,5 +32,8 @@ pub fn Piece.pass_to(edit self, to: Party, occasion: Occasion) {
   @holder = to
 }
 
-// When it came to its holder, or -1 if they've had it since before opening.
-pub fn Piece.held_since(self) -> Int { @hops.last()?.occasion.time else -1 }
+// The day and time at which it came to its holder, who may have had it since before the first.
+pub fn Piece.held_since(self) -> (Int, Int) {
+  hop = @hops.last() else return (0, -1)
+  (hop.occasion.day, hop.occasion.time)
+}

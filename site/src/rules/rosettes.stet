@@ -17,7 +17,13 @@ pub fn Rosette.is_won(self, market: Market) -> Bool {
 
 // Plays the same day again with a runner who does nothing.
 pub fn served_without_runner(market: Market) -> Int {
-  var idle = Market(Plan { stalls: market.stalls, dawn: market.books.dawn, visits: market.visits })
+  var idle = Market(Plan {
+    day: market.books.day,
+    stalls: market.stalls,
+    dawn: market.books.dawn,
+    visits: market.visits,
+  })
+
   while not idle.is_closed() { idle.step(idle.runner_at) }
   idle.served_count()
 }

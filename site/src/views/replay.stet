@@ -2,7 +2,7 @@
 import ../art/currency { Face }
 import ../art/figures { Figure }
 import ../art/stalls { Booth, ShutBooth }
-import ../art/town { Town, center_of, view_box }
+import ../art/town { Town, center_at, center_of, view_box }
 import ../diary { Entry }
 import ../game
 import ../pins { Pin, half_height, pins_of }
@@ -15,10 +15,10 @@ pub view Replay(kind: Kind, diary: [Entry], shown: Int) {
   live entry = diary[shown]
 
   task keep_piece_in_view {
-    restart on @entry.stall
+    restart on @entry.place
 
     await next_draw()
-    scroll_to(@entry.stall)
+    scroll_to(@entry.place)
   }
 
   <div class="street replay" id="street">
@@ -35,7 +35,7 @@ pub view Replay(kind: Kind, diary: [Entry], shown: Int) {
         </g>
       }
       <Thread diary={diary} shown={shown}/>
-      x = center_of(@entry.stall)
+      x = center_at(@entry.place)
       if visitor_at(diary, shown) is some(visitor) {
         <g key={name_of(visitor)} class="carrier" style.transform="translate({x - 20}px, 376px)">
           <Figure party={visitor}/>
@@ -44,7 +44,7 @@ pub view Replay(kind: Kind, diary: [Entry], shown: Int) {
       }
       <g
         class="followed"
-        style.transform="translate({x + 42}px, {if @entry.holder is :seller(_) { 170 } else { 338 }}px) rotate(-7deg) scale(1.8)"
+        style.transform="translate({x + 42}px, {if @entry.holder == @entry.place.keeper() { 170 } else { 338 }}px) rotate(-7deg) scale(1.8)"
       >
         <Face kind={kind}/>
       </g>
@@ -52,9 +52,9 @@ pub view Replay(kind: Kind, diary: [Entry], shown: Int) {
   </div>
 }
 
-// Whoever is in front of the stall, either with the piece or having just handed it over.
+// Whoever is in front of the counter, either with the piece or having just handed it over.
 fn visitor_at(diary: [Entry], shown: Int) -> Party? {
-  if diary[shown].holder is not :seller(_) { return diary[shown].holder }
+  if diary[shown].holder != diary[shown].place.keeper() { return diary[shown].holder }
   if 0 < shown < diary.size - 1 { diary[shown - 1].holder } else { none }
 }
 

@@ -97,11 +97,11 @@ test "wherever a piece has been, and however often, each entry is pinned to its 
     var pinned = List.filled(Stall.all.size, 0)
     for i, label in labels {
       stall = stalls[i] else panic("the pin that reads {label} has left its stall")
-      if label.to_int() is some(own) { expect diary[own - 1].stall == stall }
+      if label.to_int() is some(own) { expect diary[own - 1].place == :stall(stall) }
       pinned[Int(stall)] += entries_behind(label)
     }
 
-    expect pinned == Stall.all.map(stall => diary.count(entry => entry.stall == stall))
+    expect pinned == Stall.all.map(stall => diary.count(entry => entry.place == :stall(stall)))
 
     // No label runs over the edge of its pin.
     shapes = tab.bounding_boxes(css(".pin > :first-child"))

@@ -2,10 +2,10 @@
 import ../art/currency { Face }
 import ../art/figures { Figure }
 import ../art/stalls { Booth, ShutBooth }
-import ../art/town { Town, center_of, street_width, view_box }
+import ../art/town { Town, center_at, center_of, street_width, view_box }
 import ../game
 import ../rules/money { Cash, Kind }
-import ../rules/people { Stall }
+import ../rules/people { Place, Stall }
 import ../words { spelled_out, trade_of }
 import ./customers { Customers }
 
@@ -14,7 +14,7 @@ pub view Street() {
     restart on game.market.runner_at
 
     await next_draw()
-    scroll_to(game.market.runner_at)
+    scroll_to(:stall(game.market.runner_at))
   }
 
   <div class="street" id="street">
@@ -46,9 +46,9 @@ pub view Street() {
 // The street only scrolls when it's at its narrowest, which street.css sets.
 const narrowest_street = 920
 
-pub fn scroll_to(stall: Stall) {
+pub fn scroll_to(place: Place) {
   (window_width, _) = Window.size()
-  Window.scroll("street", center_of(stall) * narrowest_street / street_width - window_width / 2, 0)
+  Window.scroll("street", center_at(place) * narrowest_street / street_width - window_width / 2, 0)
 }
 
 view Pitch(stall: Stall) {
