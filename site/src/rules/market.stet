@@ -5,7 +5,7 @@ import ./customer {
 }
 import ./money { Cash, Kind }
 import ./people { Party, Stall }
-import ./slate { Circle }
+import ./slate { Circle, Slate }
 
 pub const opening_stall = Stall.baker
 pub const closing_time = 60
@@ -18,7 +18,13 @@ pub const credit_limit = 50
 // `day` is how many days of the week have gone before, which is 0 on a single day.
 pub data Plan { day: Int = 0, stalls: List<Stall>, dawn: Holdings, visits: List<Visit> }
 
-pub type Refusal = closed | nothing_offered | pieces_missing | satchel_full | too_much_credit
+pub type Refusal =
+  | closed
+  | nothing_offered
+  | pieces_missing
+  | satchel_full
+  | overdue
+  | too_much_credit
 
 pub type Market {
   pub readonly stalls: List<Stall>,
@@ -27,6 +33,8 @@ pub type Market {
   pub readonly customers: List<Customer> = [],
   pub readonly runner_at: Stall = opening_stall,
   pub readonly time: Int = 0,
+  // The sellers whom the runner has owed ever since an earlier day's closing.
+  pub readonly overdue: List<Stall>,
 }
   claim all_waiting_are_stuck(@customers, @books)
   claim sales_match(@customers, @books.sales)
@@ -38,11 +46,36 @@ pub type Market {
       and @visits == old @visits
       and @stalls == old @stalls
   }
+  claim every stall in @overdue { @books.now.slate.owed(:runner, :seller(stall)) > 0 }
+  claim every method { @holds_overdue_debts(old self) }
   // The limits are written out, so that a slip in a constant can't move them.
   claim @books.cash_of(:runner).piece_count() <= 12
   claim every debtor: Party {
     every creditor: Party { @books.now.slate.owed(debtor, creditor) <= 50 }
   }
+
+// No overdue debt has grown. Each is overdue for as long as any of it is left, and no other debt
+// has fallen due.
+pub spec fn Market.holds_overdue_debts(self, earlier: Market) -> Bool {
+  every stall: Stall {
+    debt = @books.now.slate.owed(:runner, :seller(stall))
+    if earlier.overdue.has(stall) {
+      debt <= earlier.books.now.slate.owed(:runner, :seller(stall))
+        and @overdue.has(stall) == (debt > 0)
+    } else {
+      not @overdue.has(stall)
+    }
+  }
+}
+
+// Those of these stalls at which the runner owes anything.
+fn still_owed(stalls: [Stall], slate: Slate) -> List<Stall> {
+  claim every stall: Stall {
+    result.has(stall) == (stalls.has(stall) and slate.owed(:runner, :seller(stall)) > 0)
+  }
+
+  stalls.filter(stall => slate.owed(:runner, :seller(stall)) > 0)
+}
 
 pub fn Market.new(plan: Plan) -> Market {
   require plan.dawn.ledger.cash_of(:runner).piece_count() <= satchel_room
@@ -50,8 +83,20 @@ pub fn Market.new(plan: Plan) -> Market {
   claim identical(result.books.dawn, plan.dawn) and identical(result.books.now, plan.dawn)
   claim result.stalls == plan.stalls and result.visits == plan.visits
   claim result.books.day == plan.day and result.time == 0 and result.customers.is_empty()
+  claim result.runner_at == :baker
 
-  Market { stalls: plan.stalls, visits: plan.visits, books: Books(plan.dawn, day: plan.day) }
+  // Whatever the runner owes as a later day dawns was left over from the closing before.
+  claim every stall: Stall {
+    result.overdue.has(stall)
+      == (plan.day > 0 and plan.dawn.slate.owed(:runner, :seller(stall)) > 0)
+  }
+
+  Market {
+    stalls: plan.stalls,
+    visits: plan.visits,
+    books: Books(plan.dawn, day: plan.day),
+    overdue: if plan.day > 0 { still_owed(Stall.all, plan.dawn.slate) } else { [] },
+  }
 }
 
 pub fn Market.is_closed(self) -> Bool { @time >= closing_time }
@@ -118,12 +163,14 @@ pub fn Market.refusal_at(self, stall: Stall, swap: Swap) -> Refusal? {
 
   carried = @satchel().piece_count() - swap.given.piece_count() + swap.taken.piece_count()
   if carried > satchel_room { return :satchel_full }
+  if @overdue.has(stall) and swap.iou() > 0 { return :overdue }
 
   debt = @books.now.slate.net_owed(:runner, :seller(stall)) + swap.iou()
   if debt.abs() > credit_limit { :too_much_credit } else { none }
 }
 
-// While the market is open, any swap of real pieces goes through if it stays within the limits.
+// While the market is open, any swap of real pieces goes through if it stays within the limits,
+// and adds nothing to an overdue debt.
 pub spec fn Market.allows(self, swap: Swap) -> Bool {
   debt = @books.now.slate.net_owed(:runner, :seller(@runner_at))
   @time < 60
@@ -132,6 +179,7 @@ pub spec fn Market.allows(self, swap: Swap) -> Bool {
     and @till(@runner_at).covers(swap.taken)
     and @satchel().piece_count() + swap.taken.piece_count() <= 12 + swap.given.piece_count()
     and -50 <= debt + swap.taken.value() - swap.given.value() <= 50
+    and (not @overdue.has(@runner_at) or swap.taken.value() <= swap.given.value())
 }
 
 // The runner has given and got just what was laid out, and the difference is on the slate. Neither
@@ -162,6 +210,7 @@ pub fn Market.swap(edit self, swap: Swap) {
 
   if @refusal(swap) is some(reason) { fail reason }
   @books.swap(@runner_at, swap, @time)
+  @overdue = still_owed(@overdue, @books.now.slate)
   prove @books.cash_of(:runner).piece_count() <= 12
   serve_all(edit @customers, edit @books, @time)
 }
@@ -173,9 +222,10 @@ pub fn Market.cancel(edit self, circle: Circle) {
     @books.now.exact_worth(party) == (old @books.now).exact_worth(party)
   }
 
-  // Nothing changes but the slate.
-  claim identical(self, Market { ..old self, books: @books })
+  // Nothing changes but the slate, and which of its debts are overdue.
+  claim identical(self, Market { ..old self, books: @books, overdue: @overdue })
   claim identical(@books.now.ledger, old @books.now.ledger) and @books.sales == old @books.sales
 
   @books.cancel(circle)
+  @overdue = still_owed(@overdue, @books.now.slate)
 }

@@ -1,5 +1,5 @@
 import ./books { Sale }
-import ./helpers { cash, florist, ledger_of, slate_of, stuck_market }
+import ./helpers { baker, cash, cheese, florist, ledger_of, slate_of, stuck_market }
 
 test "a bill that's broken at the baker's lets the florist finish a sale" {
   var market = stuck_market()
@@ -69,4 +69,33 @@ test "nothing moves after closing" {
   for _ in 0..100 { market.step(:florist) }
   expect market.time == 60
   expect market.refusal(Swap { taken: cash([10]) }) == :closed
+}
+
+test "an overdue debt can't be raised until all of it is paid, but other swaps go through" {
+  var market = stuck_market(satchel: [4], debts: [(:runner, baker, 4)], day: 1)
+  market.step(:baker)
+  expect market.swap(Swap { taken: cash([1]) }) fails Refusal.overdue
+  market.swap(Swap { given: cash([4]), taken: cash([3, 1]) })
+  market.swap(Swap { given: cash([3]) })
+  expect market.overdue == [:baker] and market.refusal(Swap { taken: cash([3]) }) == :overdue
+  market.swap(Swap { given: cash([1]) })
+  market.swap(Swap { taken: cash([1]) })
+  expect market.overdue.is_empty() and market.books.now.slate.owed(:runner, baker) == 1
+}
+
+test "only the seller who's owed refuses, and never on a first day" {
+  debts: List<(Party, Party, Int)> = [(:runner, baker, 4), (florist, :runner, 3)]
+  market = stuck_market(debts: debts, day: 1)
+  expect market.overdue == [:baker] and market.refusal(Swap { taken: cash([10]) }) is none
+  expect stuck_market(debts: debts).overdue.is_empty()
+}
+
+test "a debt that's canceled is overdue no longer, unless some of it is left" {
+  (around, expected) = each((3, true), (4, false))
+  var market = stuck_market(
+    debts: [(:runner, baker, 4), (baker, cheese, 9), (cheese, :runner, around)],
+    day: 1,
+  )
+  market.cancel([Party.runner, baker, cheese])
+  expect market.overdue.has(:baker) == expected
 }

@@ -34,6 +34,7 @@ pub fn Move.play(self, edit market: Market) -> Bool {
   claim result or identical(market, old market)
   claim identical(market.books.dawn, old market.books.dawn)
   claim market.books.now.ledger.keeps_trails(old market.books.now.ledger)
+  claim market.holds_overdue_debts(old market)
   claim self is :step(_)
     or (market.time == old market.time and market.runner_at == old market.runner_at)
 

@@ -55,6 +55,15 @@ test "with no credit left, a coin that would have gone toward the change pays fo
   expect suggest(market).map(suggestion => suggestion.swap) == [swap]
 }
 
+test "where a debt is overdue, coins are paid for in full, or not fetched at all" {
+  var market = stuck_market(satchel: each([20], [4]), debts: [(:runner, baker, 5)], day: 1)
+  market.step(:baker)
+  fetched = suggest(market).first_where(suggestion => suggestion.purpose == :fetch_for(:florist))
+  can_pay = market.satchel() == cash([20])
+  expect fetched?.swap
+    == if can_pay { Swap { given: cash([20]), taken: cash([3, 3]) } } else { none }
+}
+
 fn parts_of(whole: Cash) -> List<Cash> {
   var parts: List<Cash> = [Cash {}]
   for kind in Kind.all {
@@ -86,7 +95,10 @@ fn few_pieces(edit rng: Rng) -> List<Int> {
   List.filled_by(rng.below(6), _ => Kind.all[rng.below(6)].value)
 }
 
-test "while the satchel has room, a swap that helps is offered whenever there is one" (seed: Int) {
+test "while the satchel has room, a swap that helps is offered whenever there is one" (
+  seed: Int,
+  is_overdue: Bool,
+) {
   var rng = random.new(seed)
   due = 1 + rng.below(19)
   var market = stuck_market(
@@ -94,6 +106,7 @@ test "while the satchel has room, a swap that helps is offered whenever there is
     debts: [(florist, :runner, 50 - rng.below(25)), (:runner, baker, 50 - rng.below(25))],
     till: few_pieces(edit rng),
     due: due,
+    day: if is_overdue { 1 } else { 0 },
   )
   if market.waiting().is_empty() { return }
 

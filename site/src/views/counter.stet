@@ -143,6 +143,7 @@ fn explanation(reason: Refusal) -> Text {
     :nothing_offered => "Those are the same pieces on both sides."
     :pieces_missing => "Those pieces have gone."
     :satchel_full => "Your satchel only holds {satchel_room} pieces."
+    :overdue => "Your debt is overdue, so the {@seller} won't let it grow. Pay it off first."
     :too_much_credit => "Neither of you may owe the other more than {credit_limit}."
   }
 }
