@@ -1,4 +1,4 @@
-// The only three ways that money and debts can change: a sale, a swap and a canceled circle.
+// The only three ways that money and debts can change by day: a sale, a swap and a canceled circle.
 import json { Json }
 import ./change { make_change }
 import ./ledger { Ledger, gain }
@@ -7,17 +7,25 @@ import ./people { Party, Stall }
 import ./piece { Hop, Occasion }
 import ./slate { Circle, Slate }
 
-pub data Holdings { ledger: Ledger, slate: Slate }
+// Only a week has a bank, so a single day has no balances.
+pub data Holdings { ledger: Ledger, slate: Slate, balances: Map<Party, Int> = Map() }
 
-// Net worth is the cash in hand, plus what one is owed, less what one owes.
+pub fn Holdings.at_bank(self, party: Party) -> Int { @balances.get(party) else 0 }
+
+// The balances add up to the bank's cash.
+pub spec fn Holdings.is_balanced(self) -> Bool {
+  @balances.values().sum() == @ledger.cash_of(:bank).value()
+}
+
+// Net worth is the cash in hand and at the bank, plus what one is owed, less what one owes.
 pub fn Holdings.worth(self, party: Party) -> Int {
   claim result == @exact_worth(party)
 
-  @ledger.cash_of(party).value() + @slate.balance(party)
+  @ledger.cash_of(party).value() + @at_bank(party) + @slate.balance(party)
 }
 
 pub spec fn Holdings.exact_worth(self, party: Party) -> Int {
-  @ledger.cash_of(party).value() + @slate.exact_balance(party)
+  @ledger.cash_of(party).value() + @at_bank(party) + @slate.exact_balance(party)
 }
 
 pub data Sale { shopper: Int, stall: Stall, price: Int }
@@ -63,12 +71,17 @@ pub type Books {
   claim every method {
     @now.ledger.keeps_trails(old @now.ledger) and @day == old @day
   }
+  // The bank is shut all day.
+  claim identical(@now.balances, @dawn.balances)
+  claim every kind: Kind {
+    @now.ledger.cash_of(:bank).count(kind) == @dawn.ledger.cash_of(:bank).count(kind)
+  }
   // Nobody ever gets richer or poorer, except by the price of what they've sold or bought.
   claim every party: Party {
     @now.exact_worth(party) == @dawn.exact_worth(party) + earnings(party, @sales)
   }
 
-spec fn earnings(party: Party, sales: [Sale]) -> Int {
+pub spec fn earnings(party: Party, sales: [Sale]) -> Int {
   sales.sum(sale => gain(party, :shopper(sale.shopper), :seller(sale.stall), sale.price))
 }
 
