@@ -46,5 +46,8 @@ pub fn debt_in_words(debt: Debt) -> Text {
   "{capitalized(name_of(debt.debtor))} {verb} {name_of(debt.creditor)} {debt.amount}."
 }
 
+// They draw from the bank in the order of their numbers.
+expect shopper_names[..] == shopper_names.sorted()
+
 expect [0, 23, 24, 31, 60].map(clock) == ["8:00 am", "11:50 am", "12:00 pm", "1:10 pm", "6:00 pm"]
 expect spelled_out(Cash.of([Kind.finch, :owl, :finch])) == "10 + 3 + 3"

@@ -1,0 +1,120 @@
+// The runner's stint at the market, which is either a single day or the days of a week so far.
+import ./bank { is_fair_banking, open_bank }
+import ./books { Holdings, earnings }
+import ./market { Market, Plan }
+import ./night { new_stalls, pass_night }
+import ./people { Party, Stall }
+import ./piece { Piece }
+import ./planner { plan_day }
+import ./session { Move }
+import ./week { Day }
+
+// Monday to Saturday.
+pub const days_in_week = 6
+
+pub type Stint {
+  pub readonly is_week: Bool,
+  // The money and the debts before the first day opened.
+  pub readonly dawn: Holdings,
+  // Each of these is as it was at its closing.
+  pub readonly earlier: List<Market> = [],
+  pub readonly today: Market,
+}
+  claim @today.books.day == @earlier.size and @earlier.size < 6
+  claim @is_week or @earlier.is_empty()
+  // The pieces are always those of the first dawn, and no trail loses a hop or has one altered.
+  claim @today.books.now.ledger.has_same_pieces(@dawn.ledger)
+  claim every method {
+    @today.books.now.ledger.keeps_trails(old @today.books.now.ledger)
+  }
+  claim every method { identical(@dawn, old @dawn) and @is_week == old @is_week }
+  // The balances add up to the bank's cash, and the runner has none.
+  claim not @is_week or (@today.books.now.is_balanced() and @today.books.now.at_bank(:runner) == 0)
+  // However many nights pass, nobody gets richer or poorer except by what they've sold or bought.
+  claim every party: Party {
+    party == :bank
+      or @today.books.dawn.exact_worth(party)
+        == @dawn.exact_worth(party) + @earlier.sum(day => earnings(party, day.books.sales))
+  }
+
+pub fn Stint.single(day: Day, seed: Int) -> Stint {
+  plan = plan_day(day.recipe(), seed)
+  Stint { is_week: false, dawn: plan.dawn, today: open(Plan { ..plan, day: 0 }) }
+}
+
+pub fn Stint.week() -> Stint {
+  monday = usual_plan(0)
+  dawn = open_bank(monday.dawn, later_shares())
+  Stint { is_week: true, dawn, today: open(Plan { ..monday, day: 0, dawn }) }
+}
+
+// The first step is taken at once, so that the day opens with its first customer.
+fn open(plan: Plan) -> Market {
+  var market = Market(plan)
+  market.step(market.runner_at)
+  market
+}
+
+// How this day of the week is dealt when it's played by itself.
+pub fn usual_plan(day: Int) -> Plan {
+  weekday = Day.all[day]
+  plan_day(weekday.recipe(), weekday.seed else panic("only Sunday has no seed"))
+}
+
+// Every piece that will be drawn from the bank, with the person who'll draw it.
+fn later_shares() -> List<Piece> {
+  var shares = List<Piece>()
+  for day in 1..days_in_week {
+    usual = usual_plan(day)
+    opening = new_stalls(Day.all[day - 1].recipe().stalls, usual.stalls)
+    for piece in usual.dawn.ledger.pieces {
+      if piece.holder is :shopper(_) or (piece.holder is :seller(stall) and opening.has(stall)) {
+        shares.push(piece)
+      }
+    }
+  }
+
+  shares
+}
+
+// The day that's so many nights from the first, which may be today.
+pub fn Stint.on_day(self, day: Int) -> read Market {
+  if day == @earlier.size { @today } else { @earlier[day] }
+}
+
+pub fn Stint.has_more_days(self) -> Bool { @is_week and @earlier.size + 1 < days_in_week }
+
+// Whether the last day's closing bell has rung.
+pub fn Stint.is_over(self) -> Bool { @today.is_closed() and not @has_more_days() }
+
+// Returns false, and changes nothing, if the move can't be made.
+pub fn Stint.play(edit self, move: Move) -> Bool {
+  claim result or identical(self, old self)
+  claim identical(@earlier, old @earlier) and @today.holds_overdue_debts(old @today)
+
+  move.play(edit @today)
+}
+
+// Passes one night, and opens the next day. Returns false, and changes nothing, if it can't.
+pub fn Stint.go_on(edit self) -> Bool {
+  claim result == (@is_week and old @today.time >= 60 and old @earlier.size < 5)
+  claim result or identical(self, old self)
+  claim if result {
+    identical(@earlier, old @earlier + [old @today])
+      and is_fair_banking(@today.books.dawn, old @today.books.now)
+      and @today.time == 1
+      and @today.runner_at == :baker
+  }
+
+  // Just what the runner owed at closing is overdue.
+  claim if result {
+    every stall: Stall {
+      @today.overdue.has(stall) == ((old @today).books.now.slate.owed(:runner, :seller(stall)) > 0)
+    }
+  }
+
+  if not @today.is_closed() or not @has_more_days() { return false }
+  morning = open(pass_night(@today, usual_plan(@earlier.size + 1)))
+  @earlier.push(replace(edit @today, morning))
+  true
+}

@@ -1,0 +1,90 @@
+import ./books { Swap }
+import ./helpers { baker, cash, cheese, florist, slate_of }
+import ./people { Stall }
+
+const tea = Party.seller(:tea)
+
+fn idle(edit week: Stint) {
+  while week.play(:step(week.today.runner_at)) {}
+}
+
+// A week in which the runner has waited at the baker's until this day's closing.
+fn idle_until(last: Day) -> Stint {
+  var week = Stint.week()
+  idle(edit week)
+  for _ in 0..Int(last) {
+    expect week.go_on()
+    idle(edit week)
+  }
+
+  week
+}
+
+test "Monday opens as it does by itself, with the bank's pieces numbered after its own" {
+  (week, single) = (Stint.week(), Stint.single(:monday, 33))
+  pieces = week.dawn.ledger.pieces
+  expect pieces[..31] == single.dawn.ledger.pieces
+    and week.today.customers == single.today.customers
+  expect pieces.size == 289 and pieces[31..].all(piece => piece.holder == :bank)
+  expect week.dawn.ledger.cash_of(:bank).value() == 2326
+  expect [baker, tea].map(party => week.dawn.at_bank(party)) == [0, 26]
+}
+
+test "after an idle Monday, each seller opens with what they kept or drew" {
+  var week = idle_until(:monday)
+  expect week.go_on() and week.today.time == 1 and week.today.served_count() == 1
+  expect week.today.stalls.map(stall => week.today.till(stall)) == [
+    cash([10, 10, 4, 4, 3, 1, 1]),
+    cash([20, 10, 10, 4, 3]),
+    cash([50, 50, 4, 4]),
+    cash([10, 4, 4, 3, 3, 1, 1]),
+  ]
+  expect week.today.satchel() == cash([10])
+  expect [baker, florist, cheese, tea].map(party => week.today.books.now.at_bank(party))
+    == [25, 13, 9, -7]
+}
+
+test "an idle week serves 101 of 148, and ends with ten debts" {
+  week = idle_until(:saturday)
+  days = week.earlier + [week.today]
+  expect days.map(day => day.served_count()) == [7, 12, 13, 20, 23, 26]
+  expect days.sum(day => day.visits.size) == 148
+  expect days[3].books.now.slate.owed(florist, baker) == 3
+  expect days[4].books.dawn.slate.net_owed(baker, florist) == 11
+
+  now = week.today.books.now
+  expect now.slate.debts().size == 10 and now.slate.debts().sum(debt => debt.amount) == 65
+  expect (week.dawn.worth(baker), now.worth(baker), now.at_bank(baker)) == (26, 161, 99)
+}
+
+test "a night passes only after a closing, and never after Saturday's or a single day's" {
+  var week = Stint.week(), saturday = idle_until(:saturday), single = Stint.single(:monday, 33)
+  idle(edit single)
+  expect not week.go_on() and not saturday.go_on() and not single.go_on()
+  expect saturday.is_over() and single.is_over() and not idle_until(:friday).is_over()
+}
+
+// Nothing but a loan raises a debt between sellers, and nothing but a draw empties the bank. So
+// these hold however the week is played.
+test "no week's loans can pass the limit, and the bank opens with just what will be drawn" {
+  plans = List.filled_by(days_in_week, day => usual_plan(day))
+  sellers = Stall.all.map(stall => Party.seller(stall))
+  for debtor in sellers {
+    for creditor in sellers {
+      expect plans.sum(plan => plan.dawn.slate.owed(debtor, creditor)) <= 50
+    }
+  }
+
+  var drawn = cash([])
+  for plan in plans[1..] {
+    for shopper in 0..24 {
+      drawn = drawn.plus(plan.dawn.ledger.cash_of(:shopper(shopper)))
+    }
+  }
+
+  for (stall, day) in [(Stall.tea, 1), (:fish, 2), (:potter, 3)] {
+    drawn = drawn.plus(plans[day].dawn.ledger.cash_of(:seller(stall)))
+  }
+
+  expect Stint.week().dawn.ledger.cash_of(:bank) == drawn
+}
