@@ -1,10 +1,13 @@
-import ./books { Holdings, Sale }
+import random { Rng }
+import ./advice { Advice }
+import ./books { Holdings, Sale, Swap }
 import ./customer { Visit }
 import ./market { Market, Plan }
 import ./ledger { Ledger }
 import ./money { Cash, Kind }
 import ./people { Party }
 import ./piece { Piece }
+import ./session { Move }
 import ./slate { Slate }
 
 pub const baker = Party.seller(:baker)
@@ -59,4 +62,22 @@ pub fn stuck_market(
 
   market.step(:florist)
   market
+}
+
+pub fn move_for(advice: Advice, market: Market) -> Move {
+  match advice {
+    :walk(stall, _) => :step(stall)
+    :swap(swap, _) => :swap(swap)
+    :cancel(_) => :cancel_circle
+    :wait => :step(market.runner_at)
+  }
+}
+
+// The market may refuse it.
+pub fn random_move(market: Market, edit rng: Rng) -> Move {
+  if rng.chance(0.5) { return :step(market.stalls[rng.below(market.stalls.size)]) }
+  if rng.chance(0.1) { return :cancel_circle }
+  given = Cash.of(market.satchel().pieces().filter(_ => rng.chance(0.3)))
+  taken = Cash.of(market.till(market.runner_at).pieces().filter(_ => rng.chance(0.2)))
+  :swap(Swap { given, taken })
 }

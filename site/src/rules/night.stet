@@ -21,7 +21,10 @@ pub fn pass_night(closed: Market, usual: Plan) -> Plan {
 
   // The satchel is as it was, each shopper has their usual purse, and each seller has up to two of
   // each kind from last night, and their usual till if the stall is new.
-  claim every kind: Kind { held(result.dawn, :runner, kind) == held(before, :runner, kind) }
+  claim every kind: Kind {
+    held(result.dawn, :runner, kind) == held(before, :runner, kind)
+  }
+
   claim every shopper in 0..shopper_count {
     every kind: Kind {
       held(result.dawn, :shopper(shopper), kind) == held(usual.dawn, :shopper(shopper), kind)
@@ -39,7 +42,8 @@ pub fn pass_night(closed: Market, usual: Plan) -> Plan {
 
   claim every stall: Stall {
     result.dawn.slate.owed(:runner, :seller(stall)) == before.slate.owed(:runner, :seller(stall))
-      and result.dawn.slate.owed(:seller(stall), :runner) == before.slate.owed(:seller(stall), :runner)
+      and result.dawn.slate.owed(:seller(stall), :runner)
+        == before.slate.owed(:seller(stall), :runner)
   }
 
   var holdings = closed.books.now

@@ -2,7 +2,8 @@ import json
 import test_tabs { BrowserTab, css }
 import ../page_helpers { open_saved }
 import ../rules/advice { advise }
-import ../rules/session { Move, Session }
+import ../rules/helpers { move_for }
+import ../rules/session { Session }
 import ../rules/week { Day }
 
 with test_tabs
@@ -10,13 +11,7 @@ with test_tabs
 fn played_by_the_hints(day: Day, seed: Int) -> Session {
   var session = Session { day, seed }, market = session.replay()
   while not market.is_closed() {
-    move: Move = match advise(market) {
-      :walk(stall, _) => :step(stall)
-      :swap(swap, _) => :swap(swap)
-      :cancel(_) => :cancel_circle
-      :wait => :step(market.runner_at)
-    }
-
+    move = move_for(advise(market), market)
     expect move.play(edit market)
     session.moves.push(move)
   }
