@@ -11,7 +11,7 @@ import ./words { debt_in_words, name_of, trade_of }
 
 // Who comes when, for what and for how long, who has each piece at dawn, and who owes what.
 fn deal_in_words(day: Day, seed: Int) -> Text {
-  market = Session { day, seed }.replay()
+  market = Session { day, seed }.replay().today
   var words = "{market.stalls.map(stall => Text(trade_of(stall))).join(", ")}\n"
   for visit in market.visits {
     sale = visit.sale

@@ -112,7 +112,7 @@ fn handful_of(pile: Cash, edit rng: Rng) -> Cash {
 }
 
 test "between them, the diaries tell of every piece in every swap and sale" (day: Day, seed: Int) {
-  var market = Session { day, seed }.replay(), rng = random.new(seed), seen = List<Line>()
+  var market = Session { day, seed }.replay().today, rng = random.new(seed), seen = List<Line>()
   while not market.is_closed() {
     (time, stall) = (market.time, market.runner_at)
     given = handful_of(market.satchel(), edit rng)

@@ -26,7 +26,8 @@ live tab_save = storage.slot<Session?>("tab-session", none, area: :session)
 live hints_switch = storage.slot<Bool?>("tab-hints", none, area: :session)
 
 var session = resumed_session()
-pub var market = @session.replay()
+pub var stint = @session.replay()
+pub live market = @stint.today
 
 // The swap that's been laid out on the counter, and not yet made.
 pub var offer = Swap {}
@@ -77,7 +78,7 @@ pub fn throw_day_away() {
 fn start(chosen: Day) {
   clear_counter()
   @session = new_session(chosen)
-  @market = @session.replay()
+  @stint = @session.replay()
   @hints_switch.set(none)
   save()
 }
@@ -85,7 +86,7 @@ fn start(chosen: Day) {
 // Every change to the market comes through here.
 fn play(move: Move) {
   before = copy @market
-  if not move.play(edit @market) { return }
+  if not @stint.play(move) { return }
   if move != :cancel_circle { clear_counter() }
   @session.moves.push(move)
   save()

@@ -1,4 +1,6 @@
-import ./helpers { baker, cash, cheese, florist, slate_of, stuck_market }
+import json
+import random
+import ./helpers { baker, cash, cheese, florist, random_move, slate_of, stuck_market }
 import ./money { Cash, Kind }
 
 type Gesture = walk(Stall) | give(Kind) | get(Kind) | cancel
@@ -17,7 +19,7 @@ test "however a day is played, its limits hold and its records agree" (
   seed: Int,
   gestures: List<Gesture>,
 ) {
-  var market = Session { day, seed }.replay()
+  var market = Session { day, seed }.replay().today
   for gesture in gestures + List.filled(60, Gesture.walk(:baker)) {
     _ = gesture.move().play(edit market)
     expect market.satchel().piece_count() <= 12
@@ -35,8 +37,8 @@ test "however a day is played, its limits hold and its records agree" (
 
 test "impossible moves in a save are passed over" {
   moves: List<Move> = [:step(:potter), :swap(Swap { taken: cash([50, 50]) }), :cancel_circle]
-  expect Session { day: :monday, seed: 1, moves }.replay()
-    == Session { day: :monday, seed: 1 }.replay()
+  expect Session { day: :monday, seed: 1, moves }.replay().today
+    == Session { day: :monday, seed: 1 }.replay().today
 }
 
 test "the closing bell cancels every circle, and no step before it does" {
@@ -51,4 +53,43 @@ test "the closing bell cancels every circle, and no step before it does" {
   expect market.books.now.slate.debts().size == 5
   expect Move.step(:florist).play(edit market)
   expect market.books.now.slate == slate_of([(baker, florist, 1), (:runner, baker, 2)])
+}
+
+const idle_day: List<Move> = List.filled(59, Move.step(:baker))
+
+fn week_of(earlier_days: List<List<Move>>, moves: List<Move> = []) -> Session {
+  Session { ..Session.in_week(earlier_days), moves }
+}
+
+test "a week's save replays to just where it was left" {
+  var session = Session.new_week(), week = session.replay(), rng = random.new(each(0..4))
+  while not week.is_over() {
+    move = random_move(week.today, edit rng)
+    if week.go_on() {
+      session = session.next_morning()
+      expect json.decode<Session>(json.encode(session)).replay() == week
+    } else if week.play(move) {
+      session.moves.push(move)
+    }
+  }
+
+  expect session.day == :saturday and session.replay() == week
+}
+
+test "a week's save whose days don't add up is refused, and a day that stops short is waited out" {
+  for day in [`"tuesday","earlier_days":[]`, `"sunday","earlier_days":[[],[],[],[],[],[]]`] {
+    expect json.try_decode<Session>(`{"seed":1,"day":` + day + "}") is none
+  }
+
+  expect week_of([[]]).replay() == week_of([idle_day]).replay()
+}
+
+test "a week continues itself through a night, but never a single day or another way of playing" {
+  (monday, tuesday) = (week_of([], moves: idle_day[..3]), week_of([idle_day]))
+  expect tuesday.continues(monday) and not monday.continues(tuesday)
+  expect not tuesday.continues(week_of([], moves: [:step(:florist)]))
+  expect not week_of([[Move.step(:florist)] + idle_day]).continues(tuesday)
+
+  single = Session { day: :monday, seed: 33 }
+  expect not monday.continues(single) and not single.continues(week_of([]))
 }

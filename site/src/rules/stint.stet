@@ -37,8 +37,7 @@ pub type Stint {
         == @dawn.exact_worth(party) + @earlier.sum(day => earnings(party, day.books.sales))
   }
 
-pub fn Stint.single(day: Day, seed: Int) -> Stint {
-  plan = plan_day(day.recipe(), seed)
+pub fn Stint.single(plan: Plan) -> Stint {
   Stint { is_week: false, dawn: plan.dawn, today: open(Plan { ..plan, day: 0 }) }
 }
 
@@ -58,7 +57,7 @@ fn open(plan: Plan) -> Market {
 // How this day of the week is dealt when it's played by itself.
 pub fn usual_plan(day: Int) -> Plan {
   weekday = Day.all[day]
-  plan_day(weekday.recipe(), weekday.seed else panic("only Sunday has no seed"))
+  plan_day(weekday.recipe(), weekday.usual_seed())
 }
 
 // Every piece that will be drawn from the bank, with the person who'll draw it.

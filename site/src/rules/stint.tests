@@ -1,4 +1,3 @@
-import ./books { Swap }
 import ./helpers { baker, cash, cheese, florist, slate_of }
 import ./people { Stall }
 
@@ -21,7 +20,7 @@ fn idle_until(last: Day) -> Stint {
 }
 
 test "Monday opens as it does by itself, with the bank's pieces numbered after its own" {
-  (week, single) = (Stint.week(), Stint.single(:monday, 33))
+  (week, single) = (Stint.week(), Stint.single(usual_plan(0)))
   pieces = week.dawn.ledger.pieces
   expect pieces[..31] == single.dawn.ledger.pieces
     and week.today.customers == single.today.customers
@@ -58,7 +57,7 @@ test "an idle week serves 101 of 148, and ends with ten debts" {
 }
 
 test "a night passes only after a closing, and never after Saturday's or a single day's" {
-  var week = Stint.week(), saturday = idle_until(:saturday), single = Stint.single(:monday, 33)
+  var week = Stint.week(), saturday = idle_until(:saturday), single = Stint.single(usual_plan(0))
   idle(edit single)
   expect not week.go_on() and not saturday.go_on() and not single.go_on()
   expect saturday.is_over() and single.is_over() and not idle_until(:friday).is_over()

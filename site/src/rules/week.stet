@@ -20,6 +20,8 @@ pub Day is Json
 
 pub fn Day.next(self) -> Day? { Day.all.get(Int(self) + 1) }
 
+pub fn Day.usual_seed(self) -> Int { @seed else panic("Sunday is never part of a week") }
+
 pub fn Day.recipe(self) -> Recipe {
   satchel: List<Kind> = [:robin, :finch, :finch]
   match self {

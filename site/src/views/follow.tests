@@ -9,7 +9,7 @@ import ../rules/week { Day }
 with test_tabs
 
 fn played_by_the_hints(day: Day, seed: Int) -> Session {
-  var session = Session { day, seed }, market = session.replay()
+  var session = Session { day, seed }, market = session.replay().today
   while not market.is_closed() {
     move = move_for(advise(market), market)
     expect move.play(edit market)
@@ -53,7 +53,7 @@ test "on any day and any screen, the drawer counts the bills and the coins, and 
   set_time_limit(240s)
   day = Day.all[each(0..7)]
   session = played_by_the_hints(day, day.seed else 330_359_800)
-  pieces = session.replay().books.dawn.ledger.pieces
+  pieces = session.replay().today.books.dawn.ledger.pieces
   bills = pieces.count(piece => piece.kind.value >= 10)
   tab = open_saved(json.encode(session))
   for (width, height) in [(1280, 800), (1366, 650), (820, 1100), (390, 660), (320, 560)] {

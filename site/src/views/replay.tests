@@ -84,7 +84,7 @@ test "wherever a piece has been, and however often, each entry is pinned to its 
   }
 
   session = monday_until_closing(moves)
-  market = session.replay()
+  market = session.replay().today
   pieces = market.books.now.ledger.pieces
   diary = diary_of(pieces[busiest_first(pieces, true)[0]], market)
   tab = open_saved(json.encode(session))
