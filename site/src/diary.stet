@@ -1,52 +1,76 @@
-// One piece's day, told from its trail.
+// One piece's day or week, told from its trail.
 import ./rules/market { Market, closing_time, opening_stall }
 import ./rules/people { Party, Place }
-import ./rules/piece { Hop, Piece }
-import ./words { capitalized, name_of }
+import ./rules/piece { Hop, Occasion, Piece }
+import ./rules/stint { Stint }
+import ./words { capitalized, clock, day_title, name_of }
 
-// Who has the piece after something has happened to it, and where they're standing.
-pub data Entry { time: Int, holder: Party, place: Place, text: Text }
+// Who has the piece after something has happened to it, and where they're standing. `when` is the
+// time of day in words.
+pub data Entry { day: Int, time: Int, when: Text, holder: Party, place: Place, text: Text }
 
-pub fn diary_of(piece: Piece, market: Market) -> List<Entry> {
+pub fn diary_of(piece: Piece, stint: Stint) -> List<Entry> {
   // There's an entry for dawn, one for each hop in turn, and one for closing.
   claim result.size == piece.hops.size + 2
   claim result[0].holder == piece.first_holder and result.last()?.holder == piece.holder
   claim every i, hop in piece.hops {
     entry = result[i + 1]
-    entry.holder == hop.to and entry.time == hop.occasion.time and entry.place == hop.occasion.place
+    entry.holder == hop.to
+      and entry.day == hop.occasion.day
+      and entry.time == hop.occasion.time
+      and entry.place == hop.occasion.place
   }
 
-  (first, last) = (piece.first_holder, piece.holder)
+  (first, last, today) = (piece.first_holder, piece.holder, stint.today.books.day)
   opening = Entry {
+    day: 0,
     time: 0,
+    when: clock(0),
     holder: first,
-    place: first_seen(piece, market),
-    text: "It starts the day in {pocket_of(first)}.",
+    place: first_seen(piece, stint.on_day(0)),
+    text: "It starts {day_in_words(0, stint)} in {pocket_of(first)}.",
   }
 
   hops = piece.hops.map(hop => {
     Entry {
+      day: hop.occasion.day,
       time: hop.occasion.time,
+      when: time_of_day(hop.occasion),
       holder: hop.to,
       place: hop.occasion.place,
-      text: told(hop, market),
+      text: told(hop, stint.on_day(hop.occasion.day)),
     }
   })
 
   closing = Entry {
+    day: today,
     time: closing_time,
+    when: clock(closing_time),
     holder: last,
-    place: whereabouts(last, market),
-    text: "It ends the day in {pocket_of(last)}.",
+    place: whereabouts(last, stint.today),
+    text: "It ends {day_in_words(today, stint)} in {pocket_of(last)}.",
   }
 
   [opening] + hops + [closing]
 }
 
+fn day_in_words(day: Int, stint: Stint) -> Text {
+  if stint.is_week { day_title(day) } else { "the day" }
+}
+
+fn time_of_day(occasion: Occasion) -> Text {
+  match occasion.reason {
+    :deposit => "night"
+    :withdrawal => "morning"
+    :payment | :change | :swap => clock(occasion.time)
+  }
+}
+
 // A shopper isn't in the street at dawn, so their piece starts at a stall that they'll bring it to.
-fn first_seen(piece: Piece, market: Market) -> Place {
+fn first_seen(piece: Piece, first_day: Market) -> Place {
   if piece.first_holder == :runner { return :stall(opening_stall) }
-  piece.hops.first()?.occasion.place else whereabouts(piece.first_holder, market)
+  if piece.hops.first()?.occasion.place is some(:stall(stall)) { return :stall(stall) }
+  whereabouts(piece.first_holder, first_day)
 }
 
 // Where someone was last seen.
@@ -95,10 +119,12 @@ fn ware_sold(hop: Hop, market: Market) -> Text {
 }
 
 // The serial numbers of the bills, or of the coins, from the one that changed hands most often.
+// It leaves out those that have never left the bank.
 pub fn busiest_first(pieces: [Piece], are_bills: Bool) -> List<Int> {
   List
     .filled_by(pieces.size, serial => Int(serial))
     .filter(serial => pieces[serial].kind.is_bill == are_bills)
+    .filter(serial => pieces[serial].holder != :bank or not pieces[serial].hops.is_empty())
     .sorted_by(serial => (-pieces[serial].hops.size, -pieces[serial].kind.value))
 }
 

@@ -1,11 +1,12 @@
 import random { Rng }
 import ./rules/books { Holdings, Sale, Swap }
 import ./rules/customer { Visit }
-import ./rules/helpers { baker, cash, cheese, florist, ledger_of, slate_of }
+import ./rules/helpers { baker, cash, cheese, florist, idle_until, ledger_of, slate_of }
 import ./rules/market { Plan }
 import ./rules/money { Cash, Kind }
 import ./rules/people { Stall }
 import ./rules/session { Session }
+import ./rules/stint { usual_plan }
 import ./rules/week { Day }
 
 const ada = Party.shopper(0)
@@ -17,7 +18,7 @@ fn visit(shopper: Int, stall: Stall, ware: Text, price: Int, arrival: Int) -> Vi
 
 // Three sales fall in step 2: Bruno's loaf and Cleo's butter, and then Ada's tulips, once the
 // runner has brought a 3. Later Ada goes on to the baker, and the runner to the cheesemaker.
-fn short_day() -> Market {
+fn short_day() -> Stint {
   ledger = ledger_of([
     (:runner, [3, 1]),
     (baker, [4]),
@@ -27,7 +28,7 @@ fn short_day() -> Market {
     (bruno, [10]),
     (:shopper(2), [4, 3]),
   ])
-  var market = Market(Plan {
+  var stint = Stint.single(Plan {
     stalls: [:baker, :florist, :cheese],
     dawn: Holdings { ledger, slate: slate_of([]) },
     visits: [
@@ -38,10 +39,9 @@ fn short_day() -> Market {
     ],
   })
 
-  for _ in 0..2 { market.step(:florist) }
-  market.swap(Swap { given: cash([3]) })
-  while not market.is_closed() { market.step(:cheese) }
-  market
+  expect stint.play(:step(:florist)) and stint.play(:swap(Swap { given: cash([3]) }))
+  while stint.play(:step(:cheese)) {}
+  stint
 }
 
 fn place_name(place: Place) -> Text {
@@ -50,11 +50,11 @@ fn place_name(place: Place) -> Text {
 
 // The diary of the piece of this value that the party had at dawn.
 fn diary_from(party: Party, value: Int) -> List<Text> {
-  market = short_day()
-  piece = market.books.now.ledger.pieces.first_where(
+  stint = short_day()
+  piece = stint.today.books.now.ledger.pieces.first_where(
     piece => piece.first_holder == party and piece.kind.value == value
   ) else panic("they had no {value}")
-  diary_of(piece, market).map(entry => "{entry.time} {place_name(entry.place)}: {entry.text}")
+  diary_of(piece, stint).map(entry => "{entry.time} {place_name(entry.place)}: {entry.text}")
 }
 
 test "sales in the same step, or at the same stall, each name their own ware" {
@@ -88,7 +88,7 @@ test "the runner's pieces start the day at the baker's, as the runner does" {
 }
 
 test "the busiest pieces come first, and then the largest" {
-  pieces = short_day().books.now.ledger.pieces
+  pieces = short_day().today.books.now.ledger.pieces
   expect busiest_first(pieces, true).map(serial => title_of(pieces[serial], serial))
     == ["Heron No. 007", "Owl No. 008", "Swan No. 005", "Swan No. 006"]
   expect busiest_first(pieces, false) == [0, 2, 8, 3, 9, 1]
@@ -111,23 +111,23 @@ fn handful_of(pile: Cash, edit rng: Rng) -> Cash {
   Cash.of(kinds)
 }
 
-test "between them, the diaries tell of every piece in every swap and sale" (day: Day, seed: Int) {
-  var market = Session { day, seed }.replay().today, rng = random.new(seed), seen = List<Line>()
-  while not market.is_closed() {
-    (time, stall) = (market.time, market.runner_at)
-    given = handful_of(market.satchel(), edit rng)
-    taken = handful_of(market.till(stall), edit rng)
-    if market.refusal(Swap { given, taken }) is none {
-      market.swap(Swap { given, taken })
+// Plays the rest of today at random, and returns what was seen to happen in its swaps and sales.
+fn play_day(edit stint: Stint, edit rng: Rng) -> List<Line> {
+  var seen = List<Line>()
+  while not stint.today.is_closed() {
+    (time, stall) = (stint.today.time, stint.today.runner_at)
+    given = handful_of(stint.today.satchel(), edit rng)
+    taken = handful_of(stint.today.till(stall), edit rng)
+    if stint.play(:swap(Swap { given, taken })) {
       seller = name_of(:seller(stall))
       seen += lines_for(given, time, :stall(stall), "You give it to {seller} in a swap.")
       seen += lines_for(taken, time, :stall(stall), "You take it from {seller} in a swap.")
     }
 
-    market.step(market.stalls[rng.below(market.stalls.size)])
+    expect stint.play(:step(stint.today.stalls[rng.below(stint.today.stalls.size)]))
   }
 
-  for customer in market.customers {
+  for customer in stint.today.customers {
     :served(time, change) = customer.outcome else continue
     (sale, ware) = (customer.visit.sale, customer.visit.ware)
     (shopper, seller) = (name_of(:shopper(sale.shopper)), name_of(:seller(sale.stall)))
@@ -137,14 +137,65 @@ test "between them, the diaries tell of every piece in every swap and sale" (day
     seen += lines_for(change, time, :stall(sale.stall), changed)
   }
 
+  seen
+}
+
+// What all the diaries say happened on this day, between their first entries and their last.
+fn written_on(day: Int, stint: Stint) -> List<Line> {
   var written = List<Line>()
-  for piece in market.books.now.ledger.pieces {
-    diary = diary_of(piece, market)
-    expect diary == diary.sorted_by(entry => entry.time)
-    for entry in diary[1..diary.size - 1] {
+  for piece in stint.today.books.now.ledger.pieces {
+    diary = diary_of(piece, stint)
+    expect diary == diary.sorted_by(entry => (entry.day, entry.time))
+    for entry in diary[1..diary.size - 1].filter(entry => entry.day == day) {
       written += lines_for(Cash.of([piece.kind]), entry.time, entry.place, entry.text)
     }
   }
 
-  expect written.sorted() == seen.sorted()
+  written
+}
+
+test "between them, the diaries tell of every piece in every swap and sale" (day: Day, seed: Int) {
+  var stint = Session { day, seed }.replay(), rng = random.new(seed)
+  seen = play_day(edit stint, edit rng)
+  expect written_on(0, stint).sorted() == seen.sorted()
+}
+
+test "a week's diaries tell of every swap, sale and trip to the bank, each on its own day" {
+  var week = Stint.week(), rng = random.new(each(0..4)), seen = List<List<Line>>()
+  seen.push(play_day(edit week, edit rng))
+  while week.go_on() {
+    (yesterday, usual) = (week.earlier[seen.size - 1], usual_plan(seen.size))
+    var drawn = List<Line>()
+    for party in List.filled_by(24, n => Party.shopper(n))
+        + usual.stalls.map(stall => Party.seller(stall)) {
+      who = capitalized(name_of(party))
+      kept = Cash { counts: [if party is :seller(_) { 2 } else { 0 }; 6] }
+      seen[seen.size - 1] += lines_for(
+        yesterday.books.cash_of(party).without(kept),
+        60,
+        :bank,
+        "{who} banks it.",
+      )
+      if party is :seller(stall) and yesterday.stalls.has(stall) { continue }
+      drawn += lines_for(
+        usual.dawn.ledger.cash_of(party),
+        0,
+        :bank,
+        "{who} draws it from the bank.",
+      )
+    }
+
+    seen.push(drawn + play_day(edit week, edit rng))
+  }
+
+  expect seen.size == 6
+  for day, lines in seen { expect written_on(day, week).sorted() == lines.sorted() }
+}
+
+test "a piece that a shopper never spent on Monday starts at their stall, and not at the bank" {
+  week = idle_until(:tuesday)
+  unspent = week.today.books.now.ledger.pieces.filter(
+    piece => piece.first_holder is :shopper(_) and piece.hops[0].to == :bank
+  )
+  expect not unspent.is_empty() and unspent.all(piece => diary_of(piece, week)[0].place != :bank)
 }

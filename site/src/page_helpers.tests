@@ -1,6 +1,7 @@
 import json
 import test_tabs { BrowserTab, css, open_blank_tab, open_tab, wait }
 import ./rules/session { Move, Session }
+import ./rules/week { Day }
 
 pub fn walk(tab: BrowserTab, trade: Str) {
   tab.click("Go to the {trade}")
@@ -91,4 +92,11 @@ pub fn open_at_fridays_potter() -> BrowserTab {
   start_day(tab, "Friday")
   walk(tab, "potter")
   tab
+}
+
+// It's this day's closing in a week, and the runner has done nothing but wait at the baker's.
+pub fn open_idle_week(day: Day) -> BrowserTab {
+  moves = List.filled(59, Move.step(:baker))
+  earlier_days = List.filled(Int(day), moves)
+  open_saved(json.encode(Session { day, seed: day.usual_seed(), moves, earlier_days }))
 }

@@ -3,6 +3,7 @@ import ./rules/money { Cash, Kind }
 import ./rules/people { Party, Stall }
 import ./rules/planner { shopper_count }
 import ./rules/slate { Debt }
+import ./rules/week { Day }
 
 pub table trade_of(stall: Stall) -> Str {
   :fish    => "fishmonger"
@@ -29,6 +30,9 @@ pub fn name_of(party: Party) -> Text {
 }
 
 pub fn capitalized(words: Str) -> Text { "{words[..1].upper_ascii()}{words[1..]}" }
+
+// The name of a week's day, counting Monday as 0.
+pub fn day_title(day: Int) -> Text { Day.all[day].title }
 
 // The market opens at eight, and a step through its crowd takes ten minutes.
 pub fn clock(time: Int) -> Text {

@@ -31,3 +31,5 @@
 .diary li button[aria-current="true"] { background: #fdf0c3 }
 .ordinal { min-width: 20px; padding: 0 3px; border-radius: 10px; background: var(--red); color: #fff; font-size: 0.75rem; font-weight: 700; line-height: 20px; text-align: center }
 .when { color: var(--faded-ink); text-align: right; white-space: nowrap }
+.when b { display: block; color: var(--ink) }
+.diary.of-week li button { grid-template-columns: auto 80px 1fr }

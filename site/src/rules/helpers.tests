@@ -9,6 +9,8 @@ import ./people { Party }
 import ./piece { Piece }
 import ./session { Move }
 import ./slate { Slate }
+import ./stint { Stint }
+import ./week { Day }
 
 pub const baker = Party.seller(:baker)
 pub const florist = Party.seller(:florist)
@@ -80,4 +82,20 @@ pub fn random_move(market: Market, edit rng: Rng) -> Move {
   given = Cash.of(market.satchel().pieces().filter(_ => rng.chance(0.3)))
   taken = Cash.of(market.till(market.runner_at).pieces().filter(_ => rng.chance(0.2)))
   :swap(Swap { given, taken })
+}
+
+pub fn idle(edit week: Stint) {
+  while week.play(:step(week.today.runner_at)) {}
+}
+
+// A week in which the runner has waited at the baker's until this day's closing.
+pub fn idle_until(last: Day) -> Stint {
+  var week = Stint.week()
+  idle(edit week)
+  for _ in 0..Int(last) {
+    expect week.go_on()
+    idle(edit week)
+  }
+
+  week
 }

@@ -1,23 +1,7 @@
-import ./helpers { baker, cash, cheese, florist, slate_of }
+import ./helpers { baker, cash, cheese, florist, idle, idle_until }
 import ./people { Stall }
 
 const tea = Party.seller(:tea)
-
-fn idle(edit week: Stint) {
-  while week.play(:step(week.today.runner_at)) {}
-}
-
-// A week in which the runner has waited at the baker's until this day's closing.
-fn idle_until(last: Day) -> Stint {
-  var week = Stint.week()
-  idle(edit week)
-  for _ in 0..Int(last) {
-    expect week.go_on()
-    idle(edit week)
-  }
-
-  week
-}
 
 test "Monday opens as it does by itself, with the bank's pieces numbered after its own" {
   (week, single) = (Stint.week(), Stint.single(usual_plan(0)))

@@ -19,7 +19,7 @@ pub view Closing() {
   var serial = busiest_first(@pieces, true)[0]
   var shown = 0
   var is_playing = true
-  live diary = diary_of(@pieces[@serial], game.market)
+  live diary = diary_of(@pieces[@serial], game.stint)
 
   task play {
     run while @is_playing

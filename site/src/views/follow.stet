@@ -2,12 +2,15 @@
 import icons { Icon }
 import ../art/currency { Token }
 import ../diary { Entry, busiest_first, title_of }
+import ../game
 import ../rules/piece { Piece }
-import ../words { clock }
+import ../words { day_title }
 
 pub view Drawer(pieces: [Piece], chosen: Int, on.choose: Int) {
   <p class="aside">
-    "Here's every bill and coin in town, and how often each changed hands. Pick one."
+    "Here's every bill and coin "
+    if game.stint.is_week { "that has been outside the bank" } else { "in town" }
+    ", and how often each changed hands. Pick one."
   </p>
   <div class="compartments">
     for i, are_bills in [true, false] key i {
@@ -44,7 +47,11 @@ fn summary_of(piece: Piece) -> Text {
 }
 
 pub view Diary(piece: Piece, serial: Int, diary: [Entry], shown: Int, on.show: Int) {
-  <section class="panel diary" aria-label="The piece's day">
+  <section
+    class="panel diary"
+    class.of-week={game.stint.is_week}
+    aria-label="The piece's {if game.stint.is_week { "week" } else { "day" }}"
+  >
     <header>
       <Token kind={piece.kind}/>
       <div><h2>{title_of(piece, serial)}</h2><p class="aside">{summary_of(piece)}</p></div>
@@ -54,7 +61,10 @@ pub view Diary(piece: Piece, serial: Int, diary: [Entry], shown: Int, on.show: I
         <li>
           <button class="plain" aria-current={i == shown} on.click={on.show(i)}>
             <span class="ordinal">"{i + 1}"</span>
-            <span class="when">{clock(entry.time)}</span>
+            <span class="when">
+              if game.stint.is_week { <b>"{day_title(entry.day)} "</b> }
+              {entry.when}
+            </span>
             <span class="what">{entry.text}</span>
           </button>
         </li>

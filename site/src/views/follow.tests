@@ -1,6 +1,6 @@
 import json
 import test_tabs { BrowserTab, css }
-import ../page_helpers { open_saved }
+import ../page_helpers { open_idle_week, open_saved }
 import ../rules/advice { advise }
 import ../rules/helpers { move_for }
 import ../rules/session { Session }
@@ -61,4 +61,34 @@ test "on any day and any screen, the drawer counts the bills and the coins, and 
     expect hidden_piece_count(tab) == 0 and tab.count(css(".drawer button")) == pieces.size
     expect tab.texts(css(".topics h3")) == ["{bills} bills", "{pieces.size - bills} coins"]
   }
+}
+
+test "a week's drawer has just the pieces that have been outside the bank" {
+  set_time_limit(120s)
+  (day, bills, coins) = each((Day.monday, 13, 18), (Day.tuesday, 18, 33), (Day.saturday, 39, 95))
+  tab = open_idle_week(day)
+  expect tab.texts(css(".topics h3")) == ["{bills} bills", "{coins} coins"]
+  expect tab.count(css(".drawer button")) == bills + coins
+}
+
+test "a bill's diary runs on through the night, with each day named" {
+  set_time_limit(120s)
+  tab = open_idle_week(:tuesday)
+  tab.click("Owl No. 024")
+  expect tab.texts(css(".when, .what")) == [
+    "Monday 8:00 am",
+    "It starts Monday in the cheesemaker's till.",
+    "Monday 12:40 pm",
+    "The cheesemaker gives it to Dev as change for goat cheese.",
+    "Monday 2:20 pm",
+    "Dev pays it to the florist for tulips.",
+    "Monday night",
+    "The florist banks it.",
+    "Tuesday morning",
+    "Ada draws it from the bank.",
+    "Tuesday 8:10 am",
+    "Ada pays it to the baker for a plum tart.",
+    "Tuesday 6:00 pm",
+    "It ends Tuesday in the baker's till.",
+  ]
 }

@@ -84,9 +84,9 @@ test "wherever a piece has been, and however often, each entry is pinned to its 
   }
 
   session = monday_until_closing(moves)
-  market = session.replay().today
-  pieces = market.books.now.ledger.pieces
-  diary = diary_of(pieces[busiest_first(pieces, true)[0]], market)
+  stint = session.replay()
+  pieces = stint.today.books.now.ledger.pieces
+  diary = diary_of(pieces[busiest_first(pieces, true)[0]], stint)
   tab = open_saved(json.encode(session))
   for number in [1, 1 + rng.below(diary.size), diary.size - 1, diary.size] {
     show_entry(tab, number)
