@@ -1,7 +1,12 @@
 .replay .sky { transition-duration: 1s }
-.replay .sun, .followed, .carrier { transition: transform 0.9s ease-in-out }
+.replay .sun, .followed, .carrier, .date { transition: transform 0.9s ease-in-out }
 .carrier { animation: arrive 0.5s ease-out }
 .followed { filter: drop-shadow(0 0 3px #fff) }
+
+/* This is seven pitches at the size that street.css gives to six. */
+.with-bank > svg { min-width: calc(920px * 7 / 6) }
+.date rect { fill: var(--ink) }
+.date text { font: 700 16px var(--font-sans); text-anchor: middle; fill: var(--cream) }
 
 .thread { fill: none; stroke: #8d7358; stroke-width: 2.5; stroke-dasharray: 2 6; stroke-linecap: round }
 .thread.passed { stroke: #d9402f; stroke-width: 3.5; stroke-dasharray: none }

@@ -1,18 +1,21 @@
-// The street again, with one piece's day played back on it.
+// The street again, with one piece's day or week played back on it.
+import ../art/bank { Bank }
 import ../art/currency { Face }
 import ../art/figures { Figure }
 import ../art/stalls { Booth, ShutBooth }
-import ../art/town { Town, center_at, center_of, view_box }
+import ../art/town { Town, center_at, center_of, view_box, view_box_with_bank }
 import ../diary { Entry }
 import ../game
 import ../pins { Pin, half_height, pins_of }
 import ../rules/money { Kind }
 import ../rules/people { Party, Stall }
-import ../words { capitalized, name_of }
+import ../words { capitalized, day_title, name_of }
 import ./street { scroll_to }
 
 pub view Replay(kind: Kind, diary: [Entry], shown: Int) {
   live entry = diary[shown]
+  live is_week = game.stint.is_week
+  live open_stalls = game.stint.on_day(@entry.day).stalls
 
   task keep_piece_in_view {
     restart on @entry.place
@@ -21,9 +24,9 @@ pub view Replay(kind: Kind, diary: [Entry], shown: Int) {
     scroll_to(@entry.place)
   }
 
-  <div class="street replay" id="street">
+  <div class="street replay" class.with-bank={@is_week} id="street">
     <svg
-      viewBox={view_box}
+      viewBox={if @is_week { view_box_with_bank } else { view_box }}
       preserveAspectRatio="xMidYMax meet"
       role="img"
       aria-label="The piece's way along the street"
@@ -31,11 +34,18 @@ pub view Replay(kind: Kind, diary: [Entry], shown: Int) {
       <Town time={@entry.time}/>
       for stall in Stall.all {
         <g transform="translate({center_of(stall)} 0)">
-          if game.market.stalls.has(stall) { <Booth stall={stall}/> } else { <ShutBooth/> }
+          if @open_stalls.has(stall) { <Booth stall={stall}/> } else { <ShutBooth/> }
         </g>
       }
+      if @is_week { <g transform="translate({center_at(:bank)} 0)"><Bank/></g> }
       <Thread diary={diary} shown={shown}/>
       x = center_at(@entry.place)
+      if @is_week {
+        <g class="date" style.transform="translate({x}px, 28px)">
+          <rect x="-101" y="-16" width="202" height="32" rx="16"/>
+          <text y="6">"{day_title(@entry.day)} {@entry.when}"</text>
+        </g>
+      }
       if visitor_at(diary, shown) is some(visitor) {
         <g key={name_of(visitor)} class="carrier" style.transform="translate({x - 20}px, 376px)">
           <Figure party={visitor}/>

@@ -1,10 +1,11 @@
 import json
 import random
-import test_tabs { BrowserTab, css }
-import ../diary { busiest_first, diary_of }
-import ../page_helpers { open_muted, open_saved, swap, wait_until_closing }
+import test_tabs { BrowserTab, becomes_true, css }
+import ../diary { busiest_first, diary_of, title_of }
+import ../page_helpers { open_idle_week, open_muted, open_saved, swap, wait_until_closing }
+import ../rules/advice { advise }
 import ../rules/books { Swap }
-import ../rules/helpers { cash }
+import ../rules/helpers { cash, move_for }
 import ../rules/session { Move, Session }
 
 with test_tabs
@@ -107,4 +108,66 @@ test "wherever a piece has been, and however often, each entry is pinned to its 
     shapes = tab.bounding_boxes(css(".pin > :first-child"))
     for i, label in tab.bounding_boxes(css(".pin text")) { expect label.width < shapes[i].width }
   }
+}
+
+test "a week's replay names the day, opens that day's stalls, and pins each trip to the bank" {
+  set_time_limit(120s)
+  tab = open_idle_week(:wednesday)
+  tab.click("Owl No. 024")
+  show_entry(tab, 4)
+  expect tab.texts(css(".date, .carrier .name-tag")) == ["Monday night", "The florist"]
+  expect tab.count(css(".stall-sign", text: "Not today")) == 3
+  show_entry(tab, 5)
+  expect tab.texts(css(".date, .carrier .name-tag")) == ["Tuesday morning", "Ada"]
+  expect tab.count(css(".stall-sign", text: "Not today")) == 2
+
+  // The bank is centered on 1365, and has two pins.
+  expect tab.attribute(css(".pin.shown"), "transform") == "translate(1382 246)"
+}
+
+fn week_by_the_hints() -> Session {
+  var session = Session.new_week(), week = session.replay()
+  while not week.is_over() {
+    if week.go_on() { session = session.next_morning() }
+    move = move_for(advise(week.today), week.today)
+    expect week.play(move)
+    session.moves.push(move)
+  }
+
+  session
+}
+
+fn is_in_sight(tab: BrowserTab, target: Str, width: Int) -> Bool {
+  box = tab.bounding_box(target)
+  0.0 <= box.x and box.x + box.width <= F64(width) and 0.0 <= box.y and box.y + box.height <= 800.0
+}
+
+test "all through the week's longest diary, the day and the bank can be seen, and the pins are apart" {
+  set_time_limit(240s)
+  session = week_by_the_hints()
+  week = session.replay()
+  pieces = week.today.books.now.ledger.pieces
+  longest = pieces.max_by(piece => piece.hops.size) else panic("there are pieces")
+  diary = diary_of(longest, week)
+  expect diary.any(entry => entry.place == :bank)
+
+  width = each(1280, 390)
+  tab = open_saved(json.encode(session))
+  tab.resize(width, 800)
+  tab.click(title_of(longest, pieces.find(longest) else panic("it's one of them")))
+  days: List<Text> = ["Monday", "Tuesday", "Wednesday", "Thursday", "Friday", "Saturday"]
+  expect tab.texts(css(".when b")) == diary.map(entry => days[entry.day])
+  for i, entry in diary {
+    show_entry(tab, i + 1)
+    expect tab.texts(css(".pin.shown")) == ["{i + 1}"]
+    expect tab.texts(css(".date"))[0].starts_with(days[entry.day])
+    expect becomes_true(10s, () => is_in_sight(tab, css(".date"), width))
+    if entry.place == :bank {
+      expect becomes_true(10s, () => is_in_sight(tab, css(".bank"), width))
+    }
+
+    expect_pins_apart(tab)
+  }
+
+  expect not tab.overflows_horizontally(css("html"))
 }
