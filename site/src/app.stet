@@ -35,6 +35,6 @@ view Page() {
     </main>
     if @popup == :calendar { <Calendar on.close={@popup = none}/> }
     if @popup == :help { <Help on.close={@popup = none}/> }
-    if game.day_in_question is some(picked) { <Question picked={picked}/> }
+    if game.in_question is some(picked) { <Question picked={picked}/> }
   </div>
 }

@@ -1,4 +1,4 @@
-// The day that's being played, and everything that the player can do to it.
+// The day or the week that's being played, and everything that the player can do to it.
 import storage
 import ./rules/books { Swap }
 import ./rules/market { Market }
@@ -21,8 +21,8 @@ const last_call = 48
 live latest_save = storage.slot<Session?>("session", none)
 live tab_save = storage.slot<Session?>("tab-session", none, area: :session)
 
-// How this tab's Hints switch was left, or none if it hasn't been pressed since the day was
-// started.
+// How this tab's Hints switch was left, or none if it hasn't been pressed since the day or
+// the week was started.
 live hints_switch = storage.slot<Bool?>("tab-hints", none, area: :session)
 
 var session = resumed_session()
@@ -32,26 +32,29 @@ pub live market = @stint.today
 // The swap that's been laid out on the counter, and not yet made.
 pub var offer = Swap {}
 
-// The day that's been picked in place of a half-played one, until the player has said yes or no.
-pub var day_in_question: Day? = none
+pub type Choice = day(Day) | week
+
+// What's been picked in place of a half-played day or week, until the player has said yes or no.
+pub var in_question: Choice? = none
 
 pub live day = @session.day
-pub live shows_hints = @hints_switch.value else (@day == :monday)
+pub live shows_hints = @hints_switch.value else (@stint.is_week or @day == :monday)
 pub live waiting = @market.waiting()
 
-live is_half_played = not @session.moves.is_empty() and not @market.is_closed()
+live is_half_played = @session.has_moves() and not @stint.is_over()
 
 pub live is_quiet = @waiting.is_empty()
   and not @market.is_closed()
   and (@market.time < last_call or @market.books.now.slate.is_clean())
 
-fn new_session(chosen: Day) -> Session {
-  Session { day: chosen, seed: chosen.seed else Random.below(1_000_000_000) }
+fn new_session(chosen: Choice) -> Session {
+  :day(single) = chosen else return Session.new_week()
+  Session { day: single, seed: single.seed else Random.below(1_000_000_000) }
 }
 
 // A tab goes back to its own day, unless another tab has played on from just there.
 fn resumed_session() -> Session {
-  latest = @latest_save.value else new_session(:monday)
+  latest = @latest_save.value else new_session(:day(:monday))
   if @tab_save.value is some(own) and not latest.continues(own) { own } else { latest }
 }
 
@@ -63,19 +66,19 @@ fn save() {
   @latest_save.set(@session)
 }
 
-// This is the only way to ask for a new day, so no button can replace a half-played one unasked.
-pub fn pick(chosen: Day) {
+// This is the only way to ask for a new day or week, so no button can replace a half-played one unasked.
+pub fn pick(chosen: Choice) {
   stand_still()
-  if @is_half_played { @day_in_question = chosen } else { start(chosen) }
+  if @is_half_played { @in_question = chosen } else { start(chosen) }
 }
 
-pub fn keep_playing() { @day_in_question = none }
+pub fn keep_playing() { @in_question = none }
 
-pub fn throw_day_away() {
-  if @day_in_question.take() is some(chosen) { start(chosen) }
+pub fn throw_away() {
+  if @in_question.take() is some(chosen) { start(chosen) }
 }
 
-fn start(chosen: Day) {
+fn start(chosen: Choice) {
   clear_counter()
   @session = new_session(chosen)
   @stint = @session.replay()
@@ -83,14 +86,31 @@ fn start(chosen: Day) {
   save()
 }
 
-// Every change to the market comes through here.
+// Passes the night, if it's a closing in a week that has days to come.
+pub fn go_on() {
+  stand_still()
+  if not @stint.go_on() { return }
+  @session = @session.next_morning()
+  save()
+}
+
+// Goes back from a week's closing to that day's morning.
+pub fn try_day_again() {
+  stand_still()
+  if not @market.is_closed() { return }
+  @session.moves.clear()
+  @stint = @session.replay()
+  save()
+}
+
+// Every move comes through here.
 fn play(move: Move) {
   before = copy @market
   if not @stint.play(move) { return }
   if move != :cancel_circle { clear_counter() }
   @session.moves.push(move)
   save()
-  if @market.is_closed() {
+  if @market.is_closed() and not @stint.is_week {
     trophies.record(@day, Rosette.all.count(rosette => rosette.is_won(@market)))
   }
 

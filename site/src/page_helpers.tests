@@ -100,3 +100,20 @@ pub fn open_idle_week(day: Day) -> BrowserTab {
   earlier_days = List.filled(Int(day), moves)
   open_saved(json.encode(Session { day, seed: day.usual_seed(), moves, earlier_days }))
 }
+
+pub fn open_new_week() -> BrowserTab {
+  tab = open_muted()
+  pick_day(tab, "the whole week")
+  tab
+}
+
+// Waits out the rest of the day, and passes the night.
+pub fn go_on_to(tab: BrowserTab, day: Str) {
+  wait_until_closing(tab)
+  wait(2s)
+  tab.click("On to {day}")
+}
+
+pub fn day_and_time(tab: BrowserTab) -> Text {
+  "{tab.texts(css(".tallies dt"))[0]} at {tallies(tab)[0]}"
+}

@@ -7,6 +7,7 @@ dialog footer p { flex: 1 }
 .calendar li { margin: 0; border-bottom: 1px solid var(--rule) }
 .calendar li button { display: grid; grid-template-columns: 92px 1fr auto; align-items: center; gap: 10px; width: 100%; padding: 9px 8px; text-align: left }
 .calendar li button:hover, .calendar [aria-current="true"] { background: var(--paper) }
+.calendar .whole-week { border-top: 2px solid var(--rule) }
 .prizes { display: flex; gap: 2px }
 .prizes .ribbon { width: 22px }
 

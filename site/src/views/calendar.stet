@@ -1,4 +1,4 @@
-// Choosing a day to play.
+// Choosing a day to play, or the whole week.
 import widgets/dialog
 import ../art/ribbon { Ribbon }
 import ../game
@@ -20,9 +20,9 @@ pub view Calendar(on.close) {
             class="plain"
             aria-label="Play {day.title}"
             aria-description="{trophies.best_on(day).with_noun("rosette", "rosettes")} won"
-            aria-current={day == game.day}
+            aria-current={day == game.day and not game.stint.is_week}
             on.click={
-              game.pick(day)
+              game.pick(:day(day))
               on.close()
             }
           >
@@ -34,10 +34,27 @@ pub view Calendar(on.close) {
           </WaryButton>
         </li>
       }
+      <li class="whole-week">
+        <WaryButton
+          pause={double_click_time}
+          class="plain"
+          aria-label="Play the whole week"
+          aria-current={game.stint.is_week}
+          on.click={
+            game.pick(:week)
+            on.close()
+          }
+        >
+          <strong>"Play the whole week"</strong>
+          <span class="aside">"Monday to Saturday, with money and debts carried overnight."</span>
+        </WaryButton>
+      </li>
     </ul>
     <footer>
       <p class="aside">
-        "Picking a day starts it from the morning, in place of the one you're in."
+        "Picking a day starts it from the morning, in place of the "
+        if game.stint.is_week { "week" } else { "one" }
+        " you're in."
       </p>
       <button autofocus on.click={on.close()}>"Back to {game.day.title}"</button>
     </footer>

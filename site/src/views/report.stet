@@ -2,7 +2,7 @@
 import ../art/ribbon { Ribbon }
 import ../game
 import ../rules/rosettes { Rosette, served_without_runner }
-import ../words { debt_in_words }
+import ../words { day_title, debt_in_words }
 import ./wary_button { WaryButton }
 
 // Someone who's clicking through the last steps needs this long to see that the day is over.
@@ -29,15 +29,26 @@ pub view Report() {
     if not @debts.is_empty() {
       <p class="aside unpaid">{@debts.map(debt_in_words).join(" ")}</p>
     }
-    <footer>
-      <WaryButton pause={time_to_notice} on.click={game.pick(game.day)}>
-        if game.day.seed is none { "Another Sunday" } else { "Try again" }
-      </WaryButton>
-      if game.day.next() is some(next) {
-        <WaryButton class="primary" pause={time_to_notice} on.click={game.pick(next)}>
-          "On to {next.title}"
-        </WaryButton>
-      }
-    </footer>
+    <footer>if game.stint.is_week { <WeekButtons/> } else { <DayButtons/> }</footer>
   </section>
+}
+
+view DayButtons() {
+  <WaryButton pause={time_to_notice} on.click={game.pick(:day(game.day))}>
+    if game.day.seed is none { "Another Sunday" } else { "Try again" }
+  </WaryButton>
+  if game.day.next() is some(next) {
+    <WaryButton class="primary" pause={time_to_notice} on.click={game.pick(:day(next))}>
+      "On to {next.title}"
+    </WaryButton>
+  }
+}
+
+view WeekButtons() {
+  <WaryButton pause={time_to_notice} on.click={game.try_day_again()}>"Try again"</WaryButton>
+  if game.stint.has_more_days() {
+    <WaryButton class="primary" pause={time_to_notice} on.click={game.go_on()}>
+      "On to {day_title(game.market.books.day + 1)}"
+    </WaryButton>
+  }
 }

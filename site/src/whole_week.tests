@@ -1,0 +1,130 @@
+import test_tabs { BrowserTab, css, open_tab, wait }
+import ./page_helpers {
+  day_and_time, go_on_to, open_at_fridays_potter, open_idle_week, open_muted, open_new_week,
+  pick_day, question, start_day, swap, tallies, wait_until_closing, walk,
+}
+import ./rules/week { Day }
+
+with test_tabs
+
+test "a week's Monday opens just as the single one does" {
+  single = open_muted().screen()
+  tab = open_tab("/")
+  pick_day(tab, "the whole week")
+  expect tab.screen() == single
+}
+
+test "after an idle Monday, Tuesday opens with the money that was kept" {
+  set_time_limit(120s)
+  tab = open_new_week()
+  wait_until_closing(tab)
+  expect tallies(tab) == ["6:00 pm", "0", "7", "4"]
+  go_on_to(tab, "Tuesday")
+  expect day_and_time(tab) == "Tuesday at 8:10 am" and tallies(tab)[2] == "1"
+  expect tab.texts(css("#pitch-baker .pile")) == ["1×2", "3", "4×2", "10×2"]
+  expect tab.texts(css("#pitch-florist .pile")) == ["3", "4", "10×2", "20"]
+  expect tab.texts(css("#pitch-cheese .pile")) == ["4×2", "50×2"]
+  expect tab.texts(css("#pitch-tea .pile")) == ["1×2", "3×2", "4×2", "10"]
+  expect satchel(tab) == ["×0", "×0", "×0", "×1", "×0", "×0"]
+  wait_until_closing(tab)
+  expect tab.texts(css(".outcome"))
+    == ["12 of 17 sales went through. With no runner, it would have been 12."]
+}
+
+fn satchel(tab: BrowserTab) -> List<Text> { tab.texts(css(".mine .count")) }
+
+test "with no runner, Thursday would have gone as it does from that morning's money" {
+  tab = open_idle_week(:thursday)
+  expect tab.texts(css(".outcome"))
+    == ["20 of 27 sales went through. With no runner, it would have been 20."]
+}
+
+test "trying again goes back to that morning, and the hints stay as they were left" {
+  set_time_limit(240s)
+  tab = open_new_week()
+  swap(tab, get: [4])
+  go_on_to(tab, "Tuesday")
+  morning = tab.texts(css(".pile, .debt"))
+  expect tab.count(css(".hint")) == 1
+  swap(tab, give: [4])
+  tab.click("Hints")
+  wait_until_closing(tab)
+  tab.reload()
+  expect day_and_time(tab) == "Tuesday at 6:00 pm"
+
+  wait(2s)
+  tab.click("Try again")
+  expect question(tab) is none and day_and_time(tab) == "Tuesday at 8:10 am"
+  expect satchel(tab) == ["×0", "×0", "×1", "×1", "×0", "×0"]
+  expect tab.texts(css(".pile, .debt")) == morning and tab.count(css(".hint")) == 0
+  go_on_to(tab, "Wednesday")
+  expect tab.count(css(".hint")) == 0
+  pick_day(tab, "the whole week")
+  wait(1100ms)
+  tab.click("Yes, start a new week")
+  expect day_and_time(tab) == "Monday at 8:10 am" and tab.count(css(".hint")) == 1
+}
+
+test "a double click passes just one night, and makes no move in the morning" {
+  set_time_limit(120s)
+  tab = open_idle_week(:tuesday)
+  (width, height) = each((1280, 800), (390, 800))
+  tab.resize(width, height)
+  wait(2s)
+  tab.double_click("On to Wednesday")
+  wait(5s)
+  expect day_and_time(tab) == "Wednesday at 8:10 am"
+}
+
+test "an untouched week is replaced with no question, and so is a finished one" {
+  set_time_limit(120s)
+  tab = if each(true, false) { open_new_week() } else { open_idle_week(:saturday) }
+  expect not tab.is_visible("On to Sunday")
+  pick_day(tab, "Friday")
+  expect question(tab) is none and day_and_time(tab) == "Friday at 8:10 am"
+}
+
+test "a week is asked about at a closing and on an untouched morning, and keeping on loses nothing" {
+  set_time_limit(120s)
+  tab = open_idle_week(:monday)
+  for moment in ["Monday at 6:00 pm", "Tuesday at 8:10 am"] {
+    if moment != day_and_time(tab) { go_on_to(tab, "Tuesday") }
+    before = (tab.stored(:local, "session"), tab.texts(css(".tallies dd, .pile, .outcome")))
+    for picked in ["Friday", "the whole week"] {
+      pick_day(tab, picked)
+      expect question(tab) == "Throw away the week, on {moment}?"
+      expect tab.has_text(css(".question p"), "The whole week would be lost")
+      tab.click("Keep playing")
+      tab.reload()
+      expect (tab.stored(:local, "session"), tab.texts(css(".tallies dd, .pile, .outcome")))
+        == before
+    }
+  }
+
+  start_day(tab, "Friday")
+  expect day_and_time(tab) == "Friday at 8:10 am" and tab.count(css(".hint")) == 0
+}
+
+test "picking the week over a half-played day asks too" {
+  set_time_limit(120s)
+  tab = open_at_fridays_potter()
+  pick_day(tab, "the whole week")
+  expect question(tab) == "Throw away Friday at 8:50 am?"
+  wait(1100ms)
+  tab.click("Yes, start a new week")
+  tab.click("Days")
+  expect tab.texts(css(`.calendar [aria-current="true"] strong`)) == ["Play the whole week"]
+}
+
+test "a tab catches up with a week that has gone on in another, but not with a single day" {
+  set_time_limit(120s)
+  (first, second) = (open_idle_week(:monday), open_tab("/"))
+  go_on_to(second, "Tuesday")
+  first.reload()
+  expect day_and_time(first) == "Tuesday at 8:10 am"
+
+  start_day(second, "Tuesday")
+  walk(second, "florist")
+  first.reload()
+  expect day_and_time(first) == "Tuesday at 8:10 am"
+}
