@@ -1,5 +1,7 @@
 import json
 import test_tabs { BrowserTab, css, open_blank_tab, open_tab, wait }
+import ./rules/books { Swap }
+import ./rules/helpers { cash }
 import ./rules/session { Move, Session }
 import ./rules/week { Day }
 
@@ -116,4 +118,10 @@ pub fn go_on_to(tab: BrowserTab, day: Str) {
 
 pub fn day_and_time(tab: BrowserTab) -> Text {
   "{tab.texts(css(".tallies dt"))[0]} at {tallies(tab)[0]}"
+}
+
+// It's a week's Tuesday morning. The runner took a 4 from the baker on Monday, and then just waited.
+pub fn open_tuesday_owing_four() -> BrowserTab {
+  monday = [Move.swap(Swap { taken: cash([4]) })] + List.filled(59, Move.step(:baker))
+  open_saved(json.encode(Session { day: :tuesday, seed: 236, earlier_days: [monday] }))
 }

@@ -50,6 +50,10 @@ pub fn debt_in_words(debt: Debt) -> Text {
   "{capitalized(name_of(debt.debtor))} {verb} {name_of(debt.creditor)} {debt.amount}."
 }
 
+pub fn overdue_in_words(debt: Debt) -> Text {
+  "You owe {name_of(debt.creditor)} {debt.amount}, overdue."
+}
+
 // They draw from the bank in the order of their numbers.
 expect shopper_names[..] == shopper_names.sorted()
 

@@ -1,4 +1,4 @@
-.chalkboard { --board: #2b3d37; --chalk: #f1efe2; grid-area: slate; gap: 2px; padding: 8px 10px; border: 5px solid #9a6a40; background: var(--board); color: var(--chalk) }
+.chalkboard { --board: #2b3d37; --chalk: #f1efe2; --pink-chalk: #ffb0a3; grid-area: slate; gap: 2px; padding: 8px 10px; border: 5px solid #9a6a40; background: var(--board); color: var(--chalk) }
 .chalkboard svg { width: 100%; height: 200px; margin: auto; overflow: visible; text-anchor: middle }
 .chalkboard p { display: grid; place-items: center; min-height: 36px; color: #cbd5c9; font-size: 0.82rem; line-height: 1.3; text-align: center }
 
@@ -9,6 +9,10 @@
 .debt path { fill: none; stroke: currentColor; stroke-width: 2; stroke-linecap: round; stroke-linejoin: round }
 .debt circle { fill: var(--board) }
 .debt text { font-size: 15px; font-weight: 700; fill: currentColor }
+.debt.overdue { color: var(--pink-chalk) }
+.debt.overdue circle { r: 11px; fill: var(--red); stroke: currentColor; stroke-width: 1.5 }
+.debt.overdue text { fill: #fff }
+.chalkboard .overdue-line { min-height: 0; color: var(--pink-chalk); font-weight: 700 }
 .debt.circling { color: var(--gold) }
 .circling .shaft { stroke-dasharray: 5; animation: circulate 0.6s linear infinite }
 

@@ -11,6 +11,7 @@
 .counter .side { display: grid; grid-row: 1 / -1; grid-template: subgrid / minmax(0, 1fr) }
 .side h3 { display: flex; flex-wrap: wrap; justify-content: space-between; align-items: baseline; font: 600 0.88rem var(--font-sans) }
 .side small { color: var(--faded-ink); font-weight: 400 }
+.overdue-tag { padding: 0 8px; border-radius: 9px; background: var(--red); color: #fff; font-size: 0.8rem }
 .equals { grid-area: 3 / 2; align-self: center; font-size: 1.7rem; font-weight: 700 }
 
 .piles { --token: clamp(28px, 4.8cqw, 40px); display: flex; justify-content: space-between }

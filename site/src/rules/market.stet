@@ -5,7 +5,7 @@ import ./customer {
 }
 import ./money { Cash, Kind }
 import ./people { Party, Stall }
-import ./slate { Circle, Slate }
+import ./slate { Circle, Debt, Slate }
 
 pub const opening_stall = Stall.baker
 pub const closing_time = 60
@@ -116,6 +116,10 @@ pub fn Market.served_count(self) -> Int { @customers.count(customer => customer.
 
 pub fn Market.gave_up_count(self) -> Int {
   @customers.count(customer => customer.outcome is :gave_up)
+}
+
+pub fn Market.is_overdue(self, debt: Debt) -> Bool {
+  debt.debtor == :runner and debt.creditor is :seller(stall) and @overdue.has(stall)
 }
 
 pub fn Market.steps_left(self, customer: Customer) -> Int { customer.visit.deadline - @time }

@@ -5,7 +5,7 @@ import ../game
 import ../rules/circles { find_circles }
 import ../rules/people { Party }
 import ../rules/slate { Circle, Debt, next_in }
-import ../words { capitalized, debt_in_words }
+import ../words { capitalized, debt_in_words, overdue_in_words }
 
 data Point { x: F64, y: F64 }
 
@@ -61,6 +61,10 @@ pub view Chalkboard() {
         </g>
       }
     </svg>
+    for debt in @slate.debts().filter(debt => game.market.is_overdue(debt))
+        key label_of(debt.creditor) {
+      <p class="overdue-line" aria-hidden="true">{overdue_in_words(debt)}</p>
+    }
     if @circle is some(circle) {
       <button class="cancel" on.click={game.cancel_circle()}>
         "Cancel {@slate.smallest_around(circle)} around the circle"
@@ -79,12 +83,14 @@ view Arrow(debt: Debt) {
   (from, to) = (place_of(debt.debtor), place_of(debt.creditor))
   length = (to.x - from.x).hypot(to.y - from.y)
   degrees = ((to.y - from.y).atan2(to.x - from.x) * 360.0 / tau).round()
+  is_overdue = game.market.is_overdue(debt)
 
   <g
     class="debt"
+    class.overdue={is_overdue}
     class.circling={is_in_circle(debt)}
     role="img"
-    aria-label={debt_in_words(debt)}
+    aria-label={if is_overdue { overdue_in_words(debt) } else { debt_in_words(debt) }}
     transform="translate({from.x.to_fixed(0)} {from.y.to_fixed(0)}) rotate({degrees})"
   >
     <path class="shaft" d="M19 0H{length - 20.0}"/>

@@ -10,6 +10,7 @@ import ../words { name_of, spelled_out, trade_of }
 
 live stall = game.market.runner_at
 live seller = trade_of(@stall)
+live debt = game.market.books.now.slate.net_owed(:runner, :seller(@stall))
 live iou = game.offer.iou()
 live refusal = game.market.refusal(game.offer)
 live is_bare = game.offer.given.is_empty() and game.offer.taken.is_empty()
@@ -42,7 +43,12 @@ pub view Counter() {
       </div>
       <span class="equals" aria-hidden="true">"="</span>
       <div class="side theirs">
-        <h3>"The {@seller}'s till"</h3>
+        <h3>
+          "The {@seller}'s till"
+          if game.market.overdue.has(@stall) {
+            <strong class="overdue-tag">"You owe {@debt}, overdue"</strong>
+          }
+        </h3>
         <Piles
           cash={game.market.till(@stall).without(game.offer.taken)}
           verb="Take"
@@ -143,16 +149,16 @@ fn explanation(reason: Refusal) -> Text {
     :nothing_offered => "Those are the same pieces on both sides."
     :pieces_missing => "Those pieces have gone."
     :satchel_full => "Your satchel only holds {satchel_room} pieces."
-    :overdue => "Your debt is overdue, so the {@seller} won't let it grow. Pay it off first."
+    :overdue => "The {@debt} that you owe is overdue, so the {@seller} won't lend you any more until it's all paid."
     :too_much_credit => "Neither of you may owe the other more than {credit_limit}."
   }
 }
 
 fn effect_on_debt() -> Text {
   if @iou == 0 { return "An even swap." }
-  debt = game.market.books.now.slate.net_owed(:runner, :seller(@stall)) + @iou
-  if debt == 0 { return "That settles up between you." }
-  if debt > 0 { "You'll owe the {@seller} {debt}." } else { "The {@seller} will owe you {-debt}." }
+  owed = @debt + @iou
+  if owed == 0 { return "That settles up between you." }
+  if owed > 0 { "You'll owe the {@seller} {owed}." } else { "The {@seller} will owe you {-owed}." }
 }
 
 fn effect_on_customer() -> Text {
