@@ -4,6 +4,7 @@
 @import "./styles/calls.css";
 @import "./styles/counter.css";
 @import "./styles/chalkboard.css";
+@import "./styles/morning_note.css";
 @import "./styles/closing.css";
 @import "./styles/follow.css";
 @import "./styles/dialogs.css";

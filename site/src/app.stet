@@ -9,6 +9,7 @@ import ./views/counter { Counter }
 import ./views/help { Help }
 import ./views/hint { Hint }
 import ./views/masthead { Masthead }
+import ./views/morning_note { MorningNote }
 import ./views/question { Question }
 import ./views/street { Street }
 
@@ -24,6 +25,7 @@ fn open(chosen: Popup) {
 view Page() {
   <div class="page light" on.keydown={keys.press(event)}>
     <Masthead on.calendar={open(:calendar)} on.help={open(:help)}/>
+    if game.shows_note { <MorningNote/> }
     <main>
       if game.market.is_closed() {
         <Closing/>

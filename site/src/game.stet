@@ -25,6 +25,9 @@ live tab_save = storage.slot<Session?>("tab-session", none, area: :session)
 // the week was started.
 live hints_switch = storage.slot<Bool?>("tab-hints", none, area: :session)
 
+// The day of this week whose morning note has been put away in this tab.
+live note_put_away = storage.slot<Day?>("tab-note", none, area: :session)
+
 var session = resumed_session()
 pub var stint = @session.replay()
 pub live market = @stint.today
@@ -39,6 +42,7 @@ pub var in_question: Choice? = none
 
 pub live day = @session.day
 pub live shows_hints = @hints_switch.value else (@stint.is_week or @day == :monday)
+pub live shows_note = @market.books.day > 0 and not @market.is_closed() and @note_put_away.value != @day
 pub live waiting = @market.waiting()
 
 live is_half_played = @session.has_moves() and not @stint.is_over()
@@ -83,6 +87,7 @@ fn start(chosen: Choice) {
   @session = new_session(chosen)
   @stint = @session.replay()
   @hints_switch.set(none)
+  @note_put_away.set(none)
   save()
 }
 
@@ -100,6 +105,7 @@ pub fn try_day_again() {
   if not @market.is_closed() { return }
   @session.moves.clear()
   @stint = @session.replay()
+  @note_put_away.set(none)
   save()
 }
 
@@ -183,3 +189,5 @@ pub fn make_swap() { play(:swap(@offer)) }
 pub fn cancel_circle() { play(:cancel_circle) }
 
 pub fn toggle_hints() { @hints_switch.set(not @shows_hints) }
+
+pub fn put_note_away() { @note_put_away.set(@day) }

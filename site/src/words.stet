@@ -45,6 +45,21 @@ pub fn spelled_out(cash: Cash) -> Text {
   cash.pieces().map(kind => "{kind.value}").join(" + ")
 }
 
+const small_numbers = ["no", "one", "two", "three", "four", "five", "six", "seven", "eight", "nine"]
+
+pub fn counted_out(cash: Cash) -> Text {
+  var parts = List<Text>()
+  for kind in reverse Kind.all {
+    count = cash.count(kind)
+    if count == 0 { continue }
+    number: Text = if count < small_numbers.size { small_numbers[count] } else { "{count}" }
+    parts.push("{number} {kind.value}{if count > 1 { "s" } else { "" }}")
+  }
+
+  last = parts.pop() else return "nothing"
+  if parts.is_empty() { last } else { "{parts.join(", ")} and {last}" }
+}
+
 pub fn debt_in_words(debt: Debt) -> Text {
   verb = if debt.debtor == :runner { "owe" } else { "owes" }
   "{capitalized(name_of(debt.debtor))} {verb} {name_of(debt.creditor)} {debt.amount}."
@@ -59,3 +74,4 @@ expect shopper_names[..] == shopper_names.sorted()
 
 expect [0, 23, 24, 31, 60].map(clock) == ["8:00 am", "11:50 am", "12:00 pm", "1:10 pm", "6:00 pm"]
 expect spelled_out(Cash.of([Kind.finch, :owl, :finch])) == "10 + 3 + 3"
+expect counted_out(Cash { counts: [12, 0, 2, 0, 0, 1] }) == "one 50, two 4s and 12 1s"

@@ -122,6 +122,10 @@ pub fn Market.is_overdue(self, debt: Debt) -> Bool {
   debt.debtor == :runner and debt.creditor is :seller(stall) and @overdue.has(stall)
 }
 
+pub fn Market.overdue_debts(self) -> List<Debt> {
+  @books.now.slate.debts().filter(debt => @is_overdue(debt))
+}
+
 pub fn Market.steps_left(self, customer: Customer) -> Int { customer.visit.deadline - @time }
 
 // The runner moves one stall toward the goal, or waits if that's where they are already.

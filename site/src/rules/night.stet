@@ -60,6 +60,15 @@ pub fn new_stalls(yesterday: [Stall], today: [Stall]) -> List<Stall> {
   today.filter(stall => not yesterday.has(stall))
 }
 
+// This is read off the trails, so it's what really went.
+pub fn banked_last_night(market: Market, stall: Stall) -> Cash {
+  banked = market.books.dawn.ledger.pieces.filter(piece => piece.hops.any(hop => {
+    hop.from == :seller(stall) and hop.to == :bank and hop.occasion.day == market.books.day - 1
+  }))
+
+  Cash.of(banked.map(piece => piece.kind))
+}
+
 spec fn held(holdings: Holdings, party: Party, kind: Kind) -> Int {
   holdings.ledger.cash_of(party).count(kind)
 }

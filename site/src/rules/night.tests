@@ -81,6 +81,10 @@ test "however a week is played, each night does just what the model does" {
     while not week.today.is_closed() { _ = week.play(random_move(week.today, edit rng)) }
     expect week.go_on()
     expect model_of(week.today.books.dawn) == morning_after(week.earlier[day - 1], day)
+    for stall in week.earlier[day - 1].stalls {
+      kept = week.today.books.dawn.ledger.cash_of(:seller(stall))
+      expect kept.plus(banked_last_night(week.today, stall)) == week.earlier[day - 1].till(stall)
+    }
   }
 }
 

@@ -61,7 +61,7 @@ pub view Chalkboard() {
         </g>
       }
     </svg>
-    for debt in @slate.debts().filter(debt => game.market.is_overdue(debt))
+    for debt in game.market.overdue_debts()
         key label_of(debt.creditor) {
       <p class="overdue-line" aria-hidden="true">{overdue_in_words(debt)}</p>
     }
