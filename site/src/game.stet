@@ -4,7 +4,7 @@ import ./rules/books { Swap }
 import ./rules/market { Market }
 import ./rules/money { Kind }
 import ./rules/people { Stall }
-import ./rules/rosettes { Rosette }
+import ./rules/rosettes { scores_so_far }
 import ./rules/session { Move, Session }
 import ./rules/week { Day }
 import ./sound { Cue }
@@ -116,8 +116,9 @@ fn play(move: Move) {
   if move != :cancel_circle { clear_counter() }
   @session.moves.push(move)
   save()
-  if @market.is_closed() and not @stint.is_week {
-    trophies.record(@day, Rosette.all.count(rosette => rosette.is_won(@market)))
+  if @stint.is_over() {
+    won = scores_so_far(@stint).sum(score => score.rosettes)
+    if @stint.is_week { trophies.record_week(won) } else { trophies.record(@day, won) }
   }
 
   if cue_for(move, before) is some(cue) { sound.play(cue) }

@@ -1,9 +1,9 @@
-// The most rosettes that have been won on each day, which the browser keeps.
+// The most rosettes that have been won on each single day and in a whole week, which the browser keeps.
 import json { Json }
 import storage
 import ./rules/week { Day }
 
-data Trophies { by_day: Map<Text, Int> = Map() }
+data Trophies { by_day: Map<Text, Int> = Map(), best_week: Int = 0 }
 Trophies is Json
 
 live best = storage.slot("rosettes", Trophies {})
@@ -13,3 +13,7 @@ pub fn best_on(day: Day) -> Int { @best.value.by_day.get(day.name) else 0 }
 pub fn record(day: Day, won: Int) {
   @best.change(it => it.by_day[day.name] = max(won, it.by_day.get(day.name) else 0))
 }
+
+pub live best_week = @best.value.best_week
+
+pub fn record_week(won: Int) { @best.change(it => it.best_week = max(won, it.best_week)) }

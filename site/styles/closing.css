@@ -10,6 +10,10 @@
 .report footer { display: flex; flex-wrap: wrap; gap: 6px; margin-top: 4px }
 .report footer button { flex: auto }
 
+.week-table { font-size: 0.86rem; white-space: nowrap }
+.week-table :is(th, td) { height: auto; padding: 3px 6px }
+.week-table tbody tr:last-child td { border-top: 1.5px solid var(--ink); font-weight: 700 }
+
 .stock { margin-bottom: 8px }
 
 @media (max-width: 1120px) {

@@ -8,8 +8,16 @@ dialog footer p { flex: 1 }
 .calendar li button { display: grid; grid-template-columns: 92px 1fr auto; align-items: center; gap: 10px; width: 100%; padding: 9px 8px; text-align: left }
 .calendar li button:hover, .calendar [aria-current="true"] { background: var(--paper) }
 .calendar .whole-week { border-top: 2px solid var(--rule) }
-.prizes { display: flex; gap: 2px }
+.prizes { display: flex; align-items: center; gap: 2px; white-space: nowrap }
 .prizes .ribbon { width: 22px }
+.whole-week .prizes { gap: 5px }
+
+/* Eight rows only fit a phone if each forecast has the width to itself. */
+@media (max-width: 640px) {
+  .calendar li button { grid-template-columns: 1fr auto; gap: 0 8px; padding: 6px 8px }
+  .calendar li .aside { grid-area: 2 / 1; line-height: 1.3 }
+  .calendar .prizes { grid-area: 1 / 2 / 3 }
+}
 
 .question { width: min(460px, 100vw - 24px) }
 .question footer { flex-wrap: wrap; margin-top: 16px }

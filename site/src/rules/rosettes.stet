@@ -1,5 +1,6 @@
 // How a day is judged.
 import ./market { Market, Plan }
+import ./stint { Stint }
 
 pub table Rosette | goal: Str {
   good_trade      | "Four in five served"
@@ -14,6 +15,19 @@ pub fn Rosette.is_won(self, market: Market) -> Bool {
     :clean_slate => market.books.now.slate.is_clean()
   }
 }
+
+pub data Score { served: Int, visits: Int, rosettes: Int }
+
+pub fn score_of(market: Market) -> Score {
+  Score {
+    served: market.served_count(),
+    visits: market.visits.size,
+    rosettes: Rosette.all.count(rosette => rosette.is_won(market)),
+  }
+}
+
+// A score for each earlier day, and then today's.
+pub fn scores_so_far(stint: Stint) -> List<Score> { stint.earlier.map(score_of) + [score_of(stint.today)] }
 
 // Plays the same day again with a runner who does nothing.
 pub fn served_without_runner(market: Market) -> Int {

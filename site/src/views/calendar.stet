@@ -3,6 +3,7 @@ import widgets/dialog
 import ../art/ribbon { Ribbon }
 import ../game
 import ../rules/rosettes { Rosette }
+import ../rules/stint { days_in_week }
 import ../rules/week { Day }
 import ../trophies
 import ./wary_button { WaryButton }
@@ -10,6 +11,8 @@ import ./wary_button { WaryButton }
 const double_click_time = 500ms
 
 pub view Calendar(on.close) {
+  live best_week = "{trophies.best_week} of {days_in_week * Rosette.all.size}"
+
   <dialog.Dialog class="calendar" aria-label="Market week" on.close={on.close()}>
     <h2>"Market week"</h2>
     <ul>
@@ -39,6 +42,7 @@ pub view Calendar(on.close) {
           pause={double_click_time}
           class="plain"
           aria-label="Play the whole week"
+          aria-description="{@best_week} rosettes won"
           aria-current={game.stint.is_week}
           on.click={
             game.pick(:week)
@@ -47,6 +51,7 @@ pub view Calendar(on.close) {
         >
           <strong>"Play the whole week"</strong>
           <span class="aside">"Monday to Saturday, with money and debts carried overnight."</span>
+          <span class="prizes"><Ribbon is_won={trophies.best_week > 0}/>{@best_week}</span>
         </WaryButton>
       </li>
     </ul>

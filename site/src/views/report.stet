@@ -4,6 +4,7 @@ import ../game
 import ../rules/rosettes { Rosette, served_without_runner }
 import ../words { day_title, debt_in_words }
 import ./wary_button { WaryButton }
+import ./week_table { WeekTable }
 
 // Someone who's clicking through the last steps needs this long to see that the day is over.
 const time_to_notice = 1500ms
@@ -26,10 +27,16 @@ pub view Report() {
       </strong>
       " With no runner, it would have been {@unaided}."
     </p>
+    // A week's debts can be a long list, so its buttons come before them.
+    if game.stint.is_week {
+      if game.stint.is_over() { <p>"That's the end of the week."</p> }
+      <footer><WeekButtons/></footer>
+      <WeekTable/>
+    }
     if not @debts.is_empty() {
       <p class="aside unpaid">{@debts.map(debt_in_words).join(" ")}</p>
     }
-    <footer>if game.stint.is_week { <WeekButtons/> } else { <DayButtons/> }</footer>
+    if not game.stint.is_week { <footer><DayButtons/></footer> }
   </section>
 }
 
