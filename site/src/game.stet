@@ -42,7 +42,10 @@ pub var in_question: Choice? = none
 
 pub live day = @session.day
 pub live shows_hints = @hints_switch.value else (@stint.is_week or @day == :monday)
-pub live shows_note = @market.books.day > 0 and not @market.is_closed() and @note_put_away.value != @day
+
+pub live shows_note =
+  @market.books.day > 0 and not @market.is_closed() and @note_put_away.value != @day
+
 pub live waiting = @market.waiting()
 
 live is_half_played = @session.has_moves() and not @stint.is_over()
@@ -70,7 +73,8 @@ fn save() {
   @latest_save.set(@session)
 }
 
-// This is the only way to ask for a new day or week, so no button can replace a half-played one unasked.
+// This is the only way to ask for a new day or week, so no button can replace a half-played one
+// unasked.
 pub fn pick(chosen: Choice) {
   stand_still()
   if @is_half_played { @in_question = chosen } else { start(chosen) }

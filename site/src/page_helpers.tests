@@ -1,7 +1,8 @@
 import json
 import test_tabs { BrowserTab, css, open_blank_tab, open_tab, wait }
+import ./rules/advice { advise }
 import ./rules/books { Swap }
-import ./rules/helpers { cash }
+import ./rules/helpers { cash, move_for }
 import ./rules/session { Move, Session }
 import ./rules/week { Day }
 
@@ -120,8 +121,21 @@ pub fn day_and_time(tab: BrowserTab) -> Text {
   "{tab.texts(css(".tallies dt"))[0]} at {tallies(tab)[0]}"
 }
 
-// It's a week's Tuesday morning. The runner took a 4 from the baker on Monday, and then just waited.
+// It's a week's Tuesday morning. The runner took a 4 from the baker on Monday, and then just
+// waited.
 pub fn open_tuesday_owing_four() -> BrowserTab {
   monday = [Move.swap(Swap { taken: cash([4]) })] + List.filled(59, Move.step(:baker))
   open_saved(json.encode(Session { day: :tuesday, seed: 236, earlier_days: [monday] }))
+}
+
+pub fn week_by_the_hints() -> Session {
+  var session = Session.new_week(), week = session.replay()
+  while not week.is_over() {
+    if week.go_on() { session = session.next_morning() }
+    move = move_for(advise(week.today), week.today)
+    expect week.play(move)
+    session.moves.push(move)
+  }
+
+  session
 }

@@ -1,4 +1,5 @@
-// The most rosettes that have been won on each single day and in a whole week, which the browser keeps.
+// The most rosettes that have been won on each single day and in a whole week, which the browser
+// keeps.
 import json { Json }
 import storage
 import ./rules/week { Day }

@@ -1,8 +1,11 @@
+import json
 import test_tabs { BrowserTab, css, open_tab, wait }
 import ./page_helpers {
-  day_and_time, go_on_to, open_at_fridays_potter, open_idle_week, open_muted, open_new_week,
-  pick_day, question, start_day, swap, tallies, wait_until_closing, walk,
+  day_and_time, follow_hints, go_on_to, open_at_fridays_potter, open_idle_week, open_muted,
+  open_new_week, open_saved, pick_day, question, start_day, swap, tallies, wait_until_closing, walk,
+  week_by_the_hints,
 }
+import ./rules/session { Session }
 import ./rules/week { Day }
 
 with test_tabs
@@ -127,4 +130,30 @@ test "a tab catches up with a week that has gone on in another, but not with a s
   walk(second, "florist")
   first.reload()
   expect day_and_time(first) == "Tuesday at 8:10 am"
+}
+
+test "the help explains the week" {
+  tab = open_muted()
+  tab.click("Help")
+  for words in ["Play the whole week.", "bank", "overdue"] {
+    expect tab.has_text(css(".help"), words)
+  }
+}
+
+// A hint that asked for a refused swap would find its button disabled. Each run goes on from the
+// days that the hints have played before it.
+test "the hints can be followed through each day of a week, to its closing bell" {
+  set_time_limit(480s)
+  day = each(0..6)
+  days = week_by_the_hints().earlier_days else panic("it's a week")
+  weekday = Day.all[day]
+  tab = open_saved(json.encode(Session {
+    day: weekday,
+    seed: weekday.usual_seed(),
+    earlier_days: days[..day].list(),
+  }))
+
+  follow_hints(tab)
+  expect day_and_time(tab) == "{weekday.title} at 6:00 pm"
+  expect tab.is_visible("That's the end of the week.") == (weekday == :saturday)
 }

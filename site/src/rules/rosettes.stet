@@ -27,7 +27,9 @@ pub fn score_of(market: Market) -> Score {
 }
 
 // A score for each earlier day, and then today's.
-pub fn scores_so_far(stint: Stint) -> List<Score> { stint.earlier.map(score_of) + [score_of(stint.today)] }
+pub fn scores_so_far(stint: Stint) -> List<Score> {
+  stint.earlier.map(score_of) + [score_of(stint.today)]
+}
 
 // Plays the same day again with a runner who does nothing.
 pub fn served_without_runner(market: Market) -> Int {

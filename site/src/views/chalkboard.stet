@@ -61,8 +61,7 @@ pub view Chalkboard() {
         </g>
       }
     </svg>
-    for debt in game.market.overdue_debts()
-        key label_of(debt.creditor) {
+    for debt in game.market.overdue_debts() key label_of(debt.creditor) {
       <p class="overdue-line" aria-hidden="true">{overdue_in_words(debt)}</p>
     }
     if @circle is some(circle) {

@@ -40,6 +40,15 @@ pub view Help(on.close) {
       "There's a rosette for serving four in five, one for serving everyone, and one for closing "
       "with a clean slate. The evening's shoppers bring coins, which helps with the last debts."
     </p>
+    <p>
+      <strong>"Play the whole week. "</strong>
+      "Pick it under Days to play Monday to Saturday with the same money, for up to 18 rosettes. "
+      "Each night, shoppers bank their purses and draw new ones, sellers bank all but two pieces "
+      "of each kind, and some borrow from each other. You can't use the bank, and your satchel and "
+      "the slate carry over. What you still owe a seller after a closing is overdue, and they'll "
+      "refuse any swap that would raise it until all of it is paid or canceled. "
+      "Trying again restarts just that day."
+    </p>
     <details><summary>"Keys"</summary><shortcuts.Sheet commands={keys.commands}/></details>
     <footer><button class="primary" on.click={on.close()}>"Back to the market"</button></footer>
   </dialog.Dialog>

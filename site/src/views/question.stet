@@ -18,7 +18,11 @@ pub view Question(picked: Choice) {
     on.close={game.keep_playing()}
   >
     <h2 id="question-title">
-      if game.stint.is_week { "Throw away the week, on {@moment}?" } else { "Throw away {@moment}?" }
+      if game.stint.is_week {
+        "Throw away the week, on {@moment}?"
+      } else {
+        "Throw away {@moment}?"
+      }
     </h2>
     <p id="question-detail">
       "A new {@title} would take the place of the "

@@ -2,10 +2,11 @@ import json
 import random
 import test_tabs { BrowserTab, becomes_true, css }
 import ../diary { busiest_first, diary_of, title_of }
-import ../page_helpers { open_idle_week, open_muted, open_saved, swap, wait_until_closing }
-import ../rules/advice { advise }
+import ../page_helpers {
+  open_idle_week, open_muted, open_saved, swap, wait_until_closing, week_by_the_hints,
+}
 import ../rules/books { Swap }
-import ../rules/helpers { cash, move_for }
+import ../rules/helpers { cash }
 import ../rules/session { Move, Session }
 
 with test_tabs
@@ -123,18 +124,6 @@ test "a week's replay names the day, opens that day's stalls, and pins each trip
 
   // The bank is centered on 1365, and has two pins.
   expect tab.attribute(css(".pin.shown"), "transform") == "translate(1382 246)"
-}
-
-fn week_by_the_hints() -> Session {
-  var session = Session.new_week(), week = session.replay()
-  while not week.is_over() {
-    if week.go_on() { session = session.next_morning() }
-    move = move_for(advise(week.today), week.today)
-    expect week.play(move)
-    session.moves.push(move)
-  }
-
-  session
 }
 
 fn is_in_sight(tab: BrowserTab, target: Str, width: Int) -> Bool {
