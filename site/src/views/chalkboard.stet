@@ -12,6 +12,7 @@ data Point { x: F64, y: F64 }
 live slate = game.market.books.now.slate
 live circle: Circle? = find_circles(@slate).first()
 live parties = seating()
+live amounts = place_amounts()
 
 // The sellers sit in the order of their morning's debts, so that those arrows run round the rim.
 fn seating() -> List<Party> {
@@ -39,12 +40,41 @@ fn is_in_circle(debt: Debt) -> Bool {
   members.find(debt.debtor) is some(i) and next_in(members, i) == debt.creditor
 }
 
+fn distance(a: Point, b: Point) -> F64 { (a.x - b.x).hypot(a.y - b.y) }
+
+// Two amounts that are closer than this run into each other.
+const amount_width = 19.0
+
+fn length_of(debt: Debt) -> F64 { distance(place_of(debt.debtor), place_of(debt.creditor)) }
+
+fn point_on(debt: Debt, along: F64) -> Point {
+  (from, to, share) = (place_of(debt.debtor), place_of(debt.creditor), along / length_of(debt))
+  Point { x: from.x + (to.x - from.x) * share, y: from.y + (to.y - from.y) * share }
+}
+
+// How far along its arrow each amount is written. That's off center, where fewer arrows cross. On a
+// week's crowded slate the spot may be taken, so the shortest arrows, with least choice, pick
+// first.
+fn place_amounts() -> Map<Debt, F64> {
+  var placed = Map<Debt, F64>()
+  for debt in @slate.debts().sorted_by(length_of) {
+    spots = [0.3, 0.22, 0.38, 0.14, 0.46, 0.54, 0.62].map(share => 9.0 + length_of(debt) * share)
+    free = spots.first_where(along => placed.all((other, its_along) => {
+      distance(point_on(debt, along), point_on(other, its_along)) >= amount_width
+    }))
+
+    placed[debt] = free else spots[0]
+  }
+
+  placed
+}
+
 pub view Chalkboard() {
   <section class="panel chalkboard" aria-label="The slate" tabindex="-1">
     <h2>"The slate"</h2>
     <svg viewBox="-150 -104 300 208" role="group" aria-label="Who owes whom">
       for debt in @slate.debts() key "{label_of(debt.debtor)} {label_of(debt.creditor)}" {
-        <Arrow debt={debt}/>
+        <Arrow debt={debt} along={@amounts[debt]}/>
       }
       for party in @parties key label_of(party) {
         place = place_of(party)
@@ -76,11 +106,10 @@ pub view Chalkboard() {
   </section>
 }
 
-// It's drawn along the x axis and then turned to face the creditor. The amount sits off center, so
-// that arrows which cross in the middle of the board don't hide each other's.
-view Arrow(debt: Debt) {
+// It's drawn along the x axis and then turned to face the creditor.
+view Arrow(debt: Debt, along: F64) {
   (from, to) = (place_of(debt.debtor), place_of(debt.creditor))
-  length = (to.x - from.x).hypot(to.y - from.y)
+  length = length_of(debt)
   degrees = ((to.y - from.y).atan2(to.x - from.x) * 360.0 / tau).round()
   is_overdue = game.market.is_overdue(debt)
 
@@ -93,7 +122,7 @@ view Arrow(debt: Debt) {
     transform="translate({from.x.to_fixed(0)} {from.y.to_fixed(0)}) rotate({degrees})"
   >
     <path class="shaft" d="M19 0H{length - 20.0}"/>
-    <g transform="translate({9.0 + length * 0.3} 0) rotate({-degrees})">
+    <g transform="translate({along} 0) rotate({-degrees})">
       <circle r="9"/>
       <text y="5">"{debt.amount}"</text>
     </g>

@@ -1,5 +1,9 @@
+import json
+import random
 import test_tabs { css, open_tab }
-import ../page_helpers { open_muted, start_day, swap, walk }
+import ../page_helpers { open_muted, open_saved, start_day, swap, walk }
+import ../rules/helpers { random_move }
+import ../rules/session { Session }
 
 with test_tabs
 
@@ -48,4 +52,22 @@ test "canceling leaves a half-made swap on the counter" {
   tab.click("Take a 4")
   tab.click("Cancel 7 around the circle")
   expect tab.texts(css(".total")) == ["4", "4"]
+}
+
+test "on a week's crowded slate, no amount is written over another" {
+  set_time_limit(120s)
+  var session = Session.new_week(), week = session.replay(), rng = random.new(each(0..6))
+  while session.day != :saturday or week.today.time < 30 {
+    if week.go_on() { session = session.next_morning() }
+    move = random_move(week.today, edit rng)
+    if week.play(move) { session.moves.push(move) }
+  }
+
+  centers = open_saved(json.encode(session))
+    .bounding_boxes(css(".debt text"))
+    .map(box => Point { x: box.x + box.width / 2.0, y: box.y + box.height / 2.0 })
+  expect centers.size >= 8
+  for i, center in centers {
+    expect centers[..i].all(other => distance(center, other) > 16.0)
+  }
 }
