@@ -15,6 +15,10 @@ pub fn open_bank(monday: Holdings, shares: [Piece]) -> Holdings {
   claim result.is_balanced() and result.at_bank(:runner) == 0
   claim result.ledger.pieces == monday.ledger.pieces + shares.map(share => Piece(share.kind, :bank))
   claim identical(result.slate, monday.slate)
+  claim every party: Party {
+    result.at_bank(party)
+      == shares.sum(share => if share.holder == party { share.kind.value } else { 0 })
+  }
 
   var pieces = monday.ledger.pieces, balances = Map<Party, Int>()
   for share in shares {

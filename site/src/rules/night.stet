@@ -5,7 +5,7 @@ import ./market { Market, Plan, closing_time }
 import ./money { Cash, Kind, kind_count }
 import ./people { Party, Stall }
 import ./planner { shopper_count }
-import ./slate { Debt }
+import ./slate { Debt, Slate }
 
 // The most that a seller leaves in the till overnight.
 const float = Cash { counts: [2; kind_count] }
@@ -46,6 +46,9 @@ pub fn pass_night(closed: Market, usual: Plan) -> Plan {
         == before.slate.owed(:seller(stall), :runner)
   }
 
+  // The day's usual debts are netted against those on the slate, and nothing else is.
+  claim has_lent(result.dawn.slate, before.slate, usual.dawn.slate.debts())
+
   var holdings = closed.books.now
   day = closed.books.day
   bank_purses(edit holdings, day)
@@ -73,10 +76,40 @@ spec fn held(holdings: Holdings, party: Party, kind: Kind) -> Int {
   holdings.ledger.cash_of(party).count(kind)
 }
 
+spec fn has_lent(now: Slate, before: Slate, loans: [Debt]) -> Bool {
+  every one: Party {
+    every other: Party {
+      now.net_owed(one, other)
+        == before.net_owed(one, other) + lent(loans, one, other) - lent(loans, other, one)
+    }
+  }
+}
+
+spec fn lent(loans: [Debt], debtor: Party, creditor: Party) -> Int {
+  loans.sum(loan => if loan.debtor == debtor and loan.creditor == creditor {
+    loan.amount
+  } else {
+    0
+  })
+}
+
+// Of the shoppers, those whose numbers are below `count`.
+spec fn is_among_first(party: Party, count: Int) -> Bool {
+  party is :shopper(number) and 0 <= number < count
+}
+
 fn bank_purses(edit holdings: Holdings, day: Int) {
   proved require holdings.is_balanced()
 
   for shopper in 0..shopper_count {
+    invariant every party: Party {
+      every kind: Kind {
+        party == :bank
+          or held(holdings, party, kind)
+            == if is_among_first(party, shopper) { 0 } else { held(old holdings, party, kind) }
+      }
+    }
+
     purse = holdings.ledger.cash_of(:shopper(shopper))
     deposit(edit holdings, :shopper(shopper), purse, day, closing_time)
   }
@@ -85,7 +118,16 @@ fn bank_purses(edit holdings: Holdings, day: Int) {
 fn bank_takings(edit holdings: Holdings, day: Int) {
   proved require holdings.is_balanced()
 
-  for stall in Stall.all {
+  for i, stall in Stall.all {
+    invariant every party: Party {
+      every kind: Kind {
+        before = held(old holdings, party, kind)
+        party == :bank
+          or held(holdings, party, kind)
+            == if party is :seller(done) and Int(done) < i { min(before, 2) } else { before }
+      }
+    }
+
     takings = holdings.ledger.cash_of(:seller(stall)).without(float)
     deposit(edit holdings, :seller(stall), takings, day, closing_time)
   }
@@ -96,6 +138,13 @@ fn draw_purses(edit holdings: Holdings, usual: Holdings, day: Int) {
   proved require holdings.is_balanced()
 
   for shopper in 0..shopper_count {
+    invariant every party: Party {
+      every kind: Kind {
+        drawn = if is_among_first(party, shopper) { held(usual, party, kind) } else { 0 }
+        party == :bank or held(holdings, party, kind) == held(old holdings, party, kind) + drawn
+      }
+    }
+
     withdraw(edit holdings, :shopper(shopper), usual.ledger.cash_of(:shopper(shopper)), day)
   }
 }
@@ -103,7 +152,15 @@ fn draw_purses(edit holdings: Holdings, usual: Holdings, day: Int) {
 fn draw_tills(edit holdings: Holdings, usual: Holdings, stalls: [Stall], day: Int) {
   proved require holdings.is_balanced()
 
-  for stall in Stall.all {
+  for i, stall in Stall.all {
+    invariant every party: Party {
+      every kind: Kind {
+        has_drawn = party is :seller(done) and Int(done) < i and stalls.has(done)
+        drawn = if has_drawn { held(usual, party, kind) } else { 0 }
+        party == :bank or held(holdings, party, kind) == held(old holdings, party, kind) + drawn
+      }
+    }
+
     if not stalls.has(stall) { continue }
     withdraw(edit holdings, :seller(stall), usual.ledger.cash_of(:seller(stall)), day)
   }
@@ -111,6 +168,11 @@ fn draw_tills(edit holdings: Holdings, usual: Holdings, stalls: [Stall], day: In
 
 fn make_loans(edit holdings: Holdings, loans: [Debt]) {
   proved require holdings.is_balanced()
+  claim identical(holdings.ledger, old holdings.ledger)
 
-  for loan in loans { lend(edit holdings, loan) }
+  for i, loan in loans {
+    invariant has_lent(holdings.slate, old holdings.slate, loans[..i])
+
+    lend(edit holdings, loan)
+  }
 }

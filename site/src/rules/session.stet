@@ -107,6 +107,7 @@ pub fn Move.play(self, edit market: Market) -> Bool {
   // Nobody should miss a clean slate for want of one last click.
   while market.is_closed() {
     decreases market.books.now.slate.total()
+    invariant market.holds_overdue_debts(old market)
 
     if not cancel_best_circle(edit market) { break }
   }
@@ -122,6 +123,7 @@ spec fn has_canceled_a_circle(market: Market, earlier: Market) -> Bool {
 }
 
 fn cancel_best_circle(edit market: Market) -> Bool {
+  claim result or not has_circle(market.books.now.slate)
   claim if result {
     market.books.now.slate.total() < (old market.books.now.slate).total()
   }
