@@ -59,6 +59,7 @@ test "trying again goes back to that morning, and the hints stay as they were le
   tab.click("Try again")
   expect question(tab) is none and day_and_time(tab) == "Tuesday at 8:10 am"
   expect satchel(tab) == ["×0", "×0", "×1", "×1", "×0", "×0"]
+    and tab.is_visible("You owe 4, overdue")
   expect tab.texts(css(".pile, .debt")) == morning and tab.count(css(".hint")) == 0
   go_on_to(tab, "Wednesday")
   expect tab.count(css(".hint")) == 0
@@ -130,6 +131,16 @@ test "a tab catches up with a week that has gone on in another, but not with a s
   walk(second, "florist")
   first.reload()
   expect day_and_time(first) == "Tuesday at 8:10 am"
+}
+
+test "one press too many at a week's closing bell neither passes the night nor restarts the day" {
+  tab = open_idle_week(:monday)
+  expect tab.is_disabled("On to Tuesday") and tab.is_disabled("Try again")
+}
+
+test "clicking about at random in a week never breaks the page" {
+  set_time_limit(480s)
+  open_idle_week(each(Day.monday, Day.friday)).run_random_steps(60)
 }
 
 test "the help explains the week" {
