@@ -52,20 +52,24 @@ These are proved, for every call that returns. The files are in site/src/rules, 
 
 | Rule | Where |
 |-|-|
-| Money is never created or destroyed. The pieces are always those that there were at dawn, and are worth 1, 3, 4, 10, 20 or 50. | money, ledger, books, market |
+| Money is never created or destroyed. The pieces are always those that there were at dawn, which in a week is Monday's, and are worth 1, 3, 4, 10, 20 or 50. | money, ledger, books, market, stint |
 | Every swap is equal in value, counting its IOU, so it changes nobody's net worth. The satchel loses and gains just what was laid out, and no debt changes but the one with that seller. | books, market, session |
-| Nobody gets richer or poorer, except by the price of what they've sold or bought. A sale touches no debt, and nobody else's money. | books, market |
+| Nobody gets richer or poorer, except by the price of what they've sold or bought. That holds across a week's nights too, counting bank balances. A sale touches no debt, and nobody else's money. | books, market, stint |
 | A seller makes change whenever some combination in the till allows it, with the fewest pieces. | change, books |
 | Nobody is left waiting at a till that could make their change. | customer, market |
 | Each step brings just the customers who are due in the day's plan, and no step or swap loses one. Nobody gives up until their deadline has passed, or waits or is served after that. | customer, market |
 | A step takes the runner one stall toward their goal, unless they're there. Swapping and canceling take no time. | people, market, session |
 | The customers who've been served pair off with the sales, by shopper, stall and price, and each got the right amount of change. | customer, market |
-| The satchel never holds more than 12 pieces, and no debt passes 50. While the market is open, any swap of real pieces within those limits is made, unless its two sides are the same. | market, session |
+| The satchel never holds more than 12 pieces, and no debt passes 50. While the market is open, any swap of real pieces within those limits is made, unless its two sides are the same or it would raise an overdue debt. | market, session |
 | Canceling a circle leaves everybody's net worth unchanged. It takes the circle's smallest debt off each debt in it, touches no other, and moves no money. When the player's move to cancel is accepted, that's been done to a real circle. | slate, books, market, circles, session |
 | While the market is open, a move to cancel is accepted whenever the slate has a circle. None is left after the closing bell. | circles, session |
-| A piece's trail is its whole day. It has no gaps, from whoever had it at dawn to whoever has it now, and no hop is ever dropped or altered. Each new hop has the two people, the time, the stall and the reason of that move's swap, or of a customer who was served in that step. No piece hops twice in one swap or sale. | piece, ledger, books, customer, market |
-| A diary has an entry for each hop, in order, with its time, stall and new holder. | diary |
-| The places that are worked out for one stall's pins are on its front, and don't overlap, unless entries share one pin. The entry that the replay has reached there has its own. | pins |
+| A piece's trail is its whole day or week. It has no gaps, from whoever had it at the first dawn to whoever has it now, and no hop is ever dropped or altered. Each hop that a move adds has the two people, the day, the time, the stall and the reason of that move's swap, or of a customer who was served in that step. No piece hops twice in one swap or sale. | piece, ledger, books, customer, market, stint |
+| The bank opens with the pieces that it's given numbered last, and each credited to its owner. The balances always add up to its cash, and the runner's is 0. Neither changes while the market is open. | bank, books, stint |
+| A night changes nobody's net worth, and leaves the satchel and the runner's debts alone. After it, each shopper has their usual purse, and each seller has what they had up to two of each kind, plus their usual till if the stall is new. The day's usual debts have been netted against the slate's. | bank, night |
+| A night passes just when it's asked for at one of a week's first five closings. It keeps the earlier days as they were, and the next opens at the baker's with one step taken. | stint |
+| What's overdue in the morning is just what the runner owed at the closing before. No move raises an overdue debt or makes another overdue, and each stays so until none of it is left. | market, session, stint |
+| A diary has an entry for each hop, in order, with its day, time, place and new holder. | diary |
+| The places that are worked out for the pins of one stall, or of the bank, are on its front, and don't overlap, unless entries share one pin. The entry that the replay has reached there has its own. | pins |
 | Every move ends, and one that's refused changes nothing. | market, session |
 
 The proofs start from a day's plan, and stop at the market's values. They don't say that the page asks for the move that was clicked, or what it draws.
@@ -75,19 +79,21 @@ These are checked as the page runs, and a failure would panic. Tests on generate
 - A day opens within the limits on the satchel and on debts, and no deadline comes before its arrival.
 - A shopper can afford each visit, and still has what they offered when they're served.
 - A pile that's been counted has a piece to hand over.
+- The bank opens beside a Monday that has no part in it, has the pieces for every draw, and lends only between two sellers. stint.tests shows that it opens with just what will be drawn, and that no week's loans can pass the limit on debts.
 
 These are only tested:
 
 - How a day is dealt: who comes when, with what money, and that their visits don't collide. deal.tests has a fingerprint of the whole deal for Monday to Saturday, and for 500 Sundays.
+- Which pieces the bank is given, that each night is given the right day's usual plan, the order of its trips to the bank, and their hops' times and reasons. night.tests compares every piece, balance and debt with a slow model, through weeks that are played at random.
 - That the circle which wipes off the most goes first. The list that it's picked from is checked on every way that four people can owe each other, and on some larger slates.
 - Which of several like pieces moves, and that a piece does move when there's one like it on the other side of a swap.
 - That an offer comes from the customer's own purse. It's proved that a purse offers the least that covers a price.
-- The suggested swaps, the hints and the rosettes. Monday to Saturday are shown to be winnable by playing them.
-- A diary's words, including the ware, and where its first and last entries are set.
+- The suggested swaps, the hints and the rosettes. Monday to Saturday are shown to be winnable by playing them as single days. Weeks are played to see that nothing refused is ever proposed.
+- A diary's words, including the ware, where its first and last entries are set, and which pieces the drawer has.
 - Counting the entries at each stall for their pins, and that the pins are drawn in their places, with numbers that fit.
-- Saving, including the Hints switch, and the figures that the page shows.
-- That the calls and the drawer's pieces are in sight, which is measured at several sizes of window.
-- That only a yes replaces a half-played day, and that one press too many replaces none. A button that can start a day is disabled for a moment after it appears.
+- Saving, including the Hints switch, trying a week's day again, and the figures that the page shows, such as the morning note's.
+- That the calls, the drawer's pieces and the replay's bank are in sight, which is measured at several sizes of window, and that the amounts on a crowded slate are apart.
+- That only a yes replaces a half-played day or week, and that one press too many replaces none. A button that can start a day is disabled for a moment after it appears.
 
 No test checks what the chimes sound like.
 
@@ -95,4 +101,4 @@ No test checks what the chimes sound like.
 
 In site/src, rules/ has the market as plain values and functions, game.stet has the state, views/ has the screens, and art/ has the drawings.
 
-It uses Stet's look, icons, dialog, tabs, shortcuts and data table. The question is an AlertDialog and not `dialog.confirm`, whose yes can't be held back for a moment. It leaves out toasts, since news appears at the stall where it happens, and tooltips, since every figure is already in view. It also leaves out zoomable, because on a phone the street only has to scroll sideways.
+It uses Stet's look, icons, dialog, tabs, shortcuts and data table. The question is an AlertDialog and not `dialog.confirm`, whose yes can't be held back for a moment. It leaves out toasts, since news appears at the stall where it happens and the morning note stays until it's put away, and tooltips, since every figure is already in view. It also leaves out zoomable, because on a phone the street only has to scroll sideways.
