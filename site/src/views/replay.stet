@@ -1,4 +1,5 @@
 // The street again, with one piece's day or week played back on it.
+import viewport
 import ../art/bank { Bank }
 import ../art/currency { Face }
 import ../art/figures { Figure }
@@ -18,7 +19,7 @@ pub view Replay(kind: Kind, diary: [Entry], shown: Int) {
   live open_stalls = game.stint.on_day(@entry.day).stalls
 
   task keep_piece_in_view {
-    restart on @entry.place
+    restart on @entry, viewport.width
 
     await next_draw()
     scroll_to(@entry.place)

@@ -160,3 +160,16 @@ test "all through the week's longest diary, the day and the bank can be seen, an
 
   expect not tab.overflows_horizontally(css("html"))
 }
+
+test "the bank comes back into sight when the window narrows, or another of its entries is picked" {
+  set_time_limit(120s)
+  tab = open_idle_week(:tuesday)
+  tab.click("Owl No. 024")
+  show_entry(tab, 4)
+  tab.resize(390, 800)
+  expect becomes_true(10s, () => is_in_sight(tab, css(".bank"), 390))
+  tab.scroll_by(css(".replay"), -2000.0, 0.0)
+  expect becomes_true(10s, () => not is_in_sight(tab, css(".bank"), 390))
+  show_entry(tab, 5)
+  expect becomes_true(10s, () => is_in_sight(tab, css(".bank"), 390))
+}
