@@ -6,6 +6,7 @@ The currency is the quill, with coins of 1, 3 and 4, and bills of 10, 20 and 50.
 
 - **Run.** Click a stall, or use the arrow keys. Time passes only when you walk or wait, and a day has 60 steps, the first of which is taken for you.
 - **Swap.** Lay out pieces from your satchel and the till. An IOU makes up any difference, and counts as part of the swap. The satchel holds 12 pieces, and no debt may pass 50.
+- **Pay with an IOU.** If you owe one seller and another owes you, hand the first the second's IOU.
 - **Cancel.** When debts come round in a circle, wipe them off the slate. Any circle that's left at closing is canceled for you.
 - **Follow the money.** At closing, pick any bill or coin, and watch its day played back on the street.
 
@@ -22,17 +23,27 @@ It's written in Stet, whose pages are experimental. It has only been tried in Ch
 
 ## The owner's rules
 
-- The calendar never replaces a half-played day until the player has said yes, and one press too many never says yes for them. A day is half-played from its first step, swap or cancel until the closing bell. The question names the day and time that would be lost, and "Keep playing" or Escape goes back to it as it was.
+- The calendar never replaces a half-played day until the player has said yes, and one press too many never says yes for them. A day is half-played from its first step, swap, payment or cancel until the closing bell. The question names the day and time that would be lost, and "Keep playing" or Escape goes back to it as it was.
 - A reload keeps that tab's Hints switch, and pressing it isn't a move. Starting a day turns hints on for Monday and off for the others. Starting a week turns them on, and going on or trying again leaves the switch alone.
 - No pin in the replay covers another or leaves its stall. Where a stall's entries don't fit in two rows, one row has numbers, and a pin such as "and 56 more" stands for the rest. The entry that's being shown always has its own.
 - On a phone, the bar of calls begins with those within reach, and says how many there are if there's more than one.
 - At closing, the drawer says how many bills and coins there are, and lays them all out side by side, with a sign to scroll down while any are below the window. The street stays in view above them, in a window that's at least 600 pixels high.
+- Each closing opens with the top bar in view. Its debts have a line each: those that you owe, then those owed to you, and then the sellers' own.
 - Every day is dealt as it always has been, so that old saves and rosettes open just as they were left.
 - Debts needn't be paid by closing. On a single day, missing the clean slate is the whole penalty.
 - There's no save for each day, so a day in a tab that's been closed is lost once another tab moves.
 - Like pieces that came into a till in the same step leave in order of their serial numbers.
 - A reload may forget a swap that's laid out and not made.
 - The hints plan for one customer and one stop at a time, so they may miss a sale, and a nearly full satchel may leave a useful swap unsuggested.
+
+### Paying with an IOU
+
+- At the stall of a seller whom you owe, the counter has a button for each other seller whose IOU you can pay with, in street order. It works until the closing bell, and a double click pays once.
+- The amount comes off what you owe this seller, and off what the other owes you. The other then owes it to this one, netted against any debt between the two. Nobody's net worth changes, no piece moves, and no other debt is touched.
+- It pays the smaller of the two debts, or less if the other seller would then owe this one more than 50. Where nothing can be paid, there's no button.
+- In a week, it also leaves room for the loans of the nights to come, so that each is made in full and still no debt passes 50. The florist borrows 10 from the baker for Tuesday and 7 for Saturday, and lends the baker 14 for Friday. So on Monday a payment can take the florist's debt to the baker up to 40.
+- It counts as paying an overdue debt, takes no time, and leaves a swap that's laid out as it is. Like picking up a piece, it stops a walk or a wait.
+- No hint or suggestion proposes it.
 
 ### In a week
 
