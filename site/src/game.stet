@@ -136,7 +136,7 @@ fn cue_for(move: Move, before: Market) -> Cue? {
   if @market.served_count() > before.served_count() { return :sale }
   match move {
     :swap(_) => :clink
-    :cancel_circle => :wipe
+    :cancel_circle | :pay_with_iou(_) => :wipe
     :step(_) => none
   }
 }

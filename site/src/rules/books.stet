@@ -1,4 +1,5 @@
-// The only three ways that money and debts can change by day: a sale, a swap and a canceled circle.
+// The only four ways that money and debts can change by day: a sale, a swap, a payment with an IOU
+// and a canceled circle.
 import json { Json }
 import ./change { make_change }
 import ./ledger { Ledger, gain }
@@ -179,6 +180,16 @@ pub fn Books.swap(edit self, stall: Stall, swap: Swap, time: Int) {
   received = @now.ledger.hand_over(seller, :runner, swap.taken, occasion)
   _ = @now.ledger.hand_over(:runner, seller, swap.given, occasion, keeping: received)
   @now.slate.chalk_up(:runner, seller, swap.iou())
+}
+
+// The runner pays the seller at `stall` with an IOU that another seller has signed.
+pub fn Books.pay_with_iou(edit self, stall: Stall, signer: Stall, amount: Int) {
+  require signer != stall
+  claim every party: Party { @now.exact_worth(party) == (old @now).exact_worth(party) }
+  claim @now.slate.has_passed_on(old @now.slate, :seller(signer), :runner, :seller(stall), amount)
+  claim identical(@now.ledger, old @now.ledger) and @sales == old @sales
+
+  @now.slate.pass_on(:seller(signer), :runner, :seller(stall), amount)
 }
 
 pub fn Books.cancel(edit self, circle: Circle) {

@@ -223,6 +223,59 @@ pub fn Market.swap(edit self, swap: Swap) {
   serve_all(edit @customers, edit @books, @time)
 }
 
+// How much the runner can pay the seller where they stand with this other seller's IOU, if any.
+pub fn Market.payable_with(self, signer: Stall) -> Int? {
+  claim if result is some(amount) {
+    @can_pay(signer, amount) and every more: Int { more <= amount or not @can_pay(signer, more) }
+  } else {
+    every amount: Int { not @can_pay(signer, amount) }
+  }
+
+  if @is_closed() { return none }
+  slate = @books.now.slate
+  (seller, other) = (Party.seller(@runner_at), Party.seller(signer))
+  smaller_debt = min(slate.net_owed(:runner, seller), slate.net_owed(other, :runner))
+  amount = min(smaller_debt, credit_limit - slate.net_owed(other, seller))
+  if amount > 0 { amount } else { none }
+}
+
+// While the market is open, the runner may pay anything up to the smaller of the two debts, so long
+// as the debt between the two sellers stays within the limit.
+pub spec fn Market.can_pay(self, signer: Stall, amount: Int) -> Bool {
+  slate = @books.now.slate
+  @time < 60
+    and 0 < amount <= slate.net_owed(:runner, :seller(@runner_at))
+    and amount <= slate.net_owed(:seller(signer), :runner)
+    and slate.net_owed(:seller(signer), :seller(@runner_at)) + amount <= 50
+}
+
+// Pays as much as it can. Returns false, and changes nothing, if that's nothing.
+pub fn Market.pay_with_iou(edit self, signer: Stall) -> Bool {
+  claim result == ((old self).payable_with(signer) is not none)
+  claim if result { @has_paid(old self, signer) } else { identical(self, old self) }
+
+  // A second press has nothing left to pay.
+  claim @payable_with(signer) is none
+
+  amount = @payable_with(signer) else return false
+  @books.pay_with_iou(@runner_at, signer, amount)
+  @overdue = still_owed(@overdue, @books.now.slate)
+  true
+}
+
+// All that could be paid has been. Nothing has changed but the debts among the three, and which are
+// overdue, and nobody is richer or poorer.
+pub spec fn Market.has_paid(self, earlier: Market, signer: Stall) -> Bool {
+  (now, before) = (@books.now, earlier.books.now)
+  seller = Party.seller(earlier.runner_at)
+  earlier.payable_with(signer) is some(amount)
+    and now.slate.has_passed_on(before.slate, :seller(signer), :runner, seller, amount)
+    and identical(self, Market { ..earlier, books: @books, overdue: @overdue })
+    and identical(now.ledger, before.ledger)
+    and @books.sales == earlier.books.sales
+    and every party: Party { now.exact_worth(party) == before.exact_worth(party) }
+}
+
 // This takes no time, so it's allowed after the closing bell too.
 pub fn Market.cancel(edit self, circle: Circle) {
   claim @books.now.slate.has_canceled(old @books.now.slate, circle)

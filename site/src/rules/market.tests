@@ -99,3 +99,44 @@ test "a debt that's canceled is overdue no longer, unless some of it is left" {
   market.cancel([Party.runner, baker, cheese])
   expect market.overdue.has(:baker) == expected
 }
+
+test "an IOU pays the smaller of the two debts, and is netted against the sellers' own" {
+  (owing, owed, between, expected) = each(
+    (4, 10, 0, slate_of([(cheese, :runner, 6), (cheese, florist, 4)])),
+    (10, 4, 3, slate_of([(:runner, florist, 6), (cheese, florist, 7)])),
+    (10, 10, -7, slate_of([(cheese, florist, 3)])),
+    (5, 5, -7, slate_of([(florist, cheese, 2)])),
+    (7, 7, -7, slate_of([])),
+  )
+  var market = stuck_market(debts: [
+    (:runner, florist, owing),
+    (cheese, :runner, owed),
+    (cheese, florist, between),
+  ])
+  expect market.pay_with_iou(:cheese) and market.books.now.slate == expected
+  expect not market.pay_with_iou(:cheese)
+}
+
+test "an IOU pays only a seller who's owed, and only until the closing bell" {
+  var market = stuck_market(debts: [(:runner, florist, 4), (cheese, :runner, 9)])
+  expect Stall.all.filter(signer => market.payable_with(signer) is not none) == [:cheese]
+  market.step(each(Stall.baker, Stall.cheese))
+  expect Stall.all.all(signer => market.payable_with(signer) is none)
+  while market.time < 59 { market.step(:florist) }
+  expect market.payable_with(:cheese) == 4
+  market.step(:florist)
+  expect not market.pay_with_iou(:cheese)
+}
+
+test "an IOU never takes the debt between two sellers past the limit" {
+  (between, expected) = each((20, some(30)), (21, some(29)), (49, some(1)), (50, none))
+  market =
+    stuck_market(debts: [(:runner, florist, 30), (cheese, :runner, 40), (cheese, florist, between)])
+  expect market.payable_with(:cheese) == expected
+}
+
+test "a debt that's paid with an IOU is overdue no longer, unless some of it is left" {
+  (owed, expected) = each((3, true), (4, false))
+  var market = stuck_market(debts: [(:runner, florist, 4), (cheese, :runner, owed)], day: 1)
+  expect market.pay_with_iou(:cheese) and market.overdue.has(:florist) == expected
+}

@@ -10,7 +10,7 @@ import ./slate { Circle }
 import ./stint { Stint, days_in_week }
 import ./week { Day }
 
-pub type Move = step(Stall) | swap(Swap) | cancel_circle
+pub type Move = step(Stall) | swap(Swap) | cancel_circle | pay_with_iou(Stall)
 pub Move is Json
 
 // In a week, `earlier_days` has the moves of each day before this one. On a single day it's none.
@@ -89,6 +89,11 @@ pub fn Move.play(self, edit market: Market) -> Bool {
     result == (old market).allows(swap) and (not result or market.has_swapped(old market, swap))
   }
 
+  claim if self is :pay_with_iou(signer) {
+    result == ((old market).payable_with(signer) is not none)
+      and (not result or market.has_paid(old market, signer))
+  }
+
   claim if self == :cancel_circle and result { has_canceled_a_circle(market, old market) }
   claim if self == :cancel_circle {
     result == (old market.time < 60 and has_circle(old market.books.now.slate))
@@ -101,6 +106,7 @@ pub fn Move.play(self, edit market: Market) -> Bool {
     :step(goal) if market.stalls.has(goal) => market.step(goal)
     :step(_) => return false
     :swap(swap) => market.swap(swap) catch _ { return false }
+    :pay_with_iou(signer) => return market.pay_with_iou(signer)
     :cancel_circle => return cancel_best_circle(edit market)
   }
 

@@ -3,13 +3,14 @@ import random
 import ./helpers { baker, cash, cheese, florist, random_move, slate_of, stuck_market }
 import ./money { Cash, Kind }
 
-type Gesture = walk(Stall) | give(Kind) | get(Kind) | cancel
+type Gesture = walk(Stall) | give(Kind) | get(Kind) | pay(Stall) | cancel
 
 fn Gesture.move(self) -> Move {
   match self {
     :walk(stall) => :step(stall)
     :give(kind) => :swap(Swap { given: Cash.of([kind]) })
     :get(kind) => :swap(Swap { taken: Cash.of([kind]) })
+    :pay(signer) => :pay_with_iou(signer)
     :cancel => :cancel_circle
   }
 }
@@ -36,7 +37,13 @@ test "however a day is played, its limits hold and its records agree" (
 }
 
 test "impossible moves in a save are passed over" {
-  moves: List<Move> = [:step(:potter), :swap(Swap { taken: cash([50, 50]) }), :cancel_circle]
+  moves: List<Move> = [
+    :step(:potter),
+    :swap(Swap { taken: cash([50, 50]) }),
+    :cancel_circle,
+    :pay_with_iou(:baker),
+    :pay_with_iou(:potter),
+  ]
   expect Session { day: :monday, seed: 1, moves }.replay().today
     == Session { day: :monday, seed: 1 }.replay().today
 }

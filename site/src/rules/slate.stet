@@ -81,6 +81,39 @@ pub spec fn Slate.differs_only_between(self, earlier: Slate, one: Party, other: 
   }
 }
 
+// The payer hands the payee an IOU of the signer's, so the signer owes the payee in their place.
+pub fn Slate.pass_on(edit self, signer: Party, payer: Party, payee: Party, amount: Int) {
+  require signer != payer and payer != payee and payee != signer
+  claim every party: Party { @exact_balance(party) == (old self).exact_balance(party) }
+  claim @has_passed_on(old self, signer, payer, payee, amount)
+
+  @chalk_up(payer, payee, -amount)
+  @chalk_up(signer, payer, -amount)
+  @chalk_up(signer, payee, amount)
+}
+
+// The amount has come off two debts and gone onto the third, which is netted. Every debt that isn't
+// between two of these three is as it was.
+pub spec fn Slate.has_passed_on(
+  self,
+  earlier: Slate,
+  signer: Party,
+  payer: Party,
+  payee: Party,
+  amount: Int,
+) -> Bool {
+  @net_owed(payer, payee) == earlier.net_owed(payer, payee) - amount
+    and @net_owed(signer, payer) == earlier.net_owed(signer, payer) - amount
+    and @net_owed(signer, payee) == earlier.net_owed(signer, payee) + amount
+    and (@owed(signer, payee) == 0 or @owed(payee, signer) == 0)
+    and every debtor: Party {
+      every creditor: Party {
+        ([signer, payer, payee].has(debtor) and [signer, payer, payee].has(creditor))
+          or @owed(debtor, creditor) == earlier.owed(debtor, creditor)
+      }
+    }
+}
+
 // The smallest debt in a circle, where each party owes the next and the last owes the first. It's 0
 // if the circle is broken anywhere.
 pub fn Slate.smallest_around(self, circle: [Party]) -> Int {
