@@ -77,6 +77,11 @@ pub fn move_for(advice: Advice, market: Market) -> Move {
 
 // The market may refuse it.
 pub fn random_move(market: Market, edit rng: Rng) -> Move {
+  signers = market.stalls.filter(signer => market.payable_with(signer) is not none)
+  if not signers.is_empty() and rng.chance(0.3) {
+    return :pay_with_iou(signers[rng.below(signers.size)])
+  }
+
   if rng.chance(0.5) { return :step(market.stalls[rng.below(market.stalls.size)]) }
   if rng.chance(0.1) { return :cancel_circle }
   given = Cash.of(market.satchel().pieces().filter(_ => rng.chance(0.3)))

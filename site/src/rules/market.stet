@@ -16,7 +16,15 @@ pub const credit_limit = 50
 
 // The open stalls are neighbors. A shopper can afford all their visits, which don't overlap.
 // `day` is how many days of the week have gone before, which is 0 on a single day.
-pub data Plan { day: Int = 0, stalls: List<Stall>, dawn: Holdings, visits: List<Visit> }
+// `later_loans` has what the sellers will borrow from each other on each night that's still to
+// come.
+pub data Plan {
+  day: Int = 0,
+  stalls: List<Stall>,
+  dawn: Holdings,
+  visits: List<Visit>,
+  later_loans: List<Slate> = [],
+}
 
 pub type Refusal =
   | closed
@@ -29,6 +37,7 @@ pub type Refusal =
 pub type Market {
   pub readonly stalls: List<Stall>,
   pub readonly visits: List<Visit>,
+  pub readonly later_loans: List<Slate>,
   pub readonly books: Books,
   pub readonly customers: List<Customer> = [],
   pub readonly runner_at: Stall = opening_stall,
@@ -45,6 +54,7 @@ pub type Market {
       and @books.day == old @books.day
       and @visits == old @visits
       and @stalls == old @stalls
+      and identical(@later_loans, old @later_loans)
   }
   claim every stall in @overdue { @books.now.slate.owed(:runner, :seller(stall)) > 0 }
   claim every method { @holds_overdue_debts(old self) }
@@ -83,7 +93,7 @@ pub fn Market.new(plan: Plan) -> Market {
   claim identical(result.books.dawn, plan.dawn) and identical(result.books.now, plan.dawn)
   claim result.stalls == plan.stalls and result.visits == plan.visits
   claim result.books.day == plan.day and result.time == 0 and result.customers.is_empty()
-  claim result.runner_at == :baker
+  claim result.runner_at == :baker and identical(result.later_loans, plan.later_loans)
 
   // Whatever the runner owes as a later day dawns was left over from the closing before.
   claim every stall: Stall {
@@ -94,6 +104,7 @@ pub fn Market.new(plan: Plan) -> Market {
   Market {
     stalls: plan.stalls,
     visits: plan.visits,
+    later_loans: plan.later_loans,
     books: Books(plan.dawn, day: plan.day),
     overdue: if plan.day > 0 { still_owed(Stall.all, plan.dawn.slate) } else { [] },
   }
@@ -235,18 +246,35 @@ pub fn Market.payable_with(self, signer: Stall) -> Int? {
   slate = @books.now.slate
   (seller, other) = (Party.seller(@runner_at), Party.seller(signer))
   smaller_debt = min(slate.net_owed(:runner, seller), slate.net_owed(other, :runner))
-  amount = min(smaller_debt, credit_limit - slate.net_owed(other, seller))
+  room = credit_limit - slate.net_owed(other, seller) - most_lent(@later_loans, other, seller)
+  amount = min(smaller_debt, room)
   if amount > 0 { amount } else { none }
 }
 
+// The most that these nights' loans will have added to a debt, on any one morning.
+fn most_lent(loans: [Slate], debtor: Party, creditor: Party) -> Int {
+  var lent = 0, most = 0
+  for night in loans {
+    lent += night.net_owed(debtor, creditor)
+    most = max(most, lent)
+  }
+
+  most
+}
+
 // While the market is open, the runner may pay anything up to the smaller of the two debts, so long
-// as the debt between the two sellers stays within the limit.
+// as the debt between the two sellers stays within the limit, both now and after each night to
+// come.
 pub spec fn Market.can_pay(self, signer: Stall, amount: Int) -> Bool {
   slate = @books.now.slate
+  (seller, other) = (Party.seller(@runner_at), Party.seller(signer))
   @time < 60
-    and 0 < amount <= slate.net_owed(:runner, :seller(@runner_at))
-    and amount <= slate.net_owed(:seller(signer), :runner)
-    and slate.net_owed(:seller(signer), :seller(@runner_at)) + amount <= 50
+    and 0 < amount <= slate.net_owed(:runner, seller)
+    and amount <= slate.net_owed(other, :runner)
+    and every nights in 0..=@later_loans.size {
+      lent = @later_loans[..nights].sum(night => night.net_owed(other, seller))
+      slate.net_owed(other, seller) + amount + lent <= 50
+    }
 }
 
 // Pays as much as it can. Returns false, and changes nothing, if that's nothing.

@@ -1,6 +1,8 @@
 import random { Rng }
 import ./advice { advise }
+import ./books { Swap }
 import ./helpers { move_for, random_move }
+import ./session { Move }
 import ./stint { Stint, usual_plan }
 import ./suggestions { suggest }
 
@@ -123,4 +125,47 @@ test "however a week has gone, no overdue debt grows, and nothing that's propose
     move_count += 1
     expect move_count < 2000
   }
+}
+
+// Borrows or lends the largest piece that the seller will allow, so that debts run high.
+fn bold_move(market: Market, edit rng: Rng) -> Move {
+  is_borrowing = Int(market.runner_at) % 2 == market.books.day / 2 % 2
+  source = if is_borrowing { market.till(market.runner_at) } else { market.satchel() }
+  for kind in source.pieces() {
+    swap = if is_borrowing {
+      Swap { taken: Cash.of([kind]) }
+    } else {
+      Swap { given: Cash.of([kind]) }
+    }
+
+    if market.refusal(swap) is none { return :swap(swap) }
+  }
+
+  :step(market.stalls[rng.below(market.stalls.size)])
+}
+
+test "however much is paid with IOUs, each night's loans are made in full and within the limit" {
+  set_time_limit(240s)
+  var held_back = 0
+  for seed in 0..6 {
+    var week = Stint.week(), rng = random.new(seed)
+    while not week.is_over() {
+      if week.go_on() {
+        day = week.earlier.size
+        expect model_of(week.today.books.dawn) == morning_after(week.earlier[day - 1], day)
+      }
+
+      for signer in Stall.all {
+        if not week.play(:pay_with_iou(signer)) { continue }
+        slate = week.today.books.now.slate
+        still_owing = slate.owed(:runner, :seller(week.today.runner_at))
+        if min(still_owing, slate.owed(:seller(signer), :runner)) > 0 { held_back += 1 }
+      }
+
+      expect week.play(bold_move(week.today, edit rng))
+      expect week.today.books.now.slate.debts().all(debt => debt.amount <= 50)
+    }
+  }
+
+  expect held_back > 0
 }

@@ -7,10 +7,15 @@ import ./people { Party, Stall }
 import ./piece { Piece }
 import ./planner { plan_day }
 import ./session { Move }
+import ./slate { Slate }
 import ./week { Day }
 
 // Monday to Saturday.
 pub const days_in_week = 6
+
+// What the sellers borrow from each other in each night of a week, beginning with Monday's.
+const nightly_loans: List<Slate> =
+  List.filled_by(days_in_week - 1, night => usual_plan(night + 1).dawn.slate)
 
 pub type Stint {
   pub readonly is_week: Bool,
@@ -44,7 +49,11 @@ pub fn Stint.single(plan: Plan) -> Stint {
 pub fn Stint.week() -> Stint {
   monday = usual_plan(0)
   dawn = open_bank(monday.dawn, later_shares())
-  Stint { is_week: true, dawn, today: open(Plan { ..monday, day: 0, dawn }) }
+  Stint {
+    is_week: true,
+    dawn,
+    today: open(Plan { ..monday, day: 0, dawn, later_loans: nightly_loans }),
+  }
 }
 
 // The first step is taken at once, so that the day opens with its first customer.
@@ -113,7 +122,8 @@ pub fn Stint.go_on(edit self) -> Bool {
   }
 
   if not @today.is_closed() or not @has_more_days() { return false }
-  morning = open(pass_night(@today, usual_plan(@earlier.size + 1)))
+  day = @earlier.size + 1
+  morning = open(Plan { ..pass_night(@today, usual_plan(day)), later_loans: nightly_loans[day..] })
   @earlier.push(replace(edit @today, morning))
   true
 }

@@ -1,4 +1,5 @@
-import ./helpers { baker, cash, cheese, florist, idle, idle_until }
+import ./books { Swap }
+import ./helpers { baker, cash, cheese, florist, idle, idle_until, slate_of }
 import ./people { Stall }
 
 const tea = Party.seller(:tea)
@@ -47,8 +48,8 @@ test "a night passes only after a closing, and never after Saturday's or a singl
   expect saturday.is_over() and single.is_over() and not idle_until(:friday).is_over()
 }
 
-// Nothing but a loan raises a debt between sellers, and nothing but a draw empties the bank. So
-// these hold however the week is played.
+// Apart from a payment, which leaves room for them, nothing but loans raises a debt between
+// sellers. Nothing but a draw empties the bank. So these hold however the week is played.
 test "no week's loans can pass the limit, and the bank opens with just what will be drawn" {
   plans = List.filled_by(days_in_week, day => usual_plan(day))
   sellers = Stall.all.map(stall => Party.seller(stall))
@@ -70,4 +71,52 @@ test "no week's loans can pass the limit, and the bank opens with just what will
   }
 
   expect Stint.week().dawn.ledger.cash_of(:bank) == drawn
+}
+
+// The baker borrows 13 from the cheesemaker for Tuesday. A single Monday has no night to come.
+test "a payment leaves room for the night's loan, which is then made in full" {
+  var week = Stint.week(), single = Stint.single(usual_plan(0))
+  there: List<Move> = [:step(:cheese), :step(:cheese)]
+  back: List<Move> = [:step(:baker), :step(:baker)]
+  (borrow, lend) = (Move.swap(Swap { taken: cash([50]) }), Move.swap(Swap { given: cash([50]) }))
+  for move in there + [borrow] + back + [lend] + there + [Move.pay_with_iou(:baker)] {
+    expect week.play(move) and single.play(move)
+  }
+
+  expect single.today.books.now.slate.owed(baker, cheese) == 50
+  idle(edit week)
+  expect week.go_on() and week.today.books.now.slate.owed(baker, cheese) == 50
+  expect week.today.books.now.slate.owed(:runner, cheese) == 13
+}
+
+test "on any day, the largest payment between any two sellers just reaches the limit in the week" {
+  set_time_limit(120s)
+  week = idle_until(:saturday)
+  loans = List.filled_by(days_in_week, day => usual_plan(day).dawn.slate)
+  for day in 0..days_in_week {
+    today = week.on_day(day)
+    for payee in today.stalls {
+      for signer in today.stalls.filter(stall => stall != payee) {
+        (debtor, creditor) = (Party.seller(signer), Party.seller(payee))
+        var market = Market(Plan {
+          stalls: today.stalls,
+          dawn: Holdings {
+            ..today.books.dawn,
+            slate: slate_of([(:runner, creditor, 50), (debtor, :runner, 50)]),
+          },
+          visits: [],
+          later_loans: today.later_loans,
+        })
+
+        while market.runner_at != payee { market.step(payee) }
+        expect market.pay_with_iou(signer)
+        var debts: List<Int> = [market.books.now.slate.owed(debtor, creditor)]
+        for night in loans[day + 1..] {
+          debts.push(debts[debts.size - 1] + night.net_owed(debtor, creditor))
+        }
+
+        expect debts.max() == 50
+      }
+    }
+  }
 }
