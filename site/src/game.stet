@@ -14,6 +14,8 @@ import ./trophies
 const step_duration = 400ms
 const idle_step_duration = 300ms
 
+const slowest_double_click = 500ms
+
 // From here on, waiting goes a step at a time while there are debts, so closing is no surprise.
 const last_call = 48
 
@@ -117,7 +119,7 @@ pub fn try_day_again() {
 fn play(move: Move) {
   before = copy @market
   if not @stint.play(move) { return }
-  if move != :cancel_circle { clear_counter() }
+  if move is :step(_) | :swap(_) { clear_counter() }
   @session.moves.push(move)
   save()
   if @stint.is_over() {
@@ -190,6 +192,15 @@ pub fn lay_out(side: Side, kind: Kind, count: Int) {
 pub fn clear_counter() { @offer = Swap {} }
 
 pub fn make_swap() { play(:swap(@offer)) }
+
+// The next IOU's button takes this one's place, so it has to wait until a double click is over.
+pub action pay_with_iou(signer: Stall) {
+  skip if running
+
+  stand_still()
+  play(:pay_with_iou(signer))
+  await sleep(slowest_double_click)
+}
 
 pub fn cancel_circle() { play(:cancel_circle) }
 

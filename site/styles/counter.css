@@ -7,6 +7,10 @@
 .suggestions button { border-color: #d9b44a; border-radius: 99px; background: #fdf0c3; color: var(--ink) }
 .suggestions button:hover, .suggestions [aria-pressed="true"] { background: var(--gold) }
 
+.payments { display: flex; flex-wrap: wrap; gap: 5px }
+.payments button { border: 1px solid var(--faded-ink); border-radius: 3px; background: #fff; color: var(--ink); touch-action: manipulation }
+.payments button:hover { background: var(--paper) }
+
 .sides { flex: 1; display: grid; grid-template: auto auto 1fr / minmax(0, 1fr) auto minmax(0, 1fr); gap: 4px 6px }
 .counter .side { display: grid; grid-row: 1 / -1; grid-template: subgrid / minmax(0, 1fr) }
 .side h3 { display: flex; flex-wrap: wrap; justify-content: space-between; align-items: baseline; font: 600 0.88rem var(--font-sans) }

@@ -25,6 +25,7 @@ pub view Counter() {
     style.border-top-color={stall_color(@stall)}
   >
     <header><h2>"At the {@seller}'s"</h2><Suggestions/></header>
+    <Payments/>
     <div class="sides">
       <div class="side mine">
         <h3>"Your satchel" <small>"{@satchel.piece_count()} of {satchel_room} pieces"</small></h3>
@@ -122,6 +123,26 @@ view Suggestions() {
       </button>
     }
   </div>
+}
+
+view Payments() {
+  live payments = game.market.stalls.filter_map(
+    signer => game.market.payable_with(signer).map(amount => (signer, amount))
+  )
+
+  if not @payments.is_empty() {
+    <div class="payments" role="group" aria-label="IOUs to pay with">
+      for (signer, amount) in @payments key signer {
+        <button
+          class="small"
+          disabled={game.pay_with_iou.running}
+          on.click={game.pay_with_iou(signer)}
+        >
+          "Pay {amount} with the {trade_of(signer)}'s IOU"
+        </button>
+      }
+    </div>
+  }
 }
 
 fn label_of(purpose: Purpose) -> Text {

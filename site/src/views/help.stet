@@ -30,6 +30,13 @@ pub view Help(on.close) {
       "If the pieces don't match, an IOU makes up the difference, up to {credit_limit} a stall."
     </p>
     <p>
+      <strong>"Pay with an IOU. "</strong>
+      "Say you owe the baker 7, and the florist owes you 4. At the baker's, press "
+      "“Pay 4 with the florist's IOU”, and the florist owes that 4 to the baker instead of you. "
+      "It takes no time, and pays overdue debts too. It pays less if one seller would owe another "
+      "more than {credit_limit}, now or after the loans of a week's later nights."
+    </p>
+    <p>
       <strong>"Cancel. "</strong>
       "Say the baker owes the florist 7. Borrow 7 from the baker and lend it to the florist, and "
       "the three debts make a circle that cancels. Squaring a seller's account leaves them owing "

@@ -1,0 +1,233 @@
+import json
+import test_tabs { BrowserTab, css, wait }
+import ./page_helpers {
+  day_and_time, go_on_to, open_muted, open_new_week, open_saved, start_day, swap, tallies,
+  wait_until_closing, walk, week_by_the_hints,
+}
+import ./rules/session { Session }
+
+with test_tabs
+
+fn buttons(tab: BrowserTab) -> List<Text> { tab.texts(css(".payments button")) }
+
+// Each arrow on the slate, in alphabetical order.
+fn debts(tab: BrowserTab) -> List<Text> {
+  List
+    .filled_by(tab.count(css(".debt")), i => tab.name_of(css(".debt:nth-of-type({i + 1})")))
+    .sorted()
+}
+
+test "the cheesemaker's IOU pays the baker, takes no time, moves no piece and is saved" {
+  set_time_limit(120s)
+  tab = open_muted()
+  swap(tab, get: [4])
+  walk(tab, "cheesemaker")
+  swap(tab, give: [4])
+  expect buttons(tab).is_empty()
+  walk(tab, "baker")
+  tab.click("Pay 4 with the cheesemaker's IOU")
+  for _ in 0..2 {
+    expect debts(tab) == ["The cheesemaker owes the baker 4."] and buttons(tab).is_empty()
+    expect tallies(tab)[0] == "8:50 am"
+    expect tab.texts(css(".mine .count")) == ["×0", "×0", "×0", "×1", "×0", "×0"]
+    expect tab.texts(css("#pitch-baker .pile")) == ["1×2", "3×2", "4×2", "10"]
+    tab.reload()
+  }
+
+  wait_until_closing(tab)
+  expect tallies(tab)[2] == "6" and tab.is_visible("A clean slate")
+  expect not tab.texts(css("li.won")).has("A clean slate")
+  tab.click("The accounts")
+  expect tab.texts(css("tbody td"))[..6] == ["You", "10", "0", "10", "10", "0"]
+}
+
+fn owe_the_baker_4_and_lend_the_florist_10(tab: BrowserTab) {
+  swap(tab, get: [4])
+  walk(tab, "florist")
+  swap(tab, give: [10])
+  walk(tab, "baker")
+}
+
+test "paying leaves the rest of a larger IOU, and a swap that's laid out" {
+  tab = open_muted()
+  owe_the_baker_4_and_lend_the_florist_10(tab)
+  tab.click("Take a 1")
+  tab.click("Pay 4 with the florist's IOU")
+  expect debts(tab) == ["The florist owes the baker 4.", "The florist owes you 6."]
+  expect tab.is_visible("Leave the 1") and tab.texts(css(".total")) == ["1", "1"]
+}
+
+fn open_with_two_ious() -> BrowserTab {
+  tab = open_muted()
+  swap(tab, get: [4, 3, 1])
+  walk(tab, "florist")
+  swap(tab, give: [3])
+  walk(tab, "cheesemaker")
+  swap(tab, give: [10])
+  walk(tab, "baker")
+  tab
+}
+
+test "two IOUs are offered in street order, fit a phone, and a double click pays with just one" {
+  set_time_limit(120s)
+  tab = open_with_two_ious()
+  (width, height) = each((390, 800), (1280, 800))
+  tab.resize(width, height)
+  expect buttons(tab) == ["Pay 3 with the florist's IOU", "Pay 8 with the cheesemaker's IOU"]
+  tab.scroll_by(css(".counter h2"), 0.0, -2000.0)
+  calls = tab.bounding_box(css(".calls"))
+  for box in tab.bounding_boxes(css(".payments button")) {
+    expect box.x >= 0.0 and box.x + box.width <= F64(width)
+    expect box.y >= 0.0 and box.y + box.height <= F64(height) and not box.overlaps(calls)
+  }
+
+  expect not tab.overflows_horizontally(css("html, .payments button"))
+  tab.double_click("Pay 3 with the florist's IOU")
+  expect debts(tab).has("You owe the baker 5.")
+  expect buttons(tab) == ["Pay 5 with the cheesemaker's IOU"]
+  wait(1s)
+  tab.click("Pay 5 with the cheesemaker's IOU")
+  expect debts(tab) == [
+    "The cheesemaker owes the baker 5.",
+    "The cheesemaker owes you 5.",
+    "The florist owes the baker 3.",
+  ]
+}
+
+// The browser counts these as two clicks, as it does if the pointer slips between them. The second
+// lands on whatever has moved under the pointer.
+test "a slow double click pays once, and leaves what's laid out as it is" {
+  set_time_limit(120s)
+  tab = open_with_two_ious()
+  tab.resize(each(390, 1280), 800)
+  tab.click("Take a 1")
+  for (label, left) in [
+    ("Pay 3 with the florist's IOU", 1),
+    ("Pay 5 with the cheesemaker's IOU", 0),
+  ] {
+    tab.hover(label)
+    for _ in 0..2 {
+      tab.pointer_down()
+      tab.pointer_up()
+      wait(450ms)
+    }
+
+    expect buttons(tab).size == left and tab.texts(css(".total")) == ["1", "1"]
+    wait(1s)
+  }
+}
+
+test "paying on the way past ends the walk there" {
+  tab = open_muted()
+  swap(tab, give: [10])
+  walk(tab, "florist")
+  swap(tab, get: [3])
+  walk(tab, "baker")
+  tab.click("Go to the cheesemaker")
+  tab.click("Pay 3 with the baker's IOU")
+  wait(3s)
+  expect tab.is_visible("At the florist's") and tallies(tab)[0] == "8:40 am"
+}
+
+test "an IOU is netted against a debt that runs the other way, which can break a circle" {
+  set_time_limit(120s)
+  tab = open_muted()
+  start_day(tab, "Tuesday")
+  walk(tab, "florist")
+  swap(tab, give: [4, 3, 3])
+  walk(tab, "tea seller")
+  swap(tab, get: [10])
+  tab.click("Pay 10 with the florist's IOU")
+  expect debts(tab) == [
+    "The baker owes the cheesemaker 13.",
+    "The cheesemaker owes the tea seller 14.",
+    "The florist owes the baker 10.",
+    "The florist owes the tea seller 3.",
+  ]
+  expect tab.count(css(".cancel")) == 0
+}
+
+test "an overdue debt that's paid in full is overdue no longer, until the day is tried again" {
+  set_time_limit(120s)
+  tab = open_new_week()
+  swap(tab, get: [4])
+  walk(tab, "cheesemaker")
+  swap(tab, give: [4])
+  go_on_to(tab, "Tuesday")
+  expect debts(tab).has("The baker owes the cheesemaker 13.")
+  tab.click("Pay 4 with the cheesemaker's IOU")
+  expect tab.count(css(".overdue-tag, .debt.overdue")) == 0
+  expect debts(tab).has("The baker owes the cheesemaker 9.")
+  swap(tab, get: [10])
+  expect debts(tab).has("You owe the baker 10.")
+
+  wait_until_closing(tab)
+  wait(2s)
+  tab.click("Try again")
+  expect debts(tab).has("You owe the baker 4, overdue.")
+  expect buttons(tab) == ["Pay 4 with the cheesemaker's IOU"]
+}
+
+test "what's left of an overdue debt is still overdue" {
+  set_time_limit(120s)
+  tab = open_new_week()
+  swap(tab, get: [4, 3])
+  walk(tab, "florist")
+  swap(tab, give: [3])
+  go_on_to(tab, "Tuesday")
+  expect debts(tab).has("The florist owes the baker 10.")
+  tab.click("Pay 3 with the florist's IOU")
+  expect debts(tab).has("The florist owes the baker 13.")
+  expect debts(tab).has("You owe the baker 4, overdue.")
+  tab.click("Take a 1")
+  expect tab.is_disabled("Swap with an IOU") and tab.has_text(css(".verdict.refused"), "overdue")
+}
+
+test "a debt that's paid before closing never falls due, and the night's loan adds to the IOU" {
+  set_time_limit(120s)
+  tab = open_new_week()
+  owe_the_baker_4_and_lend_the_florist_10(tab)
+  tab.click("Pay 4 with the florist's IOU")
+  go_on_to(tab, "Tuesday")
+  for _ in 0..2 {
+    expect day_and_time(tab) == "Tuesday at 8:10 am" and tab.is_visible("Nothing is overdue.")
+    expect debts(tab).has("The florist owes you 6.")
+    expect debts(tab).has("The florist owes the baker 14.")
+    tab.reload()
+  }
+}
+
+test "after two days by the hints, the cheesemaker's 23 goes toward the baker's 31" {
+  set_time_limit(120s)
+  days = week_by_the_hints().earlier_days else panic("it's a week")
+  tab = open_saved(json.encode(Session {
+    day: :wednesday,
+    seed: 424,
+    earlier_days: days[..2].list(),
+  }))
+
+  expect tab.is_visible("You owe 31, overdue")
+  tab.click("Pay 23 with the cheesemaker's IOU")
+  expect tab.is_visible("You owe 8, overdue")
+}
+
+// The baker borrows 13 from the cheesemaker for Tuesday.
+test "in a week, the button offers only what leaves room for the night's loan" {
+  set_time_limit(120s)
+  tab = open_new_week()
+  walk(tab, "cheesemaker")
+  swap(tab, get: [50])
+  walk(tab, "baker")
+  swap(tab, give: [50])
+  walk(tab, "cheesemaker")
+  tab.click("Pay 37 with the baker's IOU")
+  expect buttons(tab).is_empty()
+  go_on_to(tab, "Tuesday")
+  expect debts(tab).has("The baker owes the cheesemaker 50.")
+}
+
+test "the help explains the button" {
+  tab = open_muted()
+  tab.click("Help")
+  expect tab.has_text(css(".help"), "Pay 4 with the florist's IOU")
+}
