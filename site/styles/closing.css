@@ -10,6 +10,10 @@
 .report footer { display: flex; flex-wrap: wrap; gap: 6px; margin-top: 4px }
 .report footer button { flex: auto }
 
+/* At this size the longest debt fits the column. In a wider font, what runs over is indented. */
+.unpaid { padding: 0; list-style: none; font-size: 0.8rem }
+.unpaid li { margin: 0; padding-left: 1em; text-indent: -1em }
+
 .week-table { font-size: 0.86rem; white-space: nowrap }
 .week-table :is(th, td) { height: auto; padding: 3px 6px }
 .week-table tbody tr:last-child td { border-top: 1.5px solid var(--ink); font-weight: 700 }

@@ -1,5 +1,7 @@
 import test_tabs { css, wait }
-import ../page_helpers { open_muted, swap, wait_until_closing, walk }
+import ../page_helpers {
+  open_idle_week, open_muted, open_new_week, start_day, swap, wait_until_closing, walk,
+}
 
 with test_tabs
 
@@ -12,7 +14,7 @@ test "the report and the accounts add up after one errand" {
   wait_until_closing(tab)
   expect tab.texts(css(".outcome"))
     == ["8 of 11 sales went through. With no runner, it would have been 7."]
-  expect tab.texts(css(".unpaid")) == ["You owe the baker 3. The florist owes you 3."]
+  expect tab.texts(css(".unpaid li")) == ["You owe the baker 3.", "The florist owes you 3."]
   expect tab.count(css("li.won")) == 0
   tab.click("The accounts")
 
@@ -27,6 +29,48 @@ test "the report and the accounts add up after one errand" {
   expect tab.texts(css(".stock")) == [
     "The market opened with 31 pieces worth 331 quills, and closed with 31 pieces worth 331 quills.",
   ]
+}
+
+test "a week's Monday lists what you owe, and then what you're owed" {
+  set_time_limit(120s)
+  tab = open_new_week()
+  swap(tab, get: [4, 3])
+  walk(tab, "florist")
+  swap(tab, give: [3])
+  wait_until_closing(tab)
+  expect tab.texts(css(".unpaid li")) == ["You owe the baker 7.", "The florist owes you 3."]
+}
+
+test "your own debts come first, even if they were the last to be made" {
+  set_time_limit(120s)
+  tab = open_muted()
+  start_day(tab, "Wednesday")
+  swap(tab, give: [3])
+  walk(tab, "florist")
+  swap(tab, get: [10])
+  wait_until_closing(tab)
+  expect tab.texts(css(".unpaid li")) == [
+    "You owe the florist 10.",
+    "The baker owes you 3.",
+    "The cheesemaker owes the fishmonger 20.",
+    "The fishmonger owes the tea seller 10.",
+  ]
+
+  // The longest that a debt can be in words still fits on its line.
+  lines = tab.bounding_boxes(css(".unpaid li"))
+  expect lines.all(line => line.height == lines[0].height)
+  expect not tab.overflows_horizontally(css(".unpaid"))
+}
+
+test "an idle Saturday's ten debts are on ten lines" {
+  set_time_limit(120s)
+  tab = open_idle_week(:saturday)
+  for width in [1280, 390] {
+    tab.resize(width, 800)
+    lines = tab.bounding_boxes(css(".unpaid li"))
+    expect lines.size == 10 and lines.all(line => line.height < 25.0)
+    for i in 1..10 { expect lines[i].y >= lines[i - 1].y + lines[i - 1].height }
+  }
 }
 
 test "doing nothing only keeps the slate clean" {

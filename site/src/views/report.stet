@@ -12,6 +12,7 @@ const time_to_notice = 1500ms
 pub view Report() {
   live unaided = served_without_runner(game.market)
   live debts = game.market.books.now.slate.debts()
+    .sorted_by(debt => (debt.debtor != :runner, debt.creditor != :runner))
 
   <section class="panel report" aria-label="How the day went" tabindex="-1" autofocus>
     <h2>"{game.day.title}'s closing bell"</h2>
@@ -34,7 +35,9 @@ pub view Report() {
       <WeekTable/>
     }
     if not @debts.is_empty() {
-      <p class="aside unpaid">{@debts.map(debt_in_words).join(" ")}</p>
+      <ul class="aside unpaid">
+        for line in @debts.map(debt_in_words) { <li>{line}</li> }
+      </ul>
     }
     if not game.stint.is_week { <footer><DayButtons/></footer> }
   </section>
