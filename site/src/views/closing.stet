@@ -21,6 +21,13 @@ pub view Closing() {
   var is_playing = true
   live diary = diary_of(@pieces[@serial], game.stint)
 
+  // The report takes the focus, which scrolls the top bar away if the report is a long one. Only a
+  // low window needs that, since the street fills it.
+  task show_top_bar {
+    await next_draw()
+    if Window.matches_media("(min-height: 600px)") { Window.scroll("html", 0, 0) }
+  }
+
   task play {
     run while @is_playing
     restart on @serial

@@ -1,6 +1,8 @@
-import test_tabs { css, wait }
+import test_tabs { BrowserTab, css, wait }
+import ../rules/week { Day }
 import ../page_helpers {
-  open_idle_week, open_muted, open_new_week, start_day, swap, wait_until_closing, walk,
+  open_idle_week, open_muted, open_new_week, open_with_one_step_left, start_day, swap,
+  wait_until_closing, walk,
 }
 
 with test_tabs
@@ -127,4 +129,32 @@ test "every piece can be followed, even straight from the end of a longer story"
     expect tab.texts(css(`[aria-pressed="true"] .hops`)) == ["{tab.count(css(".what")) - 2}"]
     wait(10s)
   }
+}
+
+fn is_top_bar_in_sight(tab: BrowserTab) -> Bool {
+  wait(2s)
+  tab.bounding_box(css(".masthead")).y == 0.0 and tab.bounding_box("Days").y >= 0.0
+}
+
+// On a wide screen, the morning note makes the player scroll down to the button for waiting.
+test "each closing of an idle week has the top bar in sight, and so does a reload" {
+  set_time_limit(480s)
+  tab = open_new_week()
+  tab.resize(each(1280, 390), 800)
+  for day in Day.all[..6] {
+    if day != :monday { tab.click("On to {day.title}") }
+    wait_until_closing(tab)
+    expect is_top_bar_in_sight(tab) and tab.is_focused(css(".report"))
+    tab.reload()
+    expect is_top_bar_in_sight(tab) and tab.is_visible("{day.title}'s closing bell")
+  }
+}
+
+test "a window that's too low for both scrolls to the report" {
+  set_time_limit(120s)
+  tab = open_with_one_step_left()
+  tab.resize(800, 390)
+  wait_until_closing(tab)
+  outcome = tab.bounding_box(css(".outcome"))
+  expect outcome.y >= 0.0 and outcome.y + outcome.height <= 390.0
 }
