@@ -253,13 +253,25 @@ pub fn Market.payable_with(self, signer: Stall) -> Int? {
 
 // The most that these nights' loans will have added to a debt, on any one morning.
 fn most_lent(loans: [Slate], debtor: Party, creditor: Party) -> Int {
+  claim result >= 0
+  claim every nights in 0..=loans.size { lent_by(loans, nights, debtor, creditor) <= result }
+  claim any nights in 0..=loans.size { lent_by(loans, nights, debtor, creditor) == result }
+
   var lent = 0, most = 0
-  for night in loans {
+  for i, night in loans {
+    invariant lent == lent_by(loans, i, debtor, creditor)
+    invariant every nights in 0..=i { lent_by(loans, nights, debtor, creditor) <= most }
+    invariant any nights in 0..=i { lent_by(loans, nights, debtor, creditor) == most }
+
     lent += night.net_owed(debtor, creditor)
     most = max(most, lent)
   }
 
   most
+}
+
+spec fn lent_by(loans: [Slate], nights: Int, debtor: Party, creditor: Party) -> Int {
+  loans[..nights].sum(night => night.net_owed(debtor, creditor))
 }
 
 // While the market is open, the runner may pay anything up to the smaller of the two debts, so long
@@ -272,8 +284,7 @@ pub spec fn Market.can_pay(self, signer: Stall, amount: Int) -> Bool {
     and 0 < amount <= slate.net_owed(:runner, seller)
     and amount <= slate.net_owed(other, :runner)
     and every nights in 0..=@later_loans.size {
-      lent = @later_loans[..nights].sum(night => night.net_owed(other, seller))
-      slate.net_owed(other, seller) + amount + lent <= 50
+      slate.net_owed(other, seller) + amount + lent_by(@later_loans, nights, other, seller) <= 50
     }
 }
 

@@ -92,8 +92,8 @@ pub fn Slate.pass_on(edit self, signer: Party, payer: Party, payee: Party, amoun
   @chalk_up(signer, payee, amount)
 }
 
-// The amount has come off two debts and gone onto the third, which is netted. Every debt that isn't
-// between two of these three is as it was.
+// The amount has come off two debts and gone onto the third. Every debt that isn't between
+// two of these three is as it was.
 pub spec fn Slate.has_passed_on(
   self,
   earlier: Slate,
@@ -102,16 +102,21 @@ pub spec fn Slate.has_passed_on(
   payee: Party,
   amount: Int,
 ) -> Bool {
-  @net_owed(payer, payee) == earlier.net_owed(payer, payee) - amount
-    and @net_owed(signer, payer) == earlier.net_owed(signer, payer) - amount
-    and @net_owed(signer, payee) == earlier.net_owed(signer, payee) + amount
-    and (@owed(signer, payee) == 0 or @owed(payee, signer) == 0)
+  @nets_to(payer, payee, earlier.net_owed(payer, payee) - amount)
+    and @nets_to(signer, payer, earlier.net_owed(signer, payer) - amount)
+    and @nets_to(signer, payee, earlier.net_owed(signer, payee) + amount)
     and every debtor: Party {
       every creditor: Party {
-        ([signer, payer, payee].has(debtor) and [signer, payer, payee].has(creditor))
+        three = [signer, payer, payee]
+        (three.has(debtor) and three.has(creditor) and debtor != creditor)
           or @owed(debtor, creditor) == earlier.owed(debtor, creditor)
       }
     }
+}
+
+// There's one debt at most between the two, which runs the other way if the amount is negative.
+spec fn Slate.nets_to(self, debtor: Party, creditor: Party, amount: Int) -> Bool {
+  @owed(debtor, creditor) == max(amount, 0) and @owed(creditor, debtor) == max(-amount, 0)
 }
 
 // The smallest debt in a circle, where each party owes the next and the last owes the first. It's 0
