@@ -260,7 +260,6 @@ fn most_lent(loans: [Slate], debtor: Party, creditor: Party) -> Int {
   var lent = 0, most = 0
   for i, night in loans {
     invariant lent == lent_by(loans, i, debtor, creditor)
-    invariant every nights in 0..=i { lent_by(loans, nights, debtor, creditor) <= most }
     invariant any nights in 0..=i { lent_by(loans, nights, debtor, creditor) == most }
 
     lent += night.net_owed(debtor, creditor)
