@@ -25,7 +25,8 @@ pub view Closing() {
   // low window needs that, since the street fills it.
   task show_top_bar {
     await next_draw()
-    if Window.matches_media("(min-height: 600px)") { Window.scroll("html", 0, 0) }
+    (_, window_height) = Window.size()
+    if window_height >= 600 { Window.scroll("html", 0, 0) }
   }
 
   task play {
