@@ -28,7 +28,7 @@ It's written in Stet, whose pages are experimental. It has only been tried in Ch
 - No pin in the replay covers another or leaves its stall. Where a stall's entries don't fit in two rows, one row has numbers, and a pin such as "and 56 more" stands for the rest. The entry that's being shown always has its own.
 - On a phone, the bar of calls begins with those within reach, and says how many there are if there's more than one.
 - At closing, the drawer says how many bills and coins there are, and lays them all out side by side, with a sign to scroll down while any are below the window. The street stays in view above them, in a window that's at least 600 pixels high.
-- Each closing opens with the top bar in view. Its debts have a line each: those that you owe, then those owed to you, and then the sellers' own.
+- Each closing opens with the top bar in view, in a window that's at least 600 pixels high. Its debts have a line each: those that you owe, then those owed to you, and then the sellers' own.
 - Every day is dealt as it always has been, so that old saves and rosettes open just as they were left.
 - Debts needn't be paid by closing. On a single day, missing the clean slate is the whole penalty.
 - There's no save for each day, so a day in a tab that's been closed is lost once another tab moves.
@@ -38,7 +38,7 @@ It's written in Stet, whose pages are experimental. It has only been tried in Ch
 
 ### Paying with an IOU
 
-- At the stall of a seller whom you owe, the counter has a button for each other seller whose IOU you can pay with, in street order. It works until the closing bell, and a double click pays once.
+- At the stall of a seller whom you owe, the counter has a button for each other seller whose IOU you can pay with, in street order. It works until the closing bell. The buttons are disabled for half a second after a payment, so a double click pays once.
 - The amount comes off what you owe this seller, and off what the other owes you. The other then owes it to this one, netted against any debt between the two. Nobody's net worth changes, no piece moves, and no other debt is touched.
 - It pays the smaller of the two debts, or less if the other seller would then owe this one more than 50. Where nothing can be paid, there's no button.
 - In a week, it also leaves room for the loans of the nights to come, so that each is made in full and still no debt passes 50. The florist borrows 10 from the baker for Tuesday and 7 for Saturday, and lends the baker 14 for Friday. So on Monday a payment can take the florist's debt to the baker up to 40.
@@ -69,9 +69,11 @@ These are proved, for every call that returns. The files are in site/src/rules, 
 | A seller makes change whenever some combination in the till allows it, with the fewest pieces. | change, books |
 | Nobody is left waiting at a till that could make their change. | customer, market |
 | Each step brings just the customers who are due in the day's plan, and no step or swap loses one. Nobody gives up until their deadline has passed, or waits or is served after that. | customer, market |
-| A step takes the runner one stall toward their goal, unless they're there. Swapping and canceling take no time. | people, market, session |
+| A step takes the runner one stall toward their goal, unless they're there. Swapping, paying with an IOU and canceling take no time. | people, market, session |
 | The customers who've been served pair off with the sales, by shopper, stall and price, and each got the right amount of change. | customer, market |
 | The satchel never holds more than 12 pieces, and no debt passes 50. While the market is open, any swap of real pieces within those limits is made, unless its two sides are the same or it would raise an overdue debt. | market, session |
+| Paying with an IOU changes nobody's net worth, moves no piece, and touches no debt but those among the three people. The same amount comes off the runner's two debts, and is netted onto the sellers' own. | slate, books, market, session |
+| While the market is open, a payment is made whenever one can be, and is the largest that can be. It's no more than either debt, and leaves the one seller owing the other at most 50, both at once and with each later night's loans added. Which loans are to come is only tested. | market, session |
 | Canceling a circle leaves everybody's net worth unchanged. It takes the circle's smallest debt off each debt in it, touches no other, and moves no money. When the player's move to cancel is accepted, that's been done to a real circle. | slate, books, market, circles, session |
 | While the market is open, a move to cancel is accepted whenever the slate has a circle. None is left after the closing bell. | circles, session |
 | A piece's trail is its whole day or week. It has no gaps, from whoever had it at the first dawn to whoever has it now, and no hop is ever dropped or altered. Each hop that a move adds has the two people, the day, the time, the stall and the reason of that move's swap, or of a customer who was served in that step. No piece hops twice in one swap or sale. | piece, ledger, books, customer, market, stint |
@@ -90,12 +92,12 @@ These are checked as the page runs, and a failure would panic. Tests on generate
 - A day opens within the limits on the satchel and on debts, and no deadline comes before its arrival.
 - A shopper can afford each visit, and still has what they offered when they're served.
 - A pile that's been counted has a piece to hand over.
-- The bank opens beside a Monday that has no part in it, has the pieces for every draw, and lends only between two sellers. stint.tests shows that it opens with just what will be drawn, and that no week's loans can pass the limit on debts.
+- The bank opens beside a Monday that has no part in it, has the pieces for every draw, and lends only between two sellers. stint.tests shows that it opens with just what will be drawn, and that no week's loans can pass the limit on debts, even after the largest payment between any two sellers on any day.
 
 These are only tested:
 
 - How a day is dealt: who comes when, with what money, and that their visits don't collide. deal.tests has a fingerprint of the whole deal for Monday to Saturday, and for 500 Sundays.
-- Which pieces the bank is given, that each night is given the right day's usual plan, the order of its trips to the bank, and their hops' times and reasons. night.tests compares every piece, balance and debt with a slow model, through weeks that are played at random.
+- Which pieces the bank is given, that each night is given the right day's usual plan, the order of its trips to the bank, and their hops' times and reasons. night.tests compares every piece, balance and debt with a slow model, through weeks that are played at random, some with as many payments as possible.
 - That the circle which wipes off the most goes first. The list that it's picked from is checked on every way that four people can owe each other, and on some larger slates.
 - Which of several like pieces moves, and that a piece does move when there's one like it on the other side of a swap.
 - That an offer comes from the customer's own purse. It's proved that a purse offers the least that covers a price.
@@ -104,6 +106,8 @@ These are only tested:
 - Counting the entries at each stall for their pins, and that the pins are drawn in their places, with numbers that fit.
 - Saving, including the Hints switch, trying a week's day again, and the figures that the page shows, such as the morning note's.
 - That the calls, the drawer's pieces and the replay's bank are in sight, which is measured at several sizes of window, and that the amounts on a crowded slate are apart.
+- The buttons for paying with an IOU, that a double click pays once, and that a swap stays laid out.
+- That the top bar is in sight at closing, and the order of the debts there.
 - That only a yes replaces a half-played day or week, and that one press too many replaces none. A button that can start a day is disabled for a moment after it appears.
 
 No test checks what the chimes sound like.
