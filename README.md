@@ -59,35 +59,41 @@ It's written in Stet, whose pages are experimental. It has only been tried in Ch
 
 ## The rules that it keeps
 
-These are proved, for every call that returns. The files are in site/src/rules, apart from diary.stet and pins.stet in site/src.
+These are proved, apart from the gaps that follow the table. The files are in site/src/rules, apart from diary.stet and pins.stet in site/src.
 
 | Rule | Where |
 |-|-|
-| Money is never created or destroyed. The pieces are always those that there were at dawn, which in a week is Monday's, and are worth 1, 3, 4, 10, 20 or 50. | money, ledger, books, market, stint |
+| Money is never created or destroyed. The pieces are always the ones that the day or the week began with, and each is worth 1, 3, 4, 10, 20 or 50. | money, ledger, books, market, stint |
 | Every swap is equal in value, counting its IOU, so it changes nobody's net worth. The satchel loses and gains just what was laid out, and no debt changes but the one with that seller. | books, market, session |
 | Nobody gets richer or poorer, except by the price of what they've sold or bought. That holds across a week's nights too, counting bank balances. A sale touches no debt, and nobody else's money. | books, market, stint |
 | A seller makes change whenever some combination in the till allows it, with the fewest pieces. | change, books |
 | Nobody is left waiting at a till that could make their change. | customer, market |
 | Each step brings just the customers who are due in the day's plan, and no step or swap loses one. Nobody gives up until their deadline has passed, or waits or is served after that. | customer, market |
 | A step takes the runner one stall toward their goal, unless they're there. Swapping, paying with an IOU and canceling take no time. | people, market, session |
-| The customers who've been served pair off with the sales, by shopper, stall and price, and each got the right amount of change. | customer, market |
-| The satchel never holds more than 12 pieces, and no debt passes 50. While the market is open, any swap of real pieces within those limits is made, unless its two sides are the same or it would raise an overdue debt. | market, session |
+| There's one sale for each customer who's been served, with their name, stall and price, and there are no others. Each got the right amount of change. | customer, market |
+| No move puts more than 12 pieces in the satchel, or takes a debt past 50. That a night's loans stay within 50 isn't proved, but is checked each morning. | market |
+| While the market is open, any swap of real pieces within those limits is made, unless its two sides are the same or it would raise an overdue debt. | market, session |
 | Paying with an IOU changes nobody's net worth, moves no piece, and touches no debt but those among the three people. The same amount comes off the runner's two debts, and is netted onto the sellers' own. | slate, books, market, session |
-| While the market is open, a payment is made whenever one can be, and is the largest that can be. It's no more than either debt, and leaves the one seller owing the other at most 50, both at once and with each later night's loans added. Which loans are to come is only tested. | market, session |
-| Canceling a circle leaves everybody's net worth unchanged. It takes the circle's smallest debt off each debt in it, touches no other, and moves no money. When the player's move to cancel is accepted, that's been done to a real circle. | slate, books, market, circles, session |
+| While the market is open, paying with an IOU pays as much as it can, and is refused only if that's nothing. It pays no more than either debt. The seller who signed the IOU then owes the other at most 50, even with the later nights' loans added. Which loans are to come is only tested. | market, session |
+| Canceling a circle leaves everybody's net worth unchanged. It takes the circle's smallest debt off each debt in it, touches no other, and moves no money. When the player cancels, it's a real circle that's canceled. | slate, books, market, circles, session |
 | While the market is open, a move to cancel is accepted whenever the slate has a circle. None is left after the closing bell. | circles, session |
-| A piece's trail is its whole day or week. It has no gaps, from whoever had it at the first dawn to whoever has it now, and no hop is ever dropped or altered. Each hop that a move adds has the two people, the day, the time, the stall and the reason of that move's swap, or of a customer who was served in that step. No piece hops twice in one swap or sale. | piece, ledger, books, customer, market, stint |
-| The bank opens with the pieces that it's given numbered last, and each credited to its owner. The balances always add up to its cash, and the runner's is 0. Neither changes while the market is open. | bank, books, stint |
-| A night changes nobody's net worth, and leaves the satchel and the runner's debts alone. After it, each shopper has their usual purse, and each seller has what they had up to two of each kind, plus their usual till if the stall is new. The day's usual debts have been netted against the slate's. | bank, night |
-| A night passes just when it's asked for at one of a week's first five closings. It keeps the earlier days as they were, and the next opens at the baker's with one step taken. | stint |
+| Each time that a piece changes hands, a hop is added to its trail. The trail has no gaps, from whoever had it at the first dawn to whoever has it now, and no hop is ever dropped or altered. | piece, ledger, books, stint |
+| Each hop in market hours belongs to a swap or a sale that was just made, and has its two people, day, time, stall and reason. No piece hops twice in one swap or sale. | ledger, books, customer, market |
+| The bank's opening pieces are numbered after Monday's own, and each is credited to its owner. The balances always add up to the bank's cash, and the runner's is 0. No balance changes while the market is open, and nor does the bank's cash. | bank, books, stint |
+| A night changes nobody's net worth, and leaves the satchel and the runner's debts alone. After it, each shopper has their usual purse, and each seller has what they had up to two of each kind, plus their usual till if the stall is new. The night's loans have been netted against the debts on the slate. | bank, night |
+| The player can go on from a week's first five closings, and at no other time. The earlier days stay as they were, and the next opens at the baker's with one step taken. | stint |
 | What's overdue in the morning is just what the runner owed at the closing before. No move raises an overdue debt or makes another overdue, and each stays so until none of it is left. | market, session, stint |
-| A diary has an entry for each hop, in order, with its day, time, place and new holder. | diary |
-| The places that are worked out for the pins of one stall, or of the bank, are on its front, and don't overlap, unless entries share one pin. The entry that the replay has reached there has its own. | pins |
+| A diary has an entry for each hop, in order, with its day, time, place and new holder. Putting those into words, including the time that's shown, is only tested. | diary |
+| The replay's pins fit on the front of their stall or the bank, and none covers another. The entry that the replay has reached has a pin to itself. Counting a stall's entries, and drawing the pins, are only tested. | pins |
 | Every move ends, and one that's refused changes nothing. | market, session |
 
-The proofs start from a day's plan, and stop at the market's values. They don't say that the page asks for the move that was clicked, or what it draws.
+The proofs cover what a move or a night does once it's made. These steps before and after are only tested:
 
-These are checked as the page runs, and a failure would panic. Tests on generated days meet none.
+- That a click or a key reaches the market as the right move, and that the page shows the result.
+- That going on to the next day makes the night's trips to the bank and its loans. Going on is proved to keep every piece and everyone's net worth, and to mark the right debts overdue.
+- Listing a slate's debts with the right amounts. The night's loans and the debts that the page shows both come from such a list.
+
+These are checked as the page runs. A failure would stop that move with an error, and the proofs say nothing about such a move. Tests on generated days meet none.
 
 - A day opens within the limits on the satchel and on debts, and no deadline comes before its arrival.
 - A shopper can afford each visit, and still has what they offered when they're served.
@@ -103,9 +109,9 @@ These are only tested:
 - That an offer comes from the customer's own purse. It's proved that a purse offers the least that covers a price.
 - The suggested swaps, the hints and the rosettes. Monday to Saturday are shown to be winnable by playing them as single days. Weeks are played to see that nothing refused is ever proposed.
 - A diary's words, including the ware, where its first and last entries are set, and which pieces the drawer has.
-- Counting the entries at each stall for their pins, and that the pins are drawn in their places, with numbers that fit.
+- That the pins' numbers fit.
 - Saving, including the Hints switch, trying a week's day again, and the figures that the page shows, such as the morning note's.
-- That the calls, the drawer's pieces and the replay's bank are in sight, which is measured at several sizes of window, and that the amounts on a crowded slate are apart.
+- That the calls, the drawer's pieces and the replay's bank are in sight, which is measured at several sizes of window. A crowded slate's amounts are apart in the weeks that are tested, but in some others one hides another (see REVIEWS.md).
 - The buttons for paying with an IOU, that a double click pays once, and that a swap stays laid out.
 - That the top bar is in sight at closing, and the order of the debts there.
 - That only a yes replaces a half-played day or week, and that one press too many replaces none. A button that can start a day is disabled for a moment after it appears.
