@@ -1,7 +1,9 @@
 import json
 import random
-import test_tabs { css, open_tab }
-import ../page_helpers { open_muted, open_saved, start_day, swap, walk }
+import test_tabs { BrowserTab, css, open_tab }
+import ../page_helpers {
+  go_on_to, open_idle_week, open_muted, open_saved, start_day, swap, tallies, walk,
+}
 import ../rules/helpers { random_move }
 import ../rules/session { Session }
 
@@ -69,5 +71,62 @@ test "on a week's crowded slate, no amount is written over another" {
   expect centers.size >= 8
   for i, center in centers {
     expect centers[..i].all(other => distance(center, other) > 16.0)
+  }
+}
+
+// The debts that are given in words, or else by an amount that no other overlaps.
+fn legible_debts(tab: BrowserTab) -> List<Text> {
+  var legible = Set.of(tab.texts(css(".chalkboard li")))
+  written = tab.bounding_boxes(css(".debt text"))
+  for number in 1..=tab.count(css(".debt")) {
+    arrow = ".debt:nth-of-type({number})"
+    if tab.count(css("{arrow} text")) == 0 { continue }
+    amount = tab.bounding_box(css("{arrow} text"))
+    expect written.count(other => other.overlaps(amount)) == 1
+    legible.add(tab.name_of(css(arrow)))
+  }
+
+  legible.keys().sorted()
+}
+
+fn borrow(tab: BrowserTab, loans: [(Str, Int)]) {
+  for (trade, value) in loans {
+    walk(tab, trade)
+    swap(tab, get: [value])
+  }
+}
+
+test "an idle Saturday's twelve debts can all be read, and then its sixteen" {
+  set_time_limit(120s)
+  tab = open_idle_week(:friday)
+  go_on_to(tab, "Saturday")
+  borrow(tab, [("fishmonger", 3), ("florist", 50)])
+  twelve: List<Text> = [
+    "The baker owes the florist 3.",
+    "The baker owes the tea seller 4.",
+    "The cheesemaker owes the fishmonger 8.",
+    "The cheesemaker owes the florist 10.",
+    "The cheesemaker owes the potter 14.",
+    "The cheesemaker owes the tea seller 7.",
+    "The florist owes the fishmonger 9.",
+    "The potter owes the fishmonger 3.",
+    "The potter owes the tea seller 3.",
+    "The tea seller owes the fishmonger 4.",
+    "You owe the fishmonger 3.",
+    "You owe the florist 50.",
+  ]
+  expect legible_debts(tab) == twelve
+
+  borrow(tab, [("baker", 4), ("cheesemaker", 20), ("tea seller", 1), ("potter", 10)])
+  expect tallies(tab)[0] == "9:30 am"
+  four_more: List<Text> = [
+    "You owe the baker 4.",
+    "You owe the cheesemaker 20.",
+    "You owe the potter 10.",
+    "You owe the tea seller 1.",
+  ]
+  for width in [1280, 390] {
+    tab.resize(width, 800)
+    expect legible_debts(tab) == (twelve + four_more).sorted()
   }
 }
