@@ -1,11 +1,16 @@
 import json
 import random
-import test_tabs { BrowserTab, css, open_tab }
+import test_tabs { BoundingBox, BrowserTab, css, open_tab }
 import ../page_helpers {
   go_on_to, open_idle_week, open_muted, open_saved, start_day, swap, tallies, walk,
 }
+import ../rules/books { Swap }
 import ../rules/helpers { random_move }
-import ../rules/session { Session }
+import ../rules/market { Market }
+import ../rules/money { Cash }
+import ../rules/people { Stall }
+import ../rules/session { Move, Session }
+import ../rules/week { Day }
 
 with test_tabs
 
@@ -128,5 +133,103 @@ test "an idle Saturday's twelve debts can all be read, and then its sixteen" {
   for width in [1280, 390] {
     tab.resize(width, 800)
     expect legible_debts(tab) == (twelve + four_more).sorted()
+  }
+}
+
+// Walks to the stall, and there makes the move that suits the market by then.
+fn errand(edit session: Session, edit market: Market, stall: Stall, move_in: fn(Market) -> Move) {
+  for steps_left in reverse 0..=market.runner_at.distance_to(stall) {
+    move = if steps_left > 0 { Move.step(stall) } else { move_in(market) }
+    expect move.play(edit market)
+    session.moves.push(move)
+  }
+}
+
+fn small_loan(market: Market) -> Move {
+  pieces = market.till(market.runner_at).pieces().sorted_by(kind => kind.value)
+  :swap(Swap { taken: Cash.of(pieces[..1]) })
+}
+
+// A week that's idle until this day. The runner then makes debts between sellers who had none, by
+// paying one with the other's IOU, and borrows from some, all picked at random.
+fn tangled_week(day: Day, payments: Int, loans: Int) -> Session {
+  earlier_days = List.filled(Int(day), List.filled(59, Move.step(:baker)))
+  var session = Session { day, seed: day.usual_seed(), earlier_days }
+  var market = session.replay().today, rng = random.new(payments + loans)
+  for _ in 0..payments {
+    var pair = rng.sample(market.stalls, 2)
+    while market.books.now.slate.net_owed(:seller(pair[0]), :seller(pair[1])) != 0 {
+      pair = rng.sample(market.stalls, 2)
+    }
+
+    satchel = market.satchel()
+    errand(edit session, edit market, pair[0], small_loan)
+    borrowed = market.satchel().without(satchel)
+    errand(edit session, edit market, pair[1], _ => :swap(Swap { given: borrowed }))
+    errand(edit session, edit market, pair[0], _ => :pay_with_iou(pair[1]))
+  }
+
+  for stall in rng.sample(market.stalls, loans).sorted_by(stall => Int(stall)) {
+    errand(edit session, edit market, stall, small_loan)
+  }
+
+  session
+}
+
+fn middle(box: BoundingBox) -> Point {
+  Point { x: box.x + box.width / 2.0, y: box.y + box.height / 2.0 }
+}
+
+// Whether a line between the two would be drawn through the figures that are in the box.
+fn strikes(from: Point, to: Point, figures: BoundingBox) -> Bool {
+  center = middle(figures)
+  List.filled_by(200, i => F64(i) / 200.0).any(share => {
+    (from.x + (to.x - from.x) * share - center.x).abs() < figures.width / 2.0
+      and (from.y + (to.y - from.y) * share - center.y).abs() < figures.height / 3.0
+  })
+}
+
+test "however many debts there are, each can be read, and no amount could be taken for another's" {
+  set_time_limit(240s)
+  (day, payments, loans, count) = each(
+    (Day.monday, 3, 3, 6),
+    (Day.tuesday, 1, 2, 7),
+    (Day.tuesday, 2, 4, 10),
+    (Day.wednesday, 0, 4, 9),
+    (Day.friday, 2, 3, 15),
+    (Day.saturday, 5, 6, 21),
+  )
+  session = tangled_week(day, payments, loans)
+  debts = session.replay().today.books.now.slate.debts()
+  expect debts.size == count
+  tab = open_saved(json.encode(session))
+  for width in [1280, 800, 344] {
+    tab.resize(width, 800)
+    tab.scroll_by(css(".chalkboard h2"), 0.0, 3000.0)
+    expect legible_debts(tab) == debts.map(debt_in_words).sorted()
+
+    // Each amount is on the line between its own two people and on no other, and is clear of faces.
+    (names, faces) = (tab.texts(css(".member text")), tab.bounding_boxes(css(".member > circle")))
+    seats = Map.of(List.filled_by(names.size, i => i), i => (names[i], middle(faces[i])))
+    labels = tab.bounding_boxes(css(".member text"))
+    for i, debt in debts {
+      target = css(".debt:nth-of-type({i + 1}) text")
+      if tab.count(target) == 0 { continue }
+      figures = tab.bounding_box(target)
+      expect tab.texts(target) == ["{debt.amount}"]
+      expect debts.filter(
+        other => strikes(seats[label_of(other.debtor)], seats[label_of(other.creditor)], figures)
+      ) == [debt]
+      expect faces.all(face => distance(middle(face), middle(figures)) > face.width * 0.75)
+      expect not labels.any(label => label.overlaps(figures))
+    }
+
+    // Nor is any line of words cut off, or left under a phone's bar of calls.
+    calls = tab.bounding_box(css(".calls"))
+    for line in tab.bounding_boxes(css(".chalkboard :is(h2, li)")) {
+      expect line.y + line.height <= 800.0 and not line.overlaps(calls)
+    }
+
+    expect not tab.overflows_horizontally(css("html, .chalkboard"))
   }
 }
