@@ -25,6 +25,7 @@ It's written in Stet, whose pages are experimental. It has only been tried in Ch
 
 - The calendar never replaces a half-played day until the player has said yes, and one press too many never says yes for them. A day is half-played from its first step, swap, payment or cancel until the closing bell. The question names the day and time that would be lost, and "Keep playing" or Escape goes back to it as it was.
 - A reload keeps that tab's Hints switch, and pressing it isn't a move. Starting a day turns hints on for Monday and off for the others. Starting a week turns them on, and going on or trying again leaves the switch alone.
+- Every debt can be read while the market is open. The slate writes an amount only where it's clear of the faces, the other arrows and the other amounts. If one has no such spot, or there are ten debts or more, they're all given in words under the drawing, beginning with your own.
 - No pin in the replay covers another or leaves its stall. Where a stall's entries don't fit in two rows, one row has numbers, and a pin such as "and 56 more" stands for the rest. The entry that's being shown always has its own.
 - On a phone, the bar of calls begins with those within reach, and says how many there are if there's more than one.
 - At closing, the drawer says how many bills and coins there are, and lays them all out side by side, with a sign to scroll down while any are below the window. The street stays in view above them, in a window that's at least 600 pixels high.
@@ -111,7 +112,8 @@ These are only tested:
 - A diary's words, including the ware, where its first and last entries are set, and which pieces the drawer has.
 - That the pins' numbers fit.
 - Saving, including the Hints switch, trying a week's day again, and the figures that the page shows, such as the morning note's.
-- That the calls, the drawer's pieces and the replay's bank are in sight, which is measured at several sizes of window. A crowded slate's amounts are apart in the weeks that are tested, but in some others one hides another (see REVIEWS.md).
+- That the calls, the drawer's pieces and the replay's bank are in sight, which is measured at several sizes of window.
+- That every debt on the slate can be read, which is measured on slates of up to 21 debts, the most that there can be.
 - The buttons for paying with an IOU, that a double click pays once, and that a swap stays laid out.
 - That the top bar is in sight at closing, and the order of the debts there.
 - That only a yes replaces a half-played day or week, and that one press too many replaces none. A button that can start a day is disabled for a moment after it appears.

@@ -13,8 +13,16 @@
 .debt.overdue circle { r: 11px; fill: var(--red); stroke: currentColor; stroke-width: 1.5 }
 .debt.overdue text { fill: #fff }
 .chalkboard .overdue-line { min-height: 0; color: var(--pink-chalk); font-weight: 700 }
-.debt.circling { color: var(--gold) }
+.chalkboard .circling { color: var(--gold) }
 .circling .shaft { stroke-dasharray: 5; animation: circulate 0.6s linear infinite }
+
+.debts-in-words { margin-top: 4px; padding: 4px 0 0; border-top: 1px solid #5c7469; list-style: none; font-size: 0.82rem; line-height: 1.35 }
+.debts-in-words li { margin: 0 }
+
+/* The words make the slate taller, and the panels beside it keep about the height that it had. */
+@media (min-width: 641px) {
+  .desk:has(.debts-in-words) > * { align-self: start; min-height: 289px }
+}
 
 .cancel, .cancel:hover { min-height: 36px; background: var(--gold); color: var(--ink); font-weight: 700 }
 

@@ -14,6 +14,11 @@ live circle: Circle? = find_circles(@slate).first()
 live parties = seating()
 live amounts = place_amounts()
 
+// With more arrows than this, it's hard to see which way each one points.
+const most_arrows = 9
+
+live is_crowded = @slate.debts().size > min(@amounts.size, most_arrows)
+
 // The sellers sit in the order of their morning's debts, so that those arrows run round the rim.
 fn seating() -> List<Party> {
   var seated: List<Party> = [:runner]
@@ -42,39 +47,78 @@ fn is_in_circle(debt: Debt) -> Bool {
 
 fn distance(a: Point, b: Point) -> F64 { (a.x - b.x).hypot(a.y - b.y) }
 
-// Two amounts that are closer than this run into each other.
-const amount_width = 19.0
+const face_radius = 17.0
 
-fn length_of(debt: Debt) -> F64 { distance(place_of(debt.debtor), place_of(debt.creditor)) }
+// An amount takes up this much room on each side of its middle, with its ring if it's overdue.
+const amount_radius = 11.0
 
-fn point_on(debt: Debt, along: F64) -> Point {
-  (from, to, share) = (place_of(debt.debtor), place_of(debt.creditor), along / length_of(debt))
-  Point { x: from.x + (to.x - from.x) * share, y: from.y + (to.y - from.y) * share }
+// An arrow's head begins this far from the middle of the creditor's face.
+const head_start = 23.0
+
+data Line { from: Point, to: Point }
+
+fn line_of(debt: Debt) -> Line {
+  Line { from: place_of(debt.debtor), to: place_of(debt.creditor) }
 }
 
-// How far along its arrow each amount is written. That's off center, where fewer arrows cross. On a
-// week's crowded slate the spot may be taken, so the shortest arrows, with least choice, pick
+fn Line.length(self) -> F64 { distance(@from, @to) }
+
+fn Line.point_at(self, along: F64) -> Point {
+  share = along / @length()
+  Point { x: @from.x + (@to.x - @from.x) * share, y: @from.y + (@to.y - @from.y) * share }
+}
+
+// The line is taken to run on past its ends, where it's outside the ring of faces.
+fn Line.distance_to(self, point: Point) -> F64 {
+  ((@to.x - @from.x) * (point.y - @from.y) - (@to.y - @from.y) * (point.x - @from.x)).abs()
+    / @length()
+}
+
+// How far along the line an amount could go, beginning off center, where fewer arrows cross.
+fn Line.spots(self) -> List<F64> {
+  var spots = List<F64>(), along = face_radius + amount_radius
+  while along + amount_radius <= @length() - head_start {
+    spots.push(along)
+    along += 1.0
+  }
+
+  spots.sorted_by(spot => (spot - 9.0 - @length() * 0.3).abs())
+}
+
+// How far along its arrow each amount is written. One that has no spot clear of the faces, the
+// other arrows and the other amounts is left out. The shortest arrows, with least choice, pick
 // first.
 fn place_amounts() -> Map<Debt, F64> {
-  var placed = Map<Debt, F64>()
-  for debt in @slate.debts().sorted_by(length_of) {
-    spots = [0.3, 0.22, 0.38, 0.14, 0.46, 0.54, 0.62].map(share => 9.0 + length_of(debt) * share)
-    free = spots.first_where(along => placed.all((other, its_along) => {
-      distance(point_on(debt, along), point_on(other, its_along)) >= amount_width
-    }))
+  faces = @parties.map(place_of)
+  arrows = @slate.debts().map(line_of)
+  var placed = Map<Debt, F64>(), taken = List<Point>()
+  for debt in @slate.debts().sorted_by(debt => line_of(debt).length()) {
+    arrow = line_of(debt)
+    free = arrow.spots().first_where(along => {
+      spot = arrow.point_at(along)
+      faces.all(face => distance(face, spot) >= face_radius + amount_radius)
+        and arrows.all(other => other == arrow or other.distance_to(spot) >= amount_radius)
+        and taken.all(
+          other => max((other.x - spot.x).abs(), (other.y - spot.y).abs()) >= 2.0 * amount_radius
+        )
+    })
 
-    placed[debt] = free else spots[0]
+    placed[debt] = free else continue
+    taken.push(arrow.point_at(placed[debt]))
   }
 
   placed
 }
 
 pub view Chalkboard() {
+  live in_order = @slate.debts()
+    .sorted_by(debt => (debt.debtor != :runner, debt.creditor != :runner, debt_in_words(debt)))
+
   <section class="panel chalkboard" aria-label="The slate" tabindex="-1">
     <h2>"The slate"</h2>
     <svg viewBox="-150 -104 300 208" role="group" aria-label="Who owes whom">
       for debt in @slate.debts() key "{label_of(debt.debtor)} {label_of(debt.creditor)}" {
-        <Arrow debt={debt} along={@amounts[debt]}/>
+        <Arrow debt={debt} along={@amounts.get(debt)}/>
       }
       for party in @parties key label_of(party) {
         place = place_of(party)
@@ -83,7 +127,7 @@ pub view Chalkboard() {
           transform="translate({place.x.to_fixed(0)} {place.y.to_fixed(0)})"
           aria-hidden="true"
         >
-          <circle r="17"/>
+          <circle r={face_radius}/>
           <g transform="translate(0 2) scale(0.75)"><Head party={party}/></g>
           <text x={place.x / 10.0} y={if place.y > -1.0 { 29 } else { -22 }}>
             {label_of(party)}
@@ -103,13 +147,20 @@ pub view Chalkboard() {
     } else {
       <p>"Arrows point to who's owed. Close a circle of them, and it cancels."</p>
     }
+    if @is_crowded {
+      <ul class="debts-in-words" aria-hidden="true">
+        for debt in @in_order key (debt.debtor, debt.creditor) {
+          <li class.circling={is_in_circle(debt)}>{debt_in_words(debt)}</li>
+        }
+      </ul>
+    }
   </section>
 }
 
 // It's drawn along the x axis and then turned to face the creditor.
-view Arrow(debt: Debt, along: F64) {
+view Arrow(debt: Debt, along: F64?) {
   (from, to) = (place_of(debt.debtor), place_of(debt.creditor))
-  length = length_of(debt)
+  length = distance(from, to)
   degrees = ((to.y - from.y).atan2(to.x - from.x) * 360.0 / tau).round()
   is_overdue = game.market.is_overdue(debt)
 
@@ -122,10 +173,12 @@ view Arrow(debt: Debt, along: F64) {
     transform="translate({from.x.to_fixed(0)} {from.y.to_fixed(0)}) rotate({degrees})"
   >
     <path class="shaft" d="M19 0H{length - 20.0}"/>
-    <g transform="translate({along} 0) rotate({-degrees})">
-      <circle r="9"/>
-      <text y="5">"{debt.amount}"</text>
-    </g>
-    <path d="M{length - 23.0} -4.5l5 4.5l-5 4.5"/>
+    if along is some(spot) {
+      <g transform="translate({spot} 0) rotate({-degrees})">
+        <circle r="9"/>
+        <text y="5">"{debt.amount}"</text>
+      </g>
+    }
+    <path d="M{length - head_start} -4.5l5 4.5l-5 4.5"/>
   </g>
 }
