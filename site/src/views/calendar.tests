@@ -1,7 +1,7 @@
 import test_tabs { css, open_tab, wait }
 import ../page_helpers {
-  follow_hints, open_at_fridays_potter, open_muted, pick_day, question, start_day, swap, tallies,
-  wait_until_closing,
+  day_and_time, follow_hints, go_on_to, open_at_fridays_potter, open_muted, pick_day, question,
+  start_day, swap, tallies, wait_until_closing, walk,
 }
 
 with test_tabs
@@ -106,4 +106,54 @@ test "a cancel makes a day half-played until closing, but laying out a swap does
   wait_until_closing(tab)
   pick_day(tab, "Monday")
   expect question(tab) is none and tab.is_visible("Monday")
+}
+
+test "an old tab asks before it replaces the week that a closed one played" {
+  set_time_limit(120s)
+  (first, second) = (open_muted(), open_tab("/"))
+  pick_day(second, "the whole week")
+  go_on_to(second, "Tuesday")
+  go_on_to(second, "Wednesday")
+  walk(second, "florist")
+  second.close()
+
+  pick_day(first, "Friday")
+  expect question(first) == "Throw away the week, on Wednesday at 8:20 am?"
+  first.click("Keep playing")
+  expect day_and_time(first) == "Monday at 8:10 am"
+  expect day_and_time(open_tab("/")) == "Wednesday at 8:20 am"
+
+  start_day(first, "Friday")
+  expect day_and_time(first) == "Friday at 8:10 am"
+  expect day_and_time(open_tab("/")) == "Friday at 8:10 am"
+}
+
+test "one question names both this tab's day and another's week" {
+  set_time_limit(120s)
+  (first, second) = (open_muted(), open_tab("/"))
+  walk(first, "cheesemaker")
+  pick_day(second, "the whole week")
+  wait(1100ms)
+  second.click("Yes, start a new week")
+  go_on_to(second, "Tuesday")
+  walk(second, "florist")
+
+  pick_day(first, "Friday")
+  expect question(first) == "Throw away Monday at 8:30 am and the week, on Tuesday at 8:20 am?"
+  expect first.texts(css(".question p")) == [
+    "A new Friday would take the place of the day you're in and the week from another tab. The whole week would be lost, and you couldn't get them back.",
+    "If the other tab is still open, you can play on there.",
+  ]
+  wait(1100ms)
+  first.click("Yes, start Friday")
+  expect question(first) is none and day_and_time(first) == "Friday at 8:10 am"
+}
+
+test "a day that another tab has finished isn't asked about" {
+  set_time_limit(120s)
+  (first, second) = (open_muted(), open_tab("/"))
+  pick_day(second, "Tuesday")
+  wait_until_closing(second)
+  pick_day(first, "Friday")
+  expect question(first) is none and day_and_time(first) == "Friday at 8:10 am"
 }
