@@ -1,0 +1,114 @@
+import json
+import test_tabs { BrowserTab, css, wait }
+import ./page_helpers { day_and_time, open_saved, pick_day, question, walk }
+import ./rules/session { Move, Session }
+import ./rules/week { Day }
+
+with test_tabs
+
+// `name` is what a question calls it, if it's half-played. Those with the same `game` are listed in
+// the order that they were played.
+data Save { game: Text, text: Text, name: Text? }
+
+fn idle_steps(count: Int) -> List<Move> { List.filled(count, Move.step(:baker)) }
+
+fn single(day: Day, steps: Int) -> Text {
+  json.encode(Session { day, seed: day.usual_seed(), moves: idle_steps(steps) })
+}
+
+fn week(day: Day, steps: Int) -> Text {
+  earlier_days = List.filled(Int(day), idle_steps(59))
+  json.encode(Session { day, seed: day.usual_seed(), moves: idle_steps(steps), earlier_days })
+}
+
+fn saves() -> List<Save> {
+  [
+    Save { game: "Monday", text: single(:monday, 0), name: none },
+    Save { game: "Monday", text: single(:monday, 1), name: "Monday at 8:20 am" },
+    Save { game: "Monday", text: single(:monday, 58), name: "Monday at 5:50 pm" },
+    Save { game: "Monday", text: single(:monday, 59), name: none },
+    Save { game: "Tuesday", text: single(:tuesday, 2), name: "Tuesday at 8:30 am" },
+    Save { game: "week", text: week(:monday, 0), name: none },
+    Save { game: "week", text: week(:monday, 59), name: "the week, on Monday at 6:00 pm" },
+    Save { game: "week", text: week(:tuesday, 0), name: "the week, on Tuesday at 8:10 am" },
+    Save { game: "week", text: week(:saturday, 59), name: none },
+  ]
+}
+
+// What a reload would go back to, and what a new tab would open.
+fn kept(tab: BrowserTab) -> (Text?, Text?) {
+  (tab.stored(:session, "tab-session"), tab.stored(:local, "session"))
+}
+
+fn say_yes(tab: BrowserTab) {
+  wait(1100ms)
+  tab.click("Yes, start Friday")
+}
+
+// A tab that's been frozen in the background doesn't hear of another's saves.
+test "whatever each tab has played, every half-played game is named once, and only a yes ends it" {
+  set_time_limit(240s)
+  all = saves()
+  i = each(0..all.size)
+  own = all[i]
+  tab = open_saved(own.text)
+  for j, other in all {
+    tab.store(:session, "tab-session", own.text)
+    tab.store(:local, "session", own.text)
+    tab.reload()
+    tab.store(:local, "session", other.text, is_heard: (i + j) % 2 == 0)
+    is_overtaken = other.name is not none and other.game == own.game and j >= i
+    names = [if is_overtaken { none } else { own.name }, other.name].filter_map(name => name)
+
+    pick_day(tab, "Friday")
+    if not names.is_empty() {
+      expect question(tab) == "Throw away {names.join(" and ")}?"
+      if j % 2 == 0 { tab.click("Keep playing") } else { tab.press("escape") }
+      expect kept(tab) == (some(own.text), some(other.text))
+      pick_day(tab, "Friday")
+      say_yes(tab)
+    }
+
+    expect question(tab) is none and day_and_time(tab) == "Friday at 8:10 am"
+    expect kept(tab) == (some(single(:friday, 0)), some(single(:friday, 0)))
+  }
+}
+
+test "a yes is only for the games that were named, whatever another tab has saved since" {
+  set_time_limit(120s)
+  (other, is_heard) = (saves()[each(4..9)], each(true, false))
+  tab = open_saved(single(:monday, 1))
+  pick_day(tab, "Friday")
+  wait(1100ms)
+  tab.store(:local, "session", other.text, is_heard: is_heard)
+  say_yes(tab)
+  if other.name is some(name) {
+    expect question(tab) == "Throw away Monday at 8:20 am and {name}?"
+    expect tab.is_disabled("Yes, start Friday") and tab.is_focused("Keep playing")
+    expect kept(tab) == (some(single(:monday, 1)), some(other.text))
+    say_yes(tab)
+  }
+
+  expect question(tab) is none and day_and_time(tab) == "Friday at 8:10 am"
+}
+
+test "the buttons that start a day from a single day's closing ask too" {
+  tab = open_saved(single(:monday, 59))
+  tab.store(:local, "session", week(:wednesday, 1))
+  wait(2s)
+  tab.click(each("Try again", "On to Tuesday"))
+  expect question(tab) == "Throw away the week, on Wednesday at 8:20 am?"
+  tab.click("Keep playing")
+  expect kept(tab) == (some(single(:monday, 59)), some(week(:wednesday, 1)))
+}
+
+test "a move in an old tab asks nothing, and nor does going on with its week" {
+  tab = open_saved(week(:monday, 59))
+  tab.store(:local, "session", single(:friday, 3))
+  wait(2s)
+  tab.click("On to Tuesday")
+  tab.store(:local, "session", single(:friday, 3))
+  walk(tab, "florist")
+  expect question(tab) is none and day_and_time(tab) == "Tuesday at 8:20 am"
+  expect kept(tab).0 == kept(tab).1
+}
