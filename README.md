@@ -24,6 +24,7 @@ It's written in Stet, whose pages are experimental. It has only been tried in Ch
 ## The owner's rules
 
 - The calendar never replaces a half-played day until the player has said yes, and one press too many never says yes for them. A day is half-played from its first step, swap, payment or cancel until the closing bell. The question names the day and time that would be lost, and "Keep playing" or Escape goes back to it as it was.
+- It also asks about the half-played day or week that a new tab would open, whichever tab played it, and so do "Try again" and "On to" after a single day. If this tab has a different one, one question names both. Where the other tab has just played on from this one, that's one game, named at its later time. A yes is only for what was named, so it asks again if another tab has saved something else half-played meanwhile.
 - A reload keeps that tab's Hints switch, and pressing it isn't a move. Starting a day turns hints on for Monday and off for the others. Starting a week turns them on, and going on or trying again leaves the switch alone.
 - Every debt can be read while the market is open. The slate writes an amount only where it's clear of the faces, the other arrows and the other amounts. If one has no such spot, or there are ten debts or more, they're all given in words under the drawing, beginning with your own.
 - No pin in the replay covers another or leaves its stall. Where a stall's entries don't fit in two rows, one row has numbers, and a pin such as "and 56 more" stands for the rest. The entry that's being shown always has its own.
@@ -32,7 +33,7 @@ It's written in Stet, whose pages are experimental. It has only been tried in Ch
 - Each closing opens with the top bar in view, in a window that's at least 600 pixels high. Its debts have a line each: those that you owe, then those owed to you, and then the sellers' own.
 - Every day is dealt as it always has been, so that old saves and rosettes open just as they were left.
 - Debts needn't be paid by closing. On a single day, missing the clean slate is the whole penalty.
-- There's no save for each day, so a day in a tab that's been closed is lost once another tab moves.
+- There's no save for each day, and a move asks nothing. So a day or a week in a tab that's been closed is lost once another tab moves, or goes on or tries again in its own week.
 - Like pieces that came into a till in the same step leave in order of their serial numbers.
 - A reload may forget a swap that's laid out and not made.
 - The hints plan for one customer and one stop at a time, so they may miss a sale, and a nearly full satchel may leave a useful swap unsuggested.
@@ -116,7 +117,7 @@ These are only tested:
 - That every debt on the slate can be read, which is measured on slates of up to 21 debts, the most that there can be.
 - The buttons for paying with an IOU, that a double click pays once, and that a swap stays laid out.
 - That the top bar is in sight at closing, and the order of the debts there.
-- That only a yes replaces a half-played day or week, and that one press too many replaces none. A button that can start a day is disabled for a moment after it appears.
+- That only a yes replaces a half-played day or week, this tab's or another's, and that one press too many replaces none. A button that can start a day is disabled for a moment after it appears.
 
 No test checks what the chimes sound like.
 

@@ -37,6 +37,8 @@ view Page() {
     </main>
     if @popup == :calendar { <Calendar on.close={@popup = none}/> }
     if @popup == :help { <Help on.close={@popup = none}/> }
-    if game.in_question is some(picked) { <Question picked={picked}/> }
+    if game.in_question is some((picked, games)) {
+      <Question key={games} picked={picked} games={games}/>
+    }
   </div>
 }

@@ -19,7 +19,7 @@ const slowest_double_click = 500ms
 // From here on, waiting goes a step at a time while there are debts, so closing is no surprise.
 const last_call = 48
 
-// These are only read when the page opens, so two tabs can each play their own day.
+// A tab only takes its day from these when the page opens, so two tabs can each play their own.
 live latest_save = storage.slot<Session?>("session", none)
 live tab_save = storage.slot<Session?>("tab-session", none, area: :session)
 
@@ -39,8 +39,11 @@ pub var offer = Swap {}
 
 pub type Choice = day(Day) | week
 
-// What's been picked in place of a half-played day or week, until the player has said yes or no.
-pub var in_question: Choice? = none
+// A half-played day or week, which is either this tab's own or the one that a new tab would open.
+pub data Unfinished { session: Session, time: Int, is_own: Bool }
+
+// What's been picked and what it would replace, until the player has said yes or no.
+pub var in_question: (Choice, List<Unfinished>)? = none
 
 pub live day = @session.day
 pub live shows_hints = @hints_switch.value else (@stint.is_week or @day == :monday)
@@ -49,8 +52,6 @@ pub live shows_note =
   @market.books.day > 0 and not @market.is_closed() and @note_put_away.value != @day
 
 pub live waiting = @market.waiting()
-
-live is_half_played = @session.has_moves() and not @stint.is_over()
 
 pub live is_quiet = @waiting.is_empty()
   and not @market.is_closed()
@@ -75,17 +76,41 @@ fn save() {
   @latest_save.set(@session)
 }
 
-// This is the only way to ask for a new day or week, so no button can replace a half-played one
+fn unfinished(saved: Session, is_own: Bool) -> Unfinished? {
+  played = saved.replay()
+  if not saved.has_moves() or played.is_over() { return none }
+  Unfinished { session: saved, time: played.today.time, is_own }
+}
+
+// Starting a day replaces both of the saves. If the latest has gone on from this tab's, they're one
+// game.
+fn at_stake() -> List<Unfinished> {
+  // A tab that's been frozen in the background hasn't heard of the others' saves.
+  @latest_save.read_again()
+  latest = @latest_save.value else @session
+  own = unfinished(@session, true)
+  other = if latest == @session { none } else { unfinished(latest, false) }
+  if other is some(ahead) and latest.continues(@session) { return [ahead] }
+  [own, other].filter_map(game => game)
+}
+
+// This is the only way to start a new day or week, so no button can replace a half-played one
 // unasked.
+fn start_or_ask(chosen: Choice, given_up: [Unfinished]) {
+  games = at_stake()
+  if games.all(game => given_up.has(game)) { start(chosen) } else { @in_question = (chosen, games) }
+}
+
 pub fn pick(chosen: Choice) {
   stand_still()
-  if @is_half_played { @in_question = chosen } else { start(chosen) }
+  start_or_ask(chosen, [])
 }
 
 pub fn keep_playing() { @in_question = none }
 
+// The yes is only for what was named, and another tab may have played on since.
 pub fn throw_away() {
-  if @in_question.take() is some(chosen) { start(chosen) }
+  if @in_question.take() is some((chosen, named)) { start_or_ask(chosen, named) }
 }
 
 fn start(chosen: Choice) {

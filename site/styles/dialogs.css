@@ -20,6 +20,7 @@ dialog footer p { flex: 1 }
 }
 
 .question { width: min(460px, 100vw - 24px) }
+.question p + p { margin-top: 8px }
 .question footer { flex-wrap: wrap; margin-top: 16px }
 
 .help h2 { outline: none }
