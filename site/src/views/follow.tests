@@ -1,9 +1,9 @@
 import json
-import test_tabs { BrowserTab, css }
+import test_tabs { BrowserTab, css, wait }
 import ../page_helpers { open_idle_week, open_saved }
 import ../rules/advice { advise }
 import ../rules/helpers { move_for }
-import ../rules/session { Session }
+import ../rules/session { Move, Session }
 import ../rules/week { Day }
 
 with test_tabs
@@ -91,4 +91,44 @@ test "a bill's diary runs on through the night, with each day named" {
     "Tuesday 6:00 pm",
     "It ends Tuesday in the baker's till.",
   ]
+}
+
+fn is_wholly_in(tab: BrowserTab, target: Str, width: Int, height: Int) -> Bool {
+  tab.count(target) == 1 and tab.bounding_boxes(target).all(box => {
+    0.0 <= box.x
+      and box.x + box.width <= F64(width)
+      and 0.0 <= box.y
+      and box.y + box.height <= F64(height)
+  })
+}
+
+// The runner has waited at the baker's until a step before this day's closing.
+fn nearly_closed(day: Day, is_week: Bool) -> Session {
+  whole_day = List.filled(59, Move.step(:baker))
+  earlier_days = if is_week { some(List.filled(Int(day), whole_day)) } else { none }
+  Session { day, seed: day.usual_seed(), moves: whole_day[..58].list(), earlier_days }
+}
+
+test "an idle closing opens with the sign to scroll down in sight, and it has gone at the foot" {
+  set_time_limit(240s)
+  (day, is_week) =
+    (Day.all[..6].map(weekday => (weekday, true)) + [(Day.friday, false)])[each(0..7)]
+  (width, height) = each((390, 800), (1024, 768))
+  tab = open_saved(json.encode(nearly_closed(day, is_week)))
+  tab.resize(width, height)
+  tab.click(css(".wait"))
+  for is_reloaded in [false, true] {
+    if is_reloaded { tab.reload() }
+    wait(200ms)
+    expect is_wholly_in(tab, css(".more-below"), width, height)
+    expect is_wholly_in(tab, "Days", width, height)
+  }
+
+  expect tab.texts(css(".more-below")) == ["Scroll down for more"]
+  tab.scroll_by(css(".replay"), 0.0, 9000.0)
+  wait(200ms)
+  expect not tab.is_visible(css(".more-below"))
+  last_coin = css(".drawer:last-child button:last-child")
+  tab.click(last_coin)
+  expect tab.texts(css(".diary h2")) == [tab.name_of(last_coin)]
 }
