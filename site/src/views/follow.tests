@@ -1,6 +1,7 @@
 import json
+import random
 import test_tabs { BrowserTab, css, wait }
-import ../page_helpers { open_idle_week, open_saved }
+import ../page_helpers { day_and_time, open_idle_week, open_saved }
 import ../rules/advice { advise }
 import ../rules/helpers { move_for }
 import ../rules/session { Move, Session }
@@ -131,4 +132,59 @@ test "an idle closing opens with the sign to scroll down in sight, and it has go
   last_coin = css(".drawer:last-child button:last-child")
   tab.click(last_coin)
   expect tab.texts(css(".diary h2")) == [tab.name_of(last_coin)]
+}
+
+// How far the lowest piece reaches below the window.
+fn overhang(tab: BrowserTab, height: Int) -> F64 {
+  var lowest = -9999.0
+  for box in tab.bounding_boxes(css(".drawer button")) { lowest = max(lowest, box.y + box.height) }
+  lowest - F64(height)
+}
+
+test "however the page is scrolled or resized, the sign is in sight just while a piece is below" {
+  set_time_limit(240s)
+  day = each(Day.monday, Day.saturday)
+  var rng = random.new(Int(day)), seen = Set<Bool>()
+  tab = open_idle_week(day)
+  for (width, height) in [
+    (390, 800), (1280, 800), (844, 390), (1024, 768), (320, 560), (1500, 1600),
+  ] {
+    tab.resize(width, height)
+
+    // It goes to just each side of the edge, then to each end in one jump, and then anywhere.
+    for turn in 0..7 {
+      wait(200ms)
+      below = overhang(tab, height)
+      seen.add(below > 0.0)
+      if below > 0.0 {
+        expect is_wholly_in(tab, css(".more-below"), width, height)
+      } else {
+        expect not tab.is_visible(css(".more-below"))
+      }
+
+      jumps = [below.round() - 2.0, 4.0, -9000.0, 9000.0, -9000.0]
+      tab.scroll_by(css(".topics h3:first-child"), 0.0, jumps.get(turn) else (900.0 * rng.float()))
+    }
+  }
+
+  expect seen.size == 2
+  tab.resize(390, 800)
+  tab.click("The accounts")
+  tab.scroll_by(css(".stock"), 0.0, -9000.0)
+  wait(200ms)
+  expect not tab.is_visible(css(".more-below"))
+}
+
+test "a button that's behind the sign can still be pressed" {
+  set_time_limit(120s)
+  tab = open_idle_week(:friday)
+  tab.resize(390, 630)
+  wait(2s)
+  tab.scroll_by(css(".replay"), 0.0, -9000.0)
+  (sign, button) = (tab.bounding_box(css(".more-below")), tab.bounding_box("On to Saturday"))
+  expect sign.overlaps(button) and sign.height < button.height
+  tab.point_at("On to Saturday", sign.x + sign.width / 2.0 - button.x, sign.y + 5.0 - button.y)
+  tab.pointer_down()
+  tab.pointer_up()
+  expect day_and_time(tab) == "Saturday at 8:10 am"
 }
