@@ -19,14 +19,19 @@
 .compartments { display: grid; grid-template: auto auto / minmax(118px, 38fr) 62fr; grid-auto-flow: column; align-items: start; gap: 6px 12px; margin-top: 8px }
 .compartments h3 { font-size: 1rem; line-height: 1.2 }
 .drawer { display: flex; flex-wrap: wrap; gap: 2px }
-.drawer button { position: relative; display: flex; width: auto; padding: 3px 4px; border-radius: 6px; scroll-margin-bottom: 26px }
+.drawer button { position: relative; display: flex; width: auto; padding: 3px 4px; border-radius: 6px }
 .drawer button:hover { background: var(--rule) }
 .drawer button[aria-pressed="true"] { background: var(--red) }
 .hops { position: absolute; top: -3px; right: -1px; min-width: 14px; border-radius: 7px; background: var(--ink); color: #fff; font-size: 10px; line-height: 14px; text-align: center }
 
-/* This sticks to the foot of the window while the drawer runs past it. At rest, it's covered up. */
-.more-below { position: sticky; bottom: 0; display: flex; align-items: center; justify-content: center; gap: 4px; height: 22px; background: var(--cream); font-size: 0.82rem; font-weight: 700 }
-:has(> .more-below)::after { content: ""; position: relative; display: block; height: 22px; margin: -22px 0 -10px; background: var(--cream) }
+/* It's small, and lets presses through. Whatever is behind it can be scrolled clear. */
+.more-below { position: fixed; inset: auto 0 0; z-index: 6; display: flex; align-items: center; gap: 4px; width: fit-content; height: 22px; margin: 0 auto; padding: 0 10px; border-radius: 10px 10px 0 0; background: var(--ink); color: var(--cream); font-size: 0.82rem; font-weight: 700; pointer-events: none }
+:root:has(.drawer) { scroll-padding-bottom: 26px }
+
+/* In one column, it keeps to the ends of the report's lines. */
+@media (max-width: 1120px) {
+  .more-below { margin-right: 10px }
+}
 
 .diary header { --token: 52px; display: flex; align-items: center; gap: 12px }
 .diary ol { padding: 0; list-style: none }

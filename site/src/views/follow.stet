@@ -1,4 +1,5 @@
 // Choosing a piece to follow, and reading its diary.
+import browser
 import icons { Icon }
 import ../art/currency { Token }
 import ../diary { Entry, busiest_first, title_of }
@@ -7,6 +8,18 @@ import ../rules/piece { Piece }
 import ../words { day_title }
 
 pub view Drawer(pieces: [Piece], chosen: Int, on.choose: Int) {
+  var has_more_below = false
+
+  // The drawer's foot is watched against the window and all that's above it, so it's only outside
+  // that when it's below.
+  fn watch(foot: HTMLElement) {
+    IntersectionObserver(
+      entries => for entry in entries { @has_more_below = not entry.is_intersecting },
+      root: document,
+      root_margin: "1000000px 0px 0px",
+    ).observe(foot)
+  }
+
   <p class="aside">
     "Here's every bill and coin "
     if game.stint.is_week { "that has been outside the bank" } else { "in town" }
@@ -33,7 +46,12 @@ pub view Drawer(pieces: [Piece], chosen: Int, on.choose: Int) {
       </div>
     }
   </div>
-  <p class="more-below" aria-hidden="true">"Scroll down for more"<Icon name={icons.arrow_down}/></p>
+  <div on.mount={watch(element)}></div>
+  if @has_more_below {
+    <p class="more-below" aria-hidden="true">
+      "Scroll down for more"<Icon name={icons.arrow_down}/>
+    </p>
+  }
 }
 
 fn summary_of(piece: Piece) -> Text {
