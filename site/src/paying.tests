@@ -117,6 +117,41 @@ test "a slow double click pays once, and leaves what's laid out as it is" {
   }
 }
 
+// Points at this spot in the window, whatever is there.
+fn point_at_spot(tab: BrowserTab, x: F64, y: F64) {
+  page = tab.bounding_box(css(".page"))
+  tab.point_at(css(".page"), x - page.x, y - page.y)
+}
+
+fn press_at(tab: BrowserTab, x: F64, y: F64) {
+  point_at_spot(tab, x, y)
+  tab.pointer_down()
+  tab.pointer_up()
+}
+
+test "a second click on the last IOU's payment doesn't lay out the piece that takes its place" {
+  set_time_limit(120s)
+  slip = each(0.0, 6.0)
+  tab = open_with_two_ious()
+  tab.resize(390, 800)
+  tab.click("Take a 1")
+  tab.hover("Pay 8 with the cheesemaker's IOU")
+  button = tab.bounding_box("Pay 8 with the cheesemaker's IOU")
+  (x, y) = (button.x + button.width / 2.0, button.y + button.height / 2.0)
+  press_at(tab, x, y)
+  wait(300ms)
+  press_at(tab, x + slip, y)
+  expect debts(tab) == [
+    "The cheesemaker owes the baker 8.",
+    "The cheesemaker owes you 2.",
+    "The florist owes you 3.",
+  ]
+  expect tab.texts(css(".laid-out > *")) == ["IOU 1", "1"]
+  wait(1s)
+  tab.click("Give a 4")
+  expect tab.is_visible("Keep the 4")
+}
+
 test "paying on the way past ends the walk there" {
   tab = open_muted()
   swap(tab, give: [10])
