@@ -1,4 +1,5 @@
 import json
+import random
 import test_tabs { BrowserTab, css, wait }
 import ./page_helpers {
   day_and_time, go_on_to, open_muted, open_new_week, open_saved, start_day, swap, tallies,
@@ -117,16 +118,18 @@ test "a slow double click pays once, and leaves what's laid out as it is" {
   }
 }
 
-// Points at this spot in the window, whatever is there.
-fn point_at_spot(tab: BrowserTab, x: F64, y: F64) {
+// Presses this spot in the window, whatever is there.
+fn press_at(tab: BrowserTab, x: F64, y: F64, is_finger: Bool = false, held_for: Duration = 0ms) {
   page = tab.bounding_box(css(".page"))
-  tab.point_at(css(".page"), x - page.x, y - page.y)
-}
+  if is_finger {
+    tab.finger_down(css(".page"), x - page.x, y - page.y)
+  } else {
+    tab.point_at(css(".page"), x - page.x, y - page.y)
+    tab.pointer_down()
+  }
 
-fn press_at(tab: BrowserTab, x: F64, y: F64) {
-  point_at_spot(tab, x, y)
-  tab.pointer_down()
-  tab.pointer_up()
+  wait(held_for)
+  if is_finger { tab.finger_up() } else { tab.pointer_up() }
 }
 
 test "a second click on the last IOU's payment doesn't lay out the piece that takes its place" {
@@ -149,6 +152,60 @@ test "a second click on the last IOU's payment doesn't lay out the piece that ta
   expect tab.texts(css(".laid-out > *")) == ["IOU 1", "1"]
   wait(1s)
   tab.click("Give a 4")
+  expect tab.is_visible("Keep the 4")
+}
+
+fn game_and_counter(tab: BrowserTab) -> (Text?, List<Text>) {
+  (tab.stored(:session, "tab-session"), tab.texts(css(".laid-out > *, dialog")))
+}
+
+test "for half a second after any payment, no press near it does anything, however long it's held" {
+  set_time_limit(240s)
+  (width, is_finger) = each((390, true), (390, false), (800, true), (1280, false))
+  var rng = random.new(width)
+  tab = open_with_two_ious()
+  save = tab.stored(:local, "session")
+  tab.resize(width, 800)
+  for turn in 0..8 {
+    tab.store(:local, "session", save)
+    tab.store(:session, "tab-session", save)
+    tab.reload()
+    tab.click("Take a 1")
+    label = buttons(tab)[turn % 2]
+    tab.hover(label)
+    button = tab.bounding_box(label)
+    x = button.x + 10.0 + (button.width - 20.0) * rng.float()
+    y = button.y + button.height / 2.0
+    press_at(tab, x, y, is_finger: is_finger)
+    paid = game_and_counter(tab)
+    expect paid.0 != save and paid.1 == ["IOU 1", "1"]
+
+    wait([100ms, 400ms][turn / 2 % 2])
+    (across, down) = (40.0 * rng.float() - 20.0, 40.0 * rng.float() - 10.0)
+    press_at(tab, x + across, y + down, is_finger: is_finger, held_for: [0ms, 200ms][turn / 4])
+    wait(1s)
+    expect game_and_counter(tab) == paid
+  }
+}
+
+test "a press elsewhere works just after a payment, and so does one on the spot after half a second" {
+  set_time_limit(120s)
+  is_finger = each(true, false)
+  tab = open_with_two_ious()
+  tab.resize(390, 800)
+  tab.hover("Pay 8 with the cheesemaker's IOU")
+  button = tab.bounding_box("Pay 8 with the cheesemaker's IOU")
+  (x, y) = (button.x + button.width / 2.0, button.y + button.height / 2.0)
+  press_at(tab, x, y, is_finger: is_finger)
+  wait(100ms)
+  till = tab.bounding_box("Take a 3")
+  press_at(tab, till.x + 10.0, till.y + 10.0, is_finger: is_finger)
+  expect tab.is_visible("Leave the 3")
+  wait(200ms)
+  press_at(tab, x, y, is_finger: is_finger)
+  wait(250ms)
+  expect not tab.is_visible("Keep the 4")
+  press_at(tab, x, y, is_finger: is_finger)
   expect tab.is_visible("Keep the 4")
 }
 
