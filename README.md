@@ -40,7 +40,7 @@ It's written in Stet, whose pages are experimental. It has only been tried in Ch
 
 ### Paying with an IOU
 
-- At the stall of a seller whom you owe, the counter has a button for each other seller whose IOU you can pay with, in street order. It works until the closing bell. The buttons are disabled for half a second after a payment, so a double click pays once.
+- At the stall of a seller whom you owe, the counter has a button for each other seller whose IOU you can pay with, in street order. It works until the closing bell. For half a second after a payment, the buttons are disabled, and a press within 48 pixels of that spot does nothing, whatever has moved there.
 - The amount comes off what you owe this seller, and off what the other owes you. The other then owes it to this one, netted against any debt between the two. Nobody's net worth changes, no piece moves, and no other debt is touched.
 - It pays the smaller of the two debts, or less if the other seller would then owe this one more than 50. Where nothing can be paid, there's no button.
 - In a week, it also leaves room for the loans of the nights to come, so that each is made in full and still no debt passes 50. The florist borrows 10 from the baker for Tuesday and 7 for Saturday, and lends the baker 14 for Friday. So on Monday a payment can take the florist's debt to the baker up to 40.
@@ -115,7 +115,7 @@ These are only tested:
 - Saving, including the Hints switch, trying a week's day again, and the figures that the page shows, such as the morning note's.
 - That the calls, the drawer's pieces and its sign, and the replay's bank are in sight, which is measured at several sizes of window.
 - That every debt on the slate can be read, which is measured on slates of up to 21 debts, the most that there can be.
-- The buttons for paying with an IOU, that a double click pays once, and that a swap stays laid out.
+- The buttons for paying with an IOU, that a second press does nothing, and that a swap stays laid out.
 - That the top bar is in sight at closing, and the order of the debts there.
 - That only a yes replaces a half-played day or week, this tab's or another's, and that one press too many replaces none. A button that can start a day is disabled for a moment after it appears.
 

@@ -218,7 +218,8 @@ pub fn clear_counter() { @offer = Swap {} }
 
 pub fn make_swap() { play(:swap(@offer)) }
 
-// The next IOU's button takes this one's place, so it has to wait until a double click is over.
+// Other controls move under the pointer as a payment's button goes, so this runs until a double
+// click is over.
 pub action pay_with_iou(signer: Stall) {
   skip if running
 

@@ -21,7 +21,7 @@
 
 /* The words make the slate taller, and the panels beside it keep about the height that it had. */
 @media (min-width: 641px) {
-  .desk:has(.debts-in-words) > * { align-self: start; min-height: 289px }
+  .desk:has(.debts-in-words) > .panel { align-self: start; min-height: 289px }
 }
 
 .cancel, .cancel:hover { min-height: 36px; background: var(--gold); color: var(--ink); font-weight: 700 }

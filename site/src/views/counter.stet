@@ -15,6 +15,9 @@ live iou = game.offer.iou()
 live refusal = game.market.refusal(game.offer)
 live is_bare = game.offer.given.is_empty() and game.offer.taken.is_empty()
 
+// Where in the window the latest payment was pressed.
+var paid_at = (0.0, 0.0)
+
 pub view Counter() {
   live satchel = game.market.satchel()
 
@@ -74,6 +77,20 @@ pub view Counter() {
       </button>
     </footer>
   </section>
+  if game.pay_with_iou.running { <PressGuard/> }
+}
+
+// This lies over the spot, unseen, and takes a second press in place of whatever has moved there. A
+// touch is canceled as it lands, or it would be a click if the finger were lifted after this had
+// gone.
+view PressGuard() {
+  <div
+    class="press-guard"
+    style.left="{@paid_at.0}px"
+    style.top="{@paid_at.1}px"
+    on.mousedown.prevent={}
+    on.touchstart.prevent={}
+  ></div>
 }
 
 view Piles(cash: Cash, verb: Str, on.pick: Kind) {
@@ -136,7 +153,10 @@ view Payments() {
         <button
           class="small"
           disabled={game.pay_with_iou.running}
-          on.click={game.pay_with_iou(signer)}
+          on.click={
+            @paid_at = (event.client_x, event.client_y)
+            game.pay_with_iou(signer)
+          }
         >
           "Pay {amount} with the {trade_of(signer)}'s IOU"
         </button>
