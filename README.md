@@ -28,6 +28,7 @@ It's written in Stet, whose pages are experimental. It has only been tried in Ch
 - A reload keeps that tab's Hints switch, and pressing it isn't a move. Starting a day turns hints on for Monday and off for the others. Starting a week turns them on, and going on or trying again leaves the switch alone.
 - Every debt can be read while the market is open. The slate writes an amount only where it's clear of the faces, the other arrows and the other amounts. If one has no such spot, or there are ten debts or more, they're all given in words under the drawing, beginning with your own.
 - No pin in the replay covers another or leaves its stall. Where a stall's entries don't fit in two rows, one row has numbers, and a pin such as "and 56 more" stands for the rest. The entry that's being shown always has its own.
+- The runner's stall is brought wholly into sight whenever a day opens, and whenever the window's width changes while the market is open. The page scrolls up or down too if it has to, so in a low window a morning note's first lines pass under its heading. Otherwise a swiped street stays where it was left until the runner moves. A reload finds the runner's stall in the street, but keeps how far down the page was.
 - On a phone, the bar of calls begins with those within reach, and says how many there are if there's more than one.
 - At closing, the drawer says how many bills and coins there are, and lays them all out side by side. A sign to scroll down is at the foot of the window just while any is even partly below it, and presses go through the sign. The street stays in view above the pieces, in a window that's at least 600 pixels high.
 - Each closing opens with the top bar in view, in a window that's at least 600 pixels high. Its debts have a line each: those that you owe, then those owed to you, and then the sellers' own.
@@ -113,7 +114,7 @@ These are only tested:
 - A diary's words, including the ware, where its first and last entries are set, and which pieces the drawer has.
 - That the pins' numbers fit.
 - Saving, including the Hints switch, trying a week's day again, and the figures that the page shows, such as the morning note's.
-- That the calls, the drawer's pieces and its sign, and the replay's bank are in sight, which is measured at several sizes of window.
+- That the runner's stall, the calls, the drawer's pieces and its sign, and the replay's bank are in sight, which is measured at several sizes of window.
 - That every debt on the slate can be read, which is measured on slates of up to 21 debts, the most that there can be.
 - The buttons for paying with an IOU, that a second press does nothing, and that a swap stays laid out.
 - That the top bar is in sight at closing, and the order of the debts there.

@@ -34,6 +34,9 @@ var session = resumed_session()
 pub var stint = @session.replay()
 pub live market = @stint.today
 
+// This goes up even if the new day looks just like the one that it replaces.
+pub var start_count = 0
+
 // The swap that's been laid out on the counter, and not yet made.
 pub var offer = Swap {}
 
@@ -117,6 +120,7 @@ fn start(chosen: Choice) {
   clear_counter()
   @session = new_session(chosen)
   @stint = @session.replay()
+  @start_count += 1
   @hints_switch.set(none)
   @note_put_away.set(none)
   save()

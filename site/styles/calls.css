@@ -16,6 +16,8 @@
    There may be room for just one, so those within reach go first, and a badge counts them all. */
 @media (max-width: 640px) {
   .calls { position: fixed; inset: auto 0 0; z-index: 1; flex-direction: row; align-items: center; gap: 6px; height: 66px; padding: 0 8px; border-radius: 0; box-shadow: 0 -2px 8px #35261f30 }
+  .street { scroll-margin-bottom: 66px }
+  main:has(.call-count) .street { scroll-margin-bottom: 80px }
   .calls h2, .order, .wait svg { display: none }
   .calls ul { display: flex; overflow-x: auto; white-space: nowrap; reading-flow: flex-visual }
   .calls li { flex: none }

@@ -7,5 +7,7 @@
 
 @media (max-width: 1120px) {
   .morning-note { padding-inline: 12px }
-  .morning-note header { flex-direction: row; align-items: center; justify-content: space-between; width: 100% }
+
+  /* A low window scrolls down to show the street, and the note's first lines pass under its heading. */
+  .morning-note header { position: sticky; top: 0; flex-direction: row; align-items: center; justify-content: space-between; width: 100%; background: var(--cream); box-shadow: 0 7px 5px -5px #35261f60 }
 }

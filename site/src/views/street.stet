@@ -1,4 +1,5 @@
 // The street, with every till open to view.
+import viewport
 import ../art/currency { Face }
 import ../art/figures { Figure }
 import ../art/stalls { Booth, ShutBooth }
@@ -10,8 +11,16 @@ import ../words { spelled_out, trade_of }
 import ./customers { Customers }
 
 pub view Street() {
+  // A walk leaves the page where it is, since the player may be working at the counter.
+  task keep_street_in_view {
+    restart on game.start_count, viewport.width
+
+    await next_draw()
+    Window.scroll_into_view("street")
+  }
+
   task keep_runner_in_view {
-    restart on game.market.runner_at
+    restart on game.market.runner_at, game.start_count, viewport.width
 
     await next_draw()
     scroll_to(:stall(game.market.runner_at))
