@@ -10,7 +10,7 @@ The currency is the quill, with coins of 1, 3 and 4, and bills of 10, 20 and 50.
 - **Cancel.** When debts come round in a circle, wipe them off the slate. Any circle that's left at closing is canceled for you.
 - **Follow the money.** At closing, pick any bill or coin, and watch its day played back on the street.
 
-There's a rosette for serving four in five, one for serving everyone, and one for a clean slate. Monday teaches the game with hints. All three can be won on each day up to Saturday, while Sunday is dealt at random. The browser keeps your best results. Each tab keeps its own day until it's closed, and a new tab opens the day that you last moved in.
+There's a rosette for serving four in five, one for serving everyone, and one for a clean slate. Monday teaches the game with hints. All three can be won on each day up to Saturday, while Sunday is dealt at random. The browser keeps your best results. Each tab keeps its own day until it's closed or a reload catches it up, and a new tab opens the day that you last moved in.
 
 **Play the whole week** in the calendar runs Monday to Saturday in turn, with the same money throughout. A bank holds the later days' pieces, and a night passes between each closing and the next morning. The week's 18 rosettes needn't all be winnable.
 
@@ -25,11 +25,12 @@ It's written in Stet, whose pages are experimental. It has only been tried in Ch
 
 - The calendar never replaces a half-played day until the player has said yes, and one press too many never says yes for them. A day is half-played from its first step, swap, payment or cancel until the closing bell. The question names the day and time that would be lost, and "Keep playing" or Escape goes back to it as it was.
 - It also asks about the half-played day or week that a new tab would open, whichever tab played it, and so do "Try again" and "On to" after a single day. If this tab has a different one, one question names both. Where the other tab has just played on from this one, that's one game, named at its later time. A yes is only for what was named, so it asks again if another tab has saved something else half-played meanwhile.
+- A reload catches up with another tab that has played on from just there, even after "Try again".
 - A reload keeps that tab's Hints switch, and pressing it isn't a move. Starting a day turns hints on for Monday and off for the others. Starting a week turns them on, and going on or trying again leaves the switch alone.
 - Every debt can be read while the market is open. The slate writes an amount only where it's clear of the faces, the other arrows and the other amounts. If one has no such spot, or there are ten debts or more, they're all given in words under the drawing, beginning with your own.
 - No pin in the replay covers another or leaves its stall. Where a stall's entries don't fit in two rows, one row has numbers, and a pin such as "and 56 more" stands for the rest. The entry that's being shown always has its own.
 - The runner's stall is brought wholly into sight whenever a day opens, and whenever the window's width changes while the market is open. The page scrolls up or down too if it has to, so in a low window a morning note's first lines pass under its heading. Otherwise a swiped street stays where it was left until the runner moves. A reload finds the runner's stall in the street, but keeps how far down the page was.
-- On a phone, the bar of calls begins with those within reach, and says how many there are if there's more than one.
+- On a phone, the bar of calls begins with those within reach, and says how many there are if there's more than one. A window narrower than 344 pixels may cut off a call.
 - At closing, the drawer says how many bills and coins there are, and lays them all out side by side. A sign to scroll down is at the foot of the window just while any is even partly below it, and presses go through the sign. The street stays in view above the pieces, in a window that's at least 600 pixels high.
 - Each closing opens with the top bar in view, in a window that's at least 600 pixels high. Its debts have a line each: those that you owe, then those owed to you, and then the sellers' own.
 - Every day is dealt as it always has been, so that old saves and rosettes open just as they were left.
@@ -41,10 +42,12 @@ It's written in Stet, whose pages are experimental. It has only been tried in Ch
 
 ### Paying with an IOU
 
+The owner has settled that all of these readings stand.
+
 - At the stall of a seller whom you owe, the counter has a button for each other seller whose IOU you can pay with, in street order. It works until the closing bell. For half a second after a payment, the buttons are disabled, and a press within 48 pixels of that spot does nothing, whatever has moved there.
 - The amount comes off what you owe this seller, and off what the other owes you. The other then owes it to this one, netted against any debt between the two. Nobody's net worth changes, no piece moves, and no other debt is touched.
 - It pays the smaller of the two debts, or less if the other seller would then owe this one more than 50. Where nothing can be paid, there's no button.
-- In a week, it also leaves room for the loans of the nights to come, so that each is made in full and still no debt passes 50. The florist borrows 10 from the baker for Tuesday and 7 for Saturday, and lends the baker 14 for Friday. So on Monday a payment can take the florist's debt to the baker up to 40.
+- In a week, a payment gives way to the loans of the nights to come at the limit of 50, so that each is made in full and still no debt passes it. The florist borrows 10 from the baker for Tuesday and 7 for Saturday, and lends the baker 14 for Friday. So on Monday a payment can take the florist's debt to the baker up to 40. Help explains that, and the counter needn't.
 - It counts as paying an overdue debt, takes no time, and leaves a swap that's laid out as it is. Like picking up a piece, it stops a walk or a wait.
 - No hint or suggestion proposes it.
 

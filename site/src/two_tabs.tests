@@ -112,3 +112,13 @@ test "a move in an old tab asks nothing, and nor does going on with its week" {
   expect question(tab) is none and day_and_time(tab) == "Tuesday at 8:20 am"
   expect kept(tab).0 == kept(tab).1
 }
+
+test "a reload catches up with a tab that has gone on, even after trying the day again" {
+  tab = open_saved(week(:wednesday, 59))
+  wait(2s)
+  tab.click("Try again")
+  expect day_and_time(tab) == "Wednesday at 8:10 am"
+  tab.store(:local, "session", week(:thursday, 0))
+  tab.reload()
+  expect day_and_time(tab) == "Thursday at 8:10 am"
+}
