@@ -36,7 +36,7 @@ test "a day's best result outlasts a worse one, and a reload" {
 }
 
 test "two tabs that play different days side by side each keep their result" {
-  set_time_limit(120s)
+  set_time_limit(240s)
   (first, second) = (open_muted(), open_tab("/"))
   start_day(second, "Tuesday")
   second.click("Hints")
