@@ -1,5 +1,7 @@
 import test_tabs { css, open_blank_tab, open_tab, wait }
-import ./page_helpers { open_muted, open_saved, question, start_day, swap, tallies, walk }
+import ./page_helpers {
+  day_and_time, open_muted, open_saved, question, start_day, swap, tallies, walk,
+}
 
 with test_tabs
 
@@ -150,4 +152,27 @@ test "waiting doesn't run on to closing while there are debts" {
   }
 
   expect tallies(tab)[0] == "4:00 pm" and tab.is_visible("Wait one step")
+}
+
+test "a week's save opens just as it was left, with its hints off and its note put away" {
+  borrowed = `{"swap":{"given":{"counts":[0,0,0,0,0,0]},"taken":{"counts":[0,1,1,0,0,0]}}}`
+  lent = `{"swap":{"given":{"counts":[0,1,0,0,0,0]},"taken":{"counts":[0,0,0,0,0,0]}}}`
+  monday = borrowed
+    + `,{"step":"florist"},`
+    + lent
+    + `,{"step":"baker"},{"pay_with_iou":"florist"}`
+    + `,{"step":"baker"}`.repeat(57)
+  save =
+    `{"day":"tuesday","seed":236,"moves":[{"step":"florist"}],"earlier_days":[[` + monday + `]]}`
+  tab = open_blank_tab()
+  tab.store(:local, "session", save)
+  tab.store(:session, "tab-session", save)
+  tab.store(:session, "tab-hints", "false")
+  tab.store(:session, "tab-note", `"tuesday"`)
+  tab.visit("/")
+  expect day_and_time(tab) == "Tuesday at 8:20 am" and tab.is_visible("At the florist's")
+  expect tab.count(css(".hint, .morning-note")) == 0
+  expect tab.texts(css(".mine .count")) == ["×0", "×0", "×1", "×1", "×0", "×0"]
+  expect tab.count(css(`[aria-label="You owe the baker 4, overdue."]`)) == 1
+  expect tab.count(css(`[aria-label="The florist owes the baker 13."]`)) == 1
 }

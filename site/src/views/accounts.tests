@@ -1,5 +1,5 @@
 import test_tabs { BrowserTab, css }
-import ../page_helpers { open_idle_week, open_new_week, start_day, tallies, wait_until_closing }
+import ../page_helpers { open_idle_week, open_muted, start_day, tallies, wait_until_closing }
 import ../rules/week { Day }
 
 with test_tabs
@@ -58,4 +58,25 @@ test "a single day that follows a week is as it always was, with no sign of a ba
     tab.click(topic)
     expect not tab.screen().lower_ascii().contains("bank")
   }
+}
+
+test "a single Friday's accounts can be sorted by what each is worth now" {
+  set_time_limit(120s)
+  tab = open_muted()
+  start_day(tab, "Friday")
+  wait_until_closing(tab)
+  tab.click("The accounts")
+  tab.click("Worth now")
+
+  // A single day has no column for the bank.
+  expect tab.texts(css(".topics tbody td")).chunks(6).map(row => "{row[0]} {row[3]}") == [
+    "You 10",
+    "The tea seller 46",
+    "The baker 48",
+    "The florist 59",
+    "The potter 61",
+    "The cheesemaker 66",
+    "The fishmonger 84",
+    "The shoppers 318",
+  ]
 }

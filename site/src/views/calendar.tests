@@ -1,7 +1,7 @@
-import test_tabs { css, open_tab, wait }
+import test_tabs { BrowserTab, css, open_tab, wait }
 import ../page_helpers {
-  day_and_time, follow_hints, go_on_to, open_at_fridays_potter, open_muted, pick_day, question,
-  start_day, swap, tallies, wait_until_closing, walk,
+  day_and_time, follow_hints, go_on_to, open_at_fridays_potter, open_idle_week, open_muted,
+  open_with_one_step_left, pick_day, question, start_day, swap, tallies, wait_until_closing, walk,
 }
 
 with test_tabs
@@ -156,4 +156,47 @@ test "a day that another tab has finished isn't asked about" {
   wait_until_closing(second)
   pick_day(first, "Friday")
   expect question(first) is none and day_and_time(first) == "Friday at 8:10 am"
+}
+
+fn expect_held_back(tab: BrowserTab, buttons: [Str], still_at: Duration, ready_at: Duration) {
+  wait(still_at)
+  expect buttons.all(button => tab.is_disabled(button))
+  wait(ready_at - still_at)
+  expect buttons.all(button => tab.is_enabled(button))
+}
+
+test "the calendar's days wait half a second, a yes one, and a closing's buttons one and a half" {
+  set_time_limit(120s)
+  tab = open_with_one_step_left()
+  tab.click("Days")
+  days = Day.all.map(day => "Play {day.title}") + ["Play the whole week"]
+  expect_held_back(tab, days.map(label => label[..]), 400ms, 600ms)
+  expect tab.texts(css(".calendar footer p"))
+    == ["Picking a day starts it from the morning, in place of the one you're in."]
+
+  tab.click("Play the whole week")
+  expect tab.texts(css(".question p"))
+    == ["A new week would take the place of the day you're in, and you couldn't get it back."]
+  expect_held_back(tab, ["Yes, start a new week"], 900ms, 1100ms)
+
+  tab.click("Keep playing")
+  tab.click("Wait one step")
+  expect_held_back(tab, ["Try again", "On to Wednesday"], 1300ms, 1700ms)
+}
+
+test "in a week, the calendar and the question say that it's the week that would be lost" {
+  set_time_limit(120s)
+  tab = open_idle_week(:friday)
+  go_on_to(tab, "Saturday")
+  tab.click("Days")
+  expect tab.texts(css(".calendar footer > *")) == [
+    "Picking a day starts it from the morning, in place of the week you're in.",
+    "Back to Saturday",
+  ]
+  wait(600ms)
+  tab.click("Play Monday")
+  expect question(tab) == "Throw away the week, on Saturday at 8:10 am?"
+  expect tab.texts(css(".question p")) == [
+    "A new Monday would take the place of the week you're in. The whole week would be lost, and you couldn't get it back.",
+  ]
 }

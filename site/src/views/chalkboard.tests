@@ -233,3 +233,31 @@ test "however many debts there are, each can be read, and no amount could be tak
     expect not tab.overflows_horizontally(css("html, .chalkboard"))
   }
 }
+
+test "nine debts are only drawn, and ten are in words too, yours first and then alphabetically" {
+  set_time_limit(120s)
+  tab = open_idle_week(:wednesday)
+  tab.resize(1280, 800)
+  go_on_to(tab, "Thursday")
+  swap(tab, get: [3])
+  expect tab.count(css(".debt")) == 9 and tab.count(css(".debt text")) == 9
+  expect tab.count(css(".debts-in-words")) == 0
+
+  walk(tab, "florist")
+  swap(tab, give: [3])
+  lines = tab.texts(css(".debts-in-words li"))
+  expect lines == [
+    "You owe the baker 3.",
+    "The florist owes you 3.",
+    "The baker owes the cheesemaker 6.",
+    "The baker owes the tea seller 14.",
+    "The cheesemaker owes the fishmonger 20.",
+    "The cheesemaker owes the tea seller 7.",
+    "The fishmonger owes the baker 7.",
+    "The fishmonger owes the tea seller 10.",
+    "The florist owes the baker 3.",
+    "The potter owes the fishmonger 3.",
+  ]
+  expect tab.texts(css(".debts-in-words .circling")) == [lines[2], lines[4], lines[6]]
+  expect tab.texts(css(".cancel")) == ["Cancel 6 around the circle"]
+}

@@ -1,9 +1,9 @@
 import test_tabs { BrowserTab, css, wait }
-import ../rules/week { Day }
 import ../page_helpers {
-  open_idle_week, open_muted, open_new_week, open_with_one_step_left, start_day, swap,
-  wait_until_closing, walk,
+  day_and_time, open_idle_week, open_muted, open_new_week, open_with_one_step_left, question,
+  start_day, swap, wait_until_closing, walk,
 }
+import ../rules/week { Day }
 
 with test_tabs
 
@@ -157,4 +157,28 @@ test "a window that's too low for both scrolls to the report" {
   wait_until_closing(tab)
   outcome = tab.bounding_box(css(".outcome"))
   expect outcome.y >= 0.0 and outcome.y + outcome.height <= 390.0
+}
+
+test "the sellers' own debts are listed in the order that the slate has them, and not by name" {
+  set_time_limit(120s)
+  expect open_idle_week(:wednesday).texts(css(".unpaid li")) == [
+    "The cheesemaker owes the tea seller 7.",
+    "The baker owes the cheesemaker 6.",
+    "The florist owes the baker 3.",
+    "The cheesemaker owes the fishmonger 20.",
+    "The fishmonger owes the tea seller 10.",
+  ]
+}
+
+test "a single Saturday leads on to Sunday, which leads only to another Sunday" {
+  set_time_limit(120s)
+  tab = open_muted()
+  start_day(tab, "Saturday")
+  wait_until_closing(tab)
+  expect tab.texts(css(".report footer button")) == ["Try again", "On to Sunday"]
+  tab.click("On to Sunday")
+  wait_until_closing(tab)
+  expect tab.texts(css(".report footer button")) == ["Another Sunday"]
+  tab.click("Another Sunday")
+  expect question(tab) is none and day_and_time(tab) == "Sunday at 8:10 am"
 }

@@ -1,7 +1,9 @@
 import json
 import random
 import test_tabs { BrowserTab, css, wait }
-import ../page_helpers { day_and_time, open_idle_week, open_saved }
+import ../page_helpers {
+  day_and_time, open_idle_week, open_muted, open_saved, start_day, wait_until_closing,
+}
 import ../rules/advice { advise }
 import ../rules/helpers { move_for }
 import ../rules/session { Move, Session }
@@ -187,4 +189,16 @@ test "a button that's behind the sign can still be pressed" {
   tab.pointer_down()
   tab.pointer_up()
   expect day_and_time(tab) == "Saturday at 8:10 am"
+}
+
+test "a single Friday's diary names no weekday" {
+  set_time_limit(120s)
+  tab = open_muted()
+  start_day(tab, "Friday")
+  wait_until_closing(tab)
+  expect tab.texts(css(".diary h2")) == ["Owl No. 071"]
+  expect not Day.all.any(day => tab.has_text(css(".diary"), day.title))
+  entries = tab.texts(css(".what"))
+  expect entries.first() == "It starts the day in Viggo's purse."
+  expect entries.last() == "It ends the day in Odile's purse."
 }

@@ -1,5 +1,7 @@
-import test_tabs { css }
-import ../page_helpers { follow_hints, open_muted, open_saved, start_day }
+import test_tabs { BrowserTab, css }
+import ../page_helpers {
+  follow_hints, go_on_to, open_idle_week, open_muted, open_new_week, open_saved, start_day, swap,
+}
 
 with test_tabs
 
@@ -50,4 +52,25 @@ test "the switch still works when nothing can be saved" {
   expect tab.count(css(".hint")) == 0
   start_day(tab, "Monday")
   expect tab.count(css(".hint")) == 1
+}
+
+fn has_welcome(tab: BrowserTab) -> Bool {
+  tab.texts(css(".hint"))[0]
+    .starts_with("Everyone here has money, but it's all in the wrong sizes.")
+}
+
+test "Monday's hint begins with a welcome until the first swap is made, in a week too" {
+  tab = if each(false, true) { open_new_week() } else { open_muted() }
+  expect has_welcome(tab)
+  tab.click("Give a 10")
+  expect has_welcome(tab)
+  swap(tab, get: [4, 3, 3])
+  expect not has_welcome(tab)
+}
+
+test "a week's Tuesday has a hint, but no welcome" {
+  set_time_limit(120s)
+  tab = open_idle_week(:monday)
+  go_on_to(tab, "Tuesday")
+  expect not has_welcome(tab)
 }

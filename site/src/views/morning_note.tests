@@ -56,3 +56,11 @@ test "on a phone, the note is in sight as the morning begins" {
   expect 0.0 <= tab.bounding_box("Put the note away").y < 500.0
   expect not tab.overflows_horizontally(css("html"))
 }
+
+test "Saturday's note counts out a mixed deposit, and says who banked nothing" {
+  set_time_limit(120s)
+  tab = open_idle_week(:friday)
+  go_on_to(tab, "Saturday")
+  expect note(tab).has("The fishmonger banked 66 (one 50 and four 4s).")
+  expect note(tab).has("The potter banked nothing.")
+}

@@ -101,3 +101,13 @@ test "a day that follows a closing opens on the runner, with any note's button i
   expect shows_runner(tab, width, height)
   if is_week { expect is_in_sight(tab, "Put the note away", width, height) }
 }
+
+test "Enter or Space walks to the stall that has the focus" {
+  tab = open_muted()
+  for (trade, key, time) in [("cheesemaker", "enter", "8:30 am"), ("baker", "space", "8:50 am")] {
+    tab.focus("Go to the {trade}")
+    tab.press(key)
+    wait(3s)
+    expect tab.is_visible("At the {trade}'s") and tallies(tab)[0] == time
+  }
+}
