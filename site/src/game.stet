@@ -4,6 +4,7 @@ import ./rules/books { Swap }
 import ./rules/market { Market }
 import ./rules/money { Kind }
 import ./rules/people { Stall }
+import ./rules/playthrough { Playthrough }
 import ./rules/rosettes { scores_so_far }
 import ./rules/session { Move, Session }
 import ./rules/week { Day }
@@ -30,8 +31,9 @@ live hints_switch = storage.slot<Bool?>("tab-hints", none, area: :session)
 // The day of this week whose morning note has been put away in this tab.
 live note_put_away = storage.slot<Day?>("tab-note", none, area: :session)
 
-var session = resumed_session()
-pub var stint = @session.replay()
+var current = Playthrough(resumed_session())
+live session = @current.session
+pub live stint = @current.stint
 pub live market = @stint.today
 
 // This goes up even if the new day looks just like the one that it replaces.
@@ -80,9 +82,9 @@ fn save() {
 }
 
 fn unfinished(saved: Session, is_own: Bool) -> Unfinished? {
-  played = saved.replay()
-  if not saved.has_moves() or played.is_over() { return none }
-  Unfinished { session: saved, time: played.today.time, is_own }
+  played = Playthrough(saved)
+  if not played.is_half_played() { return none }
+  Unfinished { session: saved, time: played.stint.today.time, is_own }
 }
 
 // Starting a day replaces both of the saves. If the latest has gone on from this tab's, they're one
@@ -118,8 +120,7 @@ pub fn throw_away() {
 
 fn start(chosen: Choice) {
   clear_counter()
-  @session = new_session(chosen)
-  @stint = @session.replay()
+  @current = Playthrough(new_session(chosen))
   @start_count += 1
   @hints_switch.set(none)
   @note_put_away.set(none)
@@ -129,17 +130,13 @@ fn start(chosen: Choice) {
 // Passes the night, if it's a closing in a week that has days to come.
 pub fn go_on() {
   stand_still()
-  if not @stint.go_on() { return }
-  @session = @session.next_morning()
-  save()
+  if @current.go_on() { save() }
 }
 
 // Goes back from a week's closing to that day's morning.
 pub fn try_day_again() {
   stand_still()
-  if not @market.is_closed() { return }
-  @session.moves.clear()
-  @stint = @session.replay()
+  if not @current.try_day_again() { return }
   @note_put_away.set(none)
   save()
 }
@@ -147,9 +144,8 @@ pub fn try_day_again() {
 // Every move comes through here.
 fn play(move: Move) {
   before = copy @market
-  if not @stint.play(move) { return }
+  if not @current.play(move) { return }
   if move is :step(_) | :swap(_) { clear_counter() }
-  @session.moves.push(move)
   save()
   if @stint.is_over() {
     won = scores_so_far(@stint).sum(score => score.rosettes)
