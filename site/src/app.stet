@@ -1,5 +1,5 @@
 // A game in which the player runs a street market's few coins from stall to stall.
-import ./game
+import ./state/game
 import ./keys
 import ./views/calendar { Calendar }
 import ./views/calls { Calls }

@@ -1,6 +1,6 @@
 // The keyboard shortcuts.
 import widgets/shortcuts { Command }
-import ./game
+import ./state/game
 import ./rules/people { Stall }
 
 pub type Shortcut = left | right | wait | swap | cancel

@@ -34,7 +34,7 @@ fn Session.in_week(take earlier_days: List<List<Move>>) -> Session {
 pub fn Session.is_week(self) -> Bool { @earlier_days is not none }
 
 // The moves of each day so far, ending with today's.
-fn Session.days(self) -> List<List<Move>> { (@earlier_days else []) + [@moves] }
+fn Session.days(self) -> List<List<Move>> { (copy @earlier_days else []) + [copy @moves] }
 
 pub fn Session.has_moves(self) -> Bool { @days().any(moves => not moves.is_empty()) }
 

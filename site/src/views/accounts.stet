@@ -1,7 +1,7 @@
 // The accounts since the first dawn, which show that the money adds up.
 import fields
 import extra/data_table
-import ../game
+import ../state/game
 import ../rules/ledger { Ledger }
 import ../rules/people { Party, Stall }
 import ../rules/planner { shopper_count }

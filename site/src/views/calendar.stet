@@ -1,11 +1,11 @@
 // Choosing a day to play, or the whole week.
 import widgets/dialog
 import ../art/ribbon { Ribbon }
-import ../game
+import ../state/game
 import ../rules/rosettes { Rosette }
 import ../rules/stint { days_in_week }
 import ../rules/week { Day }
-import ../trophies
+import ../state/trophies
 import ./wary_button { WaryButton }
 
 const double_click_time = 500ms

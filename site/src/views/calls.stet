@@ -1,7 +1,7 @@
 // The list of who's waiting for change.
 import icons { Icon }
 import ../art/figures { stall_color }
-import ../game
+import ../state/game
 import ../rules/customer { Customer }
 import ../words { capitalized, name_of, trade_of }
 

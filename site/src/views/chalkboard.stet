@@ -1,7 +1,7 @@
 // The slate, drawn as a ring of faces with an arrow from each debtor to their creditor.
 import math { tau }
 import ../art/figures { Head }
-import ../game
+import ../state/game
 import ../rules/circles { find_circles }
 import ../rules/people { Party }
 import ../rules/slate { Circle, Debt, next_in }

@@ -1,7 +1,7 @@
 // What takes the place of the game once the market has closed.
 import widgets/tabs
 import ../diary { busiest_first, diary_of }
-import ../game
+import ../state/game
 import ./accounts { Accounts }
 import ./follow { Diary, Drawer }
 import ./replay { Replay }

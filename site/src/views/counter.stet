@@ -1,7 +1,7 @@
 // The counter where the runner stands, on which a swap is laid out before it's made.
 import ../art/currency { Token }
 import ../art/figures { stall_color }
-import ../game
+import ../state/game
 import ../rules/change { make_change }
 import ../rules/market { Refusal, credit_limit, satchel_room }
 import ../rules/money { Cash, Kind }

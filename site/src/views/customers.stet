@@ -2,7 +2,7 @@
 import ../art/currency { Face }
 import ../art/figures { Figure }
 import ../art/town { center_of }
-import ../game
+import ../state/game
 import ../rules/customer { Customer }
 import ../rules/money { Cash }
 

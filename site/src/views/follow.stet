@@ -3,7 +3,7 @@ import browser
 import icons { Icon }
 import ../art/currency { Token }
 import ../diary { Entry, busiest_first, title_of }
-import ../game
+import ../state/game
 import ../rules/piece { Piece }
 import ../words { day_title }
 

@@ -1,6 +1,6 @@
 // The advice, put into words.
 import icons { Icon }
-import ../game
+import ../state/game
 import ../rules/advice { Advice, advise }
 import ../rules/books { Swap }
 import ../rules/suggestions { Purpose }

@@ -1,8 +1,8 @@
 // The title, the clock and the score so far.
 import icons { Icon }
-import ../game
+import ../state/game
 import ../rules/market { closing_time }
-import ../sound
+import ../state/sound
 import ../words { clock }
 
 pub view Masthead(on.calendar, on.help) {

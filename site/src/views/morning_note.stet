@@ -1,5 +1,5 @@
 // What happened in the night.
-import ../game
+import ../state/game
 import ../rules/night { banked_last_night }
 import ../rules/people { Stall }
 import ../rules/slate { Debt }

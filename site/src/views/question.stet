@@ -1,6 +1,6 @@
 // Asking before a half-played day or week is thrown away.
 import widgets/dialog
-import ../game { Choice, Unfinished }
+import ../state/game { Choice, Unfinished }
 import ../words { clock }
 import ./wary_button { WaryButton }
 

@@ -6,7 +6,7 @@ import ../art/figures { Figure }
 import ../art/stalls { Booth, ShutBooth }
 import ../art/town { Town, center_at, center_of, view_box, view_box_with_bank }
 import ../diary { Entry }
-import ../game
+import ../state/game
 import ../pins { Pin, half_height, pins_of }
 import ../rules/money { Kind }
 import ../rules/people { Party, Stall }

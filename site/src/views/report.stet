@@ -1,6 +1,6 @@
 // How the day went.
 import ../art/ribbon { Ribbon }
-import ../game
+import ../state/game
 import ../rules/rosettes { Rosette, served_without_runner }
 import ../words { day_title, debt_in_words }
 import ./wary_button { WaryButton }

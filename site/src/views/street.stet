@@ -4,7 +4,7 @@ import ../art/currency { Face }
 import ../art/figures { Figure }
 import ../art/stalls { Booth, ShutBooth }
 import ../art/town { Town, center_at, center_of, street_width, view_box }
-import ../game
+import ../state/game
 import ../rules/money { Cash, Kind }
 import ../rules/people { Place, Stall }
 import ../words { spelled_out, trade_of }

@@ -1,7 +1,7 @@
 // The sales and the rosettes of each day of the week so far.
 import fields
 import extra/data_table
-import ../game
+import ../state/game
 import ../rules/rosettes { Rosette, Score, scores_so_far }
 import ../words { day_title }
 

@@ -1,8 +1,10 @@
-// A few chimes, made with Web Audio.
+// The chime for each move, made with Web Audio.
 import browser
 import storage
+import ../rules/market { Market }
+import ../rules/session { Move }
 
-pub type Cue = clink | sale | call | walkout | wipe | closing_bell
+type Cue = clink | sale | call | walkout | wipe | closing_bell
 
 live muted = storage.slot("muted", false)
 pub live is_on = not @muted.value
@@ -11,6 +13,19 @@ pub live is_on = not @muted.value
 var audio: AudioContext? = none
 
 pub fn toggle() { @muted.set(not @muted.value) }
+
+// Several things can happen in one move, and only the most important is heard.
+fn cue_for(move: Move, before: Market, after: Market) -> Cue? {
+  if after.is_closed() { return :closing_bell }
+  if after.gave_up_count() > before.gave_up_count() { return :walkout }
+  if after.waiting().size > before.waiting().size { return :call }
+  if after.served_count() > before.served_count() { return :sale }
+  match move {
+    :swap(_) => :clink
+    :cancel_circle | :pay_with_iou(_) => :wipe
+    :step(_) => none
+  }
+}
 
 fn pitches_of(cue: Cue) -> List<F64> {
   match cue {
@@ -23,8 +38,9 @@ fn pitches_of(cue: Cue) -> List<F64> {
   }
 }
 
-pub fn play(cue: Cue) {
+pub fn announce(move: Move, before: Market, after: Market) {
   if not @is_on { return }
+  cue = cue_for(move, before, after) else return
   if @audio is none and window.supports("AudioContext") { @audio = AudioContext() }
   context = @audio else return
   for i, pitch in pitches_of(cue) { ring(context, pitch, context.current_time + 0.08 * F64(i)) }

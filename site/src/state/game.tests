@@ -1,9 +1,9 @@
 import random { Rng }
 import test_tabs { BrowserTab, css, open_tab, wait }
-import ./page_helpers {
+import ../page_helpers {
   open_muted, open_with_one_step_left, pick_day, question, start_day, tallies, walk,
 }
-import ./rules/week { Day }
+import ../rules/week { Day }
 
 with test_tabs
 

@@ -2,7 +2,9 @@
 // keeps.
 import json { Json }
 import storage
-import ./rules/week { Day }
+import ../rules/rosettes { scores_so_far }
+import ../rules/stint { Stint }
+import ../rules/week { Day }
 
 data Trophies { by_day: Map<Text, Int> = Map(), best_week: Int = 0 }
 Trophies is Json
@@ -11,10 +13,13 @@ live best = storage.slot("rosettes", Trophies {})
 
 pub fn best_on(day: Day) -> Int { @best.value.by_day.get(day.name) else 0 }
 
-pub fn record(day: Day, won: Int) {
-  @best.change(it => it.by_day[day.name] = max(won, it.by_day.get(day.name) else 0))
-}
-
 pub live best_week = @best.value.best_week
 
-pub fn record_week(won: Int) { @best.change(it => it.best_week = max(won, it.best_week)) }
+pub fn record(finished: Stint, day: Day) {
+  won = scores_so_far(finished).sum(score => score.rosettes)
+  if finished.is_week {
+    @best.change(it => it.best_week = max(won, it.best_week))
+  } else {
+    @best.change(it => it.by_day[day.name] = max(won, it.by_day.get(day.name) else 0))
+  }
+}

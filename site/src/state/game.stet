@@ -1,14 +1,13 @@
 // The day or the week that's being played, and everything that the player can do to it.
 import storage
-import ./rules/books { Swap }
-import ./rules/market { Market }
-import ./rules/money { Kind }
-import ./rules/people { Stall }
-import ./rules/playthrough { Playthrough }
-import ./rules/rosettes { scores_so_far }
-import ./rules/session { Move, Session }
-import ./rules/week { Day }
-import ./sound { Cue }
+import ../rules/books { Swap }
+import ../rules/money { Kind }
+import ../rules/people { Stall }
+import ../rules/playthrough { Playthrough }
+import ../rules/session { Move, Session }
+import ../rules/week { Day }
+import ./saves
+import ./sound
 import ./trophies
 
 // The runner's transition in street.css takes as long as a step does.
@@ -20,10 +19,6 @@ const slowest_double_click = 500ms
 // From here on, waiting goes a step at a time while there are debts, so closing is no surprise.
 const last_call = 48
 
-// A tab only takes its day from these when the page opens, so two tabs can each play their own.
-live latest_save = storage.slot<Session?>("session", none)
-live tab_save = storage.slot<Session?>("tab-session", none, area: :session)
-
 // How this tab's Hints switch was left, or none if it hasn't been pressed since the day or
 // the week was started.
 live hints_switch = storage.slot<Bool?>("tab-hints", none, area: :session)
@@ -31,7 +26,7 @@ live hints_switch = storage.slot<Bool?>("tab-hints", none, area: :session)
 // The day of this week whose morning note has been put away in this tab.
 live note_put_away = storage.slot<Day?>("tab-note", none, area: :session)
 
-var current = Playthrough(resumed_session())
+var current = Playthrough(saves.resumed)
 live session = @current.session
 pub live stint = @current.stint
 pub live market = @stint.today
@@ -67,20 +62,6 @@ fn new_session(chosen: Choice) -> Session {
   Session { day: single, seed: single.seed else Random.below(1_000_000_000) }
 }
 
-// A tab goes back to its own day, unless another tab has played on from just there.
-fn resumed_session() -> Session {
-  latest = @latest_save.value else new_session(:day(:monday))
-  if @tab_save.value is some(own) and not latest.continues(own) { own } else { latest }
-}
-
-// Another tab may replace the latest save before this one has made a move.
-task keep_resumed_session { @tab_save.set(@session) }
-
-fn save() {
-  @tab_save.set(@session)
-  @latest_save.set(@session)
-}
-
 fn unfinished(saved: Session, is_own: Bool) -> Unfinished? {
   played = Playthrough(saved)
   if not played.is_half_played() { return none }
@@ -90,9 +71,7 @@ fn unfinished(saved: Session, is_own: Bool) -> Unfinished? {
 // Starting a day replaces both of the saves. If the latest has gone on from this tab's, they're one
 // game.
 fn at_stake() -> List<Unfinished> {
-  // A tab that's been frozen in the background hasn't heard of the others' saves.
-  @latest_save.read_again()
-  latest = @latest_save.value else @session
+  latest = saves.read_latest() else @session
   own = unfinished(@session, true)
   other = if latest == @session { none } else { unfinished(latest, false) }
   if other is some(ahead) and latest.continues(@session) { return [ahead] }
@@ -124,13 +103,13 @@ fn start(chosen: Choice) {
   @start_count += 1
   @hints_switch.set(none)
   @note_put_away.set(none)
-  save()
+  saves.save(@session)
 }
 
 // Passes the night, if it's a closing in a week that has days to come.
 pub fn go_on() {
   stand_still()
-  if @current.go_on() { save() }
+  if @current.go_on() { saves.save(@session) }
 }
 
 // Goes back from a week's closing to that day's morning.
@@ -138,7 +117,7 @@ pub fn try_day_again() {
   stand_still()
   if not @current.try_day_again() { return }
   @note_put_away.set(none)
-  save()
+  saves.save(@session)
 }
 
 // Every move comes through here.
@@ -146,26 +125,9 @@ fn play(move: Move) {
   before = copy @market
   if not @current.play(move) { return }
   if move is :step(_) | :swap(_) { clear_counter() }
-  save()
-  if @stint.is_over() {
-    won = scores_so_far(@stint).sum(score => score.rosettes)
-    if @stint.is_week { trophies.record_week(won) } else { trophies.record(@day, won) }
-  }
-
-  if cue_for(move, before) is some(cue) { sound.play(cue) }
-}
-
-// Several things can happen in one move, and only the most important is heard.
-fn cue_for(move: Move, before: Market) -> Cue? {
-  if @market.is_closed() { return :closing_bell }
-  if @market.gave_up_count() > before.gave_up_count() { return :walkout }
-  if @waiting.size > before.waiting().size { return :call }
-  if @market.served_count() > before.served_count() { return :sale }
-  match move {
-    :swap(_) => :clink
-    :cancel_circle | :pay_with_iou(_) => :wipe
-    :step(_) => none
-  }
+  saves.save(@session)
+  if @stint.is_over() { trophies.record(@stint, @day) }
+  sound.announce(move, before, @market)
 }
 
 pub action walk_to(goal: Stall) {
