@@ -1,6 +1,10 @@
 // A game in which the player runs a street market's few coins from stall to stall.
-import ./state/game
 import ./keys
+import ./state/game
+import ./state/hints
+import ./state/note
+import ./state/starting
+import ./state/walking
 import ./views/calendar { Calendar }
 import ./views/calls { Calls }
 import ./views/chalkboard { Chalkboard }
@@ -13,32 +17,35 @@ import ./views/morning_note { MorningNote }
 import ./views/question { Question }
 import ./views/street { Street }
 
+// No button can replace a half-played game without going through the question.
+claim never uses game.replace_with except [starting.pick, starting.answer_yes]
+
 type Popup = calendar | help
 
 var popup: Popup? = none
 
 fn open(chosen: Popup) {
-  game.stand_still()
+  walking.stand_still()
   @popup = chosen
 }
 
 view Page() {
   <div class="page light" on.keydown={keys.press(event)}>
     <Masthead on.calendar={open(:calendar)} on.help={open(:help)}/>
-    if game.shows_note { <MorningNote/> }
+    if note.is_shown { <MorningNote/> }
     <main>
       if game.market.is_closed() {
         <Closing/>
       } else {
         <Street/>
-        if game.shows_hints { <Hint/> }
+        if hints.are_on { <Hint/> }
         <div class="desk"><Calls/><Counter/><Chalkboard/></div>
       }
     </main>
     if @popup == :calendar { <Calendar on.close={@popup = none}/> }
     if @popup == :help { <Help on.close={@popup = none}/> }
-    if game.in_question is some((picked, games)) {
-      <Question key={games} picked={picked} games={games}/>
+    if starting.asking is some(asking) {
+      <Question key={asking.games} picked={asking.picked} games={asking.games}/>
     }
   </div>
 }

@@ -1,7 +1,9 @@
 // The keyboard shortcuts.
 import widgets/shortcuts { Command }
-import ./state/game
 import ./rules/people { Stall }
+import ./state/game
+import ./state/offer
+import ./state/walking
 
 pub type Shortcut = left | right | wait | swap | cancel
 
@@ -21,13 +23,13 @@ pub fn press(event: KeyEvent) {
   match @listener.press(event, @commands) else return {
     :left => step_by(-1)
     :right => step_by(1)
-    :wait => game.toggle_waiting()
-    :swap => game.make_swap()
+    :wait => walking.toggle_waiting()
+    :swap => offer.make()
     :cancel => game.cancel_circle()
   }
 }
 
 fn step_by(offset: Int) {
   next = Stall.all.get(Int(game.market.runner_at) + offset) else return
-  if game.market.stalls.has(next) { game.walk_to(next) }
+  if game.market.stalls.has(next) { walking.walk_to(next) }
 }

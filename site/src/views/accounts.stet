@@ -1,11 +1,11 @@
 // The accounts since the first dawn, which show that the money adds up.
 import fields
 import extra/data_table
-import ../state/game
 import ../rules/ledger { Ledger }
 import ../rules/people { Party, Stall }
 import ../rules/planner { shopper_count }
 import ../rules/stint { Stint }
+import ../state/game
 import ../words { capitalized, name_of }
 
 pub data Account {

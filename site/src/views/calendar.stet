@@ -1,10 +1,11 @@
 // Choosing a day to play, or the whole week.
 import widgets/dialog
 import ../art/ribbon { Ribbon }
-import ../state/game
 import ../rules/rosettes { Rosette }
 import ../rules/stint { days_in_week }
 import ../rules/week { Day }
+import ../state/game
+import ../state/starting
 import ../state/trophies
 import ./wary_button { WaryButton }
 
@@ -25,7 +26,7 @@ pub view Calendar(on.close) {
             aria-description="{trophies.best_on(day).with_noun("rosette", "rosettes")} won"
             aria-current={day == game.day and not game.stint.is_week}
             on.click={
-              game.pick(:day(day))
+              starting.pick(:day(day))
               on.close()
             }
           >
@@ -45,7 +46,7 @@ pub view Calendar(on.close) {
           aria-description="{@best_week} rosettes won"
           aria-current={game.stint.is_week}
           on.click={
-            game.pick(:week)
+            starting.pick(:week)
             on.close()
           }
         >

@@ -1,8 +1,9 @@
 // The list of who's waiting for change.
 import icons { Icon }
 import ../art/figures { stall_color }
-import ../state/game
 import ../rules/customer { Customer }
+import ../state/game
+import ../state/walking
 import ../words { capitalized, name_of, trade_of }
 
 pub view Calls() {
@@ -24,18 +25,18 @@ pub view Calls() {
     </ul>
     if game.waiting.is_empty() {
       <p class="aside">
-        if game.is_quiet {
+        if walking.is_quiet {
           "Nobody's stuck. It's a good time to collect coins, or to pay back what you owe."
         } else {
           "Closing is near, and there are still debts on the slate."
         }
       </p>
     }
-    <button class="wait" on.click={game.toggle_waiting()}>
+    <button class="wait" on.click={walking.toggle_waiting()}>
       <Icon name={icons.hourglass}/>
-      if game.wait_for_call.running {
+      if walking.wait_for_call.running {
         "Stop waiting"
-      } else if game.is_quiet {
+      } else if walking.is_quiet {
         "Wait for a call"
       } else {
         "Wait one step"
@@ -54,7 +55,7 @@ view Call(customer: Customer) {
     class="plain call"
     class.too-far={distance > steps_left}
     style.border-left-color={stall_color(stall)}
-    on.click={game.walk_to(stall)}
+    on.click={walking.walk_to(stall)}
   >
     <strong>"{capitalized(trade_of(stall))} needs to give {customer.change_due()}"</strong>
     <span class="order">

@@ -1,10 +1,10 @@
 // The slate, drawn as a ring of faces with an arrow from each debtor to their creditor.
 import math { tau }
 import ../art/figures { Head }
-import ../state/game
 import ../rules/circles { find_circles }
 import ../rules/people { Party }
 import ../rules/slate { Circle, Debt, next_in }
+import ../state/game
 import ../words { capitalized, debt_in_words, overdue_in_words }
 
 data Point { x: F64, y: F64 }

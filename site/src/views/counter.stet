@@ -1,22 +1,46 @@
 // The counter where the runner stands, on which a swap is laid out before it's made.
 import ../art/currency { Token }
 import ../art/figures { stall_color }
-import ../state/game
+import ../rules/books { Swap }
 import ../rules/change { make_change }
 import ../rules/market { Refusal, credit_limit, satchel_room }
 import ../rules/money { Cash, Kind }
+import ../rules/people { Stall }
 import ../rules/suggestions { Purpose, suggest }
+import ../state/game
+import ../state/offer { Side }
+import ../state/walking
 import ../words { name_of, spelled_out, trade_of }
 
 live stall = game.market.runner_at
 live seller = trade_of(@stall)
 live debt = game.market.books.now.slate.net_owed(:runner, :seller(@stall))
-live iou = game.offer.iou()
-live refusal = game.market.refusal(game.offer)
-live is_bare = game.offer.given.is_empty() and game.offer.taken.is_empty()
+live iou = offer.swap.iou()
+live refusal = game.market.refusal(offer.swap)
+live is_bare = offer.swap.given.is_empty() and offer.swap.taken.is_empty()
 
 // Where in the window the latest payment was pressed.
 var paid_at = (0.0, 0.0)
+
+const slowest_double_click = 500ms
+
+// Picking up a piece on the way past ends the walk there.
+fn propose(swap: Swap) {
+  walking.stand_still()
+  offer.propose(swap)
+}
+
+fn lay_out(side: Side, kind: Kind, count: Int) { propose(offer.with_more(side, kind, count)) }
+
+// Other controls move under the pointer as a payment's button goes, so this runs until a double
+// click is over.
+action pay_with_iou(signer: Stall) {
+  skip if running
+
+  walking.stand_still()
+  _ = game.play(:pay_with_iou(signer))
+  await sleep(slowest_double_click)
+}
 
 pub view Counter() {
   live satchel = game.market.satchel()
@@ -33,16 +57,16 @@ pub view Counter() {
       <div class="side mine">
         <h3>"Your satchel" <small>"{@satchel.piece_count()} of {satchel_room} pieces"</small></h3>
         <Piles
-          cash={@satchel.without(game.offer.given)}
+          cash={@satchel.without(offer.swap.given)}
           verb="Give"
-          on.pick={game.lay_out(:given, value, 1)}
+          on.pick={lay_out(:given, value, 1)}
         />
         <Tray
-          cash={game.offer.given}
+          cash={offer.swap.given}
           iou={@iou}
           title="You give"
           undo="Keep"
-          on.pick={game.lay_out(:given, value, -1)}
+          on.pick={lay_out(:given, value, -1)}
         />
       </div>
       <span class="equals" aria-hidden="true">"="</span>
@@ -54,16 +78,16 @@ pub view Counter() {
           }
         </h3>
         <Piles
-          cash={game.market.till(@stall).without(game.offer.taken)}
+          cash={game.market.till(@stall).without(offer.swap.taken)}
           verb="Take"
-          on.pick={game.lay_out(:taken, value, 1)}
+          on.pick={lay_out(:taken, value, 1)}
         />
         <Tray
-          cash={game.offer.taken}
+          cash={offer.swap.taken}
           iou={-@iou}
           title="You take"
           undo="Leave"
-          on.pick={game.lay_out(:taken, value, -1)}
+          on.pick={lay_out(:taken, value, -1)}
         />
       </div>
     </div>
@@ -71,13 +95,13 @@ pub view Counter() {
       <p class="verdict" role="status" class.refused={@refusal is not none and not @is_bare}>
         {verdict()}
       </p>
-      <button class="ghost" disabled={@is_bare} on.click={game.clear_counter()}>"Clear"</button>
-      <button class="primary" disabled={@refusal is not none} on.click={game.make_swap()}>
+      <button class="ghost" disabled={@is_bare} on.click={offer.clear()}>"Clear"</button>
+      <button class="primary" disabled={@refusal is not none} on.click={offer.make()}>
         if @iou == 0 { "Swap" } else { "Swap with an IOU" }
       </button>
     </footer>
   </section>
-  if game.pay_with_iou.running { <PressGuard/> }
+  if pay_with_iou.running { <PressGuard/> }
 }
 
 // This lies over the spot, unseen, and takes a second press in place of whatever has moved there. A
@@ -133,8 +157,8 @@ view Suggestions() {
     for suggestion in @suggestions key label_of(suggestion.purpose) {
       <button
         class="small"
-        aria-pressed={game.offer == suggestion.swap}
-        on.click={game.propose(suggestion.swap)}
+        aria-pressed={offer.swap == suggestion.swap}
+        on.click={propose(suggestion.swap)}
       >
         {label_of(suggestion.purpose)}
       </button>
@@ -152,10 +176,10 @@ view Payments() {
       for (signer, amount) in @payments key signer {
         <button
           class="small"
-          disabled={game.pay_with_iou.running}
+          disabled={pay_with_iou.running}
           on.click={
             @paid_at = (event.client_x, event.client_y)
-            game.pay_with_iou(signer)
+            pay_with_iou(signer)
           }
         >
           "Pay {amount} with the {trade_of(signer)}'s IOU"
@@ -205,7 +229,7 @@ fn effect_on_debt() -> Text {
 fn effect_on_customer() -> Text {
   customer = game.waiting.first_where(customer => customer.stall() == @stall) else return ""
   shopper = name_of(:shopper(customer.visit.sale.shopper))
-  till = game.market.till(@stall).without(game.offer.taken).plus(game.offer.given)
+  till = game.market.till(@stall).without(offer.swap.taken).plus(offer.swap.given)
   match make_change(till, customer.change_due()) {
     some(change) => "{shopper} will get {spelled_out(change)} in change."
     none => "There's still no {customer.change_due()} for {shopper}."

@@ -2,9 +2,9 @@
 import ../art/currency { Face }
 import ../art/figures { Figure }
 import ../art/town { center_of }
-import ../state/game
 import ../rules/customer { Customer }
 import ../rules/money { Cash }
+import ../state/game
 
 // The latest customer at each stall stays in the picture, and fades once they've finished.
 pub view Customers() {

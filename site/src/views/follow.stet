@@ -3,8 +3,8 @@ import browser
 import icons { Icon }
 import ../art/currency { Token }
 import ../diary { Entry, busiest_first, title_of }
-import ../state/game
 import ../rules/piece { Piece }
+import ../state/game
 import ../words { day_title }
 
 pub view Drawer(pieces: [Piece], chosen: Int, on.choose: Int) {

@@ -1,9 +1,9 @@
 // The advice, put into words.
 import icons { Icon }
-import ../state/game
 import ../rules/advice { Advice, advise }
 import ../rules/books { Swap }
 import ../rules/suggestions { Purpose }
+import ../state/game
 import ../words { spelled_out, trade_of }
 
 pub view Hint() {

@@ -1,7 +1,8 @@
 // The title, the clock and the score so far.
 import icons { Icon }
-import ../state/game
 import ../rules/market { closing_time }
+import ../state/game
+import ../state/hints
 import ../state/sound
 import ../words { clock }
 
@@ -18,7 +19,7 @@ pub view Masthead(on.calendar, on.help) {
       <button class="small" on.click={on.calendar()}>
         <Icon name={icons.calendar}/><span>"Days"</span>
       </button>
-      <button class="small" aria-pressed={game.shows_hints} on.click={game.toggle_hints()}>
+      <button class="small" aria-pressed={hints.are_on} on.click={hints.toggle()}>
         <Icon name={icons.lightbulb}/><span>"Hints"</span>
       </button>
       <button class="small" on.click={on.help()}>

@@ -1,9 +1,10 @@
 // What happened in the night.
-import ../state/game
 import ../rules/night { banked_last_night }
 import ../rules/people { Stall }
 import ../rules/slate { Debt }
 import ../rules/stint { usual_plan }
+import ../state/game
+import ../state/note
 import ../words { capitalized, counted_out, name_of, overdue_in_words }
 
 pub view MorningNote() {
@@ -15,7 +16,7 @@ pub view MorningNote() {
   <section class="morning-note" aria-label="Morning note" tabindex="-1" autofocus>
     <header>
       <h2>"{game.day.title} morning"</h2>
-      <button class="small" on.click={game.put_note_away()}>"Put the note away"</button>
+      <button class="small" on.click={note.put_away()}>"Put the note away"</button>
     </header>
     <Part title="Banked last night" lines={@banked}/>
     <Part title="Borrowed" lines={@borrowed}/>

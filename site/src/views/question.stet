@@ -1,6 +1,6 @@
 // Asking before a half-played day or week is thrown away.
 import widgets/dialog
-import ../state/game { Choice, Unfinished }
+import ../state/starting { Choice, Unfinished }
 import ../words { clock }
 import ./wary_button { WaryButton }
 
@@ -15,7 +15,7 @@ pub view Question(picked: Choice, games: [Unfinished]) {
     class="question"
     aria-labelledby="question-title"
     aria-describedby="question-detail"
-    on.close={game.keep_playing()}
+    on.close={starting.answer_no()}
   >
     <h2 id="question-title">"Throw away {@names}?"</h2>
     <div id="question-detail">
@@ -29,10 +29,10 @@ pub view Question(picked: Choice, games: [Unfinished]) {
       }
     </div>
     <footer>
-      <WaryButton pause={time_to_read} on.click={game.throw_away()}>
+      <WaryButton pause={time_to_read} on.click={starting.answer_yes()}>
         if picked == :week { "Yes, start a new week" } else { "Yes, start {@title}" }
       </WaryButton>
-      <button class="primary" autofocus on.click={game.keep_playing()}>"Keep playing"</button>
+      <button class="primary" autofocus on.click={starting.answer_no()}>"Keep playing"</button>
     </footer>
   </dialog.AlertDialog>
 }

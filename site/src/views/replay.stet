@@ -6,10 +6,10 @@ import ../art/figures { Figure }
 import ../art/stalls { Booth, ShutBooth }
 import ../art/town { Town, center_at, center_of, view_box, view_box_with_bank }
 import ../diary { Entry }
-import ../state/game
 import ../pins { Pin, half_height, pins_of }
 import ../rules/money { Kind }
 import ../rules/people { Party, Stall }
+import ../state/game
 import ../words { capitalized, day_title, name_of }
 import ./street { scroll_to }
 

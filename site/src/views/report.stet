@@ -1,7 +1,8 @@
 // How the day went.
 import ../art/ribbon { Ribbon }
-import ../state/game
 import ../rules/rosettes { Rosette, served_without_runner }
+import ../state/game
+import ../state/starting
 import ../words { day_title, debt_in_words }
 import ./wary_button { WaryButton }
 import ./week_table { WeekTable }
@@ -44,20 +45,20 @@ pub view Report() {
 }
 
 view DayButtons() {
-  <WaryButton pause={time_to_notice} on.click={game.pick(:day(game.day))}>
+  <WaryButton pause={time_to_notice} on.click={starting.pick(:day(game.day))}>
     if game.day.seed is none { "Another Sunday" } else { "Try again" }
   </WaryButton>
   if game.day.next() is some(next) {
-    <WaryButton class="primary" pause={time_to_notice} on.click={game.pick(:day(next))}>
+    <WaryButton class="primary" pause={time_to_notice} on.click={starting.pick(:day(next))}>
       "On to {next.title}"
     </WaryButton>
   }
 }
 
 view WeekButtons() {
-  <WaryButton pause={time_to_notice} on.click={game.try_day_again()}>"Try again"</WaryButton>
+  <WaryButton pause={time_to_notice} on.click={starting.try_day_again()}>"Try again"</WaryButton>
   if game.stint.has_more_days() {
-    <WaryButton class="primary" pause={time_to_notice} on.click={game.go_on()}>
+    <WaryButton class="primary" pause={time_to_notice} on.click={starting.go_on()}>
       "On to {day_title(game.market.books.day + 1)}"
     </WaryButton>
   }

@@ -4,9 +4,10 @@ import ../art/currency { Face }
 import ../art/figures { Figure }
 import ../art/stalls { Booth, ShutBooth }
 import ../art/town { Town, center_at, center_of, street_width, view_box }
-import ../state/game
 import ../rules/money { Cash, Kind }
 import ../rules/people { Place, Stall }
+import ../state/game
+import ../state/walking
 import ../words { spelled_out, trade_of }
 import ./customers { Customers }
 
@@ -42,7 +43,7 @@ pub view Street() {
       <Customers/>
       <g
         class="runner"
-        class.walking={game.walk_to.running}
+        class.walking={walking.walk_to.running}
         style.transform="translate({center_of(game.market.runner_at) - 74}px, 390px)"
       >
         <g class="stride"><Figure party={:runner}/></g>
@@ -71,9 +72,9 @@ view Pitch(stall: Stall) {
     tabindex="0"
     aria-label="Go to the {trade_of(stall)}"
     aria-current={game.market.runner_at == stall}
-    on.click={game.walk_to(stall)}
-    on.keydown.enter={game.walk_to(stall)}
-    on.keydown.space.prevent={game.walk_to(stall)}
+    on.click={walking.walk_to(stall)}
+    on.keydown.enter={walking.walk_to(stall)}
+    on.keydown.space.prevent={walking.walk_to(stall)}
   >
     <desc>"The {trade_of(stall)} has {spelled_out(@till)}."</desc>
     <rect class="spotlight" x="-104" y="58" width="208" height="338" rx="14"/>

@@ -1,8 +1,8 @@
 // The sales and the rosettes of each day of the week so far.
 import fields
 import extra/data_table
-import ../state/game
 import ../rules/rosettes { Rosette, Score, scores_so_far }
+import ../state/game
 import ../words { day_title }
 
 pub data Line { day: Text, sales: Text, rosettes: Text }
