@@ -1,6 +1,6 @@
 import test_tabs { css, open_blank_tab, open_tab, wait }
 import ./page_helpers {
-  day_and_time, open_muted, open_saved, question, start_day, swap, tallies, walk,
+  day_and_time, open_muted, open_saved_text, question, start_day, swap, tallies, walk,
 }
 
 with test_tabs
@@ -77,7 +77,7 @@ test "a day that's only just been chosen outlasts a reload" {
 test "a day that was saved by the first version carries on just as it was left" {
   swapped = `{"swap":{"given":{"counts":[0,1,0,0,0,0]},"taken":{"counts":[1,0,1,0,0,0]}}}`
   moves = `["cancel_circle",` + swapped + `,{"step":"tea"}`.repeat(3) + "]"
-  tab = open_saved(`{"day":"sunday","seed":330359800,"moves":` + moves + `}`)
+  tab = open_saved_text(`{"day":"sunday","seed":330359800,"moves":` + moves + `}`)
   expect tallies(tab) == ["8:40 am", "56", "1", "0"]
   expect tab.texts(css(".mine .count")) == ["×1", "×1", "×2", "×0", "×0", "×0"]
   expect tab.texts(css(".debt text")) == ["17", "11", "10", "4", "7", "2"]

@@ -1,8 +1,7 @@
 import json
 import test_tabs { BrowserTab, css, open_blank_tab, open_tab, wait }
-import ./rules/advice { advise }
 import ./rules/books { Swap }
-import ./rules/helpers { cash, move_for }
+import ./rules/helpers { cash, idle_day, idle_steps, idle_week, whole_day }
 import ./rules/session { Move, Session }
 import ./rules/week { Day }
 
@@ -67,7 +66,8 @@ pub fn follow_hints(tab: BrowserTab) {
 
 fn numbers_in(text: Str) -> List<Int> { text.words().list().filter_map(word => word.to_int()) }
 
-// Sound moves a test from the simulated browser to Chromium, where a whole day is slow to play.
+// A chime moves a test from the simulated browser to Chromium, which is slower. Muting only helps a
+// test that stops short of a closing, since that needs Chromium anyway for its sign to scroll down.
 pub fn open_muted() -> BrowserTab {
   tab = open_tab("/")
   tab.click("Mute")
@@ -75,7 +75,9 @@ pub fn open_muted() -> BrowserTab {
 }
 
 // Opens a muted page in a browser that has this save.
-pub fn open_saved(save: Str) -> BrowserTab {
+pub fn open_saved(session: Session) -> BrowserTab { open_saved_text(json.encode(session)) }
+
+pub fn open_saved_text(save: Str) -> BrowserTab {
   tab = open_blank_tab()
   tab.store(:local, "muted", "true")
   tab.store(:local, "session", save)
@@ -85,8 +87,7 @@ pub fn open_saved(save: Str) -> BrowserTab {
 
 // It's Tuesday, and the runner has stood at the baker's all day.
 pub fn open_with_one_step_left() -> BrowserTab {
-  moves = List.filled(58, Move.step(:baker))
-  open_saved(json.encode(Session { day: :tuesday, seed: 236, moves }))
+  open_saved(idle_day(:tuesday, steps: whole_day - 1))
 }
 
 // It's 8:50 am, two customers have been served, and the fishmonger and the potter are calling.
@@ -98,11 +99,7 @@ pub fn open_at_fridays_potter() -> BrowserTab {
 }
 
 // It's this day's closing in a week, and the runner has done nothing but wait at the baker's.
-pub fn open_idle_week(day: Day) -> BrowserTab {
-  moves = List.filled(59, Move.step(:baker))
-  earlier_days = List.filled(Int(day), moves)
-  open_saved(json.encode(Session { day, seed: day.usual_seed(), moves, earlier_days }))
-}
+pub fn open_idle_week(day: Day) -> BrowserTab { open_saved(idle_week(day)) }
 
 pub fn open_new_week() -> BrowserTab {
   tab = open_muted()
@@ -124,18 +121,6 @@ pub fn day_and_time(tab: BrowserTab) -> Text {
 // It's a week's Tuesday morning. The runner took a 4 from the baker on Monday, and then just
 // waited.
 pub fn open_tuesday_owing_four() -> BrowserTab {
-  monday = [Move.swap(Swap { taken: cash([4]) })] + List.filled(59, Move.step(:baker))
-  open_saved(json.encode(Session { day: :tuesday, seed: 236, earlier_days: [monday] }))
-}
-
-pub fn week_by_the_hints() -> Session {
-  var session = Session.new_week(), week = session.replay()
-  while not week.is_over() {
-    if week.go_on() { session = session.next_morning() }
-    move = move_for(advise(week.today), week.today)
-    expect week.play(move)
-    session.moves.push(move)
-  }
-
-  session
+  monday = [Move.swap(Swap { taken: cash([4]) })] + idle_steps(whole_day)
+  open_saved(Session { day: :tuesday, seed: 236, earlier_days: [monday] })
 }

@@ -1,11 +1,10 @@
-import json
 import random
 import test_tabs { BrowserTab, css, wait }
 import ./page_helpers {
   day_and_time, go_on_to, open_muted, open_new_week, open_saved, start_day, swap, tallies,
-  wait_until_closing, walk, week_by_the_hints,
+  wait_until_closing, walk,
 }
-import ./rules/session { Session }
+import ./rules/helpers { morning_by_the_hints }
 
 with test_tabs
 
@@ -291,13 +290,7 @@ test "a debt that's paid before closing never falls due, and the night's loan ad
 
 test "after two days by the hints, the cheesemaker's 23 goes toward the baker's 31" {
   set_time_limit(120s)
-  days = week_by_the_hints().earlier_days else panic("it's a week")
-  tab = open_saved(json.encode(Session {
-    day: :wednesday,
-    seed: 424,
-    earlier_days: days[..2].list(),
-  }))
-
+  tab = open_saved(morning_by_the_hints(:wednesday))
   expect tab.is_visible("You owe 31, overdue")
   tab.click("Pay 23 with the cheesemaker's IOU")
   expect tab.is_visible("You owe 8, overdue")

@@ -1,7 +1,7 @@
 import json
-import test_tabs { BrowserTab, css, wait }
-import ./page_helpers { day_and_time, open_saved, pick_day, question, walk }
-import ./rules/session { Move, Session }
+import test_tabs { BrowserTab, wait }
+import ./page_helpers { day_and_time, open_saved_text, pick_day, question, walk }
+import ./rules/helpers { idle_day, idle_week }
 import ./rules/week { Day }
 
 with test_tabs
@@ -10,16 +10,9 @@ with test_tabs
 // the order that they were played.
 data Save { game: Text, text: Text, name: Text? }
 
-fn idle_steps(count: Int) -> List<Move> { List.filled(count, Move.step(:baker)) }
+fn single(day: Day, steps: Int) -> Text { json.encode(idle_day(day, steps: steps)) }
 
-fn single(day: Day, steps: Int) -> Text {
-  json.encode(Session { day, seed: day.usual_seed(), moves: idle_steps(steps) })
-}
-
-fn week(day: Day, steps: Int) -> Text {
-  earlier_days = List.filled(Int(day), idle_steps(59))
-  json.encode(Session { day, seed: day.usual_seed(), moves: idle_steps(steps), earlier_days })
-}
+fn week(day: Day, steps: Int) -> Text { json.encode(idle_week(day, steps: steps)) }
 
 fn saves() -> List<Save> {
   [
@@ -51,7 +44,7 @@ test "whatever each tab has played, every half-played game is named once, and on
   all = saves()
   i = each(0..all.size)
   own = all[i]
-  tab = open_saved(own.text)
+  tab = open_saved_text(own.text)
   for j, other in all {
     tab.store(:session, "tab-session", own.text)
     tab.store(:local, "session", own.text)
@@ -77,7 +70,7 @@ test "whatever each tab has played, every half-played game is named once, and on
 test "a yes is only for the games that were named, whatever another tab has saved since" {
   set_time_limit(120s)
   (other, is_heard) = (saves()[each(4..9)], each(true, false))
-  tab = open_saved(single(:monday, 1))
+  tab = open_saved_text(single(:monday, 1))
   pick_day(tab, "Friday")
   wait(1100ms)
   tab.store(:local, "session", other.text, is_heard: is_heard)
@@ -93,7 +86,7 @@ test "a yes is only for the games that were named, whatever another tab has save
 }
 
 test "the buttons that start a day from a single day's closing ask too" {
-  tab = open_saved(single(:monday, 59))
+  tab = open_saved_text(single(:monday, 59))
   tab.store(:local, "session", week(:wednesday, 1))
   wait(2s)
   tab.click(each("Try again", "On to Tuesday"))
@@ -103,7 +96,7 @@ test "the buttons that start a day from a single day's closing ask too" {
 }
 
 test "a move in an old tab asks nothing, and nor does going on with its week" {
-  tab = open_saved(week(:monday, 59))
+  tab = open_saved_text(week(:monday, 59))
   tab.store(:local, "session", single(:friday, 3))
   wait(2s)
   tab.click("On to Tuesday")
@@ -114,7 +107,7 @@ test "a move in an old tab asks nothing, and nor does going on with its week" {
 }
 
 test "a reload catches up with a tab that has gone on, even after trying the day again" {
-  tab = open_saved(week(:wednesday, 59))
+  tab = open_saved_text(week(:wednesday, 59))
   wait(2s)
   tab.click("Try again")
   expect day_and_time(tab) == "Wednesday at 8:10 am"

@@ -1,11 +1,9 @@
-import json
 import test_tabs { BrowserTab, css, open_tab, wait }
 import ./page_helpers {
   day_and_time, follow_hints, go_on_to, open_at_fridays_potter, open_idle_week, open_muted,
   open_new_week, open_saved, pick_day, question, start_day, swap, tallies, wait_until_closing, walk,
-  week_by_the_hints,
 }
-import ./rules/session { Session }
+import ./rules/helpers { morning_by_the_hints }
 import ./rules/week { Day }
 
 with test_tabs
@@ -155,15 +153,8 @@ test "the help explains the week" {
 // days that the hints have played before it.
 test "the hints can be followed through each day of a week, to its closing bell" {
   set_time_limit(480s)
-  day = each(0..6)
-  days = week_by_the_hints().earlier_days else panic("it's a week")
-  weekday = Day.all[day]
-  tab = open_saved(json.encode(Session {
-    day: weekday,
-    seed: weekday.usual_seed(),
-    earlier_days: days[..day].list(),
-  }))
-
+  weekday = Day.all[each(0..6)]
+  tab = open_saved(morning_by_the_hints(weekday))
   follow_hints(tab)
   expect day_and_time(tab) == "{weekday.title} at 6:00 pm"
   expect tab.is_visible("That's the end of the week.") == (weekday == :saturday)

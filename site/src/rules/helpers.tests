@@ -1,13 +1,14 @@
 import random { Rng }
-import ./advice { Advice }
+import ./advice { advise }
 import ./books { Holdings, Sale, Swap }
 import ./customer { Visit }
-import ./market { Market, Plan }
 import ./ledger { Ledger }
+import ./market { Market, Plan }
 import ./money { Cash, Kind }
 import ./people { Party }
 import ./piece { Piece }
-import ./session { Move }
+import ./playthrough { Playthrough }
+import ./session { Move, Session }
 import ./slate { Slate }
 import ./stint { Stint }
 import ./week { Day }
@@ -66,8 +67,8 @@ pub fn stuck_market(
   market
 }
 
-pub fn move_for(advice: Advice, market: Market) -> Move {
-  match advice {
+pub fn hinted_move(market: Market) -> Move {
+  match advise(market) {
     :walk(stall, _) => :step(stall)
     :swap(swap, _) => :swap(swap)
     :cancel(_) => :cancel_circle
@@ -87,6 +88,44 @@ pub fn random_move(market: Market, edit rng: Rng) -> Move {
   given = Cash.of(market.satchel().pieces().filter(_ => rng.chance(0.3)))
   taken = Cash.of(market.till(market.runner_at).pieces().filter(_ => rng.chance(0.2)))
   :swap(Swap { given, taken })
+}
+
+// Passes the night if it's a closing, and then tries one move. Returns whether that was made.
+pub fn play_on(edit played: Playthrough, move_in: fn(Market) -> Move) -> Bool {
+  _ = played.go_on()
+  played.play(move_in(played.stint.today))
+}
+
+// The same day or week, played on to its last closing bell.
+pub fn played_by_the_hints(start: Session) -> Session {
+  var played = Playthrough(start)
+  while not played.stint.is_over() { expect play_on(edit played, hinted_move) }
+  played.session
+}
+
+// This day's morning, in a week whose earlier days were played by the hints.
+pub fn morning_by_the_hints(day: Day) -> Session {
+  days = played_by_the_hints(Session.new_week()).earlier_days else panic("it's a week")
+  Session { day, seed: day.usual_seed(), earlier_days: days[..Int(day)].list() }
+}
+
+// A day's first step is taken for the runner, so this many more reach the closing bell.
+pub const whole_day = 59
+
+// To idle is to wait at the baker's.
+pub fn idle_steps(count: Int) -> List<Move> { List.filled(count, Move.step(:baker)) }
+
+// A single day that's been idle for so many steps.
+pub fn idle_day(day: Day, steps: Int = whole_day) -> Session {
+  Session { day, seed: day.usual_seed(), moves: idle_steps(steps) }
+}
+
+// A week that's been idle until this day, and then for so many of its steps.
+pub fn idle_week(day: Day, steps: Int = whole_day) -> Session {
+  Session {
+    ..idle_day(day, steps: steps),
+    earlier_days: List.filled(Int(day), idle_steps(whole_day)),
+  }
 }
 
 pub fn idle(edit week: Stint) {

@@ -1,7 +1,6 @@
 import random { Rng }
-import ./advice { advise }
 import ./books { Swap }
-import ./helpers { move_for, random_move }
+import ./helpers { hinted_move, random_move }
 import ./session { Move }
 import ./stint { Stint, usual_plan }
 import ./suggestions { suggest }
@@ -109,7 +108,7 @@ test "however a week has gone, no overdue debt grows, and nothing that's propose
     if rng.below(12) < seed % 6 {
       _ = week.play(random_move(week.today, edit rng))
     } else {
-      expect week.play(move_for(advise(week.today), week.today))
+      expect week.play(hinted_move(week.today))
     }
 
     for i, debt in runners_debts(week.today) {

@@ -1,7 +1,10 @@
 import json
 import random
-import ./helpers { baker, cash, cheese, florist, random_move, slate_of, stuck_market }
+import ./helpers {
+  baker, cash, cheese, florist, idle_steps, random_move, slate_of, stuck_market, whole_day,
+}
 import ./money { Cash, Kind }
+import ./playthrough { Playthrough }
 
 type Gesture = walk(Stall) | give(Kind) | get(Kind) | pay(Stall) | cancel
 
@@ -62,25 +65,22 @@ test "the closing bell cancels every circle, and no step before it does" {
   expect market.books.now.slate == slate_of([(baker, florist, 1), (:runner, baker, 2)])
 }
 
-const idle_day: List<Move> = List.filled(59, Move.step(:baker))
-
 fn week_of(earlier_days: List<List<Move>>, moves: List<Move> = []) -> Session {
   Session { ..Session.in_week(earlier_days), moves }
 }
 
 test "a week's save replays to just where it was left" {
-  var session = Session.new_week(), week = session.replay(), rng = random.new(each(0..4))
-  while not week.is_over() {
-    move = random_move(week.today, edit rng)
+  var week = Playthrough(Session.new_week()), rng = random.new(each(0..4))
+  while not week.stint.is_over() {
+    move = random_move(week.stint.today, edit rng)
     if week.go_on() {
-      session = session.next_morning()
-      expect json.decode<Session>(json.encode(session)).replay() == week
-    } else if week.play(move) {
-      session.moves.push(move)
+      expect json.decode<Session>(json.encode(week.session)).replay() == week.stint
+    } else {
+      _ = week.play(move)
     }
   }
 
-  expect session.day == :saturday and session.replay() == week
+  expect week.session.day == :saturday and week.session.replay() == week.stint
 }
 
 test "a week's save whose days don't add up is refused, and a day that stops short is waited out" {
@@ -88,14 +88,14 @@ test "a week's save whose days don't add up is refused, and a day that stops sho
     expect json.try_decode<Session>(`{"seed":1,"day":` + day + "}") is none
   }
 
-  expect week_of([[]]).replay() == week_of([idle_day]).replay()
+  expect week_of([[]]).replay() == week_of([idle_steps(whole_day)]).replay()
 }
 
 test "a week continues itself through a night, but never a single day or another way of playing" {
-  (monday, tuesday) = (week_of([], moves: idle_day[..3]), week_of([idle_day]))
+  (monday, tuesday) = (week_of([], moves: idle_steps(3)), week_of([idle_steps(whole_day)]))
   expect tuesday.continues(monday) and not monday.continues(tuesday)
   expect not tuesday.continues(week_of([], moves: [:step(:florist)]))
-  expect not week_of([[Move.step(:florist)] + idle_day]).continues(tuesday)
+  expect not week_of([[Move.step(:florist)] + idle_steps(whole_day)]).continues(tuesday)
 
   single = Session { day: :monday, seed: 33 }
   expect not monday.continues(single) and not single.continues(week_of([]))

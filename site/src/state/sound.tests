@@ -1,5 +1,5 @@
 import ../rules/books { Swap }
-import ../rules/helpers { cash }
+import ../rules/helpers { cash, idle_steps, whole_day }
 import ../rules/session { Session }
 
 // What's heard at each of these moves on a Monday.
@@ -26,6 +26,6 @@ test "a swap clinks unless it makes a sale, and a payment wipes" {
 }
 
 test "waiting brings a call and then a walkout, and ends with the closing bell" {
-  cues = cues_of(List.filled(59, Move.step(:baker)))
+  cues = cues_of(idle_steps(whole_day))
   expect cues[8] == :call and cues[9] == :walkout and cues.last() == some(some(Cue.closing_bell))
 }

@@ -1,14 +1,14 @@
-import json
 import random
 import test_tabs { BoundingBox, BrowserTab, css, open_tab }
 import ../page_helpers {
   go_on_to, open_idle_week, open_muted, open_saved, start_day, swap, tallies, walk,
 }
 import ../rules/books { Swap }
-import ../rules/helpers { random_move }
+import ../rules/helpers { idle_week, play_on, random_move }
 import ../rules/market { Market }
 import ../rules/money { Cash }
 import ../rules/people { Stall }
+import ../rules/playthrough { Playthrough }
 import ../rules/session { Move, Session }
 import ../rules/week { Day }
 
@@ -63,14 +63,12 @@ test "canceling leaves a half-made swap on the counter" {
 
 test "on a week's crowded slate, no amount is written over another" {
   set_time_limit(120s)
-  var session = Session.new_week(), week = session.replay(), rng = random.new(each(0..6))
-  while session.day != :saturday or week.today.time < 30 {
-    if week.go_on() { session = session.next_morning() }
-    move = random_move(week.today, edit rng)
-    if week.play(move) { session.moves.push(move) }
+  var played = Playthrough(Session.new_week()), rng = random.new(each(0..6))
+  while played.session.day != :saturday or played.stint.today.time < 30 {
+    _ = play_on(edit played, market => random_move(market, edit rng))
   }
 
-  centers = open_saved(json.encode(session))
+  centers = open_saved(played.session)
     .bounding_boxes(css(".debt text"))
     .map(box => Point { x: box.x + box.width / 2.0, y: box.y + box.height / 2.0 })
   expect centers.size >= 8
@@ -137,12 +135,9 @@ test "an idle Saturday's twelve debts can all be read, and then its sixteen" {
 }
 
 // Walks to the stall, and there makes the move that suits the market by then.
-fn errand(edit session: Session, edit market: Market, stall: Stall, move_in: fn(Market) -> Move) {
-  for steps_left in reverse 0..=market.runner_at.distance_to(stall) {
-    move = if steps_left > 0 { Move.step(stall) } else { move_in(market) }
-    expect move.play(edit market)
-    session.moves.push(move)
-  }
+fn errand(edit played: Playthrough, stall: Stall, move_in: fn(Market) -> Move) {
+  while played.stint.today.runner_at != stall { expect played.play(:step(stall)) }
+  expect played.play(move_in(played.stint.today))
 }
 
 fn small_loan(market: Market) -> Move {
@@ -153,27 +148,26 @@ fn small_loan(market: Market) -> Move {
 // A week that's idle until this day. The runner then makes debts between sellers who had none, by
 // paying one with the other's IOU, and borrows from some, all picked at random.
 fn tangled_week(day: Day, payments: Int, loans: Int) -> Session {
-  earlier_days = List.filled(Int(day), List.filled(59, Move.step(:baker)))
-  var session = Session { day, seed: day.usual_seed(), earlier_days }
-  var market = session.replay().today, rng = random.new(payments + loans)
+  var played = Playthrough(idle_week(day, steps: 0)), rng = random.new(payments + loans)
+  stalls = copy played.stint.today.stalls
   for _ in 0..payments {
-    var pair = rng.sample(market.stalls, 2)
-    while market.books.now.slate.net_owed(:seller(pair[0]), :seller(pair[1])) != 0 {
-      pair = rng.sample(market.stalls, 2)
+    var pair = rng.sample(stalls, 2)
+    while played.stint.today.books.now.slate.net_owed(:seller(pair[0]), :seller(pair[1])) != 0 {
+      pair = rng.sample(stalls, 2)
     }
 
-    satchel = market.satchel()
-    errand(edit session, edit market, pair[0], small_loan)
-    borrowed = market.satchel().without(satchel)
-    errand(edit session, edit market, pair[1], _ => :swap(Swap { given: borrowed }))
-    errand(edit session, edit market, pair[0], _ => :pay_with_iou(pair[1]))
+    satchel = played.stint.today.satchel()
+    errand(edit played, pair[0], small_loan)
+    borrowed = played.stint.today.satchel().without(satchel)
+    errand(edit played, pair[1], _ => :swap(Swap { given: borrowed }))
+    errand(edit played, pair[0], _ => :pay_with_iou(pair[1]))
   }
 
-  for stall in rng.sample(market.stalls, loans).sorted_by(stall => Int(stall)) {
-    errand(edit session, edit market, stall, small_loan)
+  for stall in rng.sample(stalls, loans).sorted_by(stall => Int(stall)) {
+    errand(edit played, stall, small_loan)
   }
 
-  session
+  played.session
 }
 
 fn middle(box: BoundingBox) -> Point {
@@ -202,7 +196,7 @@ test "however many debts there are, each can be read, and no amount could be tak
   session = tangled_week(day, payments, loans)
   debts = session.replay().today.books.now.slate.debts()
   expect debts.size == count
-  tab = open_saved(json.encode(session))
+  tab = open_saved(session)
   for width in [1280, 800, 344] {
     tab.resize(width, 800)
     tab.scroll_by(css(".chalkboard h2"), 0.0, 3000.0)

@@ -1,26 +1,13 @@
-import json
 import random
 import test_tabs { BrowserTab, css, wait }
 import ../page_helpers {
   day_and_time, open_idle_week, open_muted, open_saved, start_day, wait_until_closing,
 }
-import ../rules/advice { advise }
-import ../rules/helpers { move_for }
-import ../rules/session { Move, Session }
+import ../rules/helpers { idle_day, idle_week, played_by_the_hints, whole_day }
+import ../rules/session { Session }
 import ../rules/week { Day }
 
 with test_tabs
-
-fn played_by_the_hints(day: Day, seed: Int) -> Session {
-  var session = Session { day, seed }, market = session.replay().today
-  while not market.is_closed() {
-    move = move_for(advise(market), market)
-    expect move.play(edit market)
-    session.moves.push(move)
-  }
-
-  session
-}
 
 fn hidden_piece_count(tab: BrowserTab) -> Int {
   panel = tab.bounding_box(css(`[role="tabpanel"]`))
@@ -32,7 +19,7 @@ fn hidden_piece_count(tab: BrowserTab) -> Int {
 
 test "Friday's drawer says that it has coins, hides none, and the last can be followed" {
   set_time_limit(120s)
-  tab = open_saved(json.encode(played_by_the_hints(:friday, 427)))
+  tab = open_saved(played_by_the_hints(Session { day: :friday, seed: 427 }))
   for (width, height) in [(1280, 800), (390, 800)] {
     tab.resize(width, height)
     expect hidden_piece_count(tab) == 0
@@ -55,10 +42,10 @@ test "Friday's drawer says that it has coins, hides none, and the last can be fo
 test "on any day and any screen, the drawer counts the bills and the coins, and cuts off none" {
   set_time_limit(240s)
   day = Day.all[each(0..7)]
-  session = played_by_the_hints(day, day.seed else 330_359_800)
+  session = played_by_the_hints(Session { day, seed: day.seed else 330_359_800 })
   pieces = session.replay().today.books.dawn.ledger.pieces
   bills = pieces.count(piece => piece.kind.value >= 10)
-  tab = open_saved(json.encode(session))
+  tab = open_saved(session)
   for (width, height) in [(1280, 800), (1366, 650), (820, 1100), (390, 660), (320, 560)] {
     tab.resize(width, height)
     expect hidden_piece_count(tab) == 0 and tab.count(css(".drawer button")) == pieces.size
@@ -105,19 +92,13 @@ fn is_wholly_in(tab: BrowserTab, target: Str, width: Int, height: Int) -> Bool {
   })
 }
 
-// The runner has waited at the baker's until a step before this day's closing.
-fn nearly_closed(day: Day, is_week: Bool) -> Session {
-  whole_day = List.filled(59, Move.step(:baker))
-  earlier_days = if is_week { some(List.filled(Int(day), whole_day)) } else { none }
-  Session { day, seed: day.usual_seed(), moves: whole_day[..58].list(), earlier_days }
-}
-
 test "an idle closing opens with the sign to scroll down in sight, and it has gone at the foot" {
   set_time_limit(240s)
   (day, is_week) =
     (Day.all[..6].map(weekday => (weekday, true)) + [(Day.friday, false)])[each(0..7)]
   (width, height) = each((390, 800), (1024, 768))
-  tab = open_saved(json.encode(nearly_closed(day, is_week)))
+  steps = whole_day - 1
+  tab = open_saved(if is_week { idle_week(day, steps: steps) } else { idle_day(day, steps: steps) })
   tab.resize(width, height)
   tab.click(css(".wait"))
   for is_reloaded in [false, true] {

@@ -1,6 +1,7 @@
 import test_tabs { BrowserTab, css }
 import ../page_helpers {
-  follow_hints, go_on_to, open_idle_week, open_muted, open_new_week, open_saved, start_day, swap,
+  follow_hints, go_on_to, open_idle_week, open_muted, open_new_week, open_saved_text, start_day,
+  swap,
 }
 
 with test_tabs
@@ -41,7 +42,7 @@ test "a reload keeps the switch, and starting a day sets it afresh" {
 
 test "a day that was saved without the switch has hints only if it's a Monday" {
   (day, hints) = each((`"monday","seed":33`, 1), (`"friday","seed":427`, 0))
-  tab = open_saved(`{"day":` + day + `,"moves":[{"step":"florist"}]}`)
+  tab = open_saved_text(`{"day":` + day + `,"moves":[{"step":"florist"}]}`)
   expect tab.is_visible("At the florist's") and tab.count(css(".hint")) == hints
 }
 

@@ -1,12 +1,9 @@
-import json
 import random
 import test_tabs { BrowserTab, becomes_true, css }
 import ../diary { busiest_first, diary_of, title_of }
-import ../page_helpers {
-  open_idle_week, open_muted, open_saved, swap, wait_until_closing, week_by_the_hints,
-}
+import ../page_helpers { open_idle_week, open_muted, open_saved, swap, wait_until_closing }
 import ../rules/books { Swap }
-import ../rules/helpers { cash }
+import ../rules/helpers { cash, idle_steps, played_by_the_hints, whole_day }
 import ../rules/session { Move, Session }
 
 with test_tabs
@@ -21,7 +18,7 @@ fn to_and_fro(times: Int) -> List<Move> {
 }
 
 fn monday_until_closing(moves: [Move]) -> Session {
-  Session { day: :monday, seed: 33, moves: moves + List.filled(59, Move.step(:baker)) }
+  Session { day: :monday, seed: 33, moves: moves + idle_steps(whole_day) }
 }
 
 fn expect_pins_apart(tab: BrowserTab) {
@@ -59,7 +56,7 @@ test "twelve entries at the baker's each have a pin, and none covers another" {
 
 test "of 62 entries at the baker's, the one that's picked can be seen to have a pin" {
   set_time_limit(120s)
-  tab = open_saved(json.encode(monday_until_closing(to_and_fro(30))))
+  tab = open_saved(monday_until_closing(to_and_fro(30)))
   (width, height) = each((1280, 800), (390, 660))
   tab.resize(width, height)
   expect tab.texts(css(".diary h2")) == ["Owl No. 026"] and tab.count(css(".what")) == 62
@@ -89,7 +86,7 @@ test "wherever a piece has been, and however often, each entry is pinned to its 
   stint = session.replay()
   pieces = stint.today.books.now.ledger.pieces
   diary = diary_of(pieces[busiest_first(pieces, true)[0]], stint)
-  tab = open_saved(json.encode(session))
+  tab = open_saved(session)
   for number in [1, 1 + rng.below(diary.size), diary.size - 1, diary.size] {
     show_entry(tab, number)
     expect tab.texts(css(".pin.shown")) == ["{number}"]
@@ -133,7 +130,7 @@ fn is_in_sight(tab: BrowserTab, target: Str, width: Int) -> Bool {
 
 test "all through the week's longest diary, the day and the bank can be seen, and the pins are apart" {
   set_time_limit(240s)
-  session = week_by_the_hints()
+  session = played_by_the_hints(Session.new_week())
   week = session.replay()
   pieces = week.today.books.now.ledger.pieces
   longest = pieces.max_by(piece => piece.hops.size) else panic("there are pieces")
@@ -141,7 +138,7 @@ test "all through the week's longest diary, the day and the bank can be seen, an
   expect diary.any(entry => entry.place == :bank)
 
   width = each(1280, 390)
-  tab = open_saved(json.encode(session))
+  tab = open_saved(session)
   tab.resize(width, 800)
   tab.click(title_of(longest, pieces.find(longest) else panic("it's one of them")))
   days: List<Text> = ["Monday", "Tuesday", "Wednesday", "Thursday", "Friday", "Saturday"]
