@@ -1,6 +1,7 @@
 import test_tabs { css, open_blank_tab, open_tab, wait }
 import ./page_helpers {
-  day_and_time, open_muted, open_saved_text, question, start_day, swap, tallies, walk,
+  amounts, asked, day_and_time, debts, open_calendar, open_muted, open_saved_text, satchel,
+  start_day, swap, tallies, walk,
 }
 
 with test_tabs
@@ -79,8 +80,8 @@ test "a day that was saved by the first version carries on just as it was left" 
   moves = `["cancel_circle",` + swapped + `,{"step":"tea"}`.repeat(3) + "]"
   tab = open_saved_text(`{"day":"sunday","seed":330359800,"moves":` + moves + `}`)
   expect tallies(tab) == ["8:40 am", "56", "1", "0"]
-  expect tab.texts(css(".mine .count")) == ["×1", "×1", "×2", "×0", "×0", "×0"]
-  expect tab.texts(css(".debt text")) == ["17", "11", "10", "4", "7", "2"]
+  expect satchel(tab) == ["×1", "×1", "×2", "×0", "×0", "×0"]
+  expect amounts(tab) == ["17", "11", "10", "4", "7", "2"]
   expect tab.texts(css(".order"))
     == ["Cleo offers 20 for tulips at 14.", "Lars offers 20 for goat cheese at 16."]
 }
@@ -93,12 +94,11 @@ test "a tab's own save and the rosettes from before the calendar asked open as t
   tab.store(:session, "tab-session", `{"day":"friday","seed":427,"moves":` + moves + `}`)
   tab.visit("/")
   expect tallies(tab) == ["8:50 am", "55", "2", "0"]
-  tab.click("Days")
+  open_calendar(tab)
   expect tab.attribute("Play Monday", "aria-description") == "3 rosettes won"
   expect tab.attribute("Play Friday", "aria-description") == "1 rosette won"
-  wait(600ms)
   tab.click("Play Monday")
-  expect question(tab) == "Throw away Friday at 8:50 am?"
+  expect asked(tab) == "Throw away Friday at 8:50 am?"
 }
 
 test "two tabs each play their own day" {
@@ -172,7 +172,7 @@ test "a week's save opens just as it was left, with its hints off and its note p
   tab.visit("/")
   expect day_and_time(tab) == "Tuesday at 8:20 am" and tab.is_visible("At the florist's")
   expect tab.count(css(".hint, .morning-note")) == 0
-  expect tab.texts(css(".mine .count")) == ["×0", "×0", "×1", "×1", "×0", "×0"]
-  expect tab.count(css(`[aria-label="You owe the baker 4, overdue."]`)) == 1
-  expect tab.count(css(`[aria-label="The florist owes the baker 13."]`)) == 1
+  expect satchel(tab) == ["×0", "×0", "×1", "×1", "×0", "×0"]
+  expect debts(tab).has("You owe the baker 4, overdue.")
+  expect debts(tab).has("The florist owes the baker 13.")
 }

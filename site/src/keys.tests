@@ -1,5 +1,7 @@
 import test_tabs { css, open_tab, wait }
-import ./page_helpers { open_at_fridays_potter, question, start_day, swap, tallies }
+import ./page_helpers {
+  amounts, asked, open_at_fridays_potter, open_calendar, start_day, swap, tallies,
+}
 
 with test_tabs
 
@@ -22,7 +24,7 @@ test "a circle is canceled only once, however often the key is pressed" {
   start_day(tab, "Tuesday")
   tab.press("c")
   tab.press("c")
-  expect tab.texts(css(".debt text")).sorted() == ["3", "6", "7"]
+  expect amounts(tab).sorted() == ["3", "6", "7"]
 }
 
 test "no time passes behind the help" {
@@ -45,12 +47,11 @@ test "the keys still work once the button that had the focus is disabled" {
 test "no time passes behind the question, wherever a second click has left the focus" {
   set_time_limit(120s)
   tab = open_at_fridays_potter()
-  tab.click("Days")
-  wait(600ms)
+  open_calendar(tab)
   tab.double_click(each("Play Monday", "Play Thursday"))
   for key in ["w", "left", "c"] { tab.press(key) }
   wait(5s)
-  expect question(tab) == "Throw away Friday at 8:50 am?"
+  expect asked(tab) == "Throw away Friday at 8:50 am?"
   tab.press("escape")
   expect tallies(tab)[1] == "55" and tab.count(css(".cancel")) == 1
 }

@@ -1,6 +1,6 @@
 import test_tabs { BrowserTab, css }
 import ./page_helpers {
-  go_on_to, open_new_week, open_tuesday_owing_four, swap, tallies, wait_until_closing, walk,
+  debts, go_on_to, open_new_week, open_tuesday_owing_four, swap, tallies, wait_until_closing, walk,
 }
 
 with test_tabs
@@ -39,7 +39,7 @@ test "the baker lends nothing more until the whole of an overdue debt is paid" {
   expect marks(tab).is_empty()
   swap(tab, get: [1])
   tab.reload()
-  expect marks(tab).is_empty() and tab.count(css(`[aria-label="You owe the baker 1."]`)) == 1
+  expect marks(tab).is_empty() and debts(tab).has("You owe the baker 1.")
 }
 
 test "an overdue debt outlasts a circle that it's not in, and goes with one that it is" {
@@ -51,18 +51,15 @@ test "an overdue debt outlasts a circle that it's not in, and goes with one that
   wait_until_closing(tab)
   expect tallies(tab)[2] == "6"
   go_on_to(tab, "Tuesday")
-  expect tab.count(css(`[aria-label="The cheesemaker owes you 4."]`)) == 1
+  expect debts(tab).has("The cheesemaker owes you 4.")
   tab.click("Cancel 7 around the circle")
   expect tab.attribute(css(".debt.overdue"), "aria-label") == "You owe the baker 4, overdue."
   tab.click("Cancel 4 around the circle")
-  expect marks(tab).is_empty() and tab.count(css(".debt")) == 3
-  for debt in [
+  expect marks(tab).is_empty()
+  expect debts(tab) == [
+    "The baker owes the cheesemaker 2.",
     "The cheesemaker owes the tea seller 7.",
     "The florist owes the baker 3.",
-    "The baker owes the cheesemaker 2.",
-  ] {
-    expect tab.count(css(".debt[aria-label=\"{debt}\"]")) == 1
-  }
-
+  ]
   expect refusal_to_lend(tab, 10) is none
 }

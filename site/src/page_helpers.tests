@@ -13,6 +13,29 @@ pub fn walk(tab: BrowserTab, trade: Str) {
 // The clock, the steps left, how many were served and how many gave up.
 pub fn tallies(tab: BrowserTab) -> List<Text> { tab.texts(css(".tallies dd")) }
 
+// How many 1s, 3s, 4s, 10s, 20s and 50s are in the satchel.
+pub fn satchel(tab: BrowserTab) -> List<Text> { tab.texts(css(".mine .count")) }
+
+// What each arrow on the slate says to a screen reader, in alphabetical order.
+pub fn debts(tab: BrowserTab) -> List<Text> {
+  List.filled_by(tab.count(css(".debt")), i => tab.name_of(css(nth_arrow(i)))).sorted()
+}
+
+// The amounts that are written on the slate's arrows, in the order that those are drawn.
+pub fn amounts(tab: BrowserTab) -> List<Text> { tab.texts(css(".debt text")) }
+
+// The selector for one of the slate's arrows, counting from 0.
+pub fn nth_arrow(i: Int) -> Text { ".debt:nth-of-type({i + 1})" }
+
+// Whether the target's one element is wholly inside a window of this size.
+pub fn is_in_window(tab: BrowserTab, target: Str, width: Int, height: Int) -> Bool {
+  box = tab.bounding_box(target)
+  0.0 <= box.x
+    and box.x + box.width <= F64(width)
+    and 0.0 <= box.y
+    and box.y + box.height <= F64(height)
+}
+
 // Lays out pieces by their values, and makes the swap.
 pub fn swap(tab: BrowserTab, give: [Int] = [], get: [Int] = []) {
   for value in give { tab.click("Give a {value}") }
@@ -27,21 +50,39 @@ pub fn wait_until_closing(tab: BrowserTab) {
   }
 }
 
-pub fn pick_day(tab: BrowserTab, day: Str) {
+// Any button that can start a day is disabled for a moment after it appears. These outlast that.
+const calendar_pause = 600ms
+pub const yes_pause = 1100ms
+pub const closing_pause = 2s
+
+pub fn open_calendar(tab: BrowserTab) {
   tab.click("Days")
-  wait(600ms)
+  wait(calendar_pause)
+}
+
+pub fn pick_day(tab: BrowserTab, day: Str) {
+  open_calendar(tab)
   tab.click("Play {day}")
 }
 
-// What the page is asking before it throws a day away, if it is.
-pub fn question(tab: BrowserTab) -> Text? { tab.texts(css(".question h2")).first() }
+// What the page is asking before it throws a game away, if it is.
+pub fn asked(tab: BrowserTab) -> Text? { tab.texts(css(".question h2")).first() }
+
+// `picked` is a day's name, or "a new week".
+pub fn say_yes(tab: BrowserTab, picked: Str) {
+  wait(yes_pause)
+  tab.click("Yes, start {picked}")
+}
 
 // Picks the day, and says yes if the page asks.
 pub fn start_day(tab: BrowserTab, day: Str) {
   pick_day(tab, day)
-  if question(tab) is none { return }
-  wait(1100ms)
-  tab.click("Yes, start {day}")
+  if asked(tab) is not none { say_yes(tab, day) }
+}
+
+pub fn leave_closing_by(tab: BrowserTab, button: Str) {
+  wait(closing_pause)
+  tab.click(button)
 }
 
 // Plays the rest of the day by reading each hint, as a person would.
@@ -110,8 +151,7 @@ pub fn open_new_week() -> BrowserTab {
 // Waits out the rest of the day, and passes the night.
 pub fn go_on_to(tab: BrowserTab, day: Str) {
   wait_until_closing(tab)
-  wait(2s)
-  tab.click("On to {day}")
+  leave_closing_by(tab, "On to {day}")
 }
 
 pub fn day_and_time(tab: BrowserTab) -> Text {

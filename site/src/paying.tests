@@ -1,21 +1,14 @@
 import random
 import test_tabs { BrowserTab, css, wait }
 import ./page_helpers {
-  day_and_time, go_on_to, open_muted, open_new_week, open_saved, start_day, swap, tallies,
-  wait_until_closing, walk,
+  day_and_time, debts, go_on_to, is_in_window, leave_closing_by, open_muted, open_new_week,
+  open_saved, satchel, start_day, swap, tallies, wait_until_closing, walk,
 }
 import ./rules/helpers { morning_by_the_hints }
 
 with test_tabs
 
 fn buttons(tab: BrowserTab) -> List<Text> { tab.texts(css(".payments button")) }
-
-// Each arrow on the slate, in alphabetical order.
-fn debts(tab: BrowserTab) -> List<Text> {
-  List
-    .filled_by(tab.count(css(".debt")), i => tab.name_of(css(".debt:nth-of-type({i + 1})")))
-    .sorted()
-}
 
 test "the cheesemaker's IOU pays the baker, takes no time, moves no piece and is saved" {
   set_time_limit(120s)
@@ -29,7 +22,7 @@ test "the cheesemaker's IOU pays the baker, takes no time, moves no piece and is
   for _ in 0..2 {
     expect debts(tab) == ["The cheesemaker owes the baker 4."] and buttons(tab).is_empty()
     expect tallies(tab)[0] == "8:50 am"
-    expect tab.texts(css(".mine .count")) == ["×0", "×0", "×0", "×1", "×0", "×0"]
+    expect satchel(tab) == ["×0", "×0", "×0", "×1", "×0", "×0"]
     expect tab.texts(css("#pitch-baker .pile")) == ["1×2", "3×2", "4×2", "10"]
     tab.reload()
   }
@@ -76,9 +69,8 @@ test "two IOUs are offered in street order, fit a phone, and a double click pays
   expect buttons(tab) == ["Pay 3 with the florist's IOU", "Pay 8 with the cheesemaker's IOU"]
   tab.scroll_by(css(".counter h2"), 0.0, -2000.0)
   calls = tab.bounding_box(css(".calls"))
-  for box in tab.bounding_boxes(css(".payments button")) {
-    expect box.x >= 0.0 and box.x + box.width <= F64(width)
-    expect box.y >= 0.0 and box.y + box.height <= F64(height) and not box.overlaps(calls)
+  for button in buttons(tab) {
+    expect is_in_window(tab, button, width, height) and not tab.bounding_box(button).overlaps(calls)
   }
 
   expect not tab.overflows_horizontally(css("html, .payments button"))
@@ -253,8 +245,7 @@ test "an overdue debt that's paid in full is overdue no longer, until the day is
   expect debts(tab).has("You owe the baker 10.")
 
   wait_until_closing(tab)
-  wait(2s)
-  tab.click("Try again")
+  leave_closing_by(tab, "Try again")
   expect debts(tab).has("You owe the baker 4, overdue.")
   expect buttons(tab) == ["Pay 4 with the cheesemaker's IOU"]
 }

@@ -1,6 +1,8 @@
 import json
 import test_tabs { BrowserTab, wait }
-import ./page_helpers { day_and_time, open_saved_text, pick_day, question, walk }
+import ./page_helpers {
+  asked, day_and_time, leave_closing_by, open_saved_text, pick_day, say_yes, walk, yes_pause,
+}
 import ./rules/helpers { idle_day, idle_week }
 import ./rules/week { Day }
 
@@ -33,11 +35,6 @@ fn kept(tab: BrowserTab) -> (Text?, Text?) {
   (tab.stored(:session, "tab-session"), tab.stored(:local, "session"))
 }
 
-fn say_yes(tab: BrowserTab) {
-  wait(1100ms)
-  tab.click("Yes, start Friday")
-}
-
 // A tab that's been frozen in the background doesn't hear of another's saves.
 test "whatever each tab has played, every half-played game is named once, and only a yes ends it" {
   set_time_limit(240s)
@@ -55,14 +52,14 @@ test "whatever each tab has played, every half-played game is named once, and on
 
     pick_day(tab, "Friday")
     if not names.is_empty() {
-      expect question(tab) == "Throw away {names.join(" and ")}?"
+      expect asked(tab) == "Throw away {names.join(" and ")}?"
       if j % 2 == 0 { tab.click("Keep playing") } else { tab.press("escape") }
       expect kept(tab) == (some(own.text), some(other.text))
       pick_day(tab, "Friday")
-      say_yes(tab)
+      say_yes(tab, "Friday")
     }
 
-    expect question(tab) is none and day_and_time(tab) == "Friday at 8:10 am"
+    expect asked(tab) is none and day_and_time(tab) == "Friday at 8:10 am"
     expect kept(tab) == (some(single(:friday, 0)), some(single(:friday, 0)))
   }
 }
@@ -72,25 +69,24 @@ test "a yes is only for the games that were named, whatever another tab has save
   (other, is_heard) = (saves()[each(4..9)], each(true, false))
   tab = open_saved_text(single(:monday, 1))
   pick_day(tab, "Friday")
-  wait(1100ms)
+  wait(yes_pause)
   tab.store(:local, "session", other.text, is_heard: is_heard)
-  say_yes(tab)
+  say_yes(tab, "Friday")
   if other.name is some(name) {
-    expect question(tab) == "Throw away Monday at 8:20 am and {name}?"
+    expect asked(tab) == "Throw away Monday at 8:20 am and {name}?"
     expect tab.is_disabled("Yes, start Friday") and tab.is_focused("Keep playing")
     expect kept(tab) == (some(single(:monday, 1)), some(other.text))
-    say_yes(tab)
+    say_yes(tab, "Friday")
   }
 
-  expect question(tab) is none and day_and_time(tab) == "Friday at 8:10 am"
+  expect asked(tab) is none and day_and_time(tab) == "Friday at 8:10 am"
 }
 
 test "the buttons that start a day from a single day's closing ask too" {
   tab = open_saved_text(single(:monday, 59))
   tab.store(:local, "session", week(:wednesday, 1))
-  wait(2s)
-  tab.click(each("Try again", "On to Tuesday"))
-  expect question(tab) == "Throw away the week, on Wednesday at 8:20 am?"
+  leave_closing_by(tab, each("Try again", "On to Tuesday"))
+  expect asked(tab) == "Throw away the week, on Wednesday at 8:20 am?"
   tab.click("Keep playing")
   expect kept(tab) == (some(single(:monday, 59)), some(week(:wednesday, 1)))
 }
@@ -98,18 +94,16 @@ test "the buttons that start a day from a single day's closing ask too" {
 test "a move in an old tab asks nothing, and nor does going on with its week" {
   tab = open_saved_text(week(:monday, 59))
   tab.store(:local, "session", single(:friday, 3))
-  wait(2s)
-  tab.click("On to Tuesday")
+  leave_closing_by(tab, "On to Tuesday")
   tab.store(:local, "session", single(:friday, 3))
   walk(tab, "florist")
-  expect question(tab) is none and day_and_time(tab) == "Tuesday at 8:20 am"
+  expect asked(tab) is none and day_and_time(tab) == "Tuesday at 8:20 am"
   expect kept(tab).0 == kept(tab).1
 }
 
 test "a reload catches up with a tab that has gone on, even after trying the day again" {
   tab = open_saved_text(week(:wednesday, 59))
-  wait(2s)
-  tab.click("Try again")
+  leave_closing_by(tab, "Try again")
   expect day_and_time(tab) == "Wednesday at 8:10 am"
   tab.store(:local, "session", week(:thursday, 0))
   tab.reload()

@@ -1,7 +1,8 @@
-import test_tabs { BrowserTab, css, open_tab, wait }
+import test_tabs { css, open_tab, wait }
 import ./page_helpers {
-  day_and_time, follow_hints, go_on_to, open_at_fridays_potter, open_idle_week, open_muted,
-  open_new_week, open_saved, pick_day, question, start_day, swap, tallies, wait_until_closing, walk,
+  asked, closing_pause, day_and_time, follow_hints, go_on_to, leave_closing_by,
+  open_at_fridays_potter, open_idle_week, open_muted, open_new_week, open_saved, pick_day, satchel,
+  say_yes, start_day, swap, tallies, wait_until_closing, walk,
 }
 import ./rules/helpers { morning_by_the_hints }
 import ./rules/week { Day }
@@ -32,8 +33,6 @@ test "after an idle Monday, Tuesday opens with the money that was kept" {
     == ["12 of 17 sales went through. With no runner, it would have been 12."]
 }
 
-fn satchel(tab: BrowserTab) -> List<Text> { tab.texts(css(".mine .count")) }
-
 test "with no runner, Thursday would have gone as it does from that morning's money" {
   tab = open_idle_week(:thursday)
   expect tab.texts(css(".outcome"))
@@ -53,17 +52,15 @@ test "trying again goes back to that morning, and the hints stay as they were le
   tab.reload()
   expect day_and_time(tab) == "Tuesday at 6:00 pm"
 
-  wait(2s)
-  tab.click("Try again")
-  expect question(tab) is none and day_and_time(tab) == "Tuesday at 8:10 am"
+  leave_closing_by(tab, "Try again")
+  expect asked(tab) is none and day_and_time(tab) == "Tuesday at 8:10 am"
   expect satchel(tab) == ["×0", "×0", "×1", "×1", "×0", "×0"]
     and tab.is_visible("You owe 4, overdue")
   expect tab.texts(css(".pile, .debt")) == morning and tab.count(css(".hint")) == 0
   go_on_to(tab, "Wednesday")
   expect tab.count(css(".hint")) == 0
   pick_day(tab, "the whole week")
-  wait(1100ms)
-  tab.click("Yes, start a new week")
+  say_yes(tab, "a new week")
   expect day_and_time(tab) == "Monday at 8:10 am" and tab.count(css(".hint")) == 1
 }
 
@@ -72,7 +69,7 @@ test "a double click passes just one night, and makes no move in the morning" {
   tab = open_idle_week(:tuesday)
   (width, height) = each((1280, 800), (390, 800))
   tab.resize(width, height)
-  wait(2s)
+  wait(closing_pause)
   tab.double_click("On to Wednesday")
   wait(5s)
   expect day_and_time(tab) == "Wednesday at 8:10 am"
@@ -83,7 +80,7 @@ test "an untouched week is replaced with no question, and so is a finished one" 
   tab = if each(true, false) { open_new_week() } else { open_idle_week(:saturday) }
   expect not tab.is_visible("On to Sunday")
   pick_day(tab, "Friday")
-  expect question(tab) is none and day_and_time(tab) == "Friday at 8:10 am"
+  expect asked(tab) is none and day_and_time(tab) == "Friday at 8:10 am"
 }
 
 test "a week is asked about at a closing and on an untouched morning, and keeping on loses nothing" {
@@ -94,7 +91,7 @@ test "a week is asked about at a closing and on an untouched morning, and keepin
     before = (tab.stored(:local, "session"), tab.texts(css(".tallies dd, .pile, .outcome")))
     for picked in ["Friday", "the whole week"] {
       pick_day(tab, picked)
-      expect question(tab) == "Throw away the week, on {moment}?"
+      expect asked(tab) == "Throw away the week, on {moment}?"
       expect tab.has_text(css(".question p"), "The whole week would be lost")
       tab.click("Keep playing")
       tab.reload()
@@ -111,9 +108,8 @@ test "picking the week over a half-played day asks too" {
   set_time_limit(120s)
   tab = open_at_fridays_potter()
   pick_day(tab, "the whole week")
-  expect question(tab) == "Throw away Friday at 8:50 am?"
-  wait(1100ms)
-  tab.click("Yes, start a new week")
+  expect asked(tab) == "Throw away Friday at 8:50 am?"
+  say_yes(tab, "a new week")
   tab.click("Days")
   expect tab.texts(css(`.calendar [aria-current="true"] strong`)) == ["Play the whole week"]
 }

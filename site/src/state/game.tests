@@ -1,7 +1,7 @@
 import random { Rng }
 import test_tabs { BrowserTab, css, open_tab, wait }
 import ../page_helpers {
-  open_muted, open_with_one_step_left, pick_day, question, start_day, tallies, walk,
+  asked, open_muted, open_with_one_step_left, pick_day, start_day, tallies, walk,
 }
 import ../rules/week { Day }
 
@@ -125,7 +125,7 @@ test "however a day has gone, it's asked about just when it's half-played, and o
     picked = Day.all[rng.below(7)].title
     pick_day(tab, picked)
     if has_moved and time != "6:00 pm" {
-      expect question(tab) == "Throw away {title} at {time}?"
+      expect asked(tab) == "Throw away {title} at {time}?"
       wait(10s)
       answer = rng.below(3)
       if answer < 2 {
@@ -137,7 +137,7 @@ test "however a day has gone, it's asked about just when it's half-played, and o
       tab.click("Yes, start {picked}")
     }
 
-    expect question(tab) is none and tab.is_visible(picked) and tallies(tab)[0] == "8:10 am"
+    expect asked(tab) is none and tab.is_visible(picked) and tallies(tab)[0] == "8:10 am"
     has_moved = false
   }
 }

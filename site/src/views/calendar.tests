@@ -1,7 +1,8 @@
 import test_tabs { BrowserTab, css, open_tab, wait }
 import ../page_helpers {
-  day_and_time, follow_hints, go_on_to, open_at_fridays_potter, open_idle_week, open_muted,
-  open_with_one_step_left, pick_day, question, start_day, swap, tallies, wait_until_closing, walk,
+  asked, day_and_time, debts, follow_hints, go_on_to, open_at_fridays_potter, open_calendar,
+  open_idle_week, open_muted, open_with_one_step_left, pick_day, say_yes, start_day, swap, tallies,
+  wait_until_closing, walk,
 }
 
 with test_tabs
@@ -12,7 +13,7 @@ test "a new day leaves nothing of the old one, even in the middle of a walk" {
   tab.click("Go to the cheesemaker")
   start_day(tab, "Monday")
   wait(5s)
-  expect tallies(tab) == ["8:10 am", "59", "0", "0"] and tab.count(css(".debt")) == 0
+  expect tallies(tab) == ["8:10 am", "59", "0", "0"] and debts(tab).is_empty()
 
   tab.click("Take a 3")
   start_day(tab, "Saturday")
@@ -60,7 +61,7 @@ test "picking the day that you're in asks first, and keeping on loses nothing" {
   set_time_limit(120s)
   tab = open_at_fridays_potter()
   pick_day(tab, "Friday")
-  expect question(tab) == "Throw away Friday at 8:50 am?" and tab.is_focused("Keep playing")
+  expect asked(tab) == "Throw away Friday at 8:50 am?" and tab.is_focused("Keep playing")
   if each(true, false) { tab.click("Keep playing") } else { tab.press("escape") }
   expect tab.count(css("dialog")) == 0 and tab.is_focused("Days")
   tab.reload()
@@ -72,15 +73,13 @@ test "a double click on a day doesn't start it, but a yes does" {
   tab = open_at_fridays_potter()
   (width, height) = each((1280, 800), (390, 660))
   tab.resize(width, height)
-  tab.click("Days")
-  wait(600ms)
+  open_calendar(tab)
   tab.double_click("Play Tuesday")
   tab.reload()
   expect tab.is_visible("Friday") and tallies(tab)[0] == "8:50 am"
 
   pick_day(tab, "Tuesday")
-  wait(1100ms)
-  tab.click("Yes, start Tuesday")
+  say_yes(tab, "Tuesday")
   expect tab.is_visible("Tuesday") and tallies(tab)[..2] == ["8:10 am", "59"]
 }
 
@@ -89,7 +88,7 @@ test "a swap makes a day half-played, even one that's been swapped back" {
   swap(tab, give: [10])
   swap(tab, get: [10])
   pick_day(tab, "Tuesday")
-  expect question(tab) == "Throw away Monday at 8:10 am?"
+  expect asked(tab) == "Throw away Monday at 8:10 am?"
 }
 
 test "a cancel makes a day half-played until closing, but laying out a swap doesn't" {
@@ -97,15 +96,15 @@ test "a cancel makes a day half-played until closing, but laying out a swap does
   tab = open_muted()
   tab.click("Give a 10")
   pick_day(tab, "Friday")
-  expect question(tab) is none and tab.is_visible("Friday")
+  expect asked(tab) is none and tab.is_visible("Friday")
 
   tab.click(css(".cancel"))
   pick_day(tab, "Monday")
-  expect question(tab) == "Throw away Friday at 8:10 am?"
+  expect asked(tab) == "Throw away Friday at 8:10 am?"
   tab.click("Keep playing")
   wait_until_closing(tab)
   pick_day(tab, "Monday")
-  expect question(tab) is none and tab.is_visible("Monday")
+  expect asked(tab) is none and tab.is_visible("Monday")
 }
 
 test "an old tab asks before it replaces the week that a closed one played" {
@@ -118,7 +117,7 @@ test "an old tab asks before it replaces the week that a closed one played" {
   second.close()
 
   pick_day(first, "Friday")
-  expect question(first) == "Throw away the week, on Wednesday at 8:20 am?"
+  expect asked(first) == "Throw away the week, on Wednesday at 8:20 am?"
   first.click("Keep playing")
   expect day_and_time(first) == "Monday at 8:10 am"
   expect day_and_time(open_tab("/")) == "Wednesday at 8:20 am"
@@ -133,20 +132,18 @@ test "one question names both this tab's day and another's week" {
   (first, second) = (open_muted(), open_tab("/"))
   walk(first, "cheesemaker")
   pick_day(second, "the whole week")
-  wait(1100ms)
-  second.click("Yes, start a new week")
+  say_yes(second, "a new week")
   go_on_to(second, "Tuesday")
   walk(second, "florist")
 
   pick_day(first, "Friday")
-  expect question(first) == "Throw away Monday at 8:30 am and the week, on Tuesday at 8:20 am?"
+  expect asked(first) == "Throw away Monday at 8:30 am and the week, on Tuesday at 8:20 am?"
   expect first.texts(css(".question p")) == [
     "A new Friday would take the place of the day you're in and the week from another tab. The whole week would be lost, and you couldn't get them back.",
     "If the other tab is still open, you can play on there.",
   ]
-  wait(1100ms)
-  first.click("Yes, start Friday")
-  expect question(first) is none and day_and_time(first) == "Friday at 8:10 am"
+  say_yes(first, "Friday")
+  expect asked(first) is none and day_and_time(first) == "Friday at 8:10 am"
 }
 
 test "a day that another tab has finished isn't asked about" {
@@ -155,7 +152,7 @@ test "a day that another tab has finished isn't asked about" {
   pick_day(second, "Tuesday")
   wait_until_closing(second)
   pick_day(first, "Friday")
-  expect question(first) is none and day_and_time(first) == "Friday at 8:10 am"
+  expect asked(first) is none and day_and_time(first) == "Friday at 8:10 am"
 }
 
 fn expect_held_back(tab: BrowserTab, buttons: [Str], still_at: Duration, ready_at: Duration) {
@@ -188,14 +185,13 @@ test "in a week, the calendar and the question say that it's the week that would
   set_time_limit(120s)
   tab = open_idle_week(:friday)
   go_on_to(tab, "Saturday")
-  tab.click("Days")
+  open_calendar(tab)
   expect tab.texts(css(".calendar footer > *")) == [
     "Picking a day starts it from the morning, in place of the week you're in.",
     "Back to Saturday",
   ]
-  wait(600ms)
   tab.click("Play Monday")
-  expect question(tab) == "Throw away the week, on Saturday at 8:10 am?"
+  expect asked(tab) == "Throw away the week, on Saturday at 8:10 am?"
   expect tab.texts(css(".question p")) == [
     "A new Monday would take the place of the week you're in. The whole week would be lost, and you couldn't get it back.",
   ]

@@ -1,7 +1,8 @@
 import random
 import test_tabs { BoundingBox, BrowserTab, css, open_tab }
 import ../page_helpers {
-  go_on_to, open_idle_week, open_muted, open_saved, start_day, swap, tallies, walk,
+  amounts, debts, go_on_to, nth_arrow, open_idle_week, open_muted, open_saved, start_day, swap,
+  tallies, walk,
 }
 import ../rules/books { Swap }
 import ../rules/helpers { idle_week, play_on, random_move }
@@ -20,11 +21,11 @@ test "an IOU goes on the slate, and comes off when it's settled" {
   swap(tab, get: [4, 3])
   walk(tab, "florist")
   swap(tab, give: [10])
-  expect tab.texts(css(".debt text")) == ["7", "10"]
-  expect tab.count(css(`[aria-label="The florist owes you 10."]`)) == 1
+  expect amounts(tab) == ["7", "10"]
+  expect debts(tab).has("The florist owes you 10.")
   tab.click("Settle up")
   tab.click("Swap with an IOU")
-  expect tab.attribute(css(".debt"), "aria-label") == "You owe the baker 7."
+  expect debts(tab) == ["You owe the baker 7."]
 
   // It starts from the runner at the bottom, and points up and to the left, where the baker is.
   expect tab.attribute(css(".debt"), "transform") == "translate(0 72) rotate(-146)"
@@ -36,7 +37,7 @@ test "Tuesday's circle cancels by its smallest debt, and no money moves" {
   tills = tab.texts(css(".pile"))
   expect tab.texts(css(".circling text")) == ["14", "7", "10", "13"]
   tab.click("Cancel 7 around the circle")
-  expect tab.texts(css(".debt text")).sorted() == ["3", "6", "7"]
+  expect amounts(tab).sorted() == ["3", "6", "7"]
   expect tab.count(css(".circling")) == 0 and tab.count(css(".cancel")) == 0
   expect tab.texts(css(".pile")) == tills
 }
@@ -50,7 +51,7 @@ test "of two circles, the one that's marked is the one that's canceled" {
   swap(tab, give: [3, 3])
   expect tab.texts(css(".circling text")) == ["14", "7", "13", "6", "6"]
   tab.click("Cancel 6 around the circle")
-  expect tab.texts(css(".debt text")) == ["8", "1", "10", "7"]
+  expect amounts(tab) == ["8", "1", "10", "7"]
 }
 
 test "canceling leaves a half-made swap on the counter" {
@@ -81,8 +82,8 @@ test "on a week's crowded slate, no amount is written over another" {
 fn legible_debts(tab: BrowserTab) -> List<Text> {
   var legible = Set.of(tab.texts(css(".chalkboard li")))
   written = tab.bounding_boxes(css(".debt text"))
-  for number in 1..=tab.count(css(".debt")) {
-    arrow = ".debt:nth-of-type({number})"
+  for i in 0..tab.count(css(".debt")) {
+    arrow = nth_arrow(i)
     if tab.count(css("{arrow} text")) == 0 { continue }
     amount = tab.bounding_box(css("{arrow} text"))
     expect written.count(other => other.overlaps(amount)) == 1
@@ -194,24 +195,24 @@ test "however many debts there are, each can be read, and no amount could be tak
     (Day.saturday, 5, 6, 21),
   )
   session = tangled_week(day, payments, loans)
-  debts = session.replay().today.books.now.slate.debts()
-  expect debts.size == count
+  owed = session.replay().today.books.now.slate.debts()
+  expect owed.size == count
   tab = open_saved(session)
   for width in [1280, 800, 344] {
     tab.resize(width, 800)
     tab.scroll_by(css(".chalkboard h2"), 0.0, 3000.0)
-    expect legible_debts(tab) == debts.map(debt_in_words).sorted()
+    expect legible_debts(tab) == owed.map(debt_in_words).sorted()
 
     // Each amount is on the line between its own two people and on no other, and is clear of faces.
     (names, faces) = (tab.texts(css(".member text")), tab.bounding_boxes(css(".member > circle")))
     seats = Map.of(List.filled_by(names.size, i => i), i => (names[i], middle(faces[i])))
     labels = tab.bounding_boxes(css(".member text"))
-    for i, debt in debts {
-      target = css(".debt:nth-of-type({i + 1}) text")
+    for i, debt in owed {
+      target = css("{nth_arrow(i)} text")
       if tab.count(target) == 0 { continue }
       figures = tab.bounding_box(target)
       expect tab.texts(target) == ["{debt.amount}"]
-      expect debts.filter(
+      expect owed.filter(
         other => strikes(seats[label_of(other.debtor)], seats[label_of(other.creditor)], figures)
       ) == [debt]
       expect faces.all(face => distance(middle(face), middle(figures)) > face.width * 0.75)
@@ -234,7 +235,7 @@ test "nine debts are only drawn, and ten are in words too, yours first and then 
   tab.resize(1280, 800)
   go_on_to(tab, "Thursday")
   swap(tab, get: [3])
-  expect tab.count(css(".debt")) == 9 and tab.count(css(".debt text")) == 9
+  expect debts(tab).size == 9 and amounts(tab).size == 9
   expect tab.count(css(".debts-in-words")) == 0
 
   walk(tab, "florist")

@@ -1,7 +1,7 @@
 import test_tabs { BrowserTab, css, wait }
 import ../page_helpers {
-  day_and_time, open_idle_week, open_muted, open_new_week, open_with_one_step_left, question,
-  start_day, swap, wait_until_closing, walk,
+  asked, day_and_time, is_in_window, open_idle_week, open_muted, open_new_week,
+  open_with_one_step_left, start_day, swap, wait_until_closing, walk,
 }
 import ../rules/week { Day }
 
@@ -155,8 +155,7 @@ test "a window that's too low for both scrolls to the report" {
   tab = open_with_one_step_left()
   tab.resize(800, 390)
   wait_until_closing(tab)
-  outcome = tab.bounding_box(css(".outcome"))
-  expect outcome.y >= 0.0 and outcome.y + outcome.height <= 390.0
+  expect is_in_window(tab, css(".outcome"), 800, 390)
 }
 
 test "the sellers' own debts are listed in the order that the slate has them, and not by name" {
@@ -180,5 +179,5 @@ test "a single Saturday leads on to Sunday, which leads only to another Sunday" 
   wait_until_closing(tab)
   expect tab.texts(css(".report footer button")) == ["Another Sunday"]
   tab.click("Another Sunday")
-  expect question(tab) is none and day_and_time(tab) == "Sunday at 8:10 am"
+  expect asked(tab) is none and day_and_time(tab) == "Sunday at 8:10 am"
 }

@@ -1,5 +1,5 @@
 import test_tabs { BrowserTab, css, open_tab, wait }
-import ../page_helpers { open_muted, start_day, swap, tallies, walk }
+import ../page_helpers { open_muted, satchel, start_day, swap, tallies, walk }
 
 with test_tabs
 
@@ -8,7 +8,7 @@ fn said(tab: BrowserTab) -> Text { tab.texts(css(".verdict")).join("") }
 test "breaking a bill at the baker's lets the florist finish a sale" {
   tab = open_tab("/")
   swap(tab, give: [10], get: [4, 3, 3])
-  expect tab.texts(css(".mine .count")) == ["×0", "×2", "×1", "×0", "×0", "×0"]
+  expect satchel(tab) == ["×0", "×2", "×1", "×0", "×0", "×0"]
   expect tab.is_visible("3 of 12 pieces")
   expect tab.texts(css("#pitch-baker .pile")) == ["1×2", "4", "10×2"]
 

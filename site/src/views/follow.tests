@@ -1,7 +1,8 @@
 import random
 import test_tabs { BrowserTab, css, wait }
 import ../page_helpers {
-  day_and_time, open_idle_week, open_muted, open_saved, start_day, wait_until_closing,
+  closing_pause, day_and_time, is_in_window, open_idle_week, open_muted, open_saved, start_day,
+  wait_until_closing,
 }
 import ../rules/helpers { idle_day, idle_week, played_by_the_hints, whole_day }
 import ../rules/session { Session }
@@ -83,15 +84,6 @@ test "a bill's diary runs on through the night, with each day named" {
   ]
 }
 
-fn is_wholly_in(tab: BrowserTab, target: Str, width: Int, height: Int) -> Bool {
-  tab.count(target) == 1 and tab.bounding_boxes(target).all(box => {
-    0.0 <= box.x
-      and box.x + box.width <= F64(width)
-      and 0.0 <= box.y
-      and box.y + box.height <= F64(height)
-  })
-}
-
 test "an idle closing opens with the sign to scroll down in sight, and it has gone at the foot" {
   set_time_limit(240s)
   (day, is_week) =
@@ -104,8 +96,8 @@ test "an idle closing opens with the sign to scroll down in sight, and it has go
   for is_reloaded in [false, true] {
     if is_reloaded { tab.reload() }
     wait(200ms)
-    expect is_wholly_in(tab, css(".more-below"), width, height)
-    expect is_wholly_in(tab, "Days", width, height)
+    expect is_in_window(tab, css(".more-below"), width, height)
+    expect is_in_window(tab, "Days", width, height)
   }
 
   expect tab.texts(css(".more-below")) == ["Scroll down for more"]
@@ -140,7 +132,7 @@ test "however the page is scrolled or resized, the sign is in sight just while a
       below = overhang(tab, height)
       seen.add(below > 0.0)
       if below > 0.0 {
-        expect is_wholly_in(tab, css(".more-below"), width, height)
+        expect is_in_window(tab, css(".more-below"), width, height)
       } else {
         expect not tab.is_visible(css(".more-below"))
       }
@@ -162,7 +154,7 @@ test "a button that's behind the sign can still be pressed" {
   set_time_limit(120s)
   tab = open_idle_week(:friday)
   tab.resize(390, 630)
-  wait(2s)
+  wait(closing_pause)
   tab.scroll_by(css(".replay"), 0.0, -9000.0)
   (sign, button) = (tab.bounding_box(css(".more-below")), tab.bounding_box("On to Saturday"))
   expect sign.overlaps(button) and sign.height < button.height

@@ -1,7 +1,7 @@
 import test_tabs { BrowserTab, css, wait }
 import ../page_helpers {
-  day_and_time, go_on_to, open_idle_week, open_new_week, open_tuesday_owing_four,
-  wait_until_closing,
+  day_and_time, debts, go_on_to, leave_closing_by, open_idle_week, open_new_week,
+  open_tuesday_owing_four, wait_until_closing,
 }
 
 with test_tabs
@@ -31,7 +31,7 @@ test "Friday's note gives the whole of a loan that was netted" {
   tab = open_idle_week(:thursday)
   go_on_to(tab, "Friday")
   expect note(tab).has("The baker borrowed 14 from the florist.")
-  expect tab.count(css(`[aria-label="The baker owes the florist 11."]`)) == 1
+  expect debts(tab).has("The baker owes the florist 11.")
 }
 
 test "the note says what's overdue, and stays put away until the next morning or another try" {
@@ -42,8 +42,7 @@ test "the note says what's overdue, and stays put away until the next morning or
   tab.reload()
   expect note(tab).is_empty() and day_and_time(tab) == "Tuesday at 8:10 am"
   wait_until_closing(tab)
-  wait(2s)
-  tab.click(each("Try again", "On to Wednesday"))
+  leave_closing_by(tab, each("Try again", "On to Wednesday"))
   expect note(tab).last() == "You owe the baker 4, overdue."
 }
 

@@ -1,7 +1,9 @@
 import random
 import test_tabs { BrowserTab, becomes_true, css }
 import ../diary { busiest_first, diary_of, title_of }
-import ../page_helpers { open_idle_week, open_muted, open_saved, swap, wait_until_closing }
+import ../page_helpers {
+  is_in_window, open_idle_week, open_muted, open_saved, swap, wait_until_closing,
+}
 import ../rules/books { Swap }
 import ../rules/helpers { cash, idle_steps, played_by_the_hints, whole_day }
 import ../rules/session { Move, Session }
@@ -123,11 +125,6 @@ test "a week's replay names the day, opens that day's stalls, and pins each trip
   expect tab.attribute(css(".pin.shown"), "transform") == "translate(1382 246)"
 }
 
-fn is_in_sight(tab: BrowserTab, target: Str, width: Int) -> Bool {
-  box = tab.bounding_box(target)
-  0.0 <= box.x and box.x + box.width <= F64(width) and 0.0 <= box.y and box.y + box.height <= 800.0
-}
-
 test "all through the week's longest diary, the day and the bank can be seen, and the pins are apart" {
   set_time_limit(240s)
   session = played_by_the_hints(Session.new_week())
@@ -147,9 +144,9 @@ test "all through the week's longest diary, the day and the bank can be seen, an
     show_entry(tab, i + 1)
     expect tab.texts(css(".pin.shown")) == ["{i + 1}"]
     expect tab.texts(css(".date"))[0].starts_with(days[entry.day])
-    expect becomes_true(10s, () => is_in_sight(tab, css(".date"), width))
+    expect becomes_true(10s, () => is_in_window(tab, css(".date"), width, 800))
     if entry.place == :bank {
-      expect becomes_true(10s, () => is_in_sight(tab, css(".bank"), width))
+      expect becomes_true(10s, () => is_in_window(tab, css(".bank"), width, 800))
     }
 
     expect_pins_apart(tab)
@@ -164,9 +161,9 @@ test "the bank comes back into sight when the window narrows, or another of its 
   tab.click("Owl No. 024")
   show_entry(tab, 4)
   tab.resize(390, 800)
-  expect becomes_true(10s, () => is_in_sight(tab, css(".bank"), 390))
+  expect becomes_true(10s, () => is_in_window(tab, css(".bank"), 390, 800))
   tab.scroll_by(css(".replay"), -2000.0, 0.0)
-  expect becomes_true(10s, () => not is_in_sight(tab, css(".bank"), 390))
+  expect becomes_true(10s, () => not is_in_window(tab, css(".bank"), 390, 800))
   show_entry(tab, 5)
-  expect becomes_true(10s, () => is_in_sight(tab, css(".bank"), 390))
+  expect becomes_true(10s, () => is_in_window(tab, css(".bank"), 390, 800))
 }

@@ -1,26 +1,22 @@
 import random
 import test_tabs { BrowserTab, css, wait }
 import ../page_helpers {
-  open_idle_week, open_muted, open_with_one_step_left, pick_day, start_day, tallies,
-  wait_until_closing, walk,
+  closing_pause, is_in_window, open_idle_week, open_muted, open_with_one_step_left, pick_day,
+  start_day, tallies, wait_until_closing, walk,
 }
 
 with test_tabs
 
 // Whether it's all in the window, and clear of a phone's bar of calls, once the street is at rest.
-fn is_in_sight(tab: BrowserTab, target: Str, width: Int, height: Int) -> Bool {
+fn settles_in_the_clear(tab: BrowserTab, target: Str, width: Int, height: Int) -> Bool {
   wait(2s)
-  box = tab.bounding_box(target)
-  -1.0 < box.x
-    and box.x + box.width < F64(width + 1)
-    and -1.0 < box.y
-    and box.y + box.height < F64(height + 1)
-    and not box.overlaps(tab.bounding_box(css(".calls")))
+  is_in_window(tab, target, width, height)
+    and not tab.bounding_box(target).overlaps(tab.bounding_box(css(".calls")))
 }
 
 fn shows_runner(tab: BrowserTab, width: Int, height: Int) -> Bool {
-  is_in_sight(tab, css(`.pitch[aria-current="true"]`), width, height)
-    and is_in_sight(tab, css(".runner"), width, height)
+  settles_in_the_clear(tab, css(`.pitch[aria-current="true"]`), width, height)
+    and settles_in_the_clear(tab, css(".runner"), width, height)
 }
 
 test "turning a phone upright keeps the runner in sight, and then a swiped street stays put" {
@@ -35,7 +31,7 @@ test "turning a phone upright keeps the runner in sight, and then a swiped stree
 
   tab.scroll_by(css(".street"), -2000.0, 0.0)
   tab.press("w")
-  expect is_in_sight(tab, css("#pitch-fish"), 390, 844) and tallies(tab)[0] != "8:50 am"
+  expect settles_in_the_clear(tab, css("#pitch-fish"), 390, 844) and tallies(tab)[0] != "8:50 am"
 }
 
 test "a day that's picked opens on the runner, wherever the street had been swiped to" {
@@ -45,7 +41,7 @@ test "a day that's picked opens on the runner, wherever the street had been swip
   start_day(tab, "Thursday")
   wait(2s)
   tab.scroll_by(css(".street"), 2000.0, 0.0)
-  expect is_in_sight(tab, css("#pitch-potter"), 390, 800)
+  expect settles_in_the_clear(tab, css("#pitch-potter"), 390, 800)
   pick_day(tab, each("Monday", "Thursday", "the whole week"))
   expect shows_runner(tab, 390, 800) and tab.is_visible("At the baker's")
 }
@@ -95,11 +91,13 @@ test "a day that follows a closing opens on the runner, with any note's button i
   tab = if is_week { open_idle_week(:thursday) } else { open_with_one_step_left() }
   tab.resize(width, height)
   wait_until_closing(tab)
-  wait(2s)
+  wait(closing_pause)
   tab.scroll_by(css(".outcome"), 0.0, 200.0)
   tab.click(css(".report .primary"))
   expect shows_runner(tab, width, height)
-  if is_week { expect is_in_sight(tab, "Put the note away", width, height) }
+  if is_week {
+    expect settles_in_the_clear(tab, "Put the note away", width, height)
+  }
 }
 
 test "Enter or Space walks to the stall that has the focus" {

@@ -1,7 +1,7 @@
-import test_tabs { BrowserTab, css, wait }
+import test_tabs { BrowserTab, css }
 import ../page_helpers {
-  day_and_time, follow_hints, go_on_to, open_idle_week, open_new_week, open_tuesday_owing_four,
-  pick_day, wait_until_closing,
+  go_on_to, leave_closing_by, open_idle_week, open_new_week, open_tuesday_owing_four,
+  wait_until_closing,
 }
 
 with test_tabs
@@ -41,8 +41,7 @@ test "a day that's tried again is in the table just once" {
   set_time_limit(120s)
   tab = open_tuesday_owing_four()
   wait_until_closing(tab)
-  wait(2s)
-  tab.click("Try again")
+  leave_closing_by(tab, "Try again")
   wait_until_closing(tab)
   expect lines(tab)
     == ["Monday, 7 of 11, 0 of 3", "Tuesday, 12 of 17, 0 of 3", "Total, 19 of 28, 0 of 6"]
