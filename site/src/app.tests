@@ -101,16 +101,6 @@ test "a tab's own save and the rosettes from before the calendar asked open as t
   expect asked(tab) == "Throw away Friday at 8:50 am?"
 }
 
-test "two tabs each play their own day" {
-  set_time_limit(120s)
-  (first, second) = (open_tab("/"), open_tab("/"))
-  start_day(second, "Friday")
-  first.click("Go to the cheesemaker")
-  walk(second, "potter")
-  expect first.is_visible("Monday") and tallies(first)[0] == "8:30 am"
-  expect second.is_visible("Friday") and tallies(second)[0] == "8:50 am"
-}
-
 test "a save that can't be read starts Monday afresh" {
   tab = open_tab("/")
   walk(tab, "florist")

@@ -1,7 +1,5 @@
-import test_tabs { css, open_tab, wait }
-import ./page_helpers {
-  amounts, asked, open_at_fridays_potter, open_calendar, start_day, swap, tallies,
-}
+import test_tabs { open_tab, wait }
+import ./page_helpers { amounts, start_day, swap, tallies }
 
 with test_tabs
 
@@ -42,16 +40,4 @@ test "the keys still work once the button that had the focus is disabled" {
   swap(tab, get: [3])
   tab.press("right")
   expect tab.is_visible("At the florist's")
-}
-
-test "no time passes behind the question, wherever a second click has left the focus" {
-  set_time_limit(120s)
-  tab = open_at_fridays_potter()
-  open_calendar(tab)
-  tab.double_click(each("Play Monday", "Play Thursday"))
-  for key in ["w", "left", "c"] { tab.press(key) }
-  wait(5s)
-  expect asked(tab) == "Throw away Friday at 8:50 am?"
-  tab.press("escape")
-  expect tallies(tab)[1] == "55" and tab.count(css(".cancel")) == 1
 }

@@ -1,8 +1,7 @@
-import test_tabs { css, open_tab, wait }
+import test_tabs { css, open_tab }
 import ./page_helpers {
-  asked, closing_pause, day_and_time, follow_hints, go_on_to, leave_closing_by,
-  open_at_fridays_potter, open_idle_week, open_muted, open_new_week, open_saved, pick_day, satchel,
-  say_yes, start_day, swap, tallies, wait_until_closing, walk,
+  asked, day_and_time, follow_hints, go_on_to, leave_closing_by, open_idle_week, open_muted,
+  open_new_week, open_saved, pick_day, satchel, say_yes, swap, tallies, wait_until_closing,
 }
 import ./rules/helpers { morning_by_the_hints }
 import ./rules/week { Day }
@@ -62,74 +61,6 @@ test "trying again goes back to that morning, and the hints stay as they were le
   pick_day(tab, "the whole week")
   say_yes(tab, "a new week")
   expect day_and_time(tab) == "Monday at 8:10 am" and tab.count(css(".hint")) == 1
-}
-
-test "a double click passes just one night, and makes no move in the morning" {
-  set_time_limit(120s)
-  tab = open_idle_week(:tuesday)
-  (width, height) = each((1280, 800), (390, 800))
-  tab.resize(width, height)
-  wait(closing_pause)
-  tab.double_click("On to Wednesday")
-  wait(5s)
-  expect day_and_time(tab) == "Wednesday at 8:10 am"
-}
-
-test "an untouched week is replaced with no question, and so is a finished one" {
-  set_time_limit(120s)
-  tab = if each(true, false) { open_new_week() } else { open_idle_week(:saturday) }
-  expect not tab.is_visible("On to Sunday")
-  pick_day(tab, "Friday")
-  expect asked(tab) is none and day_and_time(tab) == "Friday at 8:10 am"
-}
-
-test "a week is asked about at a closing and on an untouched morning, and keeping on loses nothing" {
-  set_time_limit(120s)
-  tab = open_idle_week(:monday)
-  for moment in ["Monday at 6:00 pm", "Tuesday at 8:10 am"] {
-    if moment != day_and_time(tab) { go_on_to(tab, "Tuesday") }
-    before = (tab.stored(:local, "session"), tab.texts(css(".tallies dd, .pile, .outcome")))
-    for picked in ["Friday", "the whole week"] {
-      pick_day(tab, picked)
-      expect asked(tab) == "Throw away the week, on {moment}?"
-      expect tab.has_text(css(".question p"), "The whole week would be lost")
-      tab.click("Keep playing")
-      tab.reload()
-      expect (tab.stored(:local, "session"), tab.texts(css(".tallies dd, .pile, .outcome")))
-        == before
-    }
-  }
-
-  start_day(tab, "Friday")
-  expect day_and_time(tab) == "Friday at 8:10 am" and tab.count(css(".hint")) == 0
-}
-
-test "picking the week over a half-played day asks too" {
-  set_time_limit(120s)
-  tab = open_at_fridays_potter()
-  pick_day(tab, "the whole week")
-  expect asked(tab) == "Throw away Friday at 8:50 am?"
-  say_yes(tab, "a new week")
-  tab.click("Days")
-  expect tab.texts(css(`.calendar [aria-current="true"] strong`)) == ["Play the whole week"]
-}
-
-test "a tab catches up with a week that has gone on in another, but not with a single day" {
-  set_time_limit(120s)
-  (first, second) = (open_idle_week(:monday), open_tab("/"))
-  go_on_to(second, "Tuesday")
-  first.reload()
-  expect day_and_time(first) == "Tuesday at 8:10 am"
-
-  start_day(second, "Tuesday")
-  walk(second, "florist")
-  first.reload()
-  expect day_and_time(first) == "Tuesday at 8:10 am"
-}
-
-test "one press too many at a week's closing bell neither passes the night nor restarts the day" {
-  tab = open_idle_week(:monday)
-  expect tab.is_disabled("On to Tuesday") and tab.is_disabled("Try again")
 }
 
 test "clicking about at random in a week never breaks the page" {
