@@ -1,114 +1,9 @@
-import test_tabs { css, open_blank_tab, open_tab, wait }
-import ./page_helpers {
-  amounts, asked, day_and_time, debts, open_calendar, open_muted, open_saved_text, satchel,
-  start_day, swap, tallies, walk,
-}
+// The page as a whole. A rule's own tests are beside the file that keeps it.
+import test_tabs { css, open_tab }
+import ./page_helpers { open_idle_week, start_day, walk }
+import ./rules/week { Day }
 
 with test_tabs
-
-test "Monday opens with three stalls, and each till shows what's in it" {
-  tab = open_tab("/")
-  expect tab.count(css(".pitch")) == 3
-  expect tab.texts(css("#pitch-baker .pile")) == ["1×2", "3×2", "4×2", "10"]
-  expect tab.texts(css("#pitch-florist .pile")) == ["3", "10×2", "20"]
-}
-
-test "the first call says who needs what, and counts down as you walk" {
-  tab = open_tab("/")
-  expect tab.texts(css(".call > *")) == [
-    "Florist needs to give 6",
-    "Femi offers 20 for tulips at 14.",
-    "Waits 9 steps · you're 1 away",
-  ]
-  walk(tab, "florist")
-  expect tab.texts(css(".timing")) == ["Waits 8 steps · you're here"]
-  expect tab.texts(css(".plea .due")) == ["6"] and tab.count(css(".plea circle")) == 8
-  expect tab.attribute(css(".runner"), "style") == "transform: translate(451px, 390px);"
-}
-
-test "the clock stands still while you think, and going where you are costs nothing" {
-  tab = open_tab("/")
-  wait(10m)
-  walk(tab, "baker")
-  expect tallies(tab) == ["8:10 am", "59", "0", "0"]
-  walk(tab, "cheesemaker")
-  expect tallies(tab) == ["8:30 am", "57", "0", "0"]
-}
-
-test "a walk can be turned round halfway" {
-  tab = open_tab("/")
-  tab.click("Go to the cheesemaker")
-  walk(tab, "baker")
-  expect tab.attribute("Go to the baker", "aria-current") == "true"
-  expect tallies(tab)[1] == "57"
-}
-
-test "a customer who's kept waiting gives up" {
-  tab = open_tab("/")
-  for _ in 0..8 { tab.click("Wait one step") }
-  expect tab.texts(css(".timing")) == ["Waits 1 step · you're 1 away"]
-  tab.click("Wait one step")
-  expect tab.texts(css(".timing"))[0] == "Last chance · too far to reach"
-  expect tallies(tab) == ["9:40 am", "50", "1", "0"]
-  tab.click("Wait one step")
-  expect tallies(tab) == ["9:50 am", "49", "1", "1"]
-  expect tab.texts(css(".sorry")) == ["Never mind."]
-}
-
-test "a reload carries on where the day had got to, even on a Sunday" {
-  set_time_limit(120s)
-  tab = open_tab("/")
-  start_day(tab, "Sunday")
-  tab.click(css(".cancel"))
-  swap(tab, get: [4, 1])
-  walk(tab, "tea seller")
-  before = tab.screen()
-  tab.reload()
-  expect tab.screen() == before and tallies(tab)[0] == "8:40 am"
-}
-
-test "a day that's only just been chosen outlasts a reload" {
-  tab = open_muted()
-  start_day(tab, "Friday")
-  tab.reload()
-  expect tab.is_visible("Friday")
-}
-
-// A save is only a seed and moves, so any change to how a day is dealt changes what it means.
-test "a day that was saved by the first version carries on just as it was left" {
-  swapped = `{"swap":{"given":{"counts":[0,1,0,0,0,0]},"taken":{"counts":[1,0,1,0,0,0]}}}`
-  moves = `["cancel_circle",` + swapped + `,{"step":"tea"}`.repeat(3) + "]"
-  tab = open_saved_text(`{"day":"sunday","seed":330359800,"moves":` + moves + `}`)
-  expect tallies(tab) == ["8:40 am", "56", "1", "0"]
-  expect satchel(tab) == ["×1", "×1", "×2", "×0", "×0", "×0"]
-  expect amounts(tab) == ["17", "11", "10", "4", "7", "2"]
-  expect tab.texts(css(".order"))
-    == ["Cleo offers 20 for tulips at 14.", "Lars offers 20 for goat cheese at 16."]
-}
-
-test "a tab's own save and the rosettes from before the calendar asked open as they were left" {
-  tab = open_blank_tab()
-  tab.store(:local, "rosettes", `{"by_day":{"monday":3,"friday":1}}`)
-  tab.store(:local, "session", `{"day":"monday","seed":33,"moves":[]}`)
-  moves = `[{"step":"potter"}` + `,{"step":"potter"}`.repeat(3) + "]"
-  tab.store(:session, "tab-session", `{"day":"friday","seed":427,"moves":` + moves + `}`)
-  tab.visit("/")
-  expect tallies(tab) == ["8:50 am", "55", "2", "0"]
-  open_calendar(tab)
-  expect tab.attribute("Play Monday", "aria-description") == "3 rosettes won"
-  expect tab.attribute("Play Friday", "aria-description") == "1 rosette won"
-  tab.click("Play Monday")
-  expect asked(tab) == "Throw away Friday at 8:50 am?"
-}
-
-test "a save that can't be read starts Monday afresh" {
-  tab = open_tab("/")
-  walk(tab, "florist")
-  tab.store(:local, "session", "nonsense")
-  tab.store(:session, "tab-session", "nonsense")
-  tab.reload()
-  expect tallies(tab) == ["8:10 am", "59", "0", "0"]
-}
 
 test "it fits a phone" {
   tab = open_tab("/")
@@ -118,13 +13,6 @@ test "it fits a phone" {
   expect not tab.overflows_horizontally(css("html"))
 }
 
-test "muting is remembered" {
-  tab = open_tab("/")
-  tab.click("Mute")
-  tab.reload()
-  expect tab.is_visible("Unmute")
-}
-
 test "clicking about at random never breaks the page" {
   set_time_limit(480s)
   tab = open_tab("/")
@@ -132,37 +20,7 @@ test "clicking about at random never breaks the page" {
   tab.run_random_steps(200)
 }
 
-test "waiting doesn't run on to closing while there are debts" {
-  tab = open_muted()
-  swap(tab, get: [1])
-  for _ in 0..60 {
-    if tab.is_visible("Closing is near, and there are still debts on the slate.") { break }
-    tab.click(css(".wait"))
-    wait(30s)
-  }
-
-  expect tallies(tab)[0] == "4:00 pm" and tab.is_visible("Wait one step")
-}
-
-test "a week's save opens just as it was left, with its hints off and its note put away" {
-  borrowed = `{"swap":{"given":{"counts":[0,0,0,0,0,0]},"taken":{"counts":[0,1,1,0,0,0]}}}`
-  lent = `{"swap":{"given":{"counts":[0,1,0,0,0,0]},"taken":{"counts":[0,0,0,0,0,0]}}}`
-  monday = borrowed
-    + `,{"step":"florist"},`
-    + lent
-    + `,{"step":"baker"},{"pay_with_iou":"florist"}`
-    + `,{"step":"baker"}`.repeat(57)
-  save =
-    `{"day":"tuesday","seed":236,"moves":[{"step":"florist"}],"earlier_days":[[` + monday + `]]}`
-  tab = open_blank_tab()
-  tab.store(:local, "session", save)
-  tab.store(:session, "tab-session", save)
-  tab.store(:session, "tab-hints", "false")
-  tab.store(:session, "tab-note", `"tuesday"`)
-  tab.visit("/")
-  expect day_and_time(tab) == "Tuesday at 8:20 am" and tab.is_visible("At the florist's")
-  expect tab.count(css(".hint, .morning-note")) == 0
-  expect satchel(tab) == ["×0", "×0", "×1", "×1", "×0", "×0"]
-  expect debts(tab).has("You owe the baker 4, overdue.")
-  expect debts(tab).has("The florist owes the baker 13.")
+test "clicking about at random in a week never breaks the page" {
+  set_time_limit(480s)
+  open_idle_week(each(Day.monday, Day.friday)).run_random_steps(60)
 }

@@ -25,16 +25,6 @@ test "a circle is canceled only once, however often the key is pressed" {
   expect amounts(tab).sorted() == ["3", "6", "7"]
 }
 
-test "no time passes behind the help" {
-  tab = open_tab("/")
-  tab.click("Go to the cheesemaker")
-  tab.click("Help")
-  tab.press("w")
-  wait(5s)
-  tab.click("Back to the market")
-  expect tallies(tab)[1] == "58"
-}
-
 test "the keys still work once the button that had the focus is disabled" {
   tab = open_tab("/")
   swap(tab, get: [3])

@@ -1,3 +1,4 @@
+// How the page marks an overdue debt, and refuses to raise it.
 import test_tabs { BrowserTab, css }
 import ./page_helpers {
   debts, go_on_to, open_new_week, open_tuesday_owing_four, swap, tallies, wait_until_closing, walk,

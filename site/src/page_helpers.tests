@@ -1,3 +1,4 @@
+// Opening the page, playing it and reading it back, for every test that needs a tab.
 import json
 import test_tabs { BrowserTab, css, open_blank_tab, open_tab, wait }
 import ./rules/books { Swap }
@@ -163,4 +164,13 @@ pub fn day_and_time(tab: BrowserTab) -> Text {
 pub fn open_tuesday_owing_four() -> BrowserTab {
   monday = [Move.swap(Swap { taken: cash([4]) })] + idle_steps(whole_day)
   open_saved(Session { day: :tuesday, seed: 236, earlier_days: [monday] })
+}
+
+// The most rosettes that the calendar shows for a week, and for the single Monday.
+pub fn bests(tab: BrowserTab) -> (Text, Text?) {
+  tab.click("Days")
+  shown =
+    (tab.texts(css(".whole-week .prizes"))[0], tab.attribute("Play Monday", "aria-description"))
+  tab.press("escape")
+  shown
 }

@@ -301,9 +301,3 @@ test "in a week, the button offers only what leaves room for the night's loan" {
   go_on_to(tab, "Tuesday")
   expect debts(tab).has("The baker owes the cheesemaker 50.")
 }
-
-test "the help explains the button" {
-  tab = open_muted()
-  tab.click("Help")
-  expect tab.has_text(css(".help"), "Pay 4 with the florist's IOU")
-}

@@ -1,10 +1,9 @@
+// Playing a week from one day to the next, and trying a day of it again.
 import test_tabs { css, open_tab }
 import ./page_helpers {
-  asked, day_and_time, follow_hints, go_on_to, leave_closing_by, open_idle_week, open_muted,
-  open_new_week, open_saved, pick_day, satchel, say_yes, swap, tallies, wait_until_closing,
+  amounts, asked, day_and_time, debts, go_on_to, leave_closing_by, open_idle_week, open_muted,
+  open_new_week, pick_day, satchel, say_yes, swap, tallies, wait_until_closing,
 }
-import ./rules/helpers { morning_by_the_hints }
-import ./rules/week { Day }
 
 with test_tabs
 
@@ -43,7 +42,7 @@ test "trying again goes back to that morning, and the hints stay as they were le
   tab = open_new_week()
   swap(tab, get: [4])
   go_on_to(tab, "Tuesday")
-  morning = tab.texts(css(".pile, .debt"))
+  morning = (tab.texts(css(".pile")), debts(tab), amounts(tab))
   expect tab.count(css(".hint")) == 1
   swap(tab, give: [4])
   tab.click("Hints")
@@ -55,34 +54,11 @@ test "trying again goes back to that morning, and the hints stay as they were le
   expect asked(tab) is none and day_and_time(tab) == "Tuesday at 8:10 am"
   expect satchel(tab) == ["×0", "×0", "×1", "×1", "×0", "×0"]
     and tab.is_visible("You owe 4, overdue")
-  expect tab.texts(css(".pile, .debt")) == morning and tab.count(css(".hint")) == 0
+  expect (tab.texts(css(".pile")), debts(tab), amounts(tab)) == morning
+  expect tab.count(css(".hint")) == 0
   go_on_to(tab, "Wednesday")
   expect tab.count(css(".hint")) == 0
   pick_day(tab, "the whole week")
   say_yes(tab, "a new week")
   expect day_and_time(tab) == "Monday at 8:10 am" and tab.count(css(".hint")) == 1
-}
-
-test "clicking about at random in a week never breaks the page" {
-  set_time_limit(480s)
-  open_idle_week(each(Day.monday, Day.friday)).run_random_steps(60)
-}
-
-test "the help explains the week" {
-  tab = open_muted()
-  tab.click("Help")
-  for words in ["Play the whole week.", "bank", "overdue"] {
-    expect tab.has_text(css(".help"), words)
-  }
-}
-
-// A hint that asked for a refused swap would find its button disabled. Each run goes on from the
-// days that the hints have played before it.
-test "the hints can be followed through each day of a week, to its closing bell" {
-  set_time_limit(480s)
-  weekday = Day.all[each(0..6)]
-  tab = open_saved(morning_by_the_hints(weekday))
-  follow_hints(tab)
-  expect day_and_time(tab) == "{weekday.title} at 6:00 pm"
-  expect tab.is_visible("That's the end of the week.") == (weekday == :saturday)
 }

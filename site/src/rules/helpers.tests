@@ -1,3 +1,4 @@
+// Making money, markets and played games, for the tests of the rules and of the page.
 import random { Rng }
 import ./advice { advise }
 import ./books { Holdings, Sale, Swap }

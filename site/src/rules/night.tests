@@ -5,8 +5,9 @@ import ./session { Move }
 import ./stint { Stint, usual_plan }
 import ./suggestions { suggest }
 
-// A slow model of the night, from the ticket's words. It knows each piece's holder, and keeps count
-// of the steps that have gone by when each arrived.
+// A slow model of the night, written from the rules under "The whole week" in README.md and not
+// from night.stet, so that one slip can't change both. It knows each piece's holder, and keeps
+// count of the steps that have gone by when each arrived.
 data Spot { kind: Kind, holder: Party, arrived: Int }
 data Model { spots: List<Spot>, balances: Map<Party, Int>, owed: Map<(Party, Party), Int> }
 

@@ -1,3 +1,4 @@
+import test_tabs { open_tab }
 import ../rules/books { Swap }
 import ../rules/helpers { cash, idle_steps, whole_day }
 import ../rules/session { Session }
@@ -28,4 +29,11 @@ test "a swap clinks unless it makes a sale, and a payment wipes" {
 test "waiting brings a call and then a walkout, and ends with the closing bell" {
   cues = cues_of(idle_steps(whole_day))
   expect cues[8] == :call and cues[9] == :walkout and cues.last() == some(some(Cue.closing_bell))
+}
+
+test "muting is remembered" with test_tabs {
+  tab = open_tab("/")
+  tab.click("Mute")
+  tab.reload()
+  expect tab.is_visible("Unmute")
 }

@@ -1,6 +1,6 @@
 import random
-import test_tabs { BrowserTab, css, wait }
-import ../page_helpers { open_at_fridays_potter, open_muted, start_day, tallies }
+import test_tabs { BrowserTab, css, open_tab, wait }
+import ../page_helpers { open_at_fridays_potter, open_muted, start_day, tallies, walk }
 
 with test_tabs
 
@@ -63,4 +63,29 @@ test "after any step, a phone's bar begins with a call in reach if there is one,
   }
 
   expect mixed_bars > 0
+}
+
+test "the first call says who needs what, and counts down as you walk" {
+  tab = open_tab("/")
+  expect tab.texts(css(".call > *")) == [
+    "Florist needs to give 6",
+    "Femi offers 20 for tulips at 14.",
+    "Waits 9 steps · you're 1 away",
+  ]
+  walk(tab, "florist")
+  expect tab.texts(css(".timing")) == ["Waits 8 steps · you're here"]
+  expect tab.texts(css(".plea .due")) == ["6"] and tab.count(css(".plea circle")) == 8
+  expect tab.attribute(css(".runner"), "style") == "transform: translate(451px, 390px);"
+}
+
+test "a customer who's kept waiting gives up" {
+  tab = open_tab("/")
+  for _ in 0..8 { tab.click("Wait one step") }
+  expect tab.texts(css(".timing")) == ["Waits 1 step · you're 1 away"]
+  tab.click("Wait one step")
+  expect tab.texts(css(".timing"))[0] == "Last chance · too far to reach"
+  expect tallies(tab) == ["9:40 am", "50", "1", "0"]
+  tab.click("Wait one step")
+  expect tallies(tab) == ["9:50 am", "49", "1", "1"]
+  expect tab.texts(css(".sorry")) == ["Never mind."]
 }

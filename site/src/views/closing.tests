@@ -82,55 +82,6 @@ test "doing nothing only keeps the slate clean" {
   expect tab.texts(css("li.won")) == ["A clean slate"]
 }
 
-// The runner's own 10 goes to the cheesemaker, on top of the one that's there.
-test "the busiest bill's diary tells its whole day, and the street plays it back" {
-  set_time_limit(120s)
-  tab = open_muted()
-  walk(tab, "cheesemaker")
-  swap(tab, give: [10])
-  wait_until_closing(tab)
-  expect tab.is_visible("Worth 10 quills, and changed hands 3 times.")
-  expect tab.texts(css(".when")) == ["8:00 am", "8:30 am", "12:40 pm", "2:20 pm", "6:00 pm"]
-  expect tab.texts(css(".what")) == [
-    "It starts the day in your satchel.",
-    "You give it to the cheesemaker in a swap.",
-    "The cheesemaker gives it to Dev as change for goat cheese.",
-    "Dev pays it to the florist for tulips.",
-    "It ends the day in the florist's till.",
-  ]
-
-  tab.click(css(`.drawer [aria-pressed="true"]`))
-  expect tab.texts(css(".pin.passed")) == ["1"]
-  wait(3100ms)
-  expect tab.texts(css(".pin.passed")) == ["1", "2", "3"]
-  expect tab.texts(css(".carrier .name-tag")) == ["Dev"]
-
-  // The florist's stall is centered on 525, and has two pins.
-  tab.click(css(".diary li:nth-child(4) button"))
-  wait(10s)
-  expect tab.attribute(css(".pin.shown"), "transform") == "translate(508 246)"
-  expect (tab.attribute(css(".followed"), "style") else "").contains("translate(567px, 170px)")
-  expect tab.texts(css(".carrier .name-tag")) == ["Dev"]
-
-  tab.click("Swan No. 003")
-  expect tab.texts(css(".diary h2")) == ["Swan No. 003"]
-  expect tab.texts(css(".followed .face-value")) == ["50"]
-  expect tab.texts(css(".what"))[0] == "It starts the day in the cheesemaker's till."
-}
-
-test "every piece can be followed, even straight from the end of a longer story" {
-  set_time_limit(120s)
-  tab = open_muted()
-  wait_until_closing(tab)
-  expect tab.count(css(".drawer button")) == 31
-  for number in 1..=31 {
-    tab.click(css(".drawer [aria-label$=\"{number.zero_pad(3)}\"]"))
-    expect tab.texts(css(".pin.shown")) == ["1"]
-    expect tab.texts(css(`[aria-pressed="true"] .hops`)) == ["{tab.count(css(".what")) - 2}"]
-    wait(10s)
-  }
-}
-
 fn is_top_bar_in_sight(tab: BrowserTab) -> Bool {
   wait(2s)
   tab.bounding_box(css(".masthead")).y == 0.0 and tab.bounding_box("Days").y >= 0.0

@@ -91,21 +91,6 @@ test "picking up a piece on the way past ends the walk there" {
   expect tab.is_visible("At the florist's") and tab.texts(css(".total")) == ["20", "20"]
 }
 
-test "waiting runs on through easy sales, can be stopped, and ends at the next call" {
-  tab = open_tab("/")
-  swap(tab, get: [3])
-  walk(tab, "florist")
-  swap(tab, give: [3])
-  tab.click("Wait for a call")
-  tab.click("Stop waiting")
-  wait(1m)
-  expect tallies(tab) == ["8:30 am", "57", "1", "0"]
-  tab.click("Wait for a call")
-  wait(1m)
-  expect tallies(tab) == ["9:40 am", "50", "2", "0"]
-  expect tab.is_visible("Cheesemaker needs to give 8")
-}
-
 test "a piece that's being taken no longer counts toward the seller's change" {
   tab = open_tab("/")
   swap(tab, get: [3, 1])

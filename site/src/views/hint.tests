@@ -1,8 +1,10 @@
 import test_tabs { BrowserTab, css }
 import ../page_helpers {
-  follow_hints, go_on_to, open_idle_week, open_muted, open_new_week, open_saved_text, start_day,
-  swap,
+  day_and_time, follow_hints, go_on_to, open_idle_week, open_muted, open_new_week, open_saved,
+  open_saved_text, start_day, swap,
 }
+import ../rules/helpers { morning_by_the_hints }
+import ../rules/week { Day }
 
 with test_tabs
 
@@ -74,4 +76,15 @@ test "a week's Tuesday has a hint, but no welcome" {
   tab = open_idle_week(:monday)
   go_on_to(tab, "Tuesday")
   expect not has_welcome(tab)
+}
+
+// A hint that asked for a refused swap would find its button disabled. Each run goes on from the
+// days that the hints have played before it.
+test "the hints can be followed through each day of a week, to its closing bell" {
+  set_time_limit(480s)
+  weekday = Day.all[each(0..6)]
+  tab = open_saved(morning_by_the_hints(weekday))
+  follow_hints(tab)
+  expect day_and_time(tab) == "{weekday.title} at 6:00 pm"
+  expect tab.is_visible("That's the end of the week.") == (weekday == :saturday)
 }

@@ -1,5 +1,5 @@
 import random
-import test_tabs { BrowserTab, css, wait }
+import test_tabs { BrowserTab, css, open_tab, wait }
 import ../page_helpers {
   closing_pause, is_in_window, open_idle_week, open_muted, open_with_one_step_left, pick_day,
   start_day, tallies, wait_until_closing, walk,
@@ -108,4 +108,11 @@ test "Enter or Space walks to the stall that has the focus" {
     wait(3s)
     expect tab.is_visible("At the {trade}'s") and tallies(tab)[0] == time
   }
+}
+
+test "Monday opens with three stalls, and each till shows what's in it" {
+  tab = open_tab("/")
+  expect tab.count(css(".pitch")) == 3
+  expect tab.texts(css("#pitch-baker .pile")) == ["1×2", "3×2", "4×2", "10"]
+  expect tab.texts(css("#pitch-florist .pile")) == ["3", "10×2", "20"]
 }

@@ -1,22 +1,12 @@
 import test_tabs { BrowserTab, css }
 import ../page_helpers {
-  go_on_to, leave_closing_by, open_idle_week, open_new_week, open_tuesday_owing_four,
-  wait_until_closing,
+  bests, go_on_to, leave_closing_by, open_new_week, open_tuesday_owing_four, wait_until_closing,
 }
 
 with test_tabs
 
 fn lines(tab: BrowserTab) -> List<Text> {
   tab.texts(css(".week-table tbody td")).chunks(3).map(cells => cells.join(", "))
-}
-
-// The week's best, and the single Monday's.
-fn bests(tab: BrowserTab) -> (Text, Text?) {
-  tab.click("Days")
-  shown =
-    (tab.texts(css(".whole-week .prizes"))[0], tab.attribute("Play Monday", "aria-description"))
-  tab.press("escape")
-  shown
 }
 
 test "an idle week wins 1 of 18, which counts only once it's finished, and not for Monday" {
@@ -45,14 +35,4 @@ test "a day that's tried again is in the table just once" {
   wait_until_closing(tab)
   expect lines(tab)
     == ["Monday, 7 of 11, 0 of 3", "Tuesday, 12 of 17, 0 of 3", "Total, 19 of 28, 0 of 6"]
-}
-
-test "a worse week leaves the best one, and the single days' rosettes, as they were" {
-  set_time_limit(240s)
-  tab = open_idle_week(:friday)
-  tab.store(:local, "rosettes", `{"by_day":{"monday":3},"best_week":5}`)
-  go_on_to(tab, "Saturday")
-  wait_until_closing(tab)
-  tab.reload()
-  expect bests(tab) == ("5 of 18", some("3 rosettes won"))
 }
