@@ -62,22 +62,6 @@ test "canceling leaves a half-made swap on the counter" {
   expect tab.texts(css(".total")) == ["4", "4"]
 }
 
-test "on a week's crowded slate, no amount is written over another" {
-  set_time_limit(120s)
-  var played = Playthrough(Session.new_week()), rng = random.new(each(0..6))
-  while played.session.day != :saturday or played.stint.today.time < 30 {
-    _ = play_on(edit played, market => random_move(market, edit rng))
-  }
-
-  centers = open_saved(played.session)
-    .bounding_boxes(css(".debt text"))
-    .map(box => Point { x: box.x + box.width / 2.0, y: box.y + box.height / 2.0 })
-  expect centers.size >= 8
-  for i, center in centers {
-    expect centers[..i].all(other => distance(center, other) > 16.0)
-  }
-}
-
 // The debts that are given in words, or else by an amount that no other overlaps.
 fn legible_debts(tab: BrowserTab) -> List<Text> {
   var legible = Set.of(tab.texts(css(".chalkboard li")))
@@ -87,7 +71,9 @@ fn legible_debts(tab: BrowserTab) -> List<Text> {
     if tab.count(css("{arrow} text")) == 0 { continue }
     amount = tab.bounding_box(css("{arrow} text"))
     expect written.count(other => other.overlaps(amount)) == 1
-    legible.add(tab.name_of(css(arrow)))
+
+    // An arrow's name says if its debt is overdue, which the list of words doesn't.
+    legible.add(tab.name_of(css(arrow)).replace(", overdue", ""))
   }
 
   legible.keys().sorted()
@@ -184,6 +170,48 @@ fn strikes(from: Point, to: Point, figures: BoundingBox) -> Bool {
   })
 }
 
+fn expect_all_legible(tab: BrowserTab, owed: [Debt]) {
+  for width in [1280, 800, 344] {
+    tab.resize(width, 800)
+    tab.scroll_by(css(".chalkboard h2"), 0.0, 3000.0)
+    expect legible_debts(tab) == owed.map(debt_in_words).sorted()
+
+    // Each amount is on the line between its own two people and on no other, and is clear of faces.
+    (names, faces) = (tab.texts(css(".member text")), tab.bounding_boxes(css(".member > circle")))
+    face_of = Map.of(List.filled_by(names.size, i => i), i => (names[i], middle(faces[i])))
+    labels = tab.bounding_boxes(css(".member text"))
+    for i, debt in owed {
+      target = css("{nth_arrow(i)} text")
+      if tab.count(target) == 0 { continue }
+      figures = tab.bounding_box(target)
+      expect tab.texts(target) == ["{debt.amount}"]
+      expect owed.filter(
+        other => strikes(
+          face_of[label_of(other.debtor)],
+          face_of[label_of(other.creditor)],
+          figures,
+        )
+      ) == [debt]
+      expect faces.all(face => distance(middle(face), middle(figures)) > face.width * 0.75)
+      expect not labels.any(label => label.overlaps(figures))
+    }
+
+    // No two amounts are close enough to be read as one number.
+    centers = tab.bounding_boxes(css(".debt text")).map(middle)
+    for i, center in centers {
+      expect centers[..i].all(other => distance(center, other) > 16.0)
+    }
+
+    // Nor is any line of words cut off, or left under a phone's bar of calls.
+    calls = tab.bounding_box(css(".calls"))
+    for line in tab.bounding_boxes(css(".chalkboard :is(h2, li)")) {
+      expect line.y + line.height <= 800.0 and not line.overlaps(calls)
+    }
+
+    expect not tab.overflows_horizontally(css("html, .chalkboard"))
+  }
+}
+
 test "however many debts there are, each can be read, and no amount could be taken for another's" {
   set_time_limit(240s)
   (day, payments, loans, count) = each(
@@ -197,36 +225,19 @@ test "however many debts there are, each can be read, and no amount could be tak
   session = tangled_week(day, payments, loans)
   owed = session.replay().today.books.now.slate.debts()
   expect owed.size == count
-  tab = open_saved(session)
-  for width in [1280, 800, 344] {
-    tab.resize(width, 800)
-    tab.scroll_by(css(".chalkboard h2"), 0.0, 3000.0)
-    expect legible_debts(tab) == owed.map(debt_in_words).sorted()
+  expect_all_legible(open_saved(session), owed)
+}
 
-    // Each amount is on the line between its own two people and on no other, and is clear of faces.
-    (names, faces) = (tab.texts(css(".member text")), tab.bounding_boxes(css(".member > circle")))
-    seats = Map.of(List.filled_by(names.size, i => i), i => (names[i], middle(faces[i])))
-    labels = tab.bounding_boxes(css(".member text"))
-    for i, debt in owed {
-      target = css("{nth_arrow(i)} text")
-      if tab.count(target) == 0 { continue }
-      figures = tab.bounding_box(target)
-      expect tab.texts(target) == ["{debt.amount}"]
-      expect owed.filter(
-        other => strikes(seats[label_of(other.debtor)], seats[label_of(other.creditor)], figures)
-      ) == [debt]
-      expect faces.all(face => distance(middle(face), middle(figures)) > face.width * 0.75)
-      expect not labels.any(label => label.overlaps(figures))
-    }
-
-    // Nor is any line of words cut off, or left under a phone's bar of calls.
-    calls = tab.bounding_box(css(".calls"))
-    for line in tab.bounding_boxes(css(".chalkboard :is(h2, li)")) {
-      expect line.y + line.height <= 800.0 and not line.overlaps(calls)
-    }
-
-    expect not tab.overflows_horizontally(css("html, .chalkboard"))
+test "each debt can be read on the crowded Saturday of a week that's played at random" {
+  set_time_limit(240s)
+  var played = Playthrough(Session.new_week()), rng = random.new(each(0..6))
+  while played.session.day != :saturday or played.stint.today.time < 30 {
+    _ = play_on(edit played, market => random_move(market, edit rng))
   }
+
+  tab = open_saved(played.session)
+  expect amounts(tab).size >= 8
+  expect_all_legible(tab, played.stint.today.books.now.slate.debts())
 }
 
 test "nine debts are only drawn, and ten are in words too, yours first and then alphabetically" {
