@@ -65,6 +65,17 @@ pub fn debt_in_words(debt: Debt) -> Text {
   "{capitalized(name_of(debt.debtor))} {verb} {name_of(debt.creditor)} {debt.amount}."
 }
 
+// A closing lists what you owe, then what you're owed, and then the sellers' own debts. Within each
+// of the three, they stay in the order that the slate has them.
+pub fn in_closing_order(debts: [Debt]) -> List<Debt> {
+  debts.sorted_by(debt => (debt.debtor != :runner, debt.creditor != :runner))
+}
+
+// A crowded slate lists the same three groups, but unlike a closing, each is in alphabetical order.
+pub fn in_crowded_slate_order(debts: [Debt]) -> List<Debt> {
+  in_closing_order(debts.sorted_by(debt => debt_in_words(debt)))
+}
+
 pub fn overdue_in_words(debt: Debt) -> Text {
   "You owe {name_of(debt.creditor)} {debt.amount}, overdue."
 }

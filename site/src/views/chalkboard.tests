@@ -12,6 +12,7 @@ import ../rules/people { Stall }
 import ../rules/playthrough { Playthrough }
 import ../rules/session { Move, Session }
 import ../rules/week { Day }
+import ../slate_layout { Point, distance }
 
 with test_tabs
 

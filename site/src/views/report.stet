@@ -3,7 +3,7 @@ import ../art/ribbon { Ribbon }
 import ../rules/rosettes { Rosette, served_without_runner }
 import ../state/game
 import ../state/starting
-import ../words { day_title, debt_in_words }
+import ../words { day_title, debt_in_words, in_closing_order }
 import ./wary_button { WaryButton }
 import ./week_table { WeekTable }
 
@@ -12,8 +12,7 @@ const time_to_notice = 1500ms
 
 pub view Report() {
   live unaided = served_without_runner(game.market)
-  live debts = game.market.books.now.slate.debts()
-    .sorted_by(debt => (debt.debtor != :runner, debt.creditor != :runner))
+  live debts = in_closing_order(game.market.books.now.slate.debts())
 
   <section class="panel report" aria-label="How the day went" tabindex="-1" autofocus>
     <h2>"{game.day.title}'s closing bell"</h2>
