@@ -10,7 +10,9 @@
 .payments { display: flex; flex-wrap: wrap; gap: 5px }
 .payments button { border: 1px solid var(--faded-ink); border-radius: 3px; background: #fff; color: var(--ink); touch-action: manipulation }
 .payments button:hover { background: var(--paper) }
-.press-guard { position: fixed; z-index: 2; width: 96px; height: 96px; translate: -50% -50% }
+
+/* double_click.stet gives it its place and its size. */
+.press-guard { position: fixed; z-index: 2; translate: -50% -50% }
 
 .sides { flex: 1; display: grid; grid-template: auto auto 1fr / minmax(0, 1fr) auto minmax(0, 1fr); gap: 4px 6px }
 .counter .side { display: grid; grid-row: 1 / -1; grid-template: subgrid / minmax(0, 1fr) }

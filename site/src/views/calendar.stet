@@ -7,9 +7,8 @@ import ../rules/week { Day }
 import ../state/game
 import ../state/starting
 import ../state/trophies
+import ./double_click { slowest_double_click }
 import ./wary_button { WaryButton }
-
-const double_click_time = 500ms
 
 pub view Calendar(on.close) {
   live best_week = "{trophies.best_week} of {days_in_week * Rosette.all.size}"
@@ -20,7 +19,7 @@ pub view Calendar(on.close) {
       for day in Day.all {
         <li>
           <WaryButton
-            pause={double_click_time}
+            pause={slowest_double_click}
             class="plain"
             aria-label="Play {day.title}"
             aria-description="{trophies.best_on(day).with_noun("rosette", "rosettes")} won"
@@ -40,7 +39,7 @@ pub view Calendar(on.close) {
       }
       <li class="whole-week">
         <WaryButton
-          pause={double_click_time}
+          pause={slowest_double_click}
           class="plain"
           aria-label="Play the whole week"
           aria-description="{@best_week} rosettes won"

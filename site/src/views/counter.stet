@@ -5,12 +5,13 @@ import ../rules/books { Swap }
 import ../rules/change { make_change }
 import ../rules/market { Refusal, credit_limit, satchel_room }
 import ../rules/money { Cash, Kind }
-import ../rules/people { Stall }
 import ../rules/suggestions { Purpose, suggest }
 import ../state/game
 import ../state/offer { Side }
 import ../state/walking
 import ../words { name_of, spelled_out, trade_of }
+import ./double_click { PressGuard }
+import ./payments { Payments }
 
 live stall = game.market.runner_at
 live seller = trade_of(@stall)
@@ -19,11 +20,6 @@ live iou = offer.swap.iou()
 live refusal = game.market.refusal(offer.swap)
 live is_bare = offer.swap.given.is_empty() and offer.swap.taken.is_empty()
 
-// Where in the window the latest payment was pressed.
-var paid_at = (0.0, 0.0)
-
-const slowest_double_click = 500ms
-
 // Picking up a piece on the way past ends the walk there.
 fn propose(swap: Swap) {
   walking.stand_still()
@@ -31,16 +27,6 @@ fn propose(swap: Swap) {
 }
 
 fn lay_out(side: Side, kind: Kind, count: Int) { propose(offer.with_more(side, kind, count)) }
-
-// Other controls move under the pointer as a payment's button goes, so this runs until a double
-// click is over.
-action pay_with_iou(signer: Stall) {
-  skip if running
-
-  walking.stand_still()
-  _ = game.play(:pay_with_iou(signer))
-  await sleep(slowest_double_click)
-}
 
 pub view Counter() {
   live satchel = game.market.satchel()
@@ -101,20 +87,7 @@ pub view Counter() {
       </button>
     </footer>
   </section>
-  if pay_with_iou.running { <PressGuard/> }
-}
-
-// This lies over the spot, unseen, and takes a second press in place of whatever has moved there. A
-// touch is canceled as it lands, or it would be a click if the finger were lifted after this had
-// gone.
-view PressGuard() {
-  <div
-    class="press-guard"
-    style.left="{@paid_at.0}px"
-    style.top="{@paid_at.1}px"
-    on.mousedown.prevent={}
-    on.touchstart.prevent={}
-  ></div>
+  <PressGuard/>
 }
 
 view Piles(cash: Cash, verb: Str, on.pick: Kind) {
@@ -164,29 +137,6 @@ view Suggestions() {
       </button>
     }
   </div>
-}
-
-view Payments() {
-  live payments = game.market.stalls.filter_map(
-    signer => game.market.payable_with(signer).map(amount => (signer, amount))
-  )
-
-  if not @payments.is_empty() {
-    <div class="payments" role="group" aria-label="IOUs to pay with">
-      for (signer, amount) in @payments key signer {
-        <button
-          class="small"
-          disabled={pay_with_iou.running}
-          on.click={
-            @paid_at = (event.client_x, event.client_y)
-            pay_with_iou(signer)
-          }
-        >
-          "Pay {amount} with the {trade_of(signer)}'s IOU"
-        </button>
-      }
-    </div>
-  }
 }
 
 fn label_of(purpose: Purpose) -> Text {

@@ -1,10 +1,10 @@
 import random
 import test_tabs { BrowserTab, css, wait }
-import ./page_helpers {
+import ../page_helpers {
   day_and_time, debts, go_on_to, is_in_window, leave_closing_by, open_muted, open_new_week,
   open_saved, satchel, start_day, swap, tallies, wait_until_closing, walk,
 }
-import ./rules/helpers { morning_by_the_hints }
+import ../rules/helpers { morning_by_the_hints }
 
 with test_tabs
 
