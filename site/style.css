@@ -6,6 +6,7 @@
 @import "./styles/chalkboard.css";
 @import "./styles/morning_note.css";
 @import "./styles/closing.css";
+@import "./styles/replay.css";
 @import "./styles/follow.css";
 @import "./styles/dialogs.css";
 

@@ -24,9 +24,3 @@
   .desk.closing { grid-template: auto / minmax(0, 1fr) }
   .topics.alone { grid-column: auto }
 }
-
-/* The street stays in view while a piece or an entry is picked, however far down it is. */
-@media (min-height: 600px) {
-  .replay { position: sticky; top: 0; z-index: 5 }
-  :root:has(.replay) { scroll-padding-top: var(--street-height) }
-}

@@ -1,20 +1,3 @@
-.replay .sky { transition-duration: 1s }
-.replay .sun, .followed, .carrier, .date { transition: transform 0.9s ease-in-out }
-.carrier { animation: arrive 0.5s ease-out }
-.followed { filter: drop-shadow(0 0 3px #fff) }
-
-/* This is seven pitches at the size that street.css gives to six. */
-.with-bank > svg { min-width: calc(920px * 7 / 6) }
-.date rect { fill: var(--ink) }
-.date text { font: 700 16px var(--font-sans); text-anchor: middle; fill: var(--cream) }
-
-.thread { fill: none; stroke: #8d7358; stroke-width: 2.5; stroke-dasharray: 2 6; stroke-linecap: round }
-.thread.passed { stroke: #d9402f; stroke-width: 3.5; stroke-dasharray: none }
-.pin rect { fill: #7b6552 }
-.pin text { font: 700 14px var(--font-sans); text-anchor: middle; fill: #fff }
-.pin.passed rect { fill: var(--red) }
-.pin.shown rect { stroke: #fff; stroke-width: 3 }
-
 /* The bills and the coins lie side by side, so that neither can push the other out of sight. */
 .compartments { display: grid; grid-template: auto auto / minmax(118px, 38fr) 62fr; grid-auto-flow: column; align-items: start; gap: 6px 12px; margin-top: 8px }
 .compartments h3 { font-size: 1rem; line-height: 1.2 }

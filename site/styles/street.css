@@ -1,8 +1,8 @@
 :root { --street-height: clamp(292px, min(32vw, 100dvh - 390px), 580px) }
 
-/* On a narrow screen the street keeps its size and scrolls sideways. */
+/* On a narrow screen the street scrolls sideways, at the width that street_frame.stet gives it. */
 .street { overflow-x: auto; scroll-behavior: smooth; border-bottom: 3px solid var(--ink); user-select: none }
-.street > svg { display: block; width: 100%; min-width: 920px; height: var(--street-height) }
+.street > svg { display: block; width: 100%; height: var(--street-height) }
 
 .sky { transition: fill 3s }
 .sun { transition: transform 0.4s linear }

@@ -4,10 +4,9 @@ import ../rules/people { Place, Stall }
 
 const pitch_width = 210
 pub const street_width = 6 * pitch_width
-pub const view_box = "0 0 {street_width} 400"
 
 // A week's replay has one more pitch, for the bank.
-pub const view_box_with_bank = "0 0 {street_width + pitch_width} 400"
+pub const width_with_bank = street_width + pitch_width
 
 const walls: [Literal; 5] = ["#ecc9a4", "#dfb2a0", "#efdcb4", "#c2cbb4", "#d5c0bd"]
 const roof_heights = [42, 20, 54, 30, 60, 14, 48]

@@ -1,17 +1,16 @@
 // The street again, with one piece's day or week played back on it.
 import viewport
-import ../art/bank { Bank }
 import ../art/currency { Face }
 import ../art/figures { Figure }
-import ../art/stalls { Booth, ShutBooth }
-import ../art/town { Town, center_at, center_of, view_box, view_box_with_bank }
+import ../art/stalls { Booth }
+import ../art/town { center_at }
 import ../diary { Entry }
 import ../pins { Pin, half_height, pins_of }
 import ../rules/money { Kind }
 import ../rules/people { Party, Stall }
 import ../state/game
 import ../words { capitalized, day_title, name_of }
-import ./street { scroll_to }
+import ./street_frame { StreetFrame }
 
 pub view Replay(kind: Kind, diary: [Entry], shown: Int) {
   live entry = diary[shown]
@@ -22,45 +21,39 @@ pub view Replay(kind: Kind, diary: [Entry], shown: Int) {
     restart on @entry, viewport.width
 
     await next_draw()
-    scroll_to(@entry.place)
+    street_frame.scroll_to(@entry.place)
   }
 
-  <div class="street replay" class.with-bank={@is_week} id="street">
-    <svg
-      viewBox={if @is_week { view_box_with_bank } else { view_box }}
-      preserveAspectRatio="xMidYMax meet"
-      role="img"
-      aria-label="The piece's way along the street"
-    >
-      <Town time={@entry.time}/>
-      for stall in Stall.all {
-        <g transform="translate({center_of(stall)} 0)">
-          if @open_stalls.has(stall) { <Booth stall={stall}/> } else { <ShutBooth/> }
-        </g>
-      }
-      if @is_week { <g transform="translate({center_at(:bank)} 0)"><Bank/></g> }
-      <Thread diary={diary} shown={shown}/>
-      x = center_at(@entry.place)
-      if @is_week {
-        <g class="date" style.transform="translate({x}px, 28px)">
-          <rect x="-101" y="-16" width="202" height="32" rx="16"/>
-          <text y="6">"{day_title(@entry.day)} {@entry.when}"</text>
-        </g>
-      }
-      if visitor_at(diary, shown) is some(visitor) {
-        <g key={name_of(visitor)} class="carrier" style.transform="translate({x - 20}px, 376px)">
-          <Figure party={visitor}/>
-          <text class="name-tag" y="17">{capitalized(name_of(visitor))}</text>
-        </g>
-      }
-      <g
-        class="followed"
-        style.transform="translate({x + 42}px, {if @entry.holder == @entry.place.keeper() { 170 } else { 338 }}px) rotate(-7deg) scale(1.8)"
-      >
-        <Face kind={kind}/>
+  <StreetFrame
+    class="replay"
+    role="img"
+    label="The piece's way along the street"
+    time={@entry.time}
+    open_stalls={@open_stalls}
+    has_bank={@is_week}
+  >
+    view booth(stall) { <Booth stall={stall}/> }
+    <Thread diary={diary} shown={shown}/>
+    x = center_at(@entry.place)
+    if @is_week {
+      <g class="date" style.transform="translate({x}px, 28px)">
+        <rect x="-101" y="-16" width="202" height="32" rx="16"/>
+        <text y="6">"{day_title(@entry.day)} {@entry.when}"</text>
       </g>
-    </svg>
-  </div>
+    }
+    if visitor_at(diary, shown) is some(visitor) {
+      <g key={name_of(visitor)} class="carrier" style.transform="translate({x - 20}px, 376px)">
+        <Figure party={visitor}/>
+        <text class="name-tag" y="17">{capitalized(name_of(visitor))}</text>
+      </g>
+    }
+    <g
+      class="followed"
+      style.transform="translate({x + 42}px, {if @entry.holder == @entry.place.keeper() { 170 } else { 338 }}px) rotate(-7deg) scale(1.8)"
+    >
+      <Face kind={kind}/>
+    </g>
+  </StreetFrame>
 }
 
 // Whoever is in front of the counter, either with the piece or having just handed it over.

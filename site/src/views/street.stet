@@ -2,14 +2,15 @@
 import viewport
 import ../art/currency { Face }
 import ../art/figures { Figure }
-import ../art/stalls { Booth, ShutBooth }
-import ../art/town { Town, center_at, center_of, street_width, view_box }
+import ../art/stalls { Booth }
+import ../art/town { center_of }
 import ../rules/money { Cash, Kind }
-import ../rules/people { Place, Stall }
+import ../rules/people { Stall }
 import ../state/game
 import ../state/walking
 import ../words { spelled_out, trade_of }
 import ./customers { Customers }
+import ./street_frame { StreetFrame }
 
 pub view Street() {
   // A walk leaves the page where it is, since the player may be working at the counter.
@@ -17,48 +18,33 @@ pub view Street() {
     restart on game.start_count, viewport.width
 
     await next_draw()
-    Window.scroll_into_view("street")
+    street_frame.scroll_into_view()
   }
 
   task keep_runner_in_view {
     restart on game.market.runner_at, game.start_count, viewport.width
 
     await next_draw()
-    scroll_to(:stall(game.market.runner_at))
+    street_frame.scroll_to(:stall(game.market.runner_at))
   }
 
-  <div class="street" id="street">
-    <svg
-      viewBox={view_box}
-      preserveAspectRatio="xMidYMax meet"
-      role="group"
-      aria-label="The street"
+  <StreetFrame
+    role="group"
+    label="The street"
+    time={game.market.time}
+    open_stalls={game.market.stalls}
+  >
+    view booth(stall) { <Pitch stall={stall}/> }
+    <Customers/>
+    <g
+      class="runner"
+      class.walking={walking.walk_to.running}
+      style.transform="translate({center_of(game.market.runner_at) - 74}px, 390px)"
     >
-      <Town time={game.market.time}/>
-      for stall in Stall.all {
-        <g transform="translate({center_of(stall)} 0)">
-          if game.market.stalls.has(stall) { <Pitch stall={stall}/> } else { <ShutBooth/> }
-        </g>
-      }
-      <Customers/>
-      <g
-        class="runner"
-        class.walking={walking.walk_to.running}
-        style.transform="translate({center_of(game.market.runner_at) - 74}px, 390px)"
-      >
-        <g class="stride"><Figure party={:runner}/></g>
-        <text class="name-tag" y="-87">"You"</text>
-      </g>
-    </svg>
-  </div>
-}
-
-// The street only scrolls when it's at its narrowest, which street.css sets.
-const narrowest_street = 920
-
-pub fn scroll_to(place: Place) {
-  (window_width, _) = Window.size()
-  Window.scroll("street", center_at(place) * narrowest_street / street_width - window_width / 2, 0)
+      <g class="stride"><Figure party={:runner}/></g>
+      <text class="name-tag" y="-87">"You"</text>
+    </g>
+  </StreetFrame>
 }
 
 view Pitch(stall: Stall) {
