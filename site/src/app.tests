@@ -1,7 +1,7 @@
 // The page as a whole. A rule's own tests are beside the file that keeps it.
 import test_tabs { css, open_tab }
 import ./page_helpers { open_idle_week, start_day, walk }
-import ./rules/week { Day }
+import ./rules/day { Day }
 
 with test_tabs
 

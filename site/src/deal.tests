@@ -5,8 +5,8 @@ import json
 import sha256
 import test_tabs { css, wait }
 import ./page_helpers { open_muted, start_day, tallies, wait_until_closing }
+import ./rules/day { Day }
 import ./rules/session { Session }
-import ./rules/week { Day }
 import ./words { debt_in_words, name_of, trade_of }
 
 // Who comes when, for what and for how long, who has each piece at dawn, and who owes what.

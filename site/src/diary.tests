@@ -1,13 +1,13 @@
 import random { Rng }
 import ./rules/books { Holdings, Sale, Swap }
 import ./rules/customer { Visit }
+import ./rules/day { Day }
 import ./rules/helpers { baker, cash, cheese, florist, idle_until, ledger_of, slate_of }
 import ./rules/market { Plan }
 import ./rules/money { Cash, Kind }
 import ./rules/people { Stall }
 import ./rules/session { Session }
 import ./rules/stint { usual_plan }
-import ./rules/week { Day }
 
 const ada = Party.shopper(0)
 const bruno = Party.shopper(1)

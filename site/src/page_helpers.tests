@@ -2,9 +2,10 @@
 import json
 import test_tabs { BrowserTab, css, open_blank_tab, open_tab, wait }
 import ./rules/books { Swap }
+import ./rules/day { Day }
 import ./rules/helpers { cash, idle_day, idle_steps, idle_week, whole_day }
-import ./rules/session { Move, Session }
-import ./rules/week { Day }
+import ./rules/move { Move }
+import ./rules/session { Session }
 
 pub fn walk(tab: BrowserTab, trade: Str) {
   tab.click("Go to the {trade}")

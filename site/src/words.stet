@@ -1,9 +1,9 @@
 // What the page calls people, places, times and money.
+import ./rules/day { Day }
 import ./rules/money { Cash, Kind }
 import ./rules/people { Party, Stall }
 import ./rules/planner { shopper_count }
 import ./rules/slate { Debt }
-import ./rules/week { Day }
 
 pub table trade_of(stall: Stall) -> Str {
   :fish    => "fishmonger"

@@ -1,11 +1,11 @@
 import random
 import ./books { Holdings, Sale }
 import ./customer { Visit }
+import ./day { Day }
 import ./helpers { baker, ledger_of, slate_of, stuck_market }
 import ./market { Plan }
 import ./money { Cash }
 import ./planner { plan_day }
-import ./week { Day }
 
 fn act_on(advice: Advice, edit market: Market) {
   match advice {

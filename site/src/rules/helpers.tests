@@ -3,16 +3,17 @@ import random { Rng }
 import ./advice { advise }
 import ./books { Holdings, Sale, Swap }
 import ./customer { Visit }
+import ./day { Day }
 import ./ledger { Ledger }
 import ./market { Market, Plan }
 import ./money { Cash, Kind }
+import ./move { Move }
 import ./people { Party }
 import ./piece { Piece }
 import ./playthrough { Playthrough }
-import ./session { Move, Session }
+import ./session { Session }
 import ./slate { Slate }
 import ./stint { Stint }
-import ./week { Day }
 
 pub const baker = Party.seller(:baker)
 pub const florist = Party.seller(:florist)

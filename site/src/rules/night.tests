@@ -1,7 +1,7 @@
 import random { Rng }
 import ./books { Swap }
 import ./helpers { hinted_move, random_move }
-import ./session { Move }
+import ./move { Move }
 import ./stint { Stint, usual_plan }
 import ./suggestions { suggest }
 

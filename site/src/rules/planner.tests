@@ -1,5 +1,5 @@
+import ./day { Day }
 import ./market { closing_time }
-import ./week { Day }
 
 test "every shopper can afford their day" (day: Day, seed: Int) {
   plan = plan_day(day.recipe(), seed)

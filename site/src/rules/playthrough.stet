@@ -1,5 +1,6 @@
 // A single day or a week as it's played, with the moves that are saved and where they've led.
-import ./session { Move, Session }
+import ./move { Move }
+import ./session { Session }
 import ./stint { Stint }
 
 // The stint is always what the session replays to. It's kept so that a move needn't replay the

@@ -1,14 +1,14 @@
 // The runner's stint at the market, which is either a single day or the days of a week so far.
 import ./bank { is_fair_banking, open_bank }
 import ./books { Holdings, earnings }
+import ./day { Day }
 import ./market { Market, Plan }
+import ./move { Move }
 import ./night { new_stalls, pass_night }
 import ./people { Party, Stall }
 import ./piece { Piece }
 import ./planner { plan_day }
-import ./session { Move }
 import ./slate { Slate }
-import ./week { Day }
 
 // Monday to Saturday.
 pub const days_in_week = 6

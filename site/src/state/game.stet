@@ -1,6 +1,7 @@
 // The single day or the week that this tab is playing. Every change to it is saved.
+import ../rules/move { Move }
 import ../rules/playthrough { Playthrough }
-import ../rules/session { Move, Session }
+import ../rules/session { Session }
 import ./saves
 import ./sound
 import ./trophies

@@ -1,6 +1,6 @@
 // Whether this tab shows the morning note, which follows each night of a week.
 import storage
-import ../rules/week { Day }
+import ../rules/day { Day }
 import ./game
 
 live put_away_on = storage.slot<Day?>("tab-note", none, area: :session)

@@ -1,7 +1,7 @@
 // The saved games that the browser keeps, and which of them a tab opens.
 import storage
+import ../rules/day { Day }
 import ../rules/session { Session }
-import ../rules/week { Day }
 
 // A tab only takes its game from these when the page opens, so two tabs can each play their own.
 live latest_save = storage.slot<Session?>("session", none)

@@ -2,7 +2,7 @@
 import browser
 import storage
 import ../rules/market { Market }
-import ../rules/session { Move }
+import ../rules/move { Move }
 
 type Cue = clink | sale | call | walkout | wipe | closing_bell
 

@@ -1,7 +1,7 @@
 // Starting a day or a week, and asking first if that would replace a half-played one.
+import ../rules/day { Day }
 import ../rules/playthrough { Playthrough }
 import ../rules/session { Session }
-import ../rules/week { Day }
 import ./game
 import ./hints
 import ./note

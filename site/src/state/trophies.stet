@@ -2,9 +2,9 @@
 // keeps.
 import json { Json }
 import storage
+import ../rules/day { Day }
 import ../rules/rosettes { scores_so_far }
 import ../rules/stint { Stint }
-import ../rules/week { Day }
 
 data Trophies { by_day: Map<Text, Int> = Map(), best_week: Int = 0 }
 Trophies is Json

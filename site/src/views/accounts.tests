@@ -1,6 +1,6 @@
 import test_tabs { BrowserTab, css }
 import ../page_helpers { open_idle_week, open_muted, start_day, tallies, wait_until_closing }
-import ../rules/week { Day }
+import ../rules/day { Day }
 
 with test_tabs
 

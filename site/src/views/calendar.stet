@@ -1,9 +1,9 @@
 // Choosing a day to play, or the whole week.
 import widgets/dialog
 import ../art/ribbon { Ribbon }
+import ../rules/day { Day }
 import ../rules/rosettes { Rosette }
 import ../rules/stint { days_in_week }
-import ../rules/week { Day }
 import ../state/game
 import ../state/starting
 import ../state/trophies

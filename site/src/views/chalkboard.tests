@@ -5,13 +5,14 @@ import ../page_helpers {
   tallies, walk,
 }
 import ../rules/books { Swap }
+import ../rules/day { Day }
 import ../rules/helpers { idle_week, play_on, random_move }
 import ../rules/market { Market }
 import ../rules/money { Cash }
+import ../rules/move { Move }
 import ../rules/people { Stall }
 import ../rules/playthrough { Playthrough }
-import ../rules/session { Move, Session }
-import ../rules/week { Day }
+import ../rules/session { Session }
 import ../slate_layout { Point, distance }
 
 with test_tabs

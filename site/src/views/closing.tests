@@ -3,7 +3,7 @@ import ../page_helpers {
   asked, day_and_time, is_in_window, open_idle_week, open_muted, open_new_week,
   open_with_one_step_left, start_day, swap, wait_until_closing, walk,
 }
-import ../rules/week { Day }
+import ../rules/day { Day }
 
 with test_tabs
 

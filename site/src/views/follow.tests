@@ -4,9 +4,9 @@ import ../page_helpers {
   closing_pause, day_and_time, is_in_window, open_idle_week, open_muted, open_saved, start_day,
   swap, wait_until_closing, walk,
 }
+import ../rules/day { Day }
 import ../rules/helpers { idle_day, idle_week, played_by_the_hints, whole_day }
 import ../rules/session { Session }
-import ../rules/week { Day }
 
 with test_tabs
 

@@ -3,8 +3,8 @@ import ../page_helpers {
   day_and_time, follow_hints, go_on_to, open_idle_week, open_muted, open_new_week, open_saved,
   open_saved_text, start_day, swap,
 }
+import ../rules/day { Day }
 import ../rules/helpers { morning_by_the_hints }
-import ../rules/week { Day }
 
 with test_tabs
 

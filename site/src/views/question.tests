@@ -8,9 +8,9 @@ import ../page_helpers {
   open_idle_week, open_muted, open_new_week, open_saved, open_with_one_step_left, pick_day, say_yes,
   start_day, swap, tallies, wait_until_closing, walk, yes_pause,
 }
+import ../rules/day { Day }
 import ../rules/helpers { idle_day, idle_week }
 import ../rules/session { Session }
-import ../rules/week { Day }
 
 with test_tabs
 

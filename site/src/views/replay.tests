@@ -6,7 +6,8 @@ import ../page_helpers {
 }
 import ../rules/books { Swap }
 import ../rules/helpers { cash, idle_steps, played_by_the_hints, whole_day }
-import ../rules/session { Move, Session }
+import ../rules/move { Move }
+import ../rules/session { Session }
 
 with test_tabs
 

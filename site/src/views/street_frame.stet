@@ -17,7 +17,7 @@ pub view StreetFrame(
   booth: view(Stall),
   children: view(),
   has_bank: Bool = false,
-  ...div
+  ...div,
 ) {
   width = if has_bank { width_with_bank } else { street_width }
 

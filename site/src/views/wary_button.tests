@@ -4,7 +4,7 @@ import ../page_helpers {
   closing_pause, day_and_time, open_at_fridays_potter, open_calendar, open_idle_week,
   open_with_one_step_left, pick_day, say_yes, tallies,
 }
-import ../rules/week { Day }
+import ../rules/day { Day }
 
 with test_tabs
 
