@@ -3,11 +3,11 @@ import ./rules/market { Market, closing_time, opening_stall }
 import ./rules/people { Party, Place }
 import ./rules/piece { Hop, Occasion, Piece }
 import ./rules/stint { Stint }
-import ./words { capitalized, clock, day_title, name_of }
+import ./words { capitalized, clock, name_of }
 
 // Who has the piece after something has happened to it, and where they're standing. `when` is the
 // time of day in words.
-pub data Entry { day: Int, time: Int, when: Text, holder: Party, place: Place, text: Text }
+pub data Entry { nights: Int, time: Int, when: Text, holder: Party, place: Place, text: Text }
 
 pub fn diary_of(piece: Piece, stint: Stint) -> List<Entry> {
   // There's an entry for dawn, one for each hop in turn, and one for closing.
@@ -16,46 +16,46 @@ pub fn diary_of(piece: Piece, stint: Stint) -> List<Entry> {
   claim every i, hop in piece.hops {
     entry = result[i + 1]
     entry.holder == hop.to
-      and entry.day == hop.occasion.day
+      and entry.nights == hop.occasion.nights
       and entry.time == hop.occasion.time
       and entry.place == hop.occasion.place
   }
 
-  (first, last, today) = (piece.first_holder, piece.holder, stint.today.books.day)
+  (first, last, nights) = (piece.first_holder, piece.holder, stint.today.books.nights)
   opening = Entry {
-    day: 0,
+    nights: 0,
     time: 0,
     when: clock(0),
     holder: first,
-    place: first_seen(piece, stint.on_day(0)),
+    place: first_seen(piece, stint.market_after(0)),
     text: "It starts {day_in_words(0, stint)} in {pocket_of(first)}.",
   }
 
   hops = piece.hops.map(hop => {
     Entry {
-      day: hop.occasion.day,
+      nights: hop.occasion.nights,
       time: hop.occasion.time,
       when: time_of_day(hop.occasion),
       holder: hop.to,
       place: hop.occasion.place,
-      text: told(hop, stint.on_day(hop.occasion.day)),
+      text: told(hop, stint.market_after(hop.occasion.nights)),
     }
   })
 
   closing = Entry {
-    day: today,
+    nights,
     time: closing_time,
     when: clock(closing_time),
     holder: last,
     place: whereabouts(last, stint.today),
-    text: "It ends {day_in_words(today, stint)} in {pocket_of(last)}.",
+    text: "It ends {day_in_words(nights, stint)} in {pocket_of(last)}.",
   }
 
   [opening] + hops + [closing]
 }
 
-fn day_in_words(day: Int, stint: Stint) -> Text {
-  if stint.is_week { day_title(day) } else { "the day" }
+fn day_in_words(nights: Int, stint: Stint) -> Text {
+  if stint.is_week { stint.day_after(nights).title } else { "the day" }
 }
 
 fn time_of_day(occasion: Occasion) -> Text {

@@ -7,7 +7,6 @@ import ./rules/market { Plan }
 import ./rules/money { Cash, Kind }
 import ./rules/people { Stall }
 import ./rules/session { Session }
-import ./rules/stint { usual_plan }
 
 const ada = Party.shopper(0)
 const bruno = Party.shopper(1)
@@ -28,7 +27,7 @@ fn short_day() -> Stint {
     (bruno, [10]),
     (:shopper(2), [4, 3]),
   ])
-  var stint = Stint.single(Plan {
+  var stint = Stint.single(:monday, Plan {
     stalls: [:baker, :florist, :cheese],
     dawn: Holdings { ledger, slate: slate_of([]) },
     visits: [
@@ -140,13 +139,14 @@ fn play_day(edit stint: Stint, edit rng: Rng) -> List<Line> {
   seen
 }
 
-// What all the diaries say happened on this day, between their first entries and their last.
-fn written_on(day: Int, stint: Stint) -> List<Line> {
+// What all the diaries say happened on the day after so many nights, between their first entries
+// and their last.
+fn written_after(nights: Int, stint: Stint) -> List<Line> {
   var written = List<Line>()
   for piece in stint.today.books.now.ledger.pieces {
     diary = diary_of(piece, stint)
-    expect diary == diary.sorted_by(entry => (entry.day, entry.time))
-    for entry in diary[1..diary.size - 1].filter(entry => entry.day == day) {
+    expect diary == diary.sorted_by(entry => (entry.nights, entry.time))
+    for entry in diary[1..diary.size - 1].filter(entry => entry.nights == nights) {
       written += lines_for(Cash.of([piece.kind]), entry.time, entry.place, entry.text)
     }
   }
@@ -157,14 +157,14 @@ fn written_on(day: Int, stint: Stint) -> List<Line> {
 test "between them, the diaries tell of every piece in every swap and sale" (day: Day, seed: Int) {
   var stint = Session { day, seed }.replay(), rng = random.new(seed)
   seen = play_day(edit stint, edit rng)
-  expect written_on(0, stint).sorted() == seen.sorted()
+  expect written_after(0, stint).sorted() == seen.sorted()
 }
 
 test "a week's diaries tell of every swap, sale and trip to the bank, each on its own day" {
   var week = Stint.week(), rng = random.new(each(0..4)), seen = List<List<Line>>()
   seen.push(play_day(edit week, edit rng))
   while week.go_on() {
-    (yesterday, usual) = (week.earlier[seen.size - 1], usual_plan(seen.size))
+    (yesterday, usual) = (week.earlier[seen.size - 1], Day.all[seen.size].usual_plan())
     var drawn = List<Line>()
     for party in List.filled_by(24, n => Party.shopper(n))
         + usual.stalls.map(stall => Party.seller(stall)) {
@@ -189,7 +189,9 @@ test "a week's diaries tell of every swap, sale and trip to the bank, each on it
   }
 
   expect seen.size == 6
-  for day, lines in seen { expect written_on(day, week).sorted() == lines.sorted() }
+  for nights, lines in seen {
+    expect written_after(nights, week).sorted() == lines.sorted()
+  }
 }
 
 test "a piece that a shopper never spent on Monday starts at their stall, and not at the bank" {

@@ -1,5 +1,4 @@
 // What the page calls people, places, times and money.
-import ./rules/day { Day }
 import ./rules/money { Cash, Kind }
 import ./rules/people { Party, Stall }
 import ./rules/planner { shopper_count }
@@ -30,9 +29,6 @@ pub fn name_of(party: Party) -> Text {
 }
 
 pub fn capitalized(words: Str) -> Text { "{words[..1].upper_ascii()}{words[1..]}" }
-
-// The name of a week's day, counting Monday as 0.
-pub fn day_title(day: Int) -> Text { Day.all[day].title }
 
 // The market opens at eight, and a step through its crowd takes ten minutes.
 pub fn clock(time: Int) -> Text {

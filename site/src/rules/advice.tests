@@ -58,7 +58,7 @@ test "two customers are both served, though their change lies at opposite ends o
 
 test "the runner isn't sent to fetch from a seller who'll lend no more" {
   expect advise(stuck_market(debts: [(:runner, baker, 50)])) == :wait
-  expect advise(stuck_market(debts: [(:runner, baker, 1)], day: 1)) == :wait
+  expect advise(stuck_market(debts: [(:runner, baker, 1)], nights: 1)) == :wait
 }
 
 test "however the day has gone, an errand leads to a swap, unless someone new comes" (

@@ -41,25 +41,25 @@ pub spec fn is_fair_banking(now: Holdings, before: Holdings) -> Bool {
     }
 }
 
-pub fn deposit(edit holdings: Holdings, party: Party, cash: Cash, day: Int, time: Int) {
+pub fn deposit(edit holdings: Holdings, party: Party, cash: Cash, nights: Int, time: Int) {
   proved require holdings.is_balanced() and is_account_holder(party)
   proved require holdings.ledger.cash_of(party).covers(cash)
   claim is_fair_banking(holdings, old holdings) and identical(holdings.slate, old holdings.slate)
   claim has_moved(holdings.ledger, old holdings.ledger, party, :bank, cash)
 
-  occasion = Occasion { day, time, place: :bank, reason: :deposit }
+  occasion = Occasion { nights, time, place: :bank, reason: :deposit }
   _ = holdings.ledger.hand_over(party, :bank, cash, occasion)
   holdings.balances.get_or_insert(party, 0) += cash.value()
 }
 
 // This is done before the market opens, and may take the balance below zero.
-pub fn withdraw(edit holdings: Holdings, party: Party, cash: Cash, day: Int) {
+pub fn withdraw(edit holdings: Holdings, party: Party, cash: Cash, nights: Int) {
   proved require holdings.is_balanced() and is_account_holder(party)
   require holdings.ledger.cash_of(:bank).covers(cash)
   claim is_fair_banking(holdings, old holdings) and identical(holdings.slate, old holdings.slate)
   claim has_moved(holdings.ledger, old holdings.ledger, :bank, party, cash)
 
-  occasion = Occasion { day, time: 0, place: :bank, reason: :withdrawal }
+  occasion = Occasion { nights, time: 0, place: :bank, reason: :withdrawal }
   _ = holdings.ledger.hand_over(:bank, party, cash, occasion)
   holdings.balances.get_or_insert(party, 0) -= cash.value()
 }

@@ -31,23 +31,23 @@ pub spec fn Holdings.exact_worth(self, party: Party) -> Int {
 
 pub data Sale { shopper: Int, stall: Stall, price: Int }
 
-pub spec fn Sale.payment_hop(self, day: Int, time: Int) -> Hop {
-  occasion = Occasion { day, time, place: :stall(@stall), reason: :payment }
+pub spec fn Sale.payment_hop(self, nights: Int, time: Int) -> Hop {
+  occasion = Occasion { nights, time, place: :stall(@stall), reason: :payment }
   Hop { from: :shopper(@shopper), to: :seller(@stall), occasion }
 }
 
-pub spec fn Sale.change_hop(self, day: Int, time: Int) -> Hop {
-  occasion = Occasion { day, time, place: :stall(@stall), reason: :change }
+pub spec fn Sale.change_hop(self, nights: Int, time: Int) -> Hop {
+  occasion = Occasion { nights, time, place: :stall(@stall), reason: :change }
   Hop { from: :seller(@stall), to: :shopper(@shopper), occasion }
 }
 
-pub spec fn giving_hop(stall: Stall, day: Int, time: Int) -> Hop {
-  occasion = Occasion { day, time, place: :stall(stall), reason: :swap }
+pub spec fn giving_hop(stall: Stall, nights: Int, time: Int) -> Hop {
+  occasion = Occasion { nights, time, place: :stall(stall), reason: :swap }
   Hop { from: :runner, to: :seller(stall), occasion }
 }
 
-pub spec fn taking_hop(stall: Stall, day: Int, time: Int) -> Hop {
-  occasion = Occasion { day, time, place: :stall(stall), reason: :swap }
+pub spec fn taking_hop(stall: Stall, nights: Int, time: Int) -> Hop {
+  occasion = Occasion { nights, time, place: :stall(stall), reason: :swap }
   Hop { from: :seller(stall), to: :runner, occasion }
 }
 
@@ -61,7 +61,8 @@ pub fn Swap.iou(self) -> Int { @taken.value() - @given.value() }
 
 // One day's dealings.
 pub type Books {
-  pub readonly day: Int,
+  // How many nights came before it, which is 0 on any single day.
+  pub readonly nights: Int,
   pub readonly dawn: Holdings,
   pub readonly now: Holdings,
   pub readonly sales: List<Sale>,
@@ -70,7 +71,7 @@ pub type Books {
   claim @now.ledger.has_same_pieces(@dawn.ledger)
   // Nothing takes a hop off a trail, or alters one.
   claim every method {
-    @now.ledger.keeps_trails(old @now.ledger) and @day == old @day
+    @now.ledger.keeps_trails(old @now.ledger) and @nights == old @nights
   }
   // The bank is shut all day.
   claim identical(@now.balances, @dawn.balances)
@@ -86,8 +87,8 @@ pub spec fn earnings(party: Party, sales: [Sale]) -> Int {
   sales.sum(sale => gain(party, :shopper(sale.shopper), :seller(sale.stall), sale.price))
 }
 
-pub fn Books.new(dawn: Holdings, day: Int = 0) -> Books {
-  Books { day, dawn, now: dawn, sales: [] }
+pub fn Books.new(dawn: Holdings, nights: Int = 0) -> Books {
+  Books { nights, dawn, now: dawn, sales: [] }
 }
 
 pub fn Books.cash_of(self, party: Party) -> Cash { @now.ledger.cash_of(party) }
@@ -124,8 +125,8 @@ pub fn Books.sell(edit self, sale: Sale, offered: Cash, time: Int) -> Cash? {
   claim if result is none { identical(self, old self) }
   claim @now.ledger.has_exchanged(
     old @now.ledger,
-    sale.payment_hop(@day, time),
-    sale.change_hop(@day, time),
+    sale.payment_hop(@nights, time),
+    sale.change_hop(@nights, time),
   )
 
   // It touches nobody else's money, and no debt.
@@ -139,8 +140,8 @@ pub fn Books.sell(edit self, sale: Sale, offered: Cash, time: Int) -> Cash? {
 
   (seller, shopper) = (Party.seller(sale.stall), Party.shopper(sale.shopper))
   change = try make_change(@cash_of(seller), offered.value() - sale.price)
-  as_change = Occasion { day: @day, time, place: :stall(sale.stall), reason: :change }
-  as_payment = Occasion { day: @day, time, place: :stall(sale.stall), reason: :payment }
+  as_change = Occasion { nights: @nights, time, place: :stall(sale.stall), reason: :change }
+  as_payment = Occasion { nights: @nights, time, place: :stall(sale.stall), reason: :payment }
   received = @now.ledger.hand_over(seller, shopper, change, as_change)
   _ = @now.ledger.hand_over(shopper, seller, offered, as_payment, keeping: received)
   @sales.push(sale)
@@ -170,13 +171,13 @@ pub fn Books.swap(edit self, stall: Stall, swap: Swap, time: Int) {
   claim @now.slate.differs_only_between(old @now.slate, :runner, :seller(stall))
   claim @now.ledger.has_exchanged(
     old @now.ledger,
-    giving_hop(stall, @day, time),
-    taking_hop(stall, @day, time),
+    giving_hop(stall, @nights, time),
+    taking_hop(stall, @nights, time),
   )
   claim @sales == old @sales
 
   seller = Party.seller(stall)
-  occasion = Occasion { day: @day, time, place: :stall(stall), reason: :swap }
+  occasion = Occasion { nights: @nights, time, place: :stall(stall), reason: :swap }
   received = @now.ledger.hand_over(seller, :runner, swap.taken, occasion)
   _ = @now.ledger.hand_over(:runner, seller, swap.given, occasion, keeping: received)
   @now.slate.chalk_up(:runner, seller, swap.iou())

@@ -77,12 +77,12 @@ pub spec fn Customer.is_same_or_served(self, earlier: Customer, time: Int) -> Bo
 }
 
 // The hop is the payment or the change of a customer who was served at this time.
-spec fn is_part_of_sale(hop: Hop, customers: [Customer], day: Int, time: Int) -> Bool {
+spec fn is_part_of_sale(hop: Hop, customers: [Customer], nights: Int, time: Int) -> Bool {
   any customer in customers {
     sale = customer.visit.sale
     customer.outcome is :served(at, _)
       and at == time
-      and (hop == sale.payment_hop(day, time) or hop == sale.change_hop(day, time))
+      and (hop == sale.payment_hop(nights, time) or hop == sale.change_hop(nights, time))
   }
 }
 
@@ -94,13 +94,13 @@ pub spec fn new_hops_are_explained(
   time: Int,
   swapped: [Hop],
 ) -> Bool {
-  books.day == earlier.day
+  books.nights == earlier.nights
     and books.now.ledger.keeps_trails(earlier.now.ledger)
     and every serial, piece in books.now.ledger.pieces {
       every i, hop in piece.hops {
         i < earlier.now.ledger.pieces[serial].hops.size
           or swapped.has(hop)
-          or is_part_of_sale(hop, customers, books.day, time)
+          or is_part_of_sale(hop, customers, books.nights, time)
       }
     }
 }
@@ -127,8 +127,8 @@ pub fn serve_all(edit customers: List<Customer>, edit books: Books, time: Int) {
 
     // Whoever was served in an earlier round is still served.
     prove every hop: Hop {
-      if is_part_of_sale(hop, before, books.day, time) {
-        is_part_of_sale(hop, customers, books.day, time)
+      if is_part_of_sale(hop, before, books.nights, time) {
+        is_part_of_sale(hop, customers, books.nights, time)
       }
     }
 

@@ -1,8 +1,9 @@
 // The seven market days, each busier than the one before.
 import json { Json }
+import ./market { Plan }
 import ./money { Kind }
 import ./people { Stall }
-import ./planner { Recipe }
+import ./planner { Recipe, plan_day }
 
 // The seeds were picked so that each day can be played perfectly, which advice.tests checks. Sunday
 // has none, and is dealt afresh each time.
@@ -21,6 +22,9 @@ pub Day is Json
 pub fn Day.next(self) -> Day? { Day.all.get(Int(self) + 1) }
 
 pub fn Day.usual_seed(self) -> Int { @seed else panic("Sunday is never part of a week") }
+
+// How it's dealt when it's played by itself.
+pub fn Day.usual_plan(self) -> Plan { plan_day(@recipe(), @usual_seed()) }
 
 pub fn Day.recipe(self) -> Recipe {
   satchel: List<Kind> = [:robin, :finch, :finch]

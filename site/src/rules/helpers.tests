@@ -42,13 +42,13 @@ pub fn ledger_of(holdings: [(Party, List<Int>)]) -> Ledger {
 }
 
 // The runner is at the florist's, where a customer will wait three more steps for their change.
-// On any day after the first, what the runner owes is overdue.
+// Once a night has passed, what the runner owes is overdue.
 pub fn stuck_market(
   satchel: List<Int> = [],
   debts: [(Party, Party, Int)] = [],
   till: List<Int> = [50, 10],
   due: Int = 6,
-  day: Int = 0,
+  nights: Int = 0,
 ) -> Market {
   ledger = ledger_of([
     (:runner, satchel),
@@ -59,7 +59,7 @@ pub fn stuck_market(
   ])
   sale = Sale { shopper: 0, stall: :florist, price: 20 - due }
   var market = Market(Plan {
-    day,
+    nights,
     stalls: [:baker, :florist, :cheese],
     dawn: Holdings { ledger, slate: slate_of(debts) },
     visits: [Visit { sale, ware: "tulips", arrival: 1, deadline: 4 }],

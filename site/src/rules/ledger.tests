@@ -1,7 +1,7 @@
 import ./helpers { baker, cash }
 
-fn at(time: Int, day: Int = 0) -> Occasion {
-  Occasion { day, time, place: :stall(:baker), reason: :swap }
+fn at(time: Int, nights: Int = 0) -> Occasion {
+  Occasion { nights, time, place: :stall(:baker), reason: :swap }
 }
 
 test "handing cash over moves just those pieces" {
@@ -24,6 +24,6 @@ test "the piece that came in last goes out first, and remembers its way" {
 test "a piece that came in this morning goes out before one that came in last night" {
   var ledger = Ledger([Piece(:owl, :shopper(0)), Piece(:owl, :shopper(1))])
   _ = ledger.hand_over(:shopper(0), baker, cash([10]), at(55))
-  _ = ledger.hand_over(:shopper(1), baker, cash([10]), at(1, day: 1))
-  expect ledger.hand_over(baker, :runner, cash([10]), at(2, day: 1)) == [1]
+  _ = ledger.hand_over(:shopper(1), baker, cash([10]), at(1, nights: 1))
+  expect ledger.hand_over(baker, :runner, cash([10]), at(2, nights: 1)) == [1]
 }

@@ -15,11 +15,11 @@ pub const satchel_room = 12
 pub const credit_limit = 50
 
 // The open stalls are neighbors. A shopper can afford all their visits, which don't overlap.
-// `day` is how many days of the week have gone before, which is 0 on a single day.
+// `nights` is how many of the week's nights have passed, which is 0 on any single day.
 // `later_loans` has what the sellers will borrow from each other on each night that's still to
 // come.
 pub data Plan {
-  day: Int = 0,
+  nights: Int = 0,
   stalls: List<Stall>,
   dawn: Holdings,
   visits: List<Visit>,
@@ -51,7 +51,7 @@ pub type Market {
   // No move rewrites the morning that the day is measured against.
   claim every method {
     identical(@books.dawn, old @books.dawn)
-      and @books.day == old @books.day
+      and @books.nights == old @books.nights
       and @visits == old @visits
       and @stalls == old @stalls
       and identical(@later_loans, old @later_loans)
@@ -92,21 +92,21 @@ pub fn Market.new(plan: Plan) -> Market {
   require plan.dawn.slate.has_no_debt_over(credit_limit)
   claim identical(result.books.dawn, plan.dawn) and identical(result.books.now, plan.dawn)
   claim result.stalls == plan.stalls and result.visits == plan.visits
-  claim result.books.day == plan.day and result.time == 0 and result.customers.is_empty()
+  claim result.books.nights == plan.nights and result.time == 0 and result.customers.is_empty()
   claim result.runner_at == :baker and identical(result.later_loans, plan.later_loans)
 
   // Whatever the runner owes as a later day dawns was left over from the closing before.
   claim every stall: Stall {
     result.overdue.has(stall)
-      == (plan.day > 0 and plan.dawn.slate.owed(:runner, :seller(stall)) > 0)
+      == (plan.nights > 0 and plan.dawn.slate.owed(:runner, :seller(stall)) > 0)
   }
 
   Market {
     stalls: plan.stalls,
     visits: plan.visits,
     later_loans: plan.later_loans,
-    books: Books(plan.dawn, day: plan.day),
-    overdue: if plan.day > 0 { still_owed(Stall.all, plan.dawn.slate) } else { [] },
+    books: Books(plan.dawn, nights: plan.nights),
+    overdue: if plan.nights > 0 { still_owed(Stall.all, plan.dawn.slate) } else { [] },
   }
 }
 
@@ -223,8 +223,8 @@ pub fn Market.swap(edit self, swap: Swap) {
   claim @customers.size == old @customers.size
     and every i, customer in @customers { customer.is_same_or_served((old @customers)[i], @time) }
   claim new_hops_are_explained(@books, old @books, @customers, @time, [
-    giving_hop(@runner_at, @books.day, @time),
-    taking_hop(@runner_at, @books.day, @time),
+    giving_hop(@runner_at, @books.nights, @time),
+    taking_hop(@runner_at, @books.nights, @time),
   ])
 
   if @refusal(swap) is some(reason) { fail reason }

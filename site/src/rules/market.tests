@@ -72,7 +72,7 @@ test "nothing moves after closing" {
 }
 
 test "an overdue debt can't be raised until all of it is paid, but other swaps go through" {
-  var market = stuck_market(satchel: [4], debts: [(:runner, baker, 4)], day: 1)
+  var market = stuck_market(satchel: [4], debts: [(:runner, baker, 4)], nights: 1)
   market.step(:baker)
   expect market.swap(Swap { taken: cash([1]) }) fails Refusal.overdue
   market.swap(Swap { given: cash([4]), taken: cash([3, 1]) })
@@ -85,7 +85,7 @@ test "an overdue debt can't be raised until all of it is paid, but other swaps g
 
 test "only the seller who's owed refuses, and never on a first day" {
   debts: List<(Party, Party, Int)> = [(:runner, baker, 4), (florist, :runner, 3)]
-  market = stuck_market(debts: debts, day: 1)
+  market = stuck_market(debts: debts, nights: 1)
   expect market.overdue == [:baker] and market.refusal(Swap { taken: cash([10]) }) is none
   expect stuck_market(debts: debts).overdue.is_empty()
 }
@@ -94,7 +94,7 @@ test "a debt that's canceled is overdue no longer, unless some of it is left" {
   (around, expected) = each((3, true), (4, false))
   var market = stuck_market(
     debts: [(:runner, baker, 4), (baker, cheese, 9), (cheese, :runner, around)],
-    day: 1,
+    nights: 1,
   )
   market.cancel([Party.runner, baker, cheese])
   expect market.overdue.has(:baker) == expected
@@ -137,6 +137,6 @@ test "an IOU never takes the debt between two sellers past the limit" {
 
 test "a debt that's paid with an IOU is overdue no longer, unless some of it is left" {
   (owed, expected) = each((3, true), (4, false))
-  var market = stuck_market(debts: [(:runner, florist, 4), (cheese, :runner, owed)], day: 1)
+  var market = stuck_market(debts: [(:runner, florist, 4), (cheese, :runner, owed)], nights: 1)
   expect market.pay_with_iou(:cheese) and market.overdue.has(:florist) == expected
 }

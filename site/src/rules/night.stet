@@ -15,7 +15,7 @@ pub fn pass_night(closed: Market, usual: Plan) -> Plan {
   spec before = closed.books.now
   proved require closed.books.now.is_balanced()
   claim is_fair_banking(result.dawn, before)
-  claim result.day == closed.books.day + 1
+  claim result.nights == closed.books.nights + 1
     and result.stalls == usual.stalls
     and result.visits == usual.visits
 
@@ -50,13 +50,13 @@ pub fn pass_night(closed: Market, usual: Plan) -> Plan {
   claim has_lent(result.dawn.slate, before.slate, usual.dawn.slate.debts())
 
   var holdings = closed.books.now
-  day = closed.books.day
-  bank_purses(edit holdings, day)
-  bank_takings(edit holdings, day)
-  draw_purses(edit holdings, usual.dawn, day + 1)
-  draw_tills(edit holdings, usual.dawn, new_stalls(closed.stalls, usual.stalls), day + 1)
+  nights = closed.books.nights
+  bank_purses(edit holdings, nights)
+  bank_takings(edit holdings, nights)
+  draw_purses(edit holdings, usual.dawn, nights + 1)
+  draw_tills(edit holdings, usual.dawn, new_stalls(closed.stalls, usual.stalls), nights + 1)
   make_loans(edit holdings, usual.dawn.slate.debts())
-  Plan { day: day + 1, stalls: usual.stalls, dawn: holdings, visits: usual.visits }
+  Plan { nights: nights + 1, stalls: usual.stalls, dawn: holdings, visits: usual.visits }
 }
 
 pub fn new_stalls(yesterday: [Stall], today: [Stall]) -> List<Stall> {
@@ -66,7 +66,9 @@ pub fn new_stalls(yesterday: [Stall], today: [Stall]) -> List<Stall> {
 // This is read off the trails, so it's what really went.
 pub fn banked_last_night(market: Market, stall: Stall) -> Cash {
   banked = market.books.dawn.ledger.pieces.filter(piece => piece.hops.any(hop => {
-    hop.from == :seller(stall) and hop.to == :bank and hop.occasion.day == market.books.day - 1
+    hop.from == :seller(stall)
+      and hop.to == :bank
+      and hop.occasion.nights == market.books.nights - 1
   }))
 
   Cash.of(banked.map(piece => piece.kind))
@@ -98,7 +100,7 @@ spec fn is_among_first(party: Party, count: Int) -> Bool {
   party is :shopper(number) and 0 <= number < count
 }
 
-fn bank_purses(edit holdings: Holdings, day: Int) {
+fn bank_purses(edit holdings: Holdings, nights: Int) {
   proved require holdings.is_balanced()
 
   for shopper in 0..shopper_count {
@@ -111,11 +113,11 @@ fn bank_purses(edit holdings: Holdings, day: Int) {
     }
 
     purse = holdings.ledger.cash_of(:shopper(shopper))
-    deposit(edit holdings, :shopper(shopper), purse, day, closing_time)
+    deposit(edit holdings, :shopper(shopper), purse, nights, closing_time)
   }
 }
 
-fn bank_takings(edit holdings: Holdings, day: Int) {
+fn bank_takings(edit holdings: Holdings, nights: Int) {
   proved require holdings.is_balanced()
 
   for i, stall in Stall.all {
@@ -129,12 +131,12 @@ fn bank_takings(edit holdings: Holdings, day: Int) {
     }
 
     takings = holdings.ledger.cash_of(:seller(stall)).without(float)
-    deposit(edit holdings, :seller(stall), takings, day, closing_time)
+    deposit(edit holdings, :seller(stall), takings, nights, closing_time)
   }
 }
 
 // Shoppers are numbered in alphabetical order.
-fn draw_purses(edit holdings: Holdings, usual: Holdings, day: Int) {
+fn draw_purses(edit holdings: Holdings, usual: Holdings, nights: Int) {
   proved require holdings.is_balanced()
 
   for shopper in 0..shopper_count {
@@ -145,11 +147,11 @@ fn draw_purses(edit holdings: Holdings, usual: Holdings, day: Int) {
       }
     }
 
-    withdraw(edit holdings, :shopper(shopper), usual.ledger.cash_of(:shopper(shopper)), day)
+    withdraw(edit holdings, :shopper(shopper), usual.ledger.cash_of(:shopper(shopper)), nights)
   }
 }
 
-fn draw_tills(edit holdings: Holdings, usual: Holdings, stalls: [Stall], day: Int) {
+fn draw_tills(edit holdings: Holdings, usual: Holdings, stalls: [Stall], nights: Int) {
   proved require holdings.is_balanced()
 
   for i, stall in Stall.all {
@@ -162,7 +164,7 @@ fn draw_tills(edit holdings: Holdings, usual: Holdings, stalls: [Stall], day: In
     }
 
     if not stalls.has(stall) { continue }
-    withdraw(edit holdings, :seller(stall), usual.ledger.cash_of(:seller(stall)), day)
+    withdraw(edit holdings, :seller(stall), usual.ledger.cash_of(:seller(stall)), nights)
   }
 }
 

@@ -1,8 +1,9 @@
 import random { Rng }
 import ./books { Swap }
+import ./day { Day }
 import ./helpers { hinted_move, random_move }
 import ./move { Move }
-import ./stint { Stint, usual_plan }
+import ./stint { Stint }
 import ./suggestions { suggest }
 
 // A slow model of the night, written from the rules under "The whole week" in README.md and not
@@ -13,7 +14,7 @@ data Model { spots: List<Spot>, balances: Map<Party, Int>, owed: Map<(Party, Par
 
 fn model_of(holdings: Holdings) -> Model {
   spots = holdings.ledger.pieces.map(piece => {
-    arrived = piece.hops.last().map(hop => hop.occasion.day * 100 + hop.occasion.time) else -1
+    arrived = piece.hops.last().map(hop => hop.occasion.nights * 100 + hop.occasion.time) else -1
     Spot { kind: piece.kind, holder: piece.holder, arrived }
   })
 
@@ -62,14 +63,14 @@ fn Model.borrow(edit self, loan: Debt) {
 
 const first_days: List<(Stall, Int)> = [(:tea, 1), (:fish, 2), (:potter, 3)]
 
-fn morning_after(closed: Market, day: Int) -> Model {
+fn morning_after(closed: Market, nights: Int) -> Model {
   var model = model_of(closed.books.now)
-  usual = usual_plan(day)
-  for shopper in 0..24 { model.bank_all_but(:shopper(shopper), 0, day * 100 - 40) }
-  for stall in closed.stalls { model.bank_all_but(:seller(stall), 2, day * 100 - 40) }
-  for shopper in 0..24 { model.draw(:shopper(shopper), usual, day * 100) }
+  usual = Day.all[nights].usual_plan()
+  for shopper in 0..24 { model.bank_all_but(:shopper(shopper), 0, nights * 100 - 40) }
+  for stall in closed.stalls { model.bank_all_but(:seller(stall), 2, nights * 100 - 40) }
+  for shopper in 0..24 { model.draw(:shopper(shopper), usual, nights * 100) }
   for (stall, first_day) in first_days {
-    if day == first_day { model.draw(:seller(stall), usual, day * 100) }
+    if nights == first_day { model.draw(:seller(stall), usual, nights * 100) }
   }
 
   for loan in usual.dawn.slate.debts() { model.borrow(loan) }
@@ -79,13 +80,13 @@ fn morning_after(closed: Market, day: Int) -> Model {
 test "however a week is played, each night does just what the model does" {
   set_time_limit(240s)
   var week = Stint.week(), rng = random.new(each(0..12))
-  for day in 1..6 {
+  for nights in 1..6 {
     while not week.today.is_closed() { _ = week.play(random_move(week.today, edit rng)) }
     expect week.go_on()
-    expect model_of(week.today.books.dawn) == morning_after(week.earlier[day - 1], day)
-    for stall in week.earlier[day - 1].stalls {
+    expect model_of(week.today.books.dawn) == morning_after(week.earlier[nights - 1], nights)
+    for stall in week.earlier[nights - 1].stalls {
       kept = week.today.books.dawn.ledger.cash_of(:seller(stall))
-      expect kept.plus(banked_last_night(week.today, stall)) == week.earlier[day - 1].till(stall)
+      expect kept.plus(banked_last_night(week.today, stall)) == week.earlier[nights - 1].till(stall)
     }
   }
 }
@@ -129,7 +130,7 @@ test "however a week has gone, no overdue debt grows, and nothing that's propose
 
 // Borrows or lends the largest piece that the seller will allow, so that debts run high.
 fn bold_move(market: Market, edit rng: Rng) -> Move {
-  is_borrowing = Int(market.runner_at) % 2 == market.books.day / 2 % 2
+  is_borrowing = Int(market.runner_at) % 2 == market.books.nights / 2 % 2
   source = if is_borrowing { market.till(market.runner_at) } else { market.satchel() }
   for kind in source.pieces() {
     swap = if is_borrowing {
@@ -151,8 +152,8 @@ test "however much is paid with IOUs, each night's loans are made in full and wi
     var week = Stint.week(), rng = random.new(seed)
     while not week.is_over() {
       if week.go_on() {
-        day = week.earlier.size
-        expect model_of(week.today.books.dawn) == morning_after(week.earlier[day - 1], day)
+        nights = week.earlier.size
+        expect model_of(week.today.books.dawn) == morning_after(week.earlier[nights - 1], nights)
       }
 
       for signer in Stall.all {

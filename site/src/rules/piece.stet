@@ -4,9 +4,9 @@ import ./people { Party, Place }
 
 pub type Reason = payment | change | swap | deposit | withdrawal
 
-// When, where and why some money changed hands. Days are counted from 0, which is a single day or a
-// week's Monday, and time is counted in steps since that day's opening.
-pub data Occasion { day: Int, time: Int, place: Place, reason: Reason }
+// When, where and why some money changed hands. `nights` is how many had passed, which is 0 on any
+// single day and on a week's Monday. Time is counted in steps since that day's opening.
+pub data Occasion { nights: Int, time: Int, place: Place, reason: Reason }
 
 pub data Hop { from: Party, to: Party, occasion: Occasion }
 
@@ -32,8 +32,8 @@ pub fn Piece.pass_to(edit self, to: Party, occasion: Occasion) {
   @holder = to
 }
 
-// The day and time at which it came to its holder, who may have had it since before the first.
+// The nights and steps that had passed when it came to its holder, who may have had it all along.
 pub fn Piece.held_since(self) -> (Int, Int) {
   hop = @hops.last() else return (0, -1)
-  (hop.occasion.day, hop.occasion.time)
+  (hop.occasion.nights, hop.occasion.time)
 }

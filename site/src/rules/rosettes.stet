@@ -34,7 +34,7 @@ pub fn scores_so_far(stint: Stint) -> List<Score> {
 // Plays the same day again with a runner who does nothing.
 pub fn served_without_runner(market: Market) -> Int {
   var idle = Market(Plan {
-    day: market.books.day,
+    nights: market.books.nights,
     stalls: market.stalls,
     dawn: market.books.dawn,
     visits: market.visits,

@@ -34,7 +34,12 @@ pub fn Session.has_moves(self) -> Bool { @days().any(moves => not moves.is_empty
 pub fn Session.next_morning(self) -> Session { Session.in_week(@days()) }
 
 pub fn Session.replay(self) -> Stint {
-  var stint = if @is_week() { Stint.week() } else { Stint.single(plan_day(@day.recipe(), @seed)) }
+  var stint = if @is_week() {
+    Stint.week()
+  } else {
+    Stint.single(@day, plan_day(@day.recipe(), @seed))
+  }
+
   for moves in @earlier_days else [] {
     for move in moves { _ = stint.play(move) }
 

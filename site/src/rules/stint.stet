@@ -7,7 +7,6 @@ import ./move { Move }
 import ./night { new_stalls, pass_night }
 import ./people { Party, Stall }
 import ./piece { Piece }
-import ./planner { plan_day }
 import ./slate { Slate }
 
 // Monday to Saturday.
@@ -15,24 +14,28 @@ pub const days_in_week = 6
 
 // What the sellers borrow from each other in each night of a week, beginning with Monday's.
 const nightly_loans: List<Slate> =
-  List.filled_by(days_in_week - 1, night => usual_plan(night + 1).dawn.slate)
+  List.filled_by(days_in_week - 1, night => Day.all[night + 1].usual_plan().dawn.slate)
 
 pub type Stint {
   pub readonly is_week: Bool,
+  pub readonly first_day: Day,
   // The money and the debts before the first day opened.
   pub readonly dawn: Holdings,
   // Each of these is as it was at its closing.
   pub readonly earlier: List<Market> = [],
   pub readonly today: Market,
 }
-  claim @today.books.day == @earlier.size and @earlier.size < 6
+  claim @today.books.nights == @earlier.size and @earlier.size < 6
   claim @is_week or @earlier.is_empty()
+  claim not @is_week or @first_day == :monday
   // The pieces are always those of the first dawn, and no trail loses a hop or has one altered.
   claim @today.books.now.ledger.has_same_pieces(@dawn.ledger)
   claim every method {
     @today.books.now.ledger.keeps_trails(old @today.books.now.ledger)
   }
-  claim every method { identical(@dawn, old @dawn) and @is_week == old @is_week }
+  claim every method {
+    identical(@dawn, old @dawn) and @is_week == old @is_week and @first_day == old @first_day
+  }
   // The balances add up to the bank's cash, and the runner has none.
   claim not @is_week or (@today.books.now.is_balanced() and @today.books.now.at_bank(:runner) == 0)
   // However many nights pass, nobody gets richer or poorer except by what they've sold or bought.
@@ -42,17 +45,18 @@ pub type Stint {
         == @dawn.exact_worth(party) + @earlier.sum(day => earnings(party, day.books.sales))
   }
 
-pub fn Stint.single(plan: Plan) -> Stint {
-  Stint { is_week: false, dawn: plan.dawn, today: open(Plan { ..plan, day: 0 }) }
+pub fn Stint.single(day: Day, plan: Plan) -> Stint {
+  Stint { is_week: false, first_day: day, dawn: plan.dawn, today: open(Plan { ..plan, nights: 0 }) }
 }
 
 pub fn Stint.week() -> Stint {
-  monday = usual_plan(0)
+  monday = Day.monday.usual_plan()
   dawn = open_bank(monday.dawn, later_shares())
   Stint {
     is_week: true,
+    first_day: :monday,
     dawn,
-    today: open(Plan { ..monday, day: 0, dawn, later_loans: nightly_loans }),
+    today: open(Plan { ..monday, nights: 0, dawn, later_loans: nightly_loans }),
   }
 }
 
@@ -63,18 +67,12 @@ fn open(plan: Plan) -> Market {
   market
 }
 
-// How this day of the week is dealt when it's played by itself.
-pub fn usual_plan(day: Int) -> Plan {
-  weekday = Day.all[day]
-  plan_day(weekday.recipe(), weekday.usual_seed())
-}
-
 // Every piece that will be drawn from the bank, with the person who'll draw it.
 fn later_shares() -> List<Piece> {
   var shares = List<Piece>()
-  for day in 1..days_in_week {
-    usual = usual_plan(day)
-    opening = new_stalls(Day.all[day - 1].recipe().stalls, usual.stalls)
+  for nights in 1..days_in_week {
+    usual = Day.all[nights].usual_plan()
+    opening = new_stalls(Day.all[nights - 1].recipe().stalls, usual.stalls)
     for piece in usual.dawn.ledger.pieces {
       if piece.holder is :shopper(_) or (piece.holder is :seller(stall) and opening.has(stall)) {
         shares.push(piece)
@@ -85,9 +83,14 @@ fn later_shares() -> List<Piece> {
   shares
 }
 
-// The day that's so many nights from the first, which may be today.
-pub fn Stint.on_day(self, day: Int) -> read Market {
-  if day == @earlier.size { @today } else { @earlier[day] }
+// Which day of the week it is once so many nights have passed.
+pub fn Stint.day_after(self, nights: Int) -> Day { Day.all[Int(@first_day) + nights] }
+
+pub fn Stint.day(self) -> Day { @day_after(@earlier.size) }
+
+// The market that opened after so many nights, which may be today's.
+pub fn Stint.market_after(self, nights: Int) -> read Market {
+  if nights == @earlier.size { @today } else { @earlier[nights] }
 }
 
 pub fn Stint.has_more_days(self) -> Bool { @is_week and @earlier.size + 1 < days_in_week }
@@ -122,8 +125,12 @@ pub fn Stint.go_on(edit self) -> Bool {
   }
 
   if not @today.is_closed() or not @has_more_days() { return false }
-  day = @earlier.size + 1
-  morning = open(Plan { ..pass_night(@today, usual_plan(day)), later_loans: nightly_loans[day..] })
+  nights = @earlier.size + 1
+  morning = open(Plan {
+    ..pass_night(@today, @day_after(nights).usual_plan()),
+    later_loans: nightly_loans[nights..],
+  })
+
   @earlier.push(replace(edit @today, morning))
   true
 }

@@ -4,8 +4,10 @@ import ./people { Stall }
 
 const tea = Party.seller(:tea)
 
+fn single_monday() -> Stint { Stint.single(:monday, Day.monday.usual_plan()) }
+
 test "Monday opens as it does by itself, with the bank's pieces numbered after its own" {
-  (week, single) = (Stint.week(), Stint.single(usual_plan(0)))
+  (week, single) = (Stint.week(), single_monday())
   pieces = week.dawn.ledger.pieces
   expect pieces[..31] == single.dawn.ledger.pieces
     and week.today.customers == single.today.customers
@@ -42,16 +44,23 @@ test "an idle week serves 101 of 148, and ends with ten debts" {
 }
 
 test "a night passes only after a closing, and never after Saturday's or a single day's" {
-  var week = Stint.week(), saturday = idle_until(:saturday), single = Stint.single(usual_plan(0))
+  var week = Stint.week(), saturday = idle_until(:saturday), single = single_monday()
   idle(edit single)
   expect not week.go_on() and not saturday.go_on() and not single.go_on()
   expect saturday.is_over() and single.is_over() and not idle_until(:friday).is_over()
 }
 
+test "a single Friday has had no nights and is still a Friday, as is a week's after four" {
+  (single, week) = (Stint.single(:friday, Day.friday.usual_plan()), idle_until(:friday))
+  expect (single.today.books.nights, single.day_after(0), single.day())
+    == (0, Day.friday, Day.friday)
+  expect (week.today.books.nights, week.day_after(0), week.day()) == (4, Day.monday, Day.friday)
+}
+
 // Apart from a payment, which leaves room for them, nothing but loans raises a debt between
 // sellers. Nothing but a draw empties the bank. So these hold however the week is played.
 test "no week's loans can pass the limit, and the bank opens with just what will be drawn" {
-  plans = List.filled_by(days_in_week, day => usual_plan(day))
+  plans = Day.all[..days_in_week].map(day => day.usual_plan())
   sellers = Stall.all.map(stall => Party.seller(stall))
   for debtor in sellers {
     for creditor in sellers {
@@ -66,8 +75,8 @@ test "no week's loans can pass the limit, and the bank opens with just what will
     }
   }
 
-  for (stall, day) in [(Stall.tea, 1), (:fish, 2), (:potter, 3)] {
-    drawn = drawn.plus(plans[day].dawn.ledger.cash_of(:seller(stall)))
+  for (stall, day) in [(Stall.tea, Day.tuesday), (:fish, :wednesday), (:potter, :thursday)] {
+    drawn = drawn.plus(plans[Int(day)].dawn.ledger.cash_of(:seller(stall)))
   }
 
   expect Stint.week().dawn.ledger.cash_of(:bank) == drawn
@@ -75,7 +84,7 @@ test "no week's loans can pass the limit, and the bank opens with just what will
 
 // The baker borrows 13 from the cheesemaker for Tuesday. A single Monday has no night to come.
 test "a payment leaves room for the night's loan, which is then made in full" {
-  var week = Stint.week(), single = Stint.single(usual_plan(0))
+  var week = Stint.week(), single = single_monday()
   there: List<Move> = [:step(:cheese), :step(:cheese)]
   back: List<Move> = [:step(:baker), :step(:baker)]
   (borrow, lend) = (Move.swap(Swap { taken: cash([50]) }), Move.swap(Swap { given: cash([50]) }))
@@ -92,9 +101,9 @@ test "a payment leaves room for the night's loan, which is then made in full" {
 test "on any day, the largest payment between any two sellers just reaches the limit in the week" {
   set_time_limit(120s)
   week = idle_until(:saturday)
-  loans = List.filled_by(days_in_week, day => usual_plan(day).dawn.slate)
-  for day in 0..days_in_week {
-    today = week.on_day(day)
+  loans = Day.all[..days_in_week].map(day => day.usual_plan().dawn.slate)
+  for nights in 0..days_in_week {
+    today = week.market_after(nights)
     for payee in today.stalls {
       for signer in today.stalls.filter(stall => stall != payee) {
         (debtor, creditor) = (Party.seller(signer), Party.seller(payee))
@@ -111,7 +120,7 @@ test "on any day, the largest payment between any two sellers just reaches the l
         while market.runner_at != payee { market.step(payee) }
         expect market.pay_with_iou(signer)
         var debts: List<Int> = [market.books.now.slate.owed(debtor, creditor)]
-        for night in loans[day + 1..] {
+        for night in loans[nights + 1..] {
           debts.push(debts[debts.size - 1] + night.net_owed(debtor, creditor))
         }
 

@@ -56,7 +56,7 @@ test "with no credit left, a coin that would have gone toward the change pays fo
 }
 
 test "where a debt is overdue, coins are paid for in full, or not fetched at all" {
-  var market = stuck_market(satchel: each([20], [4]), debts: [(:runner, baker, 5)], day: 1)
+  var market = stuck_market(satchel: each([20], [4]), debts: [(:runner, baker, 5)], nights: 1)
   market.step(:baker)
   fetched = suggest(market).first_where(suggestion => suggestion.purpose == :fetch_for(:florist))
   can_pay = market.satchel() == cash([20])
@@ -106,7 +106,7 @@ test "while the satchel has room, a swap that helps is offered whenever there is
     debts: [(florist, :runner, 50 - rng.below(25)), (:runner, baker, 50 - rng.below(25))],
     till: few_pieces(edit rng),
     due: due,
-    day: if is_overdue { 1 } else { 0 },
+    nights: if is_overdue { 1 } else { 0 },
   )
   if market.waiting().is_empty() { return }
 

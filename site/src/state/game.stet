@@ -10,7 +10,7 @@ var current = Playthrough(saves.resumed)
 
 pub live session = @current.session
 pub live stint = @current.stint
-pub live day = @session.day
+pub live day = @stint.day()
 pub live market = @stint.today
 pub live waiting = @market.waiting()
 
@@ -40,7 +40,7 @@ pub fn play(move: Move) -> Bool {
   before = copy @market
   if not @current.play(move) { return false }
   saves.save(@session)
-  if @stint.is_over() { trophies.record(@stint, @day) }
+  if @stint.is_over() { trophies.record(@stint) }
   sound.announce(move, before, @market)
   true
 }

@@ -6,7 +6,7 @@ import ./game
 live put_away_on = storage.slot<Day?>("tab-note", none, area: :session)
 
 pub live is_shown =
-  game.market.books.day > 0 and not game.market.is_closed() and @put_away_on.value != game.day
+  game.market.books.nights > 0 and not game.market.is_closed() and @put_away_on.value != game.day
 
 pub fn put_away() { @put_away_on.set(game.day) }
 

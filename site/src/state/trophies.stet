@@ -15,11 +15,12 @@ pub fn best_on(day: Day) -> Int { @best.value.by_day.get(day.name) else 0 }
 
 pub live best_week = @best.value.best_week
 
-pub fn record(finished: Stint, day: Day) {
+pub fn record(finished: Stint) {
   won = scores_so_far(finished).sum(score => score.rosettes)
   if finished.is_week {
     @best.change(it => it.best_week = max(won, it.best_week))
   } else {
+    day = finished.day()
     @best.change(it => it.by_day[day.name] = max(won, it.by_day.get(day.name) else 0))
   }
 }

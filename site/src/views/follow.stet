@@ -5,7 +5,6 @@ import ../art/currency { Token }
 import ../diary { Entry, busiest_first, title_of }
 import ../rules/piece { Piece }
 import ../state/game
-import ../words { day_title }
 
 pub view Drawer(pieces: [Piece], chosen: Int, on.choose: Int) {
   var has_more_below = false
@@ -80,7 +79,7 @@ pub view Diary(piece: Piece, serial: Int, diary: [Entry], shown: Int, on.show: I
           <button class="plain" aria-current={i == shown} on.click={on.show(i)}>
             <span class="ordinal">"{i + 1}"</span>
             <span class="when">
-              if game.stint.is_week { <b>"{day_title(entry.day)} "</b> }
+              if game.stint.is_week { <b>"{game.stint.day_after(entry.nights).title} "</b> }
               {entry.when}
             </span>
             <span class="what">{entry.text}</span>

@@ -2,15 +2,14 @@
 import ../rules/night { banked_last_night }
 import ../rules/people { Stall }
 import ../rules/slate { Debt }
-import ../rules/stint { usual_plan }
 import ../state/game
 import ../state/note
 import ../words { capitalized, counted_out, name_of, overdue_in_words }
 
 pub view MorningNote() {
-  live day = game.market.books.day
-  live banked = game.stint.on_day(@day - 1).stalls.map(stall => banking_in_words(stall))
-  live borrowed = usual_plan(@day).dawn.slate.debts().map(loan_in_words)
+  live nights = game.market.books.nights
+  live banked = game.stint.market_after(@nights - 1).stalls.map(stall => banking_in_words(stall))
+  live borrowed = game.day.usual_plan().dawn.slate.debts().map(loan_in_words)
   live overdue = game.market.overdue_debts().map(overdue_in_words)
 
   <section class="morning-note" aria-label="Morning note" tabindex="-1" autofocus>

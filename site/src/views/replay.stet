@@ -9,13 +9,13 @@ import ../pins { Pin, half_height, pins_of }
 import ../rules/money { Kind }
 import ../rules/people { Party, Stall }
 import ../state/game
-import ../words { capitalized, day_title, name_of }
+import ../words { capitalized, name_of }
 import ./street_frame { StreetFrame }
 
 pub view Replay(kind: Kind, diary: [Entry], shown: Int) {
   live entry = diary[shown]
   live is_week = game.stint.is_week
-  live open_stalls = game.stint.on_day(@entry.day).stalls
+  live open_stalls = game.stint.market_after(@entry.nights).stalls
 
   task keep_piece_in_view {
     restart on @entry, viewport.width
@@ -38,7 +38,7 @@ pub view Replay(kind: Kind, diary: [Entry], shown: Int) {
     if @is_week {
       <g class="date" style.transform="translate({x}px, 28px)">
         <rect x="-101" y="-16" width="202" height="32" rx="16"/>
-        <text y="6">"{day_title(@entry.day)} {@entry.when}"</text>
+        <text y="6">"{game.stint.day_after(@entry.nights).title} {@entry.when}"</text>
       </g>
     }
     if visitor_at(diary, shown) is some(visitor) {

@@ -140,11 +140,11 @@ test "all through the week's longest diary, the day and the bank can be seen, an
   tab.resize(width, 800)
   tab.click(title_of(longest, pieces.find(longest) else panic("it's one of them")))
   days: List<Text> = ["Monday", "Tuesday", "Wednesday", "Thursday", "Friday", "Saturday"]
-  expect tab.texts(css(".when b")) == diary.map(entry => days[entry.day])
+  expect tab.texts(css(".when b")) == diary.map(entry => days[entry.nights])
   for i, entry in diary {
     show_entry(tab, i + 1)
     expect tab.texts(css(".pin.shown")) == ["{i + 1}"]
-    expect tab.texts(css(".date"))[0].starts_with(days[entry.day])
+    expect tab.texts(css(".date"))[0].starts_with(days[entry.nights])
     expect becomes_true(10s, () => is_in_window(tab, css(".date"), width, 800))
     if entry.place == :bank {
       expect becomes_true(10s, () => is_in_window(tab, css(".bank"), width, 800))

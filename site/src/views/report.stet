@@ -3,7 +3,7 @@ import ../art/ribbon { Ribbon }
 import ../rules/rosettes { Rosette, served_without_runner }
 import ../state/game
 import ../state/starting
-import ../words { day_title, debt_in_words, in_closing_order }
+import ../words { debt_in_words, in_closing_order }
 import ./wary_button { WaryButton }
 import ./week_table { WeekTable }
 
@@ -58,7 +58,7 @@ view WeekButtons() {
   <WaryButton pause={time_to_notice} on.click={starting.try_day_again()}>"Try again"</WaryButton>
   if game.stint.has_more_days() {
     <WaryButton class="primary" pause={time_to_notice} on.click={starting.go_on()}>
-      "On to {day_title(game.market.books.day + 1)}"
+      "On to {game.stint.day_after(game.market.books.nights + 1).title}"
     </WaryButton>
   }
 }

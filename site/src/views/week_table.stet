@@ -3,7 +3,6 @@ import fields
 import extra/data_table
 import ../rules/rosettes { Rosette, Score, scores_so_far }
 import ../state/game
-import ../words { day_title }
 
 pub data Line { day: Text, sales: Text, rosettes: Text }
 pub Line is fields.Fields
@@ -18,7 +17,7 @@ fn line(day: Text, scores: [Score]) -> Line {
 
 pub view WeekTable() {
   live scores = scores_so_far(game.stint)
-  live lines = List.filled_by(@scores.size, day => line(day_title(day), [@scores[day]]))
+  live lines = List.filled_by(@scores.size, i => line(game.stint.day_after(i).title, [@scores[i]]))
     + [line("Total", @scores)]
   live columns = [
     data_table.column("day", "Day", sortable: false),
