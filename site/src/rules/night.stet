@@ -13,11 +13,12 @@ const float = Cash { counts: [2; kind_count] }
 // Turns the plan that a day has by itself into one that starts from the last closing's money.
 pub fn pass_night(closed: Market, usual: Plan) -> Plan {
   spec before = closed.books.now
-  proved require closed.books.now.is_balanced()
+  proved require closed.books.now.is_balanced() and not closed.later_loans.is_empty()
   claim is_fair_banking(result.dawn, before)
   claim result.nights == closed.books.nights + 1
     and result.stalls == usual.stalls
     and result.visits == usual.visits
+    and identical(result.later_loans, closed.later_loans[1..].list())
 
   // The satchel is as it was, each shopper has their usual purse, and each seller has up to two of
   // each kind from last night, and their usual till if the stall is new.
@@ -56,7 +57,16 @@ pub fn pass_night(closed: Market, usual: Plan) -> Plan {
   draw_purses(edit holdings, usual.dawn, nights + 1)
   draw_tills(edit holdings, usual.dawn, new_stalls(closed.stalls, usual.stalls), nights + 1)
   make_loans(edit holdings, usual.dawn.slate.debts())
-  Plan { nights: nights + 1, stalls: usual.stalls, dawn: holdings, visits: usual.visits }
+
+  // Tonight's loans are now on the slate, so a payment only has to leave room for the rest.
+  later_loans = closed.later_loans[1..].list()
+  Plan {
+    nights: nights + 1,
+    stalls: usual.stalls,
+    dawn: holdings,
+    visits: usual.visits,
+    later_loans,
+  }
 }
 
 pub fn new_stalls(yesterday: [Stall], today: [Stall]) -> List<Stall> {

@@ -28,6 +28,8 @@ pub type Stint {
   claim @today.books.nights == @earlier.size and @earlier.size < 6
   claim @is_week or @earlier.is_empty()
   claim not @is_week or @first_day == :monday
+  // A week's market has the loans of each night that's still to come.
+  claim not @is_week or @today.later_loans.size == 5 - @earlier.size
   // The pieces are always those of the first dawn, and no trail loses a hop or has one altered.
   claim @today.books.now.ledger.has_same_pieces(@dawn.ledger)
   claim every method {
@@ -125,12 +127,7 @@ pub fn Stint.go_on(edit self) -> Bool {
   }
 
   if not @today.is_closed() or not @has_more_days() { return false }
-  nights = @earlier.size + 1
-  morning = open(Plan {
-    ..pass_night(@today, @day_after(nights).usual_plan()),
-    later_loans: nightly_loans[nights..],
-  })
-
+  morning = open(pass_night(@today, @day_after(@earlier.size + 1).usual_plan()))
   @earlier.push(replace(edit @today, morning))
   true
 }
